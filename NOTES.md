@@ -1,0 +1,19 @@
+# Notes
+
+## Open questions about the spec
+- **How much cream does the milk hold?** We take it to be the most that can leave before the milk
+  runs out of fat, of protein or of everything else. A real separator stops a little sooner, since
+  it leaves some fat behind, but the skim in the batch file needn't come from that separator.
+- **May the milk alone weigh more than the vat's capacity?** We take it that cream comes off on the
+  way to the vat, so only the final weight has to fit.
+- **Is a plan refused if the exact amount breaks a limit, but a nearby amount is still on target?**
+  We offer the nearby amount, which breaks no limit, and say which limit decided it.
+
+## Rules that must always hold
+1. Weight, fat and protein all balance, including the protein that leaves with the cream.
+2. A plan that I'm offered puts my vat on target.
+3. No plan overflows my vat, uses more skim than I have or removes more cream than my milk holds.
+4. I'm never offered a negative amount.
+5. I'm never refused a method that would have worked.
+6. When a limit is in the way, I'm told which one.
+7. A mistake in my batch file is pointed out, and never guessed at.
