@@ -1,0 +1,55 @@
+// The mass balance, in whole numbers so that nothing is rounded.
+import ./batch { Batch, Makeup, Method, Weight }
+
+// 100%, in the units of a Percent.
+pub const whole = 1_000_000
+
+// `weight` counts thousandths of the batch's unit, and `fat` and `protein` count millionths of
+// those.
+pub data Contents { weight: i128, fat: i128, protein: i128 }
+
+pub fn contents_of(weight: Weight, makeup: Makeup) -> Contents {
+  units = i128(weight.units)
+  Contents { weight: units, fat: units * makeup.fat.units, protein: units * makeup.protein.units }
+}
+
+// Returns what's in the vat after removing or adding `amount`. It doesn't look at the limits, so a
+// part is negative if more of it was removed than the milk had.
+pub fn vat_after(batch: Batch, method: Method, amount: Weight) -> Contents {
+  claim result.weight == final_weight(batch, method, amount.units)
+  claim result.fat == final_fat(batch, method, amount.units)
+  claim result.protein == final_protein(batch, method, amount.units)
+
+  milk = contents_of(batch.milk_weight, batch.milk)
+  moved = contents_of(amount, batch.stream(method))
+  Contents {
+    weight: milk.weight + moved.weight * method.sign,
+    fat: milk.fat + moved.fat * method.sign,
+    protein: milk.protein + moved.protein * method.sign,
+  }
+}
+
+// The three balances, for claims. They share nothing with the code above.
+
+pub spec fn final_weight(batch: Batch, method: Method, amount: Int) -> Int {
+  match method {
+    :remove_cream => batch.milk_weight.units - amount
+    :add_skim => batch.milk_weight.units + amount
+  }
+}
+
+pub spec fn final_fat(batch: Batch, method: Method, amount: Int) -> Int {
+  in_milk = batch.milk_weight.units * batch.milk.fat.units
+  match method {
+    :remove_cream => in_milk - amount * batch.cream.fat.units
+    :add_skim => in_milk + amount * batch.skim.fat.units
+  }
+}
+
+pub spec fn final_protein(batch: Batch, method: Method, amount: Int) -> Int {
+  in_milk = batch.milk_weight.units * batch.milk.protein.units
+  match method {
+    :remove_cream => in_milk - amount * batch.cream.protein.units
+    :add_skim => in_milk + amount * batch.skim.protein.units
+  }
+}
