@@ -1,0 +1,89 @@
+// The three limits on a plan.
+import ./balance { final_fat, final_protein, final_weight, whole }
+import ./batch { Batch, Makeup, Method }
+import ./span { Amount, Span, holds }
+
+pub type Limit = cream_in_milk | skim_on_hand | vat_capacity
+
+// Says whether removing or adding `amount` breaks the limit.
+pub spec fn breaks(batch: Batch, method: Method, amount: Int, limit: Limit) -> Bool {
+  match limit {
+    :cream_in_milk => method == :remove_cream and not milk_holds(batch, amount)
+    :skim_on_hand => method == :add_skim and amount > batch.skim_on_hand.units
+    :vat_capacity => final_weight(batch, method, amount) > batch.vat_capacity.units
+  }
+}
+
+pub spec fn is_allowed(batch: Batch, method: Method, amount: Int) -> Bool {
+  amount >= 0
+    and not breaks(batch, method, amount, :cream_in_milk)
+    and not breaks(batch, method, amount, :skim_on_hand)
+    and not breaks(batch, method, amount, :vat_capacity)
+}
+
+// The milk holds this much cream if what's left has no less than none of anything.
+spec fn milk_holds(batch: Batch, cream: Int) -> Bool {
+  fat = final_fat(batch, :remove_cream, cream)
+  protein = final_protein(batch, :remove_cream, cream)
+  fat >= 0 and protein >= 0 and fat + protein <= final_weight(batch, :remove_cream, cream) * whole
+}
+
+// Returns the most cream that can be removed before the milk runs out of fat, of protein or of the
+// rest. For real cream, the fat runs out first.
+pub fn cream_held(batch: Batch) -> Amount {
+  claim every cream: Int {
+    if cream >= 0 { (cream <= result) == milk_holds(batch, cream) }
+  }
+
+  weight = batch.milk_weight.units
+  by_fat = cream_held_by_part(weight, batch.milk.fat.units, batch.cream.fat.units)
+  by_protein = cream_held_by_part(weight, batch.milk.protein.units, batch.cream.protein.units)
+  by_rest = cream_held_by_part(weight, rest(batch.milk), rest(batch.cream))
+  min(by_fat, min(by_protein, by_rest))
+}
+
+// A part of a weight, in millionths.
+type Share = Int where 0 <= it <= whole
+
+// Returns the most cream, up to the whole weight, that takes no more of one part than the milk has.
+fn cream_held_by_part(weight: Amount, in_milk: Share, in_cream: Share) -> Amount {
+  claim every cream: Int {
+    if cream >= 0 {
+      (cream <= result) == (cream <= weight and cream * in_cream <= weight * in_milk)
+    }
+  }
+
+  if in_cream <= in_milk { return weight }
+  Int(i128(weight) * in_milk / in_cream)
+}
+
+// Returns the share that's neither fat nor protein, which is mostly water.
+fn rest(makeup: Makeup) -> Share { whole - makeup.fat.units - makeup.protein.units }
+
+// Returns the amounts that break no limit, or none if every amount breaks one.
+pub fn allowed_amounts(batch: Batch, method: Method) -> Span? {
+  claim every amount: Int { holds(result, amount) == is_allowed(batch, method, amount) }
+
+  available = match method {
+    :remove_cream => cream_held(batch)
+    :add_skim => batch.skim_on_hand.units
+  }
+
+  room = batch.vat_capacity.units - batch.milk_weight.units
+  Span { low: 0, high: available }.where_not_negative(room, -method.sign)
+}
+
+// Returns each limit that `amount` breaks. The amount may be far more than a Weight can hold.
+pub fn broken_by(batch: Batch, method: Method, amount: i128) -> List<Limit> {
+  require amount >= 0
+
+  claim every limit: Limit { result.has(limit) == breaks(batch, method, amount, limit) }
+
+  room = batch.vat_capacity.units - batch.milk_weight.units
+  var broken = List<Limit>()
+  if method == :remove_cream and amount > cream_held(batch) { broken.push(:cream_in_milk) }
+  if method == :add_skim and amount > batch.skim_on_hand.units { broken.push(:skim_on_hand) }
+  if amount * method.sign > room { broken.push(:vat_capacity) }
+
+  broken
+}
