@@ -1,0 +1,95 @@
+// Which amounts of cream or skim bring the vat to the target ratio.
+import ./balance { final_fat, final_protein }
+import ./batch { Batch, Makeup, Method, Ratio }
+import ./span { Span, holds }
+
+// Targets are usually given to two places, so this is half of the last place.
+pub const tolerance: Ratio = 0.005
+
+// A ratio of 1, in the units of a Ratio.
+pub const one = 10_000
+
+// The vat is on target if it has some fat, and protein / fat is within 0.005 of the target.
+pub spec fn is_on_target(batch: Batch, method: Method, amount: Int) -> Bool {
+  fat = final_fat(batch, method, amount)
+  fat > 0 and -50 * fat <= miss(batch, method, amount) <= 50 * fat
+}
+
+// This is protein / fat - target, multiplied by the fat so as to stay whole.
+pub spec fn miss(batch: Batch, method: Method, amount: Int) -> Int {
+  10_000 * final_protein(batch, method, amount)
+    - batch.target_ratio.units * final_fat(batch, method, amount)
+}
+
+// Returns how much more protein the makeup has than `ratio` calls for. Weighted by weight, these
+// add up, and a mixture has that ratio just when they add up to zero.
+fn protein_surplus(makeup: Makeup, ratio: Int) -> Int {
+  makeup.protein.units * one - makeup.fat.units * ratio
+}
+
+// Returns those of `amounts` that put the vat on target, or none if there aren't any.
+pub fn amounts_on_target(batch: Batch, method: Method, amounts: Span) -> Span? {
+  claim every amount: Int {
+    holds(result, amount) == (holds(amounts, amount) and is_on_target(batch, method, amount))
+  }
+
+  weight = i128(batch.milk_weight.units)
+  stream = batch.stream(method)
+  lowest = batch.target_ratio.units - tolerance.units
+  highest = batch.target_ratio.units + tolerance.units
+  with_fat = try amounts.where_not_negative(
+    weight * batch.milk.fat.units - 1,
+    method.sign * stream.fat.units,
+  )
+  high_enough = try with_fat.where_not_negative(
+    weight * protein_surplus(batch.milk, lowest),
+    method.sign * protein_surplus(stream, lowest),
+  )
+  high_enough.where_not_negative(
+    -weight * protein_surplus(batch.milk, highest),
+    -method.sign * protein_surplus(stream, highest),
+  )
+}
+
+pub fn is_milk_on_target(batch: Batch) -> Bool {
+  claim result == is_on_target(batch, :add_skim, 0)
+
+  fat = batch.milk.fat.units
+  fat > 0 and protein_surplus(batch.milk, batch.target_ratio.units).abs() <= tolerance.units * fat
+}
+
+// Returns the amount that gives the target exactly, to the nearest thousandth and whatever the
+// limits. Returns none if the balance has no answer, or a negative one.
+pub fn exact_amount(batch: Batch, method: Method) -> i128? {
+  claim if result is some(amount) { amount >= 0 and is_nearest(batch, method, amount) }
+
+  // The only answer would then be to remove all of the fat and protein, which leaves no ratio.
+  if pull(batch, method) == 0 { return none }
+
+  target = batch.target_ratio.units
+  in_milk = i128(batch.milk_weight.units) * protein_surplus(batch.milk, target)
+  per_amount = i128(method.sign * protein_surplus(batch.stream(method), target))
+  if per_amount == 0 or in_milk.sign() == per_amount.sign() { return none }
+  in_milk.abs().div_round(per_amount.abs(), :half_even) else never
+}
+
+// The balance is exact within half a thousandth of `amount`.
+pub spec fn is_nearest(batch: Batch, method: Method, amount: Int) -> Bool {
+  per_thousandth = miss(batch, method, 1) - miss(batch, method, 0)
+  2 * abs(miss(batch, method, amount)) <= abs(per_thousandth)
+}
+
+spec fn abs(n: Int) -> Int { max(n, -n) }
+
+// Returns 1 if the method raises the milk's ratio, -1 if it lowers it, and otherwise 0.
+fn pull(batch: Batch, method: Method) -> Int {
+  stream = batch.stream(method)
+  difference =
+    stream.protein.units * batch.milk.fat.units - batch.milk.protein.units * stream.fat.units
+  method.sign * difference.sign()
+}
+
+// Says whether the method takes the ratio further from the target.
+pub fn moves_away(batch: Batch, method: Method) -> Bool {
+  pull(batch, method) * protein_surplus(batch.milk, batch.target_ratio.units).sign() > 0
+}
