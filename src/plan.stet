@@ -1,0 +1,107 @@
+// Decides, for each method, what to offer or why to refuse.
+import ./balance { Contents, final_fat, final_protein, final_weight, vat_after, whole }
+import ./batch { Batch, Method, Thousandths, Weight }
+import ./limits { Limit, breaks, is_allowed }
+import ./span { Amount, Span, holds }
+import ./target { is_nearest, is_on_target }
+
+pub type Outcome = offered(Plan) | refused(Refusal)
+
+pub data Plan {
+  amount: Weight,
+  vat: Contents,
+  held_back_by: List<Limit>,  // the limits that kept `amount` from being the ideal one
+}
+
+pub type Refusal =
+  | over_limit(needed: i128, broken: List<Limit>)
+  | wrong_way      // The method takes the ratio further from the target.
+  | out_of_reach   // It never gets there, however much is used.
+  | between_steps  // The batch is so small that a thousandth more or less jumps past the target.
+
+pub fn decide(batch: Batch, method: Method) -> Outcome {
+  // An offered plan is on target and within the limits, and it balances.
+  claim if result is :offered(plan) {
+    is_workable(batch, method, plan.amount.units)
+      and plan.vat.weight == final_weight(batch, method, plan.amount.units)
+      and plan.vat.fat == final_fat(batch, method, plan.amount.units)
+      and plan.vat.protein == final_protein(batch, method, plan.amount.units)
+  }
+
+  // Whatever the rules say, nobody is sent to make a vat that can't exist or would spill.
+  claim if result is :offered(plan) {
+    plan.amount >= 0
+      and 0 < plan.vat.weight <= batch.vat_capacity.units
+      and plan.vat.weight <= batch.milk_weight.units + batch.skim_on_hand.units
+      and plan.vat.fat > 0
+      and plan.vat.protein >= 0
+      and plan.vat.fat + plan.vat.protein <= plan.vat.weight * whole
+  }
+
+  // A method is refused only if no amount would have worked.
+  claim if result is :refused(_) {
+    every amount: Int { not is_workable(batch, method, amount) }
+  }
+
+  // A refusal over limits names all the limits that the needed amount breaks, and no others.
+  claim if result is :refused(:over_limit(needed, named)) {
+    is_ideal(batch, method, needed)
+      and named.size > 0
+      and every limit: Limit { named.has(limit) == breaks(batch, method, needed, limit) }
+  }
+
+  ideal = ideal_amount(batch, method)
+  broken = if ideal is some(amount) {
+    limits.broken_by(batch, method, amount)
+  } else {
+    List<Limit>()
+  }
+
+  if workable_amounts(batch, method) is some(workable) {
+    // With no ideal amount, the vat can still come within the tolerance. The least will do.
+    nearest = if ideal is some(amount) {
+      Int(amount.clamp(workable.low, workable.high))
+    } else {
+      workable.low
+    }
+
+    weight = Thousandths.units(nearest)
+    return :offered(Plan {
+      amount: weight,
+      vat: vat_after(batch, method, weight),
+      held_back_by: broken,
+    })
+  }
+
+  :refused(match ideal {
+    some(needed) if not broken.is_empty() => :over_limit(needed, broken)
+    some(_) => :between_steps
+    none if target.moves_away(batch, method) => :wrong_way
+    none => :out_of_reach
+  })
+}
+
+spec fn is_workable(batch: Batch, method: Method, amount: Int) -> Bool {
+  is_allowed(batch, method, amount) and is_on_target(batch, method, amount)
+}
+
+fn workable_amounts(batch: Batch, method: Method) -> Span? {
+  claim every amount: Int { holds(result, amount) == is_workable(batch, method, amount) }
+
+  target.amounts_on_target(batch, method, try limits.allowed_amounts(batch, method))
+}
+
+spec fn is_ideal(batch: Batch, method: Method, amount: Int) -> Bool {
+  if is_on_target(batch, method, 0) {
+    amount == 0
+  } else {
+    amount >= 0 and is_nearest(batch, method, amount)
+  }
+}
+
+// Returns the amount to use if there were no limits. Milk that's on target is best left alone.
+fn ideal_amount(batch: Batch, method: Method) -> i128? {
+  claim if result is some(amount) { is_ideal(batch, method, amount) }
+
+  if target.is_milk_on_target(batch) { 0 } else { target.exact_amount(batch, method) }
+}
