@@ -12,3 +12,17 @@ pub fn cheddar() -> Batch {
     target_ratio: 0.95,
   }
 }
+
+// The same batch, as a file.
+pub const cheddar_file: Str = embed "../cheddar.batch"
+
+// Returns that file with other values in place of some of its own.
+pub fn cheddar_file_with(changes: [(Str, Str)]) -> Text {
+  cheddar_file.lines()
+    .map(line => {
+      (name, value) =
+        changes.first_where(change => line.starts_with(change.0)) else return "{line}\n"
+      "{name} = {value}\n"
+    })
+    .join("")
+}

@@ -1,0 +1,121 @@
+// Reads a batch file, which has a `name = value` on each line.
+import ./batch {
+  Batch, Makeup, MilkWeight, Percent, Ratio, TenThousandths, Thousandths, Unit, Weight,
+}
+
+pub table Field | expected: Str {
+  milk_weight   | "a weight above 0, with at most 3 decimal places"
+  milk_fat      | a_percentage
+  milk_protein  | a_percentage
+  cream_fat     | a_percentage
+  cream_protein | a_percentage
+  skim_fat      | a_percentage
+  skim_protein  | a_percentage
+  skim_on_hand  | a_weight
+  vat_capacity  | a_weight
+  target_ratio  | "a ratio above 0 and up to 1000000, with at most 4 decimal places"
+  unit          | "kg, g, lb or oz"
+}
+
+const a_percentage = "a percentage from 0 to 100, with at most 4 decimal places"
+const a_weight = "a weight of 0 or more, with at most 3 decimal places"
+
+pub type Mistake =
+  | no_equals_sign(line: Int)
+  | unknown_name(line: Int, name: Text)
+  | repeated(line: Int, field: Field)
+  | bad_value(line: Int, field: Field, value: Text)
+  | too_large(line: Int, field: Field)
+  | missing(List<Field>)
+  | over_100_percent(fat: Field, protein: Field)
+
+pub fn Mistake.message(self) -> Text {
+  match self {
+    :no_equals_sign(line) => "line {line}: expected a name and a value, as in milk_fat = 3.8"
+    :unknown_name(line, name) => "line {line}: \"{name}\" isn't one of {names(Field.all)}"
+    :repeated(line, field) => "line {line}: {field.name} is given twice"
+    :bad_value(line, field, value) =>
+      "line {line}: {field.name} must be {field.expected}, not \"{value}\""
+    :too_large(line, field) => "line {line}: {field.name} is too large"
+    :missing(fields) => "the batch has no {names(fields)}"
+    :over_100_percent(fat, protein) => "{fat.name} and {protein.name} add up to more than 100"
+  }
+}
+
+fn names(fields: [Field]) -> Text { fields.map(field => field.name).join(", ") }
+
+pub fn parse(text: Str) -> Batch {
+  entries = read_entries(text)
+  missing = Field.all.filter(field => field != :unit and not entries.has(field))
+  if not missing.is_empty() { fail Mistake.missing(missing) }
+
+  Batch {
+    milk_weight: entry(entries, :milk_weight).milk_weight(),
+    milk: makeup(entry(entries, :milk_fat), entry(entries, :milk_protein)),
+    cream: makeup(entry(entries, :cream_fat), entry(entries, :cream_protein)),
+    skim: makeup(entry(entries, :skim_fat), entry(entries, :skim_protein)),
+    skim_on_hand: entry(entries, :skim_on_hand).weight(),
+    vat_capacity: entry(entries, :vat_capacity).weight(),
+    target_ratio: entry(entries, :target_ratio).ratio(),
+    unit: if entries.get(:unit) is some(given) { given.unit() } else { :kg },
+  }
+}
+
+type Entry { line: Int, field: Field, value: Text }
+
+fn read_entries(text: Str) -> Map<Field, Entry> {
+  var entries = Map<Field, Entry>()
+
+  // Some editors begin a file with a byte-order mark.
+  for index, whole_line in text.trim_prefix("\u{feff}").lines() {
+    line = index + 1
+    (content, _comment) = whole_line.cut('#')
+    if content.is_blank() { continue }
+    (name, some(value)) = content.cut('=') else fail Mistake.no_equals_sign(line)
+    field = Field.from_name(name.trim()) else fail Mistake.unknown_name(line, name.trim())
+    if entries.has(field) { fail Mistake.repeated(line, field) }
+    entries[field] = Entry { line, field, value: value.trim() }
+  }
+
+  entries
+}
+
+fn entry(entries: Map<Field, Entry>, field: Field) -> Entry {
+  entries.get(field) else panic("missing fields were already refused")
+}
+
+fn makeup(fat_entry: Entry, protein_entry: Entry) -> Makeup {
+  fat = fat_entry.percent()
+  protein = protein_entry.percent()
+  if fat + protein > 100 {
+    fail Mistake.over_100_percent(fat_entry.field, protein_entry.field)
+  }
+
+  Makeup { fat, protein }
+}
+
+fn Entry.bad_value(self) -> Mistake { :bad_value(@line, @field, @value) }
+
+fn Entry.weight(self) -> Weight {
+  number = Thousandths.read(@value) else {
+    // A Weight holds a little over 9e15.
+    if @value.to_float() is some(rough) and rough > 9e15 { fail Mistake.too_large(@line, @field) }
+    fail @bad_value()
+  }
+
+  Weight.of(number) else fail @bad_value()
+}
+
+fn Entry.milk_weight(self) -> MilkWeight { MilkWeight.of(@weight()) else fail @bad_value() }
+
+fn Entry.percent(self) -> Percent {
+  number = TenThousandths.read(@value.trim_suffix("%").trim_end()) else fail @bad_value()
+  Percent.of(number) else fail @bad_value()
+}
+
+fn Entry.ratio(self) -> Ratio {
+  number = TenThousandths.read(@value) else fail @bad_value()
+  Ratio.of(number) else fail @bad_value()
+}
+
+fn Entry.unit(self) -> Unit { Unit.from_name(@value) else fail @bad_value() }

@@ -1,0 +1,67 @@
+import ./samples { cheddar, cheddar_file, cheddar_file_with }
+
+fn complaint(text: Str) -> Text {
+  _ = parse(text) catch mistake { return mistake.message() }
+  "no complaint"
+}
+
+test "reads the sample, in any order and as any editor saves it" {
+  expect parse(cheddar_file) == cheddar()
+  expect parse(cheddar_file.lines().reversed().join("\n\n")) == cheddar()
+  expect parse("\u{feff}" + cheddar_file.replace("\n", "\r\n").replace(" ", "\t")) == cheddar()
+  expect parse(cheddar_file_with([("milk_fat", each("3.8%", "3.80 %"))])) == cheddar()
+}
+
+test "any batch reads back as it was written" (batch: Batch) {
+  text = """
+    unit = {batch.unit.name}
+    milk_weight = {batch.milk_weight}
+    milk_fat = {batch.milk.fat}
+    milk_protein = {batch.milk.protein}
+    cream_fat = {batch.cream.fat}
+    cream_protein = {batch.cream.protein}
+    skim_fat = {batch.skim.fat}
+    skim_protein = {batch.skim.protein}
+    skim_on_hand = {batch.skim_on_hand}
+    vat_capacity = {batch.vat_capacity}
+    target_ratio = {batch.target_ratio}
+    """
+  expect parse(text) == batch
+}
+
+test "a line that makes no sense is named" {
+  expect complaint("\nmilk_fat 3.8") == "line 2: expected a name and a value, as in milk_fat = 3.8"
+  expect complaint("milk_fta = 3.8")
+    .starts_with(`line 1: "milk_fta" isn't one of milk_weight, milk_fat,`)
+  expect complaint(cheddar_file + "milk_fat = 3.8") == "line 12: milk_fat is given twice"
+  expect complaint(cheddar_file + "unit = gal")
+    == `line 12: unit must be kg, g, lb or oz, not "gal"`
+}
+
+test "all that's missing is listed" {
+  without_cream = cheddar_file.lines().filter(line => not line.starts_with("cream")).join("\n")
+  expect complaint(without_cream) == "the batch has no cream_fat, cream_protein"
+}
+
+test "no field takes what isn't a plain number in its range" {
+  field = each(Field.all.filter(field => field != :unit))
+  value = each("", "-1", "3,8", "1,000", "3 kg", "NaN", "inf", "1.00001", "1 = 2")
+  expect parse(cheddar_file_with([(field.name, value)])) fails :bad_value(_, _, _)
+}
+
+test "each range ends where it should" {
+  expect complaint(cheddar_file_with([("milk_weight", "0")]))
+    == `line 2: milk_weight must be a weight above 0, with at most 3 decimal places, not "0"`
+  expect complaint(cheddar_file_with([("vat_capacity", "1e16")]))
+    == "line 10: vat_capacity is too large"
+  expect parse(cheddar_file_with([("skim_on_hand", "0")])).skim_on_hand == 0
+  expect parse(cheddar_file_with([("target_ratio", each("0", "1000000.0001"))])) fails :bad_value(
+    11,
+    :target_ratio,
+    _,
+  )
+  expect parse(cheddar_file_with([("cream_fat", "100.0001")])) fails :bad_value(5, :cream_fat, _)
+  expect parse(cheddar_file_with([("cream_fat", "98")])).cream.fat == 98
+  expect complaint(cheddar_file_with([("cream_fat", "98.0001")]))
+    == "cream_fat and cream_protein add up to more than 100"
+}
