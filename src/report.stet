@@ -1,0 +1,172 @@
+// Words the outcome of each method for the cheesemaker.
+import unicode
+import ./balance { Contents, contents_of, whole }
+import ./batch { Batch, Method }
+import ./limits { Limit }
+import ./plan { Plan, Refusal }
+import ./target
+
+pub data Report { text: Text, is_workable: Bool }
+
+table Wording | title: Str       | verb: Str | liquid: Str | row: Str {
+  cream       | "Removing cream" | "remove"  | "cream"     | "- Cream"
+  skim        | "Adding skim"    | "add"     | "skim"      | "+ Skim"
+}
+
+table wording(method: Method) -> Wording {
+  :remove_cream => :cream
+  :add_skim     => :skim
+}
+
+pub fn for_batch(batch: Batch) -> Report {
+  milk = contents_of(batch.milk_weight, batch.milk)
+  var text = "Milk:   {weight_text(batch, milk.weight)}, protein/fat {ratio_text(milk)}\n"
+  text.add("Target: protein/fat {batch.target_ratio}, give or take {target.tolerance}\n\n")
+
+  var is_workable = false, is_limited = false
+  for method in Method.all {
+    match plan.decide(batch, method) {
+      // Using nothing is the same plan by either method, so it's printed once.
+      :offered(offer) if offer.amount == 0 => {
+        text.add("The milk is already on target, so there's nothing to remove or add.\n")
+        text.add(layout(batch, [row("Vat", offer.vat)]))
+        return Report { text, is_workable: true }
+      }
+      :offered(offer) => {
+        is_workable = true
+        text.add(plan_text(batch, method, offer))
+      }
+      :refused(refusal) => {
+        if refusal is :over_limit(_, _) { is_limited = true }
+        text.add(refusal_text(batch, method, refusal))
+      }
+    }
+
+    if method != Method.all.last() or not is_workable { text.add("\n") }
+  }
+
+  if not is_workable {
+    text.add(
+      "Neither method can reach the target{if is_limited { " within the limits" } else { "" }}.\n"
+    )
+  }
+
+  Report { text, is_workable }
+}
+
+fn plan_text(batch: Batch, method: Method, offer: Plan) -> Text {
+  words = wording(method)
+  var text =
+    "{words.title}: {words.verb} {weight_text(batch, offer.amount.units)} of {words.liquid}.\n"
+  for limit in offer.held_back_by {
+    text.add("  This is as close as you can get with {limit_text(batch, limit)}.\n")
+  }
+
+  milk = contents_of(batch.milk_weight, batch.milk)
+  moved = contents_of(offer.amount, batch.stream(method))
+
+  // Rounding all three rows separately could leave a column a thousandth from adding up.
+  moved_fat = (part_weight(offer.vat.fat) - part_weight(milk.fat)).abs()
+  moved_protein = (part_weight(offer.vat.protein) - part_weight(milk.protein)).abs()
+  rows = [
+    row("  Milk", milk),
+    row_with(words.row, moved, moved_fat, moved_protein),
+    row("= Vat", offer.vat),
+  ]
+  text + layout(batch, rows)
+}
+
+fn refusal_text(batch: Batch, method: Method, refusal: Refusal) -> Text {
+  words = wording(method)
+  reason = match refusal {
+    :over_limit(needed, broken) =>
+      "refused.\n" + broken.map(limit => "  {breach_text(batch, method, needed, limit)}\n").join("")
+    :wrong_way => "not possible.\n  It would move the ratio away from the target.\n"
+    :out_of_reach => "not possible.\n  No amount of this {words.liquid} gives the target ratio.\n"
+    :between_steps =>
+      "not possible.\n  Steps of {weight_text(batch, 1)} are too coarse to land on the target.\n"
+  }
+
+  "{words.title}: {reason}"
+}
+
+fn breach_text(batch: Batch, method: Method, needed: i128, limit: Limit) -> Text {
+  amount = "{weight_text(batch, needed)} of {wording(method).liquid}"
+  over = limit_text(batch, limit)
+  if limit != :vat_capacity { return "It would take {amount}, more than {over}." }
+
+  filled = weight_text(batch, batch.milk_weight.units + needed * method.sign)
+  if needed == 0 {
+    return "The milk alone weighs {filled}, which overflows {over}."
+  }
+
+  "It would take {amount} and make {filled}, which overflows {over}."
+}
+
+fn limit_text(batch: Batch, limit: Limit) -> Text {
+  match limit {
+    :cream_in_milk =>
+      "the cream that the milk holds ({weight_text(batch, limits.cream_held(batch))})"
+    :skim_on_hand => "the skim on hand ({weight_text(batch, batch.skim_on_hand.units)})"
+    :vat_capacity => "the vat's capacity ({weight_text(batch, batch.vat_capacity.units)})"
+  }
+}
+
+fn layout(batch: Batch, rows: [List<Text>]) -> Text {
+  unit = batch.unit.name
+  heading: List<Text> = [
+    "",
+    "Weight {unit}",
+    "Fat {unit}",
+    "Protein {unit}",
+    "Fat %",
+    "Protein %",
+    "Protein/fat",
+  ]
+  lines =
+    unicode.format_table([heading] + rows, [:left, :right, :right, :right, :right, :right, :right])
+  lines.lines().map(line => "  {line}\n").join("")
+}
+
+fn row(label: Str, contents: Contents) -> List<Text> {
+  row_with(label, contents, part_weight(contents.fat), part_weight(contents.protein))
+}
+
+fn row_with(label: Str, contents: Contents, fat_weight: i128, protein_weight: i128) -> List<Text> {
+  [
+    label,
+    fixed(contents.weight, 3),
+    fixed(fat_weight, 3),
+    fixed(protein_weight, 3),
+    fixed(nearest(contents.fat, contents.weight), 4),
+    fixed(nearest(contents.protein, contents.weight), 4),
+    ratio_text(contents),
+  ]
+}
+
+// Rounds the fat or the protein of some Contents to thousandths.
+fn part_weight(part: i128) -> i128 { nearest(part, whole) }
+
+fn ratio_text(contents: Contents) -> Text {
+  if contents.fat == 0 { return "(no fat)" }
+  fixed(nearest(contents.protein * target.one, contents.fat), 4)
+}
+
+fn weight_text(batch: Batch, thousandths: i128) -> Text {
+  "{fixed(thousandths, 3)} {batch.unit.name}"
+}
+
+fn nearest(numerator: i128, denominator: i128) -> i128 {
+  require denominator > 0
+
+  numerator.div_round(denominator, :half_up) else never
+}
+
+// Writes a count of thousandths or the like, which may be too large for a Decimal.
+fn fixed(units: i128, places: Int) -> Text {
+  require units >= 0
+
+  digits = units.text().pad_start(places + 1, '0')
+  point = digits.size - places
+  "{digits[..point]}.{digits[point..]}"
+}

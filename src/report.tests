@@ -1,0 +1,91 @@
+import ./batch { Makeup, TenThousandths, Thousandths }
+import ./samples { cheddar }
+
+// Leaves out the heading, and the last newline.
+fn body(batch: Batch) -> Text { for_batch(batch).text.lines()[3..].join("\n") }
+
+test "milk that's on target is shown once" {
+  expect body(Batch { ..cheddar(), target_ratio: 0.84, unit: :lb }) == """
+    The milk is already on target, so there's nothing to remove or add.
+           Weight lb  Fat lb  Protein lb   Fat %  Protein %  Protein/fat
+      Vat   1000.000  38.000      32.000  3.8000     3.2000       0.8421
+    """
+}
+
+test "one method may work when the other is refused" {
+  batch = Batch { ..cheddar(), skim_on_hand: 50 }
+  expect for_batch(batch).is_workable
+  expect body(batch) == """
+    Removing cream: remove 11.389 kg of cream.
+               Weight kg  Fat kg  Protein kg    Fat %  Protein %  Protein/fat
+        Milk    1000.000  38.000      32.000   3.8000     3.2000       0.8421
+      - Cream     11.389   4.556       0.228  40.0000     2.0000       0.0500
+      = Vat      988.611  33.444      31.772   3.3830     3.2138       0.9500
+
+    Adding skim: refused.
+      It would take 122.297 kg of skim, more than the skim on hand (50.000 kg).
+    """
+}
+
+test "every limit in the way is named" {
+  batch = Batch { ..cheddar(), cream: Makeup { fat: 3, protein: 1 }, target_ratio: 3 }
+  expect not for_batch(batch).is_workable
+  expect body(batch) == """
+    Removing cream: refused.
+      It would take 1025.000 kg of cream, more than the cream that the milk holds (968.750 kg).
+
+    Adding skim: refused.
+      It would take 2523.077 kg of skim, more than the skim on hand (200.000 kg).
+      It would take 2523.077 kg of skim and make 3523.077 kg, which overflows the vat's capacity (1200.000 kg).
+
+    Neither method can reach the target within the limits.
+    """
+}
+
+test "the other outcomes are explained" {
+  expect body(Batch { ..cheddar(), skim_on_hand: 120 }).contains(
+    "add 120.000 kg of skim.\n  This is as close as you can get with the skim on hand (120.000 kg)."
+  )
+  expect body(Batch { ..cheddar(), target_ratio: 0.84, vat_capacity: 900 })
+    .contains("The milk alone weighs 1000.000 kg, which overflows the vat's capacity (900.000 kg).")
+  expect body(Batch { ..cheddar(), target_ratio: 70 })
+    .contains("No amount of this skim gives the target ratio.")
+  expect body(Batch { ..cheddar(), milk_weight: 0.04 }).contains("Steps of 0.001 kg are too coarse")
+  expect body(Batch { ..cheddar(), skim: Makeup { fat: 0, protein: 3.4 } }).contains("(no fat)")
+}
+
+// Returns the weight, fat and protein of each row that has this label.
+fn printed(text: Str, label: Str) -> List<List<Int>> {
+  text.lines().filter(line => line.starts_with("  {label} ")).map(line => {
+    cells = line.trim_prefix("  {label} ").words().list()
+    cells[..3].map(cell => (Thousandths.read(cell) else panic("it's a weight")).units)
+  })
+}
+
+type Grams = Int where 100_000 <= it <= 50_000_000
+type Fat = TenThousandths where 3.5 <= it <= 5
+type Target = TenThousandths where 0.95 <= it <= 1.5
+
+test "the printed columns add up" (grams: Grams, fat: Fat, ratio: Target) {
+  text = for_batch(Batch {
+    ..cheddar(),
+    milk_weight: Thousandths.units(grams),
+    milk: Makeup { fat, protein: 3.2 },
+    skim_on_hand: 100_000,
+    vat_capacity: 200_000,
+    target_ratio: ratio,
+  }).text
+
+  milk = printed(text, "  Milk")
+  vat = printed(text, "= Vat")
+  for column in 0..3 {
+    expect milk[0][column] - printed(text, "- Cream")[0][column] == vat[0][column]
+    expect milk[1][column] + printed(text, "+ Skim")[0][column] == vat[1][column]
+  }
+}
+
+test "any batch gets a report, with no negative number in it" (batch: Batch) {
+  report = for_batch(batch)
+  expect not report.text.replace("- Cream", "").has('-')
+  expect report.is_workable != report.text.contains("Neither method can reach the target")
+}
