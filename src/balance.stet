@@ -6,16 +6,22 @@ pub const whole = 1_000_000
 
 // `weight` counts thousandths of the batch's unit, and `fat` and `protein` count millionths of
 // those.
-pub data Contents { weight: i128, fat: i128, protein: i128 }
+pub data Contents { weight: Count, fat: Count, protein: Count }
+
+// This has room for the sum of two Weights, in millionths.
+pub type Count = i128 where 0 <= it <= 1 << 85
 
 pub fn contents_of(weight: Weight, makeup: Makeup) -> Contents {
   units = i128(weight.units)
   Contents { weight: units, fat: units * makeup.fat.units, protein: units * makeup.protein.units }
 }
 
-// Returns what's in the vat after removing or adding `amount`. It doesn't look at the limits, so a
-// part is negative if more of it was removed than the milk had.
+// Returns what's in the vat after removing or adding `amount`.
 pub fn vat_after(batch: Batch, method: Method, amount: Weight) -> Contents {
+  proved require final_weight(batch, method, amount.units) >= 0
+  proved require final_fat(batch, method, amount.units) >= 0
+  proved require final_protein(batch, method, amount.units) >= 0
+
   claim result.weight == final_weight(batch, method, amount.units)
   claim result.fat == final_fat(batch, method, amount.units)
   claim result.protein == final_protein(batch, method, amount.units)

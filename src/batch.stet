@@ -8,8 +8,10 @@ pub type Weight = Thousandths where it >= 0
 pub type MilkWeight = Thousandths where it > 0
 pub type Percent = TenThousandths where 0 <= it <= 100
 
-// The upper bound keeps the product of a weight, a percentage and a ratio inside an i128.
-pub type Ratio = TenThousandths where 0 < it <= 1_000_000
+pub type Ratio = TenThousandths where 0 < it <= max_ratio
+
+// This keeps the product of a weight, a percentage and a ratio inside an i128.
+pub const max_ratio: TenThousandths = 1_000_000
 
 // The unit only labels the report. Nothing is converted.
 pub type Unit = kg | g | lb | oz

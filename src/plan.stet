@@ -14,10 +14,13 @@ pub data Plan {
 }
 
 pub type Refusal =
-  | over_limit(needed: i128, broken: List<Limit>)
+  | over_limit(needed: Needed, broken: List<Limit>)
   | wrong_way      // The method takes the ratio further from the target.
   | out_of_reach   // It never gets there, however much is used.
-  | between_steps  // The batch is so small that a thousandth more or less jumps past the target.
+  | between_steps  // A thousandth more or less jumps past the target, as it can in a tiny batch.
+
+// The amount that the target calls for, in thousandths. It may be far more than a Weight can hold.
+pub type Needed = i128 where 0 <= it <= 1 << 120
 
 pub fn decide(batch: Batch, method: Method) -> Outcome {
   // An offered plan is on target and within the limits, and it balances.

@@ -1,9 +1,9 @@
 // Words the outcome of each method for the cheesemaker.
 import unicode
-import ./balance { Contents, contents_of, whole }
+import ./balance { Contents, Count, contents_of, whole }
 import ./batch { Batch, Method }
 import ./limits { Limit }
-import ./plan { Plan, Refusal }
+import ./plan { Needed, Plan, Refusal }
 import ./target
 
 pub data Report { text: Text, is_workable: Bool }
@@ -90,12 +90,14 @@ fn refusal_text(batch: Batch, method: Method, refusal: Refusal) -> Text {
   "{words.title}: {reason}"
 }
 
-fn breach_text(batch: Batch, method: Method, needed: i128, limit: Limit) -> Text {
+fn breach_text(batch: Batch, method: Method, needed: Needed, limit: Limit) -> Text {
   amount = "{weight_text(batch, needed)} of {wording(method).liquid}"
   over = limit_text(batch, limit)
   if limit != :vat_capacity { return "It would take {amount}, more than {over}." }
 
-  filled = weight_text(batch, batch.milk_weight.units + needed * method.sign)
+  final_weight = batch.milk_weight.units + needed * method.sign
+  if final_weight < 0 { panic("a vat that overflows isn't empty") }
+  filled = weight_text(batch, final_weight)
   if needed == 0 {
     return "The milk alone weighs {filled}, which overflows {over}."
   }
@@ -132,20 +134,30 @@ fn row(label: Str, contents: Contents) -> List<Text> {
   row_with(label, contents, part_weight(contents.fat), part_weight(contents.protein))
 }
 
-fn row_with(label: Str, contents: Contents, fat_weight: i128, protein_weight: i128) -> List<Text> {
+fn row_with(
+  label: Str,
+  contents: Contents,
+  fat_weight: Count,
+  protein_weight: Count,
+) -> List<Text> {
   [
     label,
     fixed(contents.weight, 3),
     fixed(fat_weight, 3),
     fixed(protein_weight, 3),
-    fixed(nearest(contents.fat, contents.weight), 4),
-    fixed(nearest(contents.protein, contents.weight), 4),
+    percent_text(contents.fat, contents.weight),
+    percent_text(contents.protein, contents.weight),
     ratio_text(contents),
   ]
 }
 
 // Rounds the fat or the protein of some Contents to thousandths.
-fn part_weight(part: i128) -> i128 { nearest(part, whole) }
+fn part_weight(part: Count) -> Count { nearest(part, whole) }
+
+fn percent_text(part: Count, weight: Count) -> Text {
+  if weight == 0 { panic("an empty row is never printed") }
+  fixed(nearest(part, weight), 4)
+}
 
 fn ratio_text(contents: Contents) -> Text {
   if contents.fat == 0 { return "(no fat)" }
@@ -153,6 +165,8 @@ fn ratio_text(contents: Contents) -> Text {
 }
 
 fn weight_text(batch: Batch, thousandths: i128) -> Text {
+  require thousandths >= 0
+
   "{fixed(thousandths, 3)} {batch.unit.name}"
 }
 
@@ -164,7 +178,7 @@ fn nearest(numerator: i128, denominator: i128) -> i128 {
 
 // Writes a count of thousandths or the like, which may be too large for a Decimal.
 fn fixed(units: i128, places: Int) -> Text {
-  require units >= 0
+  require units >= 0, 3 <= places <= 4
 
   digits = units.text().pad_start(places + 1, '0')
   point = digits.size - places

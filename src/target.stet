@@ -1,6 +1,6 @@
 // Which amounts of cream or skim bring the vat to the target ratio.
 import ./balance { final_fat, final_protein }
-import ./batch { Batch, Makeup, Method, Ratio }
+import ./batch { Batch, Makeup, Method, Ratio, max_ratio }
 import ./span { Span, holds }
 
 // Targets are usually given to two places, so this is half of the last place.
@@ -24,6 +24,8 @@ pub spec fn miss(batch: Batch, method: Method, amount: Int) -> Int {
 // Returns how much more protein the makeup has than `ratio` calls for. Weighted by weight, these
 // add up, and a mixture has that ratio just when they add up to zero.
 fn protein_surplus(makeup: Makeup, ratio: Int) -> Int {
+  require -tolerance.units <= ratio <= (max_ratio + tolerance).units
+
   makeup.protein.units * one - makeup.fat.units * ratio
 }
 
@@ -70,7 +72,13 @@ pub fn exact_amount(batch: Batch, method: Method) -> i128? {
   in_milk = i128(batch.milk_weight.units) * protein_surplus(batch.milk, target)
   per_amount = i128(method.sign * protein_surplus(batch.stream(method), target))
   if per_amount == 0 or in_milk.sign() == per_amount.sign() { return none }
-  in_milk.abs().div_round(per_amount.abs(), :half_even) else never
+  amount = in_milk.abs().div_round(per_amount.abs(), :half_even) else never
+
+  // The miss is linear in the amount, and this division rounds its root.
+  prove miss(batch, method, 1) - miss(batch, method, 0) == per_amount
+  prove miss(batch, method, amount) == in_milk + per_amount * amount
+  prove 2 * abs(in_milk + per_amount * amount) <= abs(per_amount)
+  amount
 }
 
 // The balance is exact within half a thousandth of `amount`.
