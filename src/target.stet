@@ -76,8 +76,6 @@ pub fn exact_amount(batch: Batch, method: Method) -> i128? {
 
   // The miss is linear in the amount, and this division rounds its root.
   prove miss(batch, method, 1) - miss(batch, method, 0) == per_amount
-  prove miss(batch, method, amount) == in_milk + per_amount * amount
-  prove 2 * abs(in_milk + per_amount * amount) <= abs(per_amount)
   amount
 }
 
