@@ -17,3 +17,16 @@
 5. I'm never refused a method that would have worked.
 6. When a limit is in the way, I'm told which one.
 7. A mistake in my batch file is pointed out, and never guessed at.
+
+## Other rules
+- The milk has to weigh more than 0. No weight can be above about 9.2e15, and the target has to be
+  above 0 and at most 1,000,000, which keeps the arithmetic exact.
+- The fat and protein of the milk, the cream or the skim can't add up to more than 100%. Nothing
+  requires the cream to be richer than the milk, or the skim to be leaner.
+- A percentage may end in `%`. A comma in a number, too many decimal places, an unknown name and a
+  name that's given twice are all mistakes. Only the first mistake is reported.
+- A limit may be reached exactly.
+- A vat with no fat has no ratio, and is never on target.
+- If no amount gives the target exactly, but some come within 0.005 of it, the least is offered.
+- In the report, the fat and protein weights of the cream or skim are the difference between the
+  rounded rows for the milk and the vat, so that each column adds up.
