@@ -49,6 +49,11 @@ test "a target that can't be reached says why" {
   expect decide(Batch { ..cheddar(), milk_weight: 0.04 }, :remove_cream) == :refused(:between_steps)
 }
 
+test "a target below even the cream's ratio isn't blamed on a limit" {
+  // On paper, removing 1976.25 kg gives this ratio, of negative protein to negative fat.
+  expect decide(Batch { ..cheddar(), target_ratio: 0.01 }, :remove_cream) == :refused(:wrong_way)
+}
+
 test "skim that has the target ratio can bring the vat within the tolerance" {
   // 1000 kg of skim gives 59.7 kg of protein to 60 kg of fat.
   near = Batch {

@@ -61,37 +61,63 @@ pub fn is_milk_on_target(batch: Batch) -> Bool {
 }
 
 // Returns the amount that gives the target exactly, to the nearest thousandth and whatever the
-// limits. Returns none if the balance has no answer, or a negative one.
+// limits. Returns none if the balance has no answer, a negative one or one that leaves no fat.
 pub fn exact_amount(batch: Batch, method: Method) -> i128? {
+  claim (result is not none) == has_exact_amount(batch, method)
   claim if result is some(amount) { amount >= 0 and is_nearest(batch, method, amount) }
-
-  // The only answer would then be to remove all of the fat and protein, which leaves no ratio.
-  if pull(batch, method) == 0 { return none }
 
   target = batch.target_ratio.units
   in_milk = i128(batch.milk_weight.units) * protein_surplus(batch.milk, target)
   per_amount = i128(method.sign * protein_surplus(batch.stream(method), target))
+  prove in_milk == miss(batch, method, 0)
+  prove per_amount == miss_step(batch, method)
   if per_amount == 0 or in_milk.sign() == per_amount.sign() { return none }
-  amount = in_milk.abs().div_round(per_amount.abs(), :half_even) else never
 
-  // The miss is linear in the amount, and this division rounds its root.
-  prove miss(batch, method, 1) - miss(batch, method, 0) == per_amount
-  amount
+  // The balance can be met by taking out all of the fat, or more, but that leaves no ratio.
+  if pull(batch, method) != per_amount.sign() { return none }
+
+  in_milk.abs().div_round(per_amount.abs(), :half_even) else never
+}
+
+// The miss is linear in the amount. This says that it has one root, that the root isn't negative,
+// and that the vat has some fat there, which comes to `drift / miss_step`.
+pub spec fn has_exact_amount(batch: Batch, method: Method) -> Bool {
+  at_first = miss(batch, method, 0)
+  step = miss_step(batch, method)
+  (at_first <= 0 and step > 0 and drift(batch, method) > 0)
+    or (at_first >= 0 and step < 0 and drift(batch, method) < 0)
 }
 
 // The balance is exact within half a thousandth of `amount`.
 pub spec fn is_nearest(batch: Batch, method: Method, amount: Int) -> Bool {
-  per_thousandth = miss(batch, method, 1) - miss(batch, method, 0)
-  2 * abs(miss(batch, method, amount)) <= abs(per_thousandth)
+  2 * abs(miss(batch, method, amount)) <= abs(miss_step(batch, method))
+}
+
+// How much each thousandth adds to the miss.
+spec fn miss_step(batch: Batch, method: Method) -> Int {
+  miss(batch, method, 1) - miss(batch, method, 0)
+}
+
+// How much the first thousandth raises the ratio, multiplied by the fat before and after it.
+spec fn drift(batch: Batch, method: Method) -> Int {
+  miss(batch, method, 1) * final_fat(batch, method, 0)
+    - miss(batch, method, 0) * final_fat(batch, method, 1)
 }
 
 spec fn abs(n: Int) -> Int { max(n, -n) }
 
 // Returns 1 if the method raises the milk's ratio, -1 if it lowers it, and otherwise 0.
 fn pull(batch: Batch, method: Method) -> Int {
+  claim -1 <= result <= 1
+  claim (result > 0) == (drift(batch, method) > 0) and (result < 0) == (drift(batch, method) < 0)
+
   stream = batch.stream(method)
   difference =
     stream.protein.units * batch.milk.fat.units - batch.milk.protein.units * stream.fat.units
+  prove drift(batch, method) == 10_000 * method.sign * batch.milk_weight.units * difference by {
+    cases method
+  }
+
   method.sign * difference.sign()
 }
 
