@@ -1,7 +1,7 @@
 // The three limits on a plan.
 import ./balance { final_fat, final_protein, final_weight, whole }
 import ./batch { Batch, Makeup, Method }
-import ./span { Amount, Span, holds }
+import ./span { Span, holds }
 
 pub type Limit = cream_in_milk | skim_on_hand | vat_capacity
 
@@ -30,7 +30,7 @@ spec fn milk_holds(batch: Batch, cream: Int) -> Bool {
 
 // Returns the most cream that can be removed before the milk runs out of fat, of protein or of the
 // rest. For real cream, the fat runs out first.
-pub fn cream_held(batch: Batch) -> Amount {
+pub fn cream_held(batch: Batch) -> WeightUnits {
   claim every cream: Int {
     if cream >= 0 { (cream <= result) == milk_holds(batch, cream) }
   }
@@ -42,11 +42,14 @@ pub fn cream_held(batch: Batch) -> Amount {
   min(by_fat, min(by_protein, by_rest))
 }
 
+// A Weight, in thousandths.
+pub type WeightUnits = Int where it >= 0
+
 // A part of a weight, in millionths.
 type Share = Int where 0 <= it <= whole
 
 // Returns the most cream, up to the whole weight, that takes no more of one part than the milk has.
-fn cream_held_by_part(weight: Amount, in_milk: Share, in_cream: Share) -> Amount {
+fn cream_held_by_part(weight: WeightUnits, in_milk: Share, in_cream: Share) -> WeightUnits {
   claim every cream: Int {
     if cream >= 0 {
       (cream <= result) == (cream <= weight and cream * in_cream <= weight * in_milk)
@@ -62,7 +65,7 @@ fn rest(makeup: Makeup) -> Share { whole - makeup.fat.units - makeup.protein.uni
 
 // Returns the amounts that break no limit, or none if every amount breaks one.
 pub fn allowed_amounts(batch: Batch, method: Method) -> Span? {
-  claim every amount: Int { holds(result, amount) == is_allowed(batch, method, amount) }
+  claim every amount: i128 { holds(result, amount) == is_allowed(batch, method, amount) }
 
   available = match method {
     :remove_cream => cream_held(batch)

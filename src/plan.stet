@@ -14,13 +14,10 @@ pub data Plan {
 }
 
 pub type Refusal =
-  | over_limit(needed: Needed, broken: List<Limit>)
+  | over_limit(needed: Amount, broken: List<Limit>)
   | wrong_way      // The method takes the ratio further from the target.
   | out_of_reach   // It never gets there, however much is used.
   | between_steps  // A thousandth more or less jumps past the target, as it can in a tiny batch.
-
-// The amount that the target calls for, in thousandths. It may be far more than a Weight can hold.
-pub type Needed = i128 where 0 <= it <= 1 << 120
 
 pub fn decide(batch: Batch, method: Method) -> Outcome {
   // An offered plan is on target and within the limits, and it balances.
@@ -43,7 +40,7 @@ pub fn decide(batch: Batch, method: Method) -> Outcome {
 
   // A method is refused only if no amount would have worked.
   claim if result is :refused(_) {
-    every amount: Int { not is_workable(batch, method, amount) }
+    every amount: i128 { not is_workable(batch, method, amount) }
   }
 
   // A refusal over limits names all the limits that the needed amount breaks, and no others.
@@ -63,12 +60,12 @@ pub fn decide(batch: Batch, method: Method) -> Outcome {
   if workable_amounts(batch, method) is some(workable) {
     // With no ideal amount, the vat can still come within the tolerance. The least will do.
     nearest = if ideal is some(amount) {
-      Int(amount.clamp(workable.low, workable.high))
+      max(workable.low, min(amount, workable.high else amount))
     } else {
       workable.low
     }
 
-    weight = Thousandths.units(nearest)
+    weight = Thousandths.units(Int(nearest))
     return :offered(Plan {
       amount: weight,
       vat: vat_after(batch, method, weight),
@@ -89,7 +86,7 @@ spec fn is_workable(batch: Batch, method: Method, amount: Int) -> Bool {
 }
 
 fn workable_amounts(batch: Batch, method: Method) -> Span? {
-  claim every amount: Int { holds(result, amount) == is_workable(batch, method, amount) }
+  claim every amount: i128 { holds(result, amount) == is_workable(batch, method, amount) }
 
   target.amounts_on_target(batch, method, try limits.allowed_amounts(batch, method))
 }

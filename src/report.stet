@@ -3,7 +3,8 @@ import unicode
 import ./balance { Contents, Count, contents_of, whole }
 import ./batch { Batch, Method }
 import ./limits { Limit }
-import ./plan { Needed, Plan, Refusal }
+import ./plan { Plan, Refusal }
+import ./span { Amount }
 import ./target
 
 pub data Report { text: Text, is_workable: Bool }
@@ -90,7 +91,7 @@ fn refusal_text(batch: Batch, method: Method, refusal: Refusal) -> Text {
   "{words.title}: {reason}"
 }
 
-fn breach_text(batch: Batch, method: Method, needed: Needed, limit: Limit) -> Text {
+fn breach_text(batch: Batch, method: Method, needed: Amount, limit: Limit) -> Text {
   amount = "{weight_text(batch, needed)} of {wording(method).liquid}"
   over = limit_text(batch, limit)
   if limit != :vat_capacity { return "It would take {amount}, more than {over}." }

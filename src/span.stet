@@ -1,36 +1,37 @@
 // Every condition on an amount of cream or skim is linear in that amount, so the amounts that meet
 // them all are one unbroken range. This module narrows such a range, a condition at a time.
 
-// A weight in thousandths.
-pub type Amount = Int where it >= 0
+// A weight in thousandths. It may be far more than a Weight can hold.
+pub type Amount = i128 where 0 <= it <= largest
 
-// The amounts from `low` to `high`, including both.
-pub data Span { low: Amount, high: Amount } where low <= high
+const largest: i128 = 1 << 120
+
+// The amounts from `low` to `high`, including both. With no `high`, they go on forever.
+pub data Span { low: Amount, high: Amount? } where low <= (high else low)
 
 // Returns the part of the span where `base + slope * amount` isn't negative, or none if it has no
 // such part.
 pub fn Span.where_not_negative(self, base: i128, slope: Int) -> Span? {
-  require -largest_base <= base <= largest_base
+  require -largest <= base <= largest
 
-  claim every amount: Int {
+  claim every amount: i128 {
     holds(result, amount) == (holds(self, amount) and base + slope * amount >= 0)
   }
 
-  var low = i128(@low), high = i128(@high)
+  var low: i128 = @low, high: i128? = @high
   if slope > 0 {
     low = max(low, -base.floor_div(slope))
   } else if slope < 0 {
-    high = min(high, base.floor_div(-i128(slope)))
+    most = base.floor_div(-i128(slope))
+    high = min(high else most, most)
   } else if base < 0 {
     return none
   }
 
-  if low > high { return none }
-  Span { low: Int(low), high: Int(high) }
+  if low > (high else low) { return none }
+  Span { low, high }
 }
 
-const largest_base: i128 = 1 << 126
-
 pub spec fn holds(span: Span?, amount: Int) -> Bool {
-  span is some(range) and range.low <= amount <= range.high
+  span is some(range) and range.low <= amount and if range.high is some(high) { amount <= high }
 }

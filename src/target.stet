@@ -31,7 +31,7 @@ fn protein_surplus(makeup: Makeup, ratio: Int) -> Int {
 
 // Returns those of `amounts` that put the vat on target, or none if there aren't any.
 pub fn amounts_on_target(batch: Batch, method: Method, amounts: Span) -> Span? {
-  claim every amount: Int {
+  claim every amount: i128 {
     holds(result, amount) == (holds(amounts, amount) and is_on_target(batch, method, amount))
   }
 
