@@ -3,7 +3,7 @@ import ./balance { Contents, final_fat, final_protein, final_weight, vat_after, 
 import ./batch { Batch, Method, Thousandths, Weight }
 import ./limits { Limit, breaks, is_allowed }
 import ./span { Amount, Span, holds }
-import ./target { is_nearest, is_on_target }
+import ./target { is_best, is_never_on_target, is_on_target }
 
 pub type Outcome = offered(Plan) | refused(Refusal)
 
@@ -43,6 +43,11 @@ pub fn decide(batch: Batch, method: Method) -> Outcome {
     every amount: i128 { not is_workable(batch, method, amount) }
   }
 
+  // If the method would have worked without the limits, it's refused over them.
+  claim if result is :refused(reason) {
+    reason is :over_limit(_, _) or is_never_on_target(batch, method)
+  }
+
   // A refusal over limits names all the limits that the needed amount breaks, and no others.
   claim if result is :refused(:over_limit(needed, named)) {
     is_ideal(batch, method, needed)
@@ -51,34 +56,15 @@ pub fn decide(batch: Batch, method: Method) -> Outcome {
   }
 
   ideal = ideal_amount(batch, method)
-  broken = if ideal is some(amount) {
-    limits.broken_by(batch, method, amount)
-  } else {
-    List<Limit>()
-  }
+    else return :refused(if target.moves_away(batch, method) { :wrong_way } else { :out_of_reach })
 
-  if workable_amounts(batch, method) is some(workable) {
-    // With no ideal amount, the vat can still come within the tolerance. The least will do.
-    nearest = if ideal is some(amount) {
-      max(workable.low, min(amount, workable.high else amount))
-    } else {
-      workable.low
-    }
+  broken = limits.broken_by(batch, method, ideal)
+  workable = workable_amounts(batch, method) else return :refused(
+    if broken.is_empty() { :between_steps } else { :over_limit(ideal, broken) }
+  )
 
-    weight = Thousandths.units(Int(nearest))
-    return :offered(Plan {
-      amount: weight,
-      vat: vat_after(batch, method, weight),
-      held_back_by: broken,
-    })
-  }
-
-  :refused(match ideal {
-    some(needed) if not broken.is_empty() => :over_limit(needed, broken)
-    some(_) => :between_steps
-    none if target.moves_away(batch, method) => :wrong_way
-    none => :out_of_reach
-  })
+  amount = Thousandths.units(Int(workable.nearest_to(ideal)))
+  :offered(Plan { amount, vat: vat_after(batch, method, amount), held_back_by: broken })
 }
 
 spec fn is_workable(batch: Batch, method: Method, amount: Int) -> Bool {
@@ -92,16 +78,12 @@ fn workable_amounts(batch: Batch, method: Method) -> Span? {
 }
 
 spec fn is_ideal(batch: Batch, method: Method, amount: Int) -> Bool {
-  if is_on_target(batch, method, 0) {
-    amount == 0
-  } else {
-    amount >= 0 and is_nearest(batch, method, amount)
-  }
+  if is_on_target(batch, method, 0) { amount == 0 } else { is_best(batch, method, amount) }
 }
 
 // Returns the amount to use if there were no limits. Milk that's on target is best left alone.
-fn ideal_amount(batch: Batch, method: Method) -> i128? {
+fn ideal_amount(batch: Batch, method: Method) -> Amount? {
   claim if result is some(amount) { is_ideal(batch, method, amount) }
 
-  if target.is_milk_on_target(batch) { 0 } else { target.exact_amount(batch, method) }
+  if target.is_milk_on_target(batch) { 0 } else { target.best_amount(batch, method) }
 }

@@ -66,6 +66,28 @@ test "skim that has the target ratio can bring the vat within the tolerance" {
   }
 
   expect offer(near, :add_skim) == (1000, [])
+  expect offer(Batch { ..near, skim_on_hand: 1000 }, :add_skim) == (1000, [])
+
+  // No amount is exact, but it's still a limit that's in the way.
+  expect decide(Batch { ..near, skim_on_hand: 500 }, :add_skim)
+    == :refused(:over_limit(1_000_000, [:skim_on_hand]))
+  expect decide(Batch { ..near, vat_capacity: 1500 }, :add_skim)
+    == :refused(:over_limit(1_000_000, [:vat_capacity]))
+}
+
+test "a limit is named when only the step beyond the nearest is on target" {
+  // The exact amount is 0.495 g. With none, the ratio is 0.0051 low, and with 1 g, 0.0047 high.
+  tiny = Batch {
+    ..cheddar(),
+    milk_weight: 0.01,
+    milk: Makeup { fat: 10, protein: 9.949 },
+    skim: Makeup { fat: 10, protein: 11.03 },
+    target_ratio: 1,
+  }
+
+  expect offer(tiny, :add_skim) == (0.001, [])
+  expect decide(Batch { ..tiny, skim_on_hand: 0 }, :add_skim)
+    == :refused(:over_limit(1, [:skim_on_hand]))
 }
 
 // This model tries every amount of a small batch, in grams and whole percentages.

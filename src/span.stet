@@ -32,6 +32,9 @@ pub fn Span.where_not_negative(self, base: i128, slope: Int) -> Span? {
   Span { low, high }
 }
 
+// Returns the amount in the span that's nearest to `amount`.
+pub fn Span.nearest_to(self, amount: Amount) -> Amount { amount.clamp(@low, @high else largest) }
+
 pub spec fn holds(span: Span?, amount: Int) -> Bool {
   span is some(range) and range.low <= amount and if range.high is some(high) { amount <= high }
 }

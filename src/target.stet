@@ -1,7 +1,7 @@
 // Which amounts of cream or skim bring the vat to the target ratio.
 import ./balance { final_fat, final_protein }
 import ./batch { Batch, Makeup, Method, Ratio, max_ratio }
-import ./span { Span, holds }
+import ./span { Amount, Span, holds }
 
 // Targets are usually given to two places, so this is half of the last place.
 pub const tolerance: Ratio = 0.005
@@ -60,9 +60,85 @@ pub fn is_milk_on_target(batch: Batch) -> Bool {
   fat > 0 and protein_surplus(batch.milk, batch.target_ratio.units).abs() <= tolerance.units * fat
 }
 
+// Returns the amount to aim at, whatever the limits, or none if there's nothing to aim at.
+pub fn best_amount(batch: Batch, method: Method) -> Amount? {
+  claim if result is some(amount) { is_best(batch, method, amount) }
+  claim if result is none {
+    is_never_on_target(batch, method) and not has_exact_amount(batch, method)
+  }
+
+  on_target = amounts_on_target(batch, method, Span { low: 0, high: none })
+    else return exact_amount(batch, method)
+  best_of(batch, method, on_target)
+}
+
+// Returns the one of `amounts` that's nearest to the exact amount.
+pub fn best_of(batch: Batch, method: Method, amounts: Span) -> Amount {
+  claim holds(amounts, result)
+  claim every other: i128 {
+    if holds(amounts, other) { is_as_good(batch, method, result, other) }
+  }
+
+  // With no exact amount, the vat can still come within the tolerance. The least will do.
+  exact = exact_amount(batch, method) else return amounts.low
+  nearest = amounts.nearest_to(exact)
+  prove every other: i128 {
+    if holds(amounts, other) { is_as_good(batch, method, nearest, other) }
+  } by {
+    miss_grows(batch, method, exact, nearest, other)
+  }
+
+  nearest
+}
+
+// The miss grows on each side of the exact amount.
+proof fn miss_grows(batch: Batch, method: Method, exact: Int, near: Int, far: Int) {
+  require is_nearest(batch, method, exact), exact <= near <= far or far <= near <= exact
+
+  claim abs(miss(batch, method, near)) <= abs(miss(batch, method, far))
+
+  step = miss_step(batch, method)
+  prove miss(batch, method, near) == miss(batch, method, exact) + (near - exact) * step
+  prove miss(batch, method, far) == miss(batch, method, near) + (far - near) * step
+}
+
+// The best amount is on target, and as good as any other that is. If they all miss, because the
+// steps are too coarse, it's the exact amount, rounded.
+pub spec fn is_best(batch: Batch, method: Method, amount: Int) -> Bool {
+  if amount < 0 { return false }
+  if is_on_target(batch, method, amount) {
+    every other: i128 {
+      if other >= 0 and is_on_target(batch, method, other) {
+        is_as_good(batch, method, amount, other)
+      }
+    }
+  } else {
+    is_never_on_target(batch, method)
+      and has_exact_amount(batch, method)
+      and is_nearest(batch, method, amount)
+  }
+}
+
+// Of two amounts, the better is the nearer to the exact amount, or the smaller if there's none. The
+// miss is in proportion to that distance.
+pub spec fn is_as_good(batch: Batch, method: Method, amount: Int, other: Int) -> Bool {
+  if has_exact_amount(batch, method) {
+    abs(miss(batch, method, amount)) <= abs(miss(batch, method, other))
+  } else {
+    amount <= other
+  }
+}
+
+// No whole number of thousandths puts the vat on target, even without the limits.
+pub spec fn is_never_on_target(batch: Batch, method: Method) -> Bool {
+  every amount: i128 {
+    if amount >= 0 { not is_on_target(batch, method, amount) }
+  }
+}
+
 // Returns the amount that gives the target exactly, to the nearest thousandth and whatever the
 // limits. Returns none if the balance has no answer, a negative one or one that leaves no fat.
-pub fn exact_amount(batch: Batch, method: Method) -> i128? {
+fn exact_amount(batch: Batch, method: Method) -> Amount? {
   claim (result is not none) == has_exact_amount(batch, method)
   claim if result is some(amount) { amount >= 0 and is_nearest(batch, method, amount) }
 
