@@ -3,7 +3,7 @@ import ./balance { Contents, final_fat, final_protein, final_weight, vat_after, 
 import ./batch { Batch, Method, Thousandths, Weight }
 import ./limits { Limit, breaks, is_allowed }
 import ./span { Amount, Span, holds }
-import ./target { is_best, is_never_on_target, is_on_target }
+import ./target { is_as_good, is_best, is_never_on_target, is_on_target }
 
 pub type Outcome = offered(Plan) | refused(Refusal)
 
@@ -38,6 +38,16 @@ pub fn decide(batch: Batch, method: Method) -> Outcome {
       and plan.vat.fat + plan.vat.protein <= plan.vat.weight * whole
   }
 
+  // The milk is left alone just when it's on target and fits in the vat.
+  claim (result is :offered(plan) and plan.amount == 0) == needs_nothing(batch)
+
+  // Any other plan has the workable amount that's nearest to the exact one.
+  claim if result is :offered(plan) and plan.amount > 0 {
+    every other: i128 {
+      if is_workable(batch, method, other) { is_as_good(batch, method, plan.amount.units, other) }
+    }
+  }
+
   // A method is refused only if no amount would have worked.
   claim if result is :refused(_) {
     every amount: i128 { not is_workable(batch, method, amount) }
@@ -55,16 +65,33 @@ pub fn decide(batch: Batch, method: Method) -> Outcome {
       and every limit: Limit { named.has(limit) == breaks(batch, method, needed, limit) }
   }
 
-  ideal = ideal_amount(batch, method)
-    else return :refused(if target.moves_away(batch, method) { :wrong_way } else { :out_of_reach })
+  workable = workable_amounts(batch, method) else return :refused(refusal(batch, method))
+  if workable.low == 0 {
+    return :offered(Plan { amount: 0, vat: vat_after(batch, method, 0), held_back_by: [] })
+  }
 
-  broken = limits.broken_by(batch, method, ideal)
-  workable = workable_amounts(batch, method) else return :refused(
-    if broken.is_empty() { :between_steps } else { :over_limit(ideal, broken) }
-  )
+  amount = Thousandths.units(Int(target.best_of(batch, method, workable)))
+  best = target.best_amount(batch, method) else never
+  :offered(Plan {
+    amount,
+    vat: vat_after(batch, method, amount),
+    held_back_by: limits.broken_by(batch, method, best),
+  })
+}
 
-  amount = Thousandths.units(Int(workable.nearest_to(ideal)))
-  :offered(Plan { amount, vat: vat_after(batch, method, amount), held_back_by: broken })
+// Says why no amount is workable.
+fn refusal(batch: Batch, method: Method) -> Refusal {
+  needed = ideal_amount(batch, method) else {
+    return if target.moves_away(batch, method) { :wrong_way } else { :out_of_reach }
+  }
+
+  broken = limits.broken_by(batch, method, needed)
+  if broken.is_empty() { :between_steps } else { :over_limit(needed, broken) }
+}
+
+// The milk is on target as it is, and fits in the vat.
+pub spec fn needs_nothing(batch: Batch) -> Bool {
+  is_on_target(batch, :add_skim, 0) and batch.milk_weight <= batch.vat_capacity
 }
 
 spec fn is_workable(batch: Batch, method: Method, amount: Int) -> Bool {

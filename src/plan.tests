@@ -43,6 +43,16 @@ test "milk that's on target but doesn't fit is refused" {
   expect decide(overfull, each(Method.all)) == :refused(:over_limit(0, [:vat_capacity]))
 }
 
+test "milk that's on target but has to lose some cream aims at the target itself" {
+  // The milk is 0.11 kg short of protein, and each kg of cream makes up 0.318 kg.
+  overfull = Batch { ..cheddar(), target_ratio: 0.845, vat_capacity: 999.9 }
+  expect offer(overfull, :remove_cream) == (0.346, [])
+  expect offer(Batch { ..overfull, vat_capacity: 999.5 }, :remove_cream) == (0.5, [:vat_capacity])
+
+  // Any cream at all takes the ratio away from this target.
+  expect offer(Batch { ..overfull, target_ratio: 0.842 }, :remove_cream) == (0.1, [:vat_capacity])
+}
+
 test "a target that can't be reached says why" {
   expect decide(Batch { ..cheddar(), target_ratio: 0.7 }, each(Method.all)) == :refused(:wrong_way)
   expect decide(Batch { ..cheddar(), target_ratio: 70 }, :add_skim) == :refused(:out_of_reach)
