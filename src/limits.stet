@@ -21,6 +21,16 @@ pub spec fn is_allowed(batch: Batch, method: Method, amount: Int) -> Bool {
     and not breaks(batch, method, amount, :vat_capacity)
 }
 
+// Says whether a thousandth more or less than `amount` breaks the limit.
+pub spec fn is_reached(batch: Batch, method: Method, amount: Int, limit: Limit) -> Bool {
+  breaks(batch, method, amount + 1, limit) or breaks(batch, method, amount - 1, limit)
+}
+
+// Says whether `named` has all the limits that `amount` breaks, and no others.
+pub spec fn lists_broken(batch: Batch, method: Method, amount: Int, named: [Limit]) -> Bool {
+  every limit: Limit { named.has(limit) == breaks(batch, method, amount, limit) }
+}
+
 // The milk holds this much cream if what's left has no less than none of anything.
 spec fn milk_holds(batch: Batch, cream: Int) -> Bool {
   fat = final_fat(batch, :remove_cream, cream)
@@ -80,7 +90,7 @@ pub fn allowed_amounts(batch: Batch, method: Method) -> Span? {
 pub fn broken_by(batch: Batch, method: Method, amount: i128) -> List<Limit> {
   require amount >= 0
 
-  claim every limit: Limit { result.has(limit) == breaks(batch, method, amount, limit) }
+  claim lists_broken(batch, method, amount, result)
 
   room = batch.vat_capacity.units - batch.milk_weight.units
   var broken = List<Limit>()

@@ -1,7 +1,7 @@
 // Decides, for each method, what to offer or why to refuse.
 import ./balance { Contents, final_fat, final_protein, final_weight, vat_after, whole }
 import ./batch { Batch, Method, Thousandths, Weight }
-import ./limits { Limit, breaks, is_allowed }
+import ./limits { Limit, is_allowed, is_reached, lists_broken }
 import ./span { Amount, Span, holds }
 import ./target { is_as_good, is_best, is_never_on_target, is_on_target }
 
@@ -10,7 +10,7 @@ pub type Outcome = offered(Plan) | refused(Refusal)
 pub data Plan {
   amount: Weight,
   vat: Contents,
-  held_back_by: List<Limit>,  // the limits that kept `amount` from being the ideal one
+  held_back_by: List<Limit>,  // the limits that kept `amount` from being the best one
 }
 
 pub type Refusal =
@@ -48,6 +48,28 @@ pub fn decide(batch: Batch, method: Method) -> Outcome {
     }
   }
 
+  // A plan is held back by just the limits that the best amount breaks.
+  claim if result is :offered(plan) {
+    if plan.amount == 0 {
+      plan.held_back_by.is_empty()
+    } else {
+      target.best_amount(batch, method) is some(best)
+        and lists_broken(batch, method, best, plan.held_back_by)
+    }
+  }
+
+  // If a plan names no limit, then lifting them all wouldn't give a better one.
+  claim if result is :offered(plan) and plan.amount > 0 and plan.held_back_by.is_empty() {
+    is_best(batch, method, plan.amount.units)
+  }
+
+  // If it names some, then it stops right at one of them.
+  claim if result is :offered(plan) and not plan.held_back_by.is_empty() {
+    any limit: Limit {
+      plan.held_back_by.has(limit) and is_reached(batch, method, plan.amount.units, limit)
+    }
+  }
+
   // A method is refused only if no amount would have worked.
   claim if result is :refused(_) {
     every amount: i128 { not is_workable(batch, method, amount) }
@@ -62,7 +84,7 @@ pub fn decide(batch: Batch, method: Method) -> Outcome {
   claim if result is :refused(:over_limit(needed, named)) {
     is_ideal(batch, method, needed)
       and named.size > 0
-      and every limit: Limit { named.has(limit) == breaks(batch, method, needed, limit) }
+      and lists_broken(batch, method, needed, named)
   }
 
   workable = workable_amounts(batch, method) else return :refused(refusal(batch, method))

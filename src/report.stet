@@ -59,8 +59,11 @@ fn plan_text(batch: Batch, method: Method, offer: Plan) -> Text {
   words = wording(method)
   var text =
     "{words.title}: {words.verb} {weight_text(batch, offer.amount.units)} of {words.liquid}.\n"
-  for limit in offer.held_back_by {
-    text.add("  This is as close as you can get with {limit_text(batch, limit)}.\n")
+
+  // This is one sentence, since it would be false of the looser of two limits by itself.
+  if not offer.held_back_by.is_empty() {
+    in_the_way = offer.held_back_by.map(limit => limit_text(batch, limit)).join(" and ")
+    text.add("  This is as close as you can get with {in_the_way}.\n")
   }
 
   milk = contents_of(batch.milk_weight, batch.milk)

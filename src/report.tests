@@ -54,6 +54,13 @@ test "the other outcomes are explained" {
   expect body(Batch { ..cheddar(), skim: Makeup { fat: 0, protein: 3.4 } }).contains("(no fat)")
 }
 
+test "two limits that hold a plan back are named together" {
+  expect body(Batch { ..cheddar(), skim_on_hand: 120, vat_capacity: 1121 }).contains(
+    "add 120.000 kg of skim.\n  This is as close as you can get with the skim on hand (120.000 kg)"
+      + " and the vat's capacity (1121.000 kg).\n"
+  )
+}
+
 // Returns the weight, fat and protein of each row that has this label.
 fn printed(text: Str, label: Str) -> List<List<Int>> {
   text.lines().filter(line => line.starts_with("  {label} ")).map(line => {
