@@ -3,7 +3,10 @@ import ./balance { Contents, final_fat, final_protein, final_weight, vat_after, 
 import ./batch { Batch, Method, Thousandths, Weight }
 import ./limits { Limit, is_allowed, is_reached, lists_broken }
 import ./span { Amount, Span, holds }
-import ./target { is_as_good, is_best, is_never_on_target, is_on_target }
+import ./target {
+  has_exact_amount, is_fraction_on_target, is_further_off, is_nearest, is_as_good, is_best,
+  is_never_on_target, is_on_target,
+}
 
 pub type Outcome = offered(Plan) | refused(Refusal)
 
@@ -80,12 +83,8 @@ pub fn decide(batch: Batch, method: Method) -> Outcome {
     reason is :over_limit(_, _) or is_never_on_target(batch, method)
   }
 
-  // A refusal over limits names all the limits that the needed amount breaks, and no others.
-  claim if result is :refused(:over_limit(needed, named)) {
-    is_ideal(batch, method, needed)
-      and named.size > 0
-      and lists_broken(batch, method, needed, named)
-  }
+  // The reason that a refusal gives is true.
+  claim if result is :refused(reason) { is_true_reason(batch, method, reason) }
 
   workable = workable_amounts(batch, method) else return :refused(refusal(batch, method))
   if workable.low == 0 {
@@ -103,12 +102,66 @@ pub fn decide(batch: Batch, method: Method) -> Outcome {
 
 // Says why no amount is workable.
 fn refusal(batch: Batch, method: Method) -> Refusal {
-  needed = ideal_amount(batch, method) else {
-    return if target.moves_away(batch, method) { :wrong_way } else { :out_of_reach }
+  proved require every amount: i128 { not is_workable(batch, method, amount) }
+
+  claim result is :over_limit(_, _) or is_never_on_target(batch, method)
+  claim is_true_reason(batch, method, result)
+
+  if ideal_amount(batch, method) is some(needed) {
+    broken = limits.broken_by(batch, method, needed)
+    return if broken.is_empty() { :between_steps } else { :over_limit(needed, broken) }
   }
 
-  broken = limits.broken_by(batch, method, needed)
-  if broken.is_empty() { :between_steps } else { :over_limit(needed, broken) }
+  prove every parts: i128 {
+    every per: i128 {
+      if parts >= 0 and per > 0 { not is_fraction_on_target(batch, method, parts, per) }
+    }
+  } by {
+    target.fractions_add_nothing(batch, method, parts, per)
+  }
+
+  prove every amount: i128 {
+    if amount > 0 and final_fat(batch, method, amount) > 0 {
+      is_further_off(batch, method, amount) == target.moves_away(batch, method)
+    }
+  } by {
+    target.keeps_direction(batch, method, amount)
+  }
+
+  if target.moves_away(batch, method) { :wrong_way } else { :out_of_reach }
+}
+
+// What each reason tells the cheesemaker.
+spec fn is_true_reason(batch: Batch, method: Method, reason: Refusal) -> Bool {
+  match reason {
+    // It names all the limits that the needed amount breaks, and no others.
+    :over_limit(needed, named) => is_ideal(batch, method, needed)
+      and named.size > 0
+      and lists_broken(batch, method, needed, named)
+    :wrong_way => is_hopeless(batch, method) and batch.milk.fat > 0 and every amount: i128 {
+      if amount > 0 and final_fat(batch, method, amount) > 0 {
+        is_further_off(batch, method, amount)
+      }
+    }
+    :out_of_reach => is_hopeless(batch, method) and every amount: i128 {
+      if amount > 0 and final_fat(batch, method, amount) > 0 {
+        not is_further_off(batch, method, amount)
+      }
+    }
+    // The exact amount breaks no limit once it's rounded, but then it's off target.
+    :between_steps => has_exact_amount(batch, method) and any amount: i128 {
+      is_nearest(batch, method, amount) and is_allowed(batch, method, amount)
+    }
+  }
+}
+
+// No amount is on target, however finely it's weighed and whatever the limits.
+spec fn is_hopeless(batch: Batch, method: Method) -> Bool {
+  every parts: i128 {
+    every per: i128 {
+      if parts >= 0 and per > 0 { not is_fraction_on_target(batch, method, parts, per) }
+    }
+  }
 }
 
 // The milk is on target as it is, and fits in the vat.
@@ -133,6 +186,9 @@ spec fn is_ideal(batch: Batch, method: Method, amount: Int) -> Bool {
 // Returns the amount to use if there were no limits. Milk that's on target is best left alone.
 fn ideal_amount(batch: Batch, method: Method) -> Amount? {
   claim if result is some(amount) { is_ideal(batch, method, amount) }
+  claim if result is none {
+    is_never_on_target(batch, method) and not has_exact_amount(batch, method)
+  }
 
   if target.is_milk_on_target(batch) { 0 } else { target.best_amount(batch, method) }
 }

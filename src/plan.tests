@@ -64,6 +64,11 @@ test "a target below even the cream's ratio isn't blamed on a limit" {
   expect decide(Batch { ..cheddar(), target_ratio: 0.01 }, :remove_cream) == :refused(:wrong_way)
 }
 
+test "milk with no fat has no ratio to move the wrong way" {
+  fat_free = Batch { ..cheddar(), milk: Makeup { fat: 0, protein: 3.2 } }
+  expect decide(fat_free, each(Method.all)) == :refused(:out_of_reach)
+}
+
 test "skim that has the target ratio can bring the vat within the tolerance" {
   // 1000 kg of skim gives 59.7 kg of protein to 60 kg of fat.
   near = Batch {

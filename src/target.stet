@@ -1,4 +1,6 @@
 // Which amounts of cream or skim bring the vat to the target ratio.
+part proofs/target
+
 import ./balance { final_fat, final_protein }
 import ./batch { Batch, Makeup, Method, Ratio, max_ratio }
 import ./span { Amount, Span, holds }
@@ -13,6 +15,13 @@ pub const one = 10_000
 pub spec fn is_on_target(batch: Batch, method: Method, amount: Int) -> Bool {
   fat = final_fat(batch, method, amount)
   fat > 0 and -50 * fat <= miss(batch, method, amount) <= 50 * fat
+}
+
+// The same, for an amount of `parts / per` thousandths.
+pub spec fn is_fraction_on_target(batch: Batch, method: Method, parts: Int, per: Int) -> Bool {
+  fat = per * final_fat(batch, method, 0) + parts * fat_step(batch, method)
+  off_by = per * miss(batch, method, 0) + parts * miss_step(batch, method)
+  fat > 0 and -50 * fat <= off_by <= 50 * fat
 }
 
 // This is protein / fat - target, multiplied by the fat so as to stay whole.
@@ -91,17 +100,6 @@ pub fn best_of(batch: Batch, method: Method, amounts: Span) -> Amount {
   nearest
 }
 
-// The miss grows on each side of the exact amount.
-proof fn miss_grows(batch: Batch, method: Method, exact: Int, near: Int, far: Int) {
-  require is_nearest(batch, method, exact), exact <= near <= far or far <= near <= exact
-
-  claim abs(miss(batch, method, near)) <= abs(miss(batch, method, far))
-
-  step = miss_step(batch, method)
-  prove miss(batch, method, near) == miss(batch, method, exact) + (near - exact) * step
-  prove miss(batch, method, far) == miss(batch, method, near) + (far - near) * step
-}
-
 // The best amount is on target, and as good as any other that is. If they all miss, because the
 // steps are too coarse, it's the exact amount, rounded.
 pub spec fn is_best(batch: Batch, method: Method, amount: Int) -> Bool {
@@ -174,6 +172,10 @@ spec fn miss_step(batch: Batch, method: Method) -> Int {
   miss(batch, method, 1) - miss(batch, method, 0)
 }
 
+spec fn fat_step(batch: Batch, method: Method) -> Int {
+  final_fat(batch, method, 1) - final_fat(batch, method, 0)
+}
+
 // How much the first thousandth raises the ratio, multiplied by the fat before and after it.
 spec fn drift(batch: Batch, method: Method) -> Int {
   miss(batch, method, 1) * final_fat(batch, method, 0)
@@ -197,7 +199,24 @@ fn pull(batch: Batch, method: Method) -> Int {
   method.sign * difference.sign()
 }
 
-// Says whether the method takes the ratio further from the target.
+// Says whether the method takes the ratio further from the target. Milk with no fat has no ratio to
+// move.
 pub fn moves_away(batch: Batch, method: Method) -> Bool {
-  pull(batch, method) * protein_surplus(batch.milk, batch.target_ratio.units).sign() > 0
+  claim result == starts_away(batch, method)
+
+  batch.milk.fat > 0
+    and pull(batch, method) * protein_surplus(batch.milk, batch.target_ratio.units).sign() > 0
+}
+
+// The milk's ratio is too high and the method raises it, or too low and the method lowers it.
+spec fn starts_away(batch: Batch, method: Method) -> Bool {
+  at_first = miss(batch, method, 0)
+  rise = drift(batch, method)
+  final_fat(batch, method, 0) > 0 and ((at_first > 0 and rise > 0) or (at_first < 0 and rise < 0))
+}
+
+// Says whether `amount` leaves the ratio further from the target than the milk's is.
+pub spec fn is_further_off(batch: Batch, method: Method, amount: Int) -> Bool {
+  abs(miss(batch, method, amount)) * final_fat(batch, method, 0)
+    > abs(miss(batch, method, 0)) * final_fat(batch, method, amount)
 }
