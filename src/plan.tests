@@ -1,5 +1,6 @@
+import random
 import ./batch { Makeup, TenThousandths }
-import ./samples { cheddar }
+import ./samples { cheddar, every_kind, kinds }
 
 fn offer(batch: Batch, method: Method) -> (Weight, List<Limit>)? {
   :offered(plan) = decide(batch, method) else return none
@@ -115,40 +116,159 @@ fn Liquid.makeup(self) -> Makeup {
   Makeup { fat: TenThousandths(@fat), protein: TenThousandths(@protein) }
 }
 
-test "matches a search of every amount" (
+data Model {
   milk: Liquid,
-  other: Liquid,
+  other: Liquid,  // the cream or the skim
   method: Method,
   weight: Grams,
   on_hand: Grams,
   capacity: Grams,
   ratio: Hundredths,
-) {
-  is_skim = method == :add_skim
-  works = List.filled_by(601, amount => amount).filter(amount => {
-    change = if is_skim { amount } else { -amount }
-    fat = weight * milk.fat + change * other.fat
-    protein = weight * milk.protein + change * other.protein
-    is_real = fat > 0 and protein >= 0 and fat + protein <= 100 * (weight + change)
-    is_real
-      and change <= on_hand
-      and weight + change <= capacity
-      and (2 * ratio - 1) * fat <= 200 * protein <= (2 * ratio + 1) * fat
-  })
+}
 
+fn Model.batch(self) -> Batch {
   unused = Makeup { fat: 1, protein: 1 }
-  batch = Batch {
-    milk_weight: Thousandths.units(weight),
-    milk: milk.makeup(),
-    cream: if is_skim { unused } else { other.makeup() },
-    skim: if is_skim { other.makeup() } else { unused },
-    skim_on_hand: Thousandths.units(on_hand),
-    vat_capacity: Thousandths.units(capacity),
-    target_ratio: TenThousandths.units(ratio * 100),
+  Batch {
+    milk_weight: Thousandths.units(@weight),
+    milk: @milk.makeup(),
+    cream: if @method == :add_skim { unused } else { @other.makeup() },
+    skim: if @method == :add_skim { @other.makeup() } else { unused },
+    skim_on_hand: Thousandths.units(@on_hand),
+    vat_capacity: Thousandths.units(@capacity),
+    target_ratio: TenThousandths.units(@ratio * 100),
+  }
+}
+
+fn Model.change(self, amount: Int) -> Int {
+  if @method == :add_skim { amount } else { -amount }
+}
+
+fn Model.fat(self, amount: Int) -> Int { @weight * @milk.fat + @change(amount) * @other.fat }
+
+fn Model.protein(self, amount: Int) -> Int {
+  @weight * @milk.protein + @change(amount) * @other.protein
+}
+
+fn Model.hits(self, amount: Int) -> Bool {
+  fat = @fat(amount)
+  fat > 0 and (2 * @ratio - 1) * fat <= 200 * @protein(amount) <= (2 * @ratio + 1) * fat
+}
+
+fn Model.broken(self, amount: Int) -> List<Limit> {
+  (fat, protein, weight) = (@fat(amount), @protein(amount), @weight + @change(amount))
+  Limit.all.filter(limit => match limit {
+    :cream_in_milk => fat < 0 or protein < 0 or fat + protein > 100 * weight
+    :skim_on_hand => @change(amount) > @on_hand
+    :vat_capacity => weight > @capacity
+  })
+}
+
+// Returns how far the ratio is from the target. These numbers are small enough for a float to tell
+// any two apart, and to find a tie.
+fn Model.gap(self, amount: F64) -> F64 {
+  fat = F64(@fat(0)) + amount * F64(@fat(1) - @fat(0))
+  protein = F64(@protein(0)) + amount * F64(@protein(1) - @protein(0))
+  (protein / fat - F64(@ratio) / 100.0).abs()
+}
+
+// Returns the amount, which needn't be whole, that gives the target itself.
+fn Model.exact(self) -> F64? {
+  lacking = @ratio * @fat(0) - 100 * @protein(0)
+  gained = lacking - (@ratio * @fat(1) - 100 * @protein(1))
+  has_fat = (@fat(0) * gained + (@fat(1) - @fat(0)) * lacking) * gained > 0
+  if has_fat and lacking * gained >= 0 { F64(lacking) / F64(gained) } else { none }
+}
+
+// Picks the nearest to the exact amount, and the even one in a tie, or else the least.
+fn Model.pick(self, amounts: [Int]) -> Int? {
+  aim = @exact() else 0.0
+  amounts.min_by(amount => ((F64(amount) - aim).abs(), amount % 2))
+}
+
+// Returns the amount to aim at if there were no limits.
+fn Model.best(self) -> Int? {
+  if @exact() is some(exact) {
+    below = exact.floor().to_int() else panic("the batch is small")
+    around = [below, below + 1]
+    return @pick(around.filter(amount => @hits(amount))) else @pick(around)
   }
 
-  match decide(batch, method) {
-    :offered(plan) => expect works.has(plan.amount.units)
-    :refused(_) => expect works.is_empty()
+  if @hits(0) { return 0 }
+
+  // The ratio can only creep toward the target, so bisect for where it first comes close enough.
+  var too_little = 0, enough = 1_000_000_000
+  if not @hits(enough) { return none }
+  while enough - too_little > 1 {
+    middle = (too_little + enough) / 2
+    if @hits(middle) { enough = middle } else { too_little = middle }
   }
+
+  enough
+}
+
+fn Model.outcome(self) -> Outcome {
+  works = List
+    .filled_by(601, amount => amount)
+    .filter(amount => @hits(amount) and @broken(amount).is_empty())
+  if works.has(0) { return @plan(0, []) }
+  if @pick(works) is some(amount) {
+    return @plan(amount, @broken(@best() else panic("some amount is on target")))
+  }
+
+  needed = (if @hits(0) { 0 } else { @best() }) else {
+    // A 64th of a gram is too little to take all of the fat.
+    is_worse = @milk.fat > 0 and @gap(1.0 / 64.0) > @gap(0.0)
+    return :refused(if is_worse { :wrong_way } else { :out_of_reach })
+  }
+
+  broken = @broken(needed)
+  :refused(if broken.is_empty() { :between_steps } else { :over_limit(needed, broken) })
+}
+
+fn Model.plan(self, amount: Int, held_back_by: List<Limit>) -> Outcome {
+  vat = Contents {
+    weight: @weight + @change(amount),
+    fat: @fat(amount) * 10_000,
+    protein: @protein(amount) * 10_000,
+  }
+
+  :offered(Plan { amount: Thousandths.units(amount), vat, held_back_by })
+}
+
+test "matches a search of every amount" (model: Model) {
+  expect decide(model.batch(), model.method) == model.outcome()
+}
+
+// Generated batches seldom have a target near the milk's ratio or the other liquid's, where the
+// rare outcomes are. These do.
+fn draw_model(edit rng: random.Rng) -> Model {
+  milk = Liquid { fat: rng.below(13), protein: rng.below(13) }
+  richest = if rng.chance(0.25) { 2 } else { 50 }
+  other = Liquid { fat: rng.below(richest + 1), protein: rng.below(richest + 1) }
+  near = if rng.chance(0.5) { milk } else { other }
+  spread = [1, 10, 100][rng.below(3)]
+  ratio = 100 * near.protein / max(near.fat, 1) + rng.below(2 * spread + 1) - spread
+  weight = 1 + rng.below(600)
+  room = if rng.chance(0.5) { rng.below(7) - 3 } else { rng.below(600) }
+  Model {
+    milk,
+    other,
+    method: Method.all[rng.below(2)],
+    weight,
+    on_hand: 1 + rng.below(if rng.chance(0.5) { 20 } else { 600 }),
+    capacity: (weight + room).clamp(1, 600),
+    ratio: ratio.clamp(1, 300),
+  }
+}
+
+test "matches that search on every kind of outcome" {
+  var rng = random.new(1), seen = Set<Text>()
+  for _ in 0..20_000 {
+    model = draw_model(edit rng)
+    outcome = decide(model.batch(), model.method)
+    expect (model, outcome) == (model, model.outcome())  // A failure then shows the batch.
+    seen.extend(kinds(outcome))
+  }
+
+  expect seen.keys().sorted() == every_kind.sorted()
 }

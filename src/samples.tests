@@ -1,4 +1,5 @@
 import ./batch { Batch, Makeup }
+import ./plan { Outcome }
 
 // Whole milk with a ratio of 0.8421, which either method can bring to the target.
 pub fn cheddar() -> Batch {
@@ -26,3 +27,28 @@ pub fn cheddar_file_with(changes: [(Str, Str)]) -> Text {
     })
     .join("")
 }
+
+// Sorts an outcome into kinds, so that a test can show that its drawn batches reach them all.
+pub fn kinds(outcome: Outcome) -> List<Text> {
+  match outcome {
+    :offered(offer) if offer.amount == 0 => ["left alone"]
+    :offered(offer) if offer.held_back_by.is_empty() => ["offered"]
+    :offered(offer) => offer.held_back_by.map(limit => "held back by {limit}")
+    :refused(:over_limit(_, broken)) => broken.map(limit => "over {limit}")
+    :refused(reason) => ["{reason}"]
+  }
+}
+
+pub const every_kind: List<Text> = [
+  "left alone",
+  "offered",
+  "held back by cream_in_milk",
+  "held back by skim_on_hand",
+  "held back by vat_capacity",
+  "over cream_in_milk",
+  "over skim_on_hand",
+  "over vat_capacity",
+  "wrong_way",
+  "out_of_reach",
+  "between_steps",
+]
