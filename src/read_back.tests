@@ -1,0 +1,197 @@
+// These tests read a report as the cheesemaker would, and hold each word and number in it to what
+// was decided. They share none of the report's code.
+import random
+import ./batch { Batch, Makeup, Method, TenThousandths, Thousandths, Unit }
+import ./limits { Limit }
+import ./plan { Plan, Refusal, decide }
+import ./report
+import ./samples { every_kind, kinds }
+
+// The lines that are left to read, with single spaces between their words.
+type Reader { lines: List<Text> }
+
+fn Reader.new(text: Str) -> Reader {
+  Reader { lines: text.lines().map(line => line.words().list().join(" ")) }
+}
+
+fn Reader.next(edit self) -> Text {
+  if @lines.is_empty() { "(the end)" } else { @lines.remove(0) }
+}
+
+// A row's weight in thousandths, and its fat and protein in millionths of those.
+data Row { weight: i128, fat: i128, protein: i128 }
+
+fn row_of(weight: Thousandths, makeup: Makeup) -> Row {
+  units = i128(weight.units)
+  Row { weight: units, fat: units * makeup.fat.units, protein: units * makeup.protein.units }
+}
+
+// Rounds half up.
+fn divide(top: i128, bottom: i128) -> i128 { (2 * top + bottom) / (2 * bottom) }
+
+fn decimal(units: i128, places: Int) -> Text {
+  scale = 10.pow(places)
+  "{units / scale}.{Int(units % scale).zero_pad(places)}"
+}
+
+fn weighed(batch: Batch, units: i128) -> Text { "{decimal(units, 3)} {batch.unit}" }
+
+fn Row.weights(self) -> List<i128> {
+  [@weight, divide(@fat, 1_000_000), divide(@protein, 1_000_000)]
+}
+
+fn Row.ratio(self) -> Text {
+  if @fat == 0 { "(no fat)" } else { decimal(divide(@protein * 10_000, @fat), 4) }
+}
+
+fn Row.cells(self, weights: [i128]) -> Text {
+  percentages = [@fat, @protein].map(part => decimal(divide(part, @weight), 4))
+  (weights.map(weight => decimal(weight, 3)) + percentages + [@ratio()]).join(" ")
+}
+
+fn heading(unit: Unit) -> Text {
+  "Weight {unit} Fat {unit} Protein {unit} Fat % Protein % Protein/fat"
+}
+
+fn named(batch: Batch, limit: Limit) -> Text {
+  match limit {
+    :cream_in_milk => "the cream that the milk holds ({weighed(batch, limits.cream_held(batch))})"
+    :skim_on_hand => "the skim on hand ({batch.skim_on_hand} {batch.unit})"
+    :vat_capacity => "the vat's capacity ({batch.vat_capacity} {batch.unit})"
+  }
+}
+
+fn Reader.expect_plan(edit self, batch: Batch, method: Method, offer: Plan) {
+  amount = "{offer.amount} {batch.unit}"
+  (title, label, makeup) = match method {
+    :remove_cream => ("Removing cream: remove {amount} of cream.", "- Cream", batch.cream)
+    :add_skim => ("Adding skim: add {amount} of skim.", "+ Skim", batch.skim)
+  }
+
+  expect @next() == title
+  if not offer.held_back_by.is_empty() {
+    names = offer.held_back_by.map(limit => named(batch, limit))
+    expect @next() == "This is as close as you can get with {names.join(" and ")}."
+  }
+
+  milk = row_of(batch.milk_weight, batch.milk)
+  moved = row_of(offer.amount, makeup)
+  vat = Row { weight: offer.vat.weight, fat: offer.vat.fat, protein: offer.vat.protein }
+
+  // The middle row makes each column add up, and is within a thousandth of its own rounded weights.
+  sign = if method == :add_skim { 1 } else { -1 }
+  middle = List.filled_by(3, column => (vat.weights()[column] - milk.weights()[column]) * sign)
+  for column, weight in moved.weights() { expect (middle[column] - weight).abs() <= 1 }
+
+  expect @next() == heading(batch.unit)
+  expect @next() == "Milk {milk.cells(milk.weights())}"
+  expect @next() == "{label} {moved.cells(middle)}"
+  expect @next() == "= Vat {vat.cells(vat.weights())}"
+}
+
+fn Reader.expect_refusal(edit self, batch: Batch, method: Method, refusal: Refusal) {
+  (title, liquid, sign) = match method {
+    :remove_cream => ("Removing cream", "cream", -1)
+    :add_skim => ("Adding skim", "skim", 1)
+  }
+
+  verdict = if refusal is :over_limit(_, _) { "refused" } else { "not possible" }
+  expect @next() == "{title}: {verdict}."
+  match refusal {
+    :wrong_way => expect @next() == "It would move the ratio away from the target."
+    :out_of_reach => expect @next() == "No amount of this {liquid} gives the target ratio."
+    :between_steps =>
+      expect @next() == "Steps of 0.001 {batch.unit} are too coarse to land on the target."
+    :over_limit(needed, broken) => for limit in broken {
+      takes = "It would take {weighed(batch, needed)} of {liquid}"
+      start = if limit != :vat_capacity {
+        "{takes}, more than"
+      } else if needed == 0 {
+        "The milk alone weighs {batch.milk_weight} {batch.unit}, which overflows"
+      } else {
+        "{takes} and make {weighed(batch, batch.milk_weight.units + needed * sign)}, which overflows"
+      }
+
+      expect @next() == "{start} {named(batch, limit)}."
+    }
+  }
+}
+
+fn expect_true_report(batch: Batch) {
+  answer = report.for_batch(batch)
+  var reader = Reader(answer.text)
+  milk = row_of(batch.milk_weight, batch.milk)
+  expect reader.next() == "Milk: {batch.milk_weight} {batch.unit}, protein/fat {milk.ratio()}"
+  expect reader.next() == "Target: protein/fat {batch.target_ratio}, give or take 0.0050"
+
+  off_by = (milk.protein * 10_000 - milk.fat * batch.target_ratio.units).abs()
+  outcomes = Method.all.map(method => decide(batch, method))
+  if milk.fat > 0 and off_by <= 50 * milk.fat and batch.milk_weight <= batch.vat_capacity {
+    expect reader.next() == ""
+    expect reader.next() == "The milk is already on target, so there's nothing to remove or add."
+    expect reader.next() == heading(batch.unit)
+    expect reader.next() == "Vat {milk.cells(milk.weights())}"
+  } else {
+    for index, method in Method.all {
+      expect reader.next() == ""
+      match outcomes[index] {
+        :offered(offer) => reader.expect_plan(batch, method, offer)
+        :refused(refusal) => reader.expect_refusal(batch, method, refusal)
+      }
+    }
+  }
+
+  expect answer.is_workable == outcomes.any(outcome => outcome is :offered(_))
+  if answer.is_workable {
+    expect reader.lines == []
+  } else if outcomes.any(outcome => outcome is :refused(:over_limit(_, _))) {
+    expect reader.lines == ["", "Neither method can reach the target within the limits."]
+  } else {
+    expect reader.lines == ["", "Neither method can reach the target."]
+  }
+}
+
+test "any batch's report says what was decided" (batch: Batch) { expect_true_report(batch) }
+
+// Returns a number below 10, 100 or some other power of ten, so that small ones are common.
+fn draw_number(edit rng: random.Rng, most_digits: Int) -> Int {
+  digits = 1 + rng.below(most_digits)
+  rng.below(10.pow(digits))
+}
+
+fn draw_makeup(edit rng: random.Rng, most_fat: TenThousandths) -> Makeup {
+  Makeup {
+    fat: TenThousandths.units(rng.below(most_fat.units)),
+    protein: TenThousandths.units(rng.below(40_000)),
+  }
+}
+
+// Returns a batch whose target is near the milk's ratio, and whose limits are often in the way.
+fn draw_batch(edit rng: random.Rng) -> Batch {
+  milk = draw_makeup(edit rng, 6)
+  weight = 1 + draw_number(edit rng, 8)
+  ratio = milk.protein.units * 10_000 / max(milk.fat.units, 1) + draw_number(edit rng, 4) - 60
+  room = draw_number(edit rng, 8) * if rng.chance(0.2) { -1 } else { 1 }
+  cream_fat: TenThousandths = if rng.chance(0.5) { 50 } else { 5 }
+  Batch {
+    milk_weight: Thousandths.units(weight),
+    milk,
+    cream: draw_makeup(edit rng, cream_fat),
+    skim: draw_makeup(edit rng, 1),
+    skim_on_hand: Thousandths.units(draw_number(edit rng, 8)),
+    vat_capacity: Thousandths.units(max(weight + room, 0)),
+    target_ratio: TenThousandths.units(max(ratio, 1)),
+    unit: Unit.all[rng.below(Unit.all.size)],
+  }
+}
+
+test "the report says what was decided, for every kind of outcome" {
+  var rng = random.new(1), seen = Set<Text>()
+  for _ in 0..5000 {
+    batch = draw_batch(edit rng)
+    expect_true_report(batch)
+    for method in Method.all { seen.extend(kinds(decide(batch, method))) }
+  }
+
+  expect seen.keys().sorted() == every_kind.sorted()
+}
