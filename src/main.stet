@@ -33,6 +33,21 @@ fn report_error(exit_code: u8, message: Str) -> u8 {
 }
 
 fn main() -> u8 {
+  // A batch that's read gets a report, and no other batch does.
+  claim after batch_file.parse(_) returned given { report.for_batch(given) called }
+  claim before report.for_batch(given) { batch_file.parse returned given }
+
+  // Unless output is lost, it prints just that report, and exits with 0 only for a plan.
+  claim every report.for_batch(_) returned made {
+    result == 3
+      or (io.printed() == made.text.bytes and result == if made.is_workable { 0 } else { 1 })
+  }
+
+  claim if result == 3 { io.with_stdout failed _ }
+
+  // A file that has a mistake gets no report.
+  claim if batch_file.parse failed _ { result == 2 and io.printed() == "".bytes }
+
   options = cli.read<Options>("standardize") catch e { return cli.report(e) }
   input = io.reader_or_stdin(options.file.path()).read_all() catch e {
     return report_error(bad_input, "{e}")

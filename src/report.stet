@@ -3,7 +3,7 @@ import unicode
 import ./balance { Contents, Count, contents_of, whole }
 import ./batch { Batch, Method }
 import ./limits { Limit }
-import ./plan { Plan, Refusal }
+import ./plan { Plan, Refusal, can_work }
 import ./span { Amount }
 import ./target
 
@@ -20,6 +20,8 @@ table wording(method: Method) -> Wording {
 }
 
 pub fn for_batch(batch: Batch) -> Report {
+  claim result.is_workable == (can_work(batch, :remove_cream) or can_work(batch, :add_skim))
+
   milk = contents_of(batch.milk_weight, batch.milk)
   var text = "Milk:   {weight_text(batch, milk.weight)}, protein/fat {ratio_text(milk)}\n"
   text.add("Target: protein/fat {batch.target_ratio}, give or take {target.tolerance}\n\n")
@@ -175,7 +177,10 @@ fn weight_text(batch: Batch, thousandths: i128) -> Text {
 }
 
 fn nearest(numerator: i128, denominator: i128) -> i128 {
-  require denominator > 0
+  require numerator >= 0, denominator > 0
+
+  // It's off by at most a half, and a half is rounded up.
+  claim -denominator < 2 * (result * denominator - numerator) <= denominator
 
   numerator.div_round(denominator, :half_up) else never
 }
