@@ -65,3 +65,34 @@ test "each range ends where it should" {
   expect complaint(cheddar_file_with([("cream_fat", "98.0001")]))
     == "cream_fat and cream_protein add up to more than 100"
 }
+
+test "each field's mistakes are put down to that field, and its line" {
+  field = each(Field.all.filter(field => field != :unit))
+  var lines = cheddar_file.lines()
+  index = lines.find_where(line => line.starts_with(field.name)) else panic("the sample has it")
+  expect complaint(cheddar_file_with([(field.name, "x")]))
+    == "line {index + 1}: {field.name} must be {field.expected}, not \"x\""
+  expect complaint(cheddar_file + lines[index]) == "line 12: {field.name} is given twice"
+
+  _ = lines.remove(index)
+  expect complaint(lines.join("\n")) == "the batch has no {field.name}"
+}
+
+test "one decimal place too many is never rounded away" {
+  weight = each("milk_weight", "skim_on_hand", "vat_capacity")
+  expect parse(cheddar_file_with([(weight, "1.001")])) succeeds
+  expect parse(cheddar_file_with([(weight, "1.0001")])) fails :bad_value(_, _, "1.0001")
+}
+
+test "only a percentage takes a percent sign, and only one" {
+  other = each("milk_weight", "skim_on_hand", "vat_capacity", "target_ratio")
+  expect parse(cheddar_file_with([(other, "95%")])) fails :bad_value(_, _, "95%")
+  expect parse(cheddar_file_with([("milk_fat", each("3.8%%", "%"))])) fails :bad_value(3, _, _)
+}
+
+test "no liquid is more than all fat and protein" {
+  liquid = each("milk", "cream", "skim")
+  fat = "{liquid}_fat"
+  expect complaint(cheddar_file_with([(fat, "99")]))
+    == "{fat} and {liquid}_protein add up to more than 100"
+}
