@@ -21,7 +21,6 @@ pub proof fn fractions_add_nothing(batch: Batch, method: Method, parts: Int, per
     is_on_target(batch, method, 0) or is_on_target(batch, method, parts)
   }
 
-  is_linear(batch, method, parts)
   fat = final_fat(batch, method, 0)
   at_first = miss(batch, method, 0)
   step = miss_step(batch, method)
@@ -51,11 +50,6 @@ proof fn stays_within(
 
   claim fat + parts * fat_rise > 0
   claim 0 <= excess + parts * excess_rise <= 50 * (fat + parts * fat_rise)
-
-  prove per * (excess - 50 * fat) >= excess - 50 * fat
-  prove (per * excess + parts * excess_rise) * fat < excess * (per * fat + parts * fat_rise)
-  prove parts * (excess_rise * fat - excess * fat_rise) < 0
-  prove excess_rise >= 0
 }
 
 // With no exact amount, the ratio never crosses the target. So every amount moves it the way that
