@@ -59,6 +59,11 @@ write_batch $most $most $most 1000000
 expect_exit 0 "$PROGRAM" batch
 expect_text out 'No amount of this skim gives the target ratio.'
 
+# The target is the skim's own ratio, so coming close takes far more than any weight in a batch.
+write_batch $most $most $most 68
+expect_exit 0 "$PROGRAM" batch
+expect_text out "It would take 9414517198946554180824.268 kg of skim, more than the skim on hand"
+
 expect_exit 2 "$PROGRAM" missing
 expect_text err 'no such file or folder'
 
