@@ -7,7 +7,9 @@
 - **May the milk alone weigh more than the vat's capacity?** We take it that cream comes off on the
   way to the vat, so only the final weight has to fit.
 - **Is a plan refused if the exact amount breaks a limit, but a nearby amount is still on target?**
-  We offer the nearby amount, which breaks no limit, and say which limit decided it.
+  We offer the nearby amount, which breaks no limit, and name each limit that the exact one breaks.
+- **Is a limit in the way if no amount is exact, but more skim would come within the tolerance?** We
+  say so, and give the least amount that's on target as what it would take.
 
 ## Rules that must always hold
 1. Weight, fat and protein all balance, including the protein that leaves with the cream.
@@ -26,7 +28,12 @@
 - A percentage may end in `%`. A comma in a number, too many decimal places, an unknown name and a
   name that's given twice are all mistakes. Only the first mistake is reported.
 - A limit may be reached exactly.
-- A vat with no fat has no ratio, and is never on target.
+- A vat with no fat has no ratio, and is never on target. So no method moves fat-free milk the wrong
+  way, and one that can't work is out of reach.
 - If no amount gives the target exactly, but some come within 0.005 of it, the least is offered.
+- An exact amount that's halfway between two steps is rounded to the even one. If only the other of
+  the two steps around the exact amount is on target, that one takes its place.
+- If the steps are too coarse and the rounded amount also breaks a limit, the refusal names the limit.
+- If milk is on target but doesn't fit, and a method can't mend that, only the vat is named.
 - In the report, the fat and protein weights of the cream or skim are the difference between the
   rounded rows for the milk and the vat, so that each column adds up.

@@ -57,13 +57,33 @@ Proved, for every batch:
 - A plan is on target, and its amount isn't negative.
 - A plan fits in the vat, uses no more skim than there is, and removes no more cream than the milk
   holds.
+- The milk is left alone just when it's on target and fits. Any other plan has the workable amount
+  that's nearest to the exact one, or the least that works if no amount is exact.
+- Such a plan lists just the limits that the best amount breaks, and if there are any, it stops right
+  at one of them. The best amount is the one that you'd aim at with no limits.
 - A method is refused only if no amount, in steps of 0.001, is both on target and within the limits.
-- A refusal over limits lists just those that the needed amount breaks, and there's at least one.
+- If a refused method would work without the limits, it's refused over them. Such a refusal lists
+  just those that the needed amount breaks, and there's at least one.
+- A method is said to go the wrong way, or to be out of reach, only if no amount is on target, even
+  with finer steps and no limits. It goes the wrong way if every amount takes the ratio further from
+  the target, and is out of reach if none does.
+- The steps are called too coarse only if there's an exact amount, which breaks no limit once it's
+  rounded, and yet no step is on target.
+- Unless its output is lost, the command prints just the report for the batch that it read, and exits
+  with 0 if some amount works, or else with 1. If the reader finds a mistake, it prints no report and
+  exits with 2.
 - The arithmetic never overflows.
 
-Only tested: reading the batch file, which of the amounts on target is offered, which kind of reason
-a refusal gives, the wording and rounding of the report, and the exit codes. The tests also compare
-the plans with a search of every amount, on small batches.
+The proofs start from the batch that the reader returns, and cover what's decided for it. They don't
+cover the words and numbers in the report's text.
+
+Only tested:
+- Reading the batch file, and finding its mistakes.
+- The report's text. On thousands of drawn batches, which reach every kind of outcome, each line is
+  compared with what was decided: the amounts, percentages, ratios, limits and reasons.
+- Which of two equally near amounts is offered, and the order of the limits. The tests compare the
+  whole decision with a search of every amount, on small batches.
+- The exit codes for a bad command line, a file that can't be read and lost output.
 
 Checked at run time: three assumptions of the file reader and the report, such as that no row weighs
 nothing. If one were wrong, the command would stop without printing a plan.
