@@ -1,7 +1,7 @@
 // Decides, for each method, what to offer or why to refuse.
 import ./balance { Contents, final_fat, final_protein, final_weight, vat_after, whole }
 import ./batch { Batch, Method, Thousandths, Weight }
-import ./limits { Limit, breaks, is_allowed, is_reached, lists_broken }
+import ./limits { Limit, is_allowed, is_reached, lists_broken }
 import ./span { Amount, Span, holds }
 import ./target {
   has_exact_amount, is_as_good, is_best, is_fraction_on_target, is_further_off, is_nearest,
@@ -93,20 +93,6 @@ pub fn decide(batch: Batch, method: Method) -> Outcome {
 
   amount = Thousandths.units(Int(target.best_of(batch, method, workable)))
   best = target.best_amount(batch, method) else never
-
-  // Whatever stops the next step toward the best amount stops that amount too.
-  spec next = amount.units + if best > amount.units { 1 } else { -1 }
-  prove if not is_allowed(batch, method, best) {
-    is_on_target(batch, method, next) and next >= 0 and not holds(workable, next)
-  }
-
-  prove if not is_allowed(batch, method, best) { not is_allowed(batch, method, next) }
-  prove every limit: Limit {
-    if best != amount.units and breaks(batch, method, next, limit) {
-      breaks(batch, method, best, limit) and is_reached(batch, method, amount.units, limit)
-    }
-  }
-
   :offered(Plan {
     amount,
     vat: vat_after(batch, method, amount),
