@@ -61,6 +61,34 @@ test "two limits that hold a plan back are named together" {
   )
 }
 
+// Returns the paragraph about removing cream, and the one about adding skim.
+fn paragraphs(batch: Batch) -> (Text, Text) {
+  parts = body(batch).split_text("\n\n").map(part => "{part}")
+  (parts[0], parts[1])
+}
+
+test "a limit that's in the way is named even if the steps are too coarse" {
+  // It takes 5.694 g of cream, which leaves 494.306 g.
+  expect paragraphs(Batch { ..cheddar(), milk_weight: 0.5, vat_capacity: 0.494 }).0
+    .contains("the vat's capacity (0.494 kg)")
+
+  // It takes 2.446 g of skim.
+  expect paragraphs(Batch { ..cheddar(), milk_weight: 0.02, skim_on_hand: 0.002 }).1
+    .contains("the skim on hand (0.002 kg)")
+}
+
+test "a limit isn't blamed for steps that are too coarse" {
+  // It takes 0.564 g of cream, and the milk holds 0.950 g.
+  expect paragraphs(Batch { ..cheddar(), milk_weight: 0.01, target_ratio: 2 }).0
+    == "Removing cream: not possible.\n  Steps of 0.001 kg are too coarse to land on the target."
+}
+
+test "a refusal doesn't send me for an amount that would miss the target" {
+  // 2 g of skim gives 0.9304, and 3 g gives 0.9744.
+  expect not paragraphs(Batch { ..cheddar(), milk_weight: 0.02, skim_on_hand: 0 }).1
+    .contains("It would take 0.002 kg")
+}
+
 // Returns the weight, fat and protein of each row that has this label.
 fn printed(text: Str, label: Str) -> List<List<Int>> {
   text.lines().filter(line => line.starts_with("  {label} ")).map(line => {
