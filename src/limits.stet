@@ -31,11 +31,38 @@ pub spec fn lists_broken(batch: Batch, method: Method, amount: Int, named: [Limi
   every limit: Limit { named.has(limit) == breaks(batch, method, amount, limit) }
 }
 
+// The same as `breaks`, for an amount of `parts / per` thousandths.
+pub spec fn fraction_breaks(
+  batch: Batch,
+  method: Method,
+  parts: Int,
+  per: Int,
+  limit: Limit,
+) -> Bool {
+  weight = along(final_weight(batch, method, 0), final_weight(batch, method, 1), parts, per)
+  fat = along(final_fat(batch, method, 0), final_fat(batch, method, 1), parts, per)
+  protein = along(final_protein(batch, method, 0), final_protein(batch, method, 1), parts, per)
+  match limit {
+    :cream_in_milk => method == :remove_cream and not can_exist(weight, fat, protein)
+    :skim_on_hand => method == :add_skim and parts > per * batch.skim_on_hand.units
+    :vat_capacity => weight > per * batch.vat_capacity.units
+  }
+}
+
+// Goes `parts / per` of the way from `first` to `second`, and multiplies by `per` to stay whole.
+spec fn along(first: Int, second: Int, parts: Int, per: Int) -> Int {
+  per * first + parts * (second - first)
+}
+
 // The milk holds this much cream if what's left has no less than none of anything.
 spec fn milk_holds(batch: Batch, cream: Int) -> Bool {
   fat = final_fat(batch, :remove_cream, cream)
   protein = final_protein(batch, :remove_cream, cream)
-  fat >= 0 and protein >= 0 and fat + protein <= final_weight(batch, :remove_cream, cream) * whole
+  can_exist(final_weight(batch, :remove_cream, cream), fat, protein)
+}
+
+spec fn can_exist(weight: Int, fat: Int, protein: Int) -> Bool {
+  fat >= 0 and protein >= 0 and fat + protein <= weight * whole
 }
 
 // Returns the most cream that can be removed before the milk runs out of fat, of protein or of the

@@ -1,10 +1,10 @@
 // Decides, for each method, what to offer or why to refuse.
 import ./balance { Contents, final_fat, final_protein, final_weight, vat_after, whole }
 import ./batch { Batch, Method, Thousandths, Weight }
-import ./limits { Limit, is_allowed, is_reached, lists_broken }
+import ./limits { Limit, fraction_breaks, is_allowed, is_reached, lists_broken }
 import ./span { Amount, Span, holds }
 import ./target {
-  has_exact_amount, is_as_good, is_best, is_fraction_on_target, is_further_off, is_nearest,
+  exact_fraction, has_exact_amount, is_as_good, is_best, is_fraction_on_target, is_further_off,
   is_never_on_target, is_on_target,
 }
 
@@ -134,8 +134,9 @@ fn refusal(batch: Batch, method: Method) -> Refusal {
 // What each reason tells the cheesemaker.
 spec fn is_true_reason(batch: Batch, method: Method, reason: Refusal) -> Bool {
   match reason {
-    // It names all the limits that the needed amount breaks, and no others.
+    // The needed amount would do, but for the limits that are named.
     :over_limit(needed, named) => is_ideal(batch, method, needed)
+      and is_on_target(batch, method, needed)
       and named.size > 0
       and lists_broken(batch, method, needed, named)
     :wrong_way => is_hopeless(batch, method) and batch.milk.fat > 0 and every amount: i128 {
@@ -148,10 +149,15 @@ spec fn is_true_reason(batch: Batch, method: Method, reason: Refusal) -> Bool {
         not is_further_off(batch, method, amount)
       }
     }
-    // The exact amount breaks no limit once it's rounded, but then it's off target.
-    :between_steps => has_exact_amount(batch, method) and any amount: i128 {
-      is_nearest(batch, method, amount) and is_allowed(batch, method, amount)
-    }
+    :between_steps => would_do_if_finer(batch, method, [])
+  }
+}
+
+// With fine enough steps the exact amount would do, but for the limits that are named.
+spec fn would_do_if_finer(batch: Batch, method: Method, named: [Limit]) -> Bool {
+  (parts, per) = exact_fraction(batch, method)
+  per > 0 and is_fraction_on_target(batch, method, parts, per) and every limit: Limit {
+    named.has(limit) == fraction_breaks(batch, method, parts, per, limit)
   }
 }
 

@@ -162,6 +162,11 @@ pub spec fn has_exact_amount(batch: Batch, method: Method) -> Bool {
     or (at_first >= 0 and step < 0 and drift(batch, method) < 0)
 }
 
+// Returns that root, which is `parts / per` thousandths, as `(parts, per)`.
+pub spec fn exact_fraction(batch: Batch, method: Method) -> (Int, Int) {
+  (abs(miss(batch, method, 0)), abs(miss_step(batch, method)))
+}
+
 // The balance is exact within half a thousandth of `amount`.
 pub spec fn is_nearest(batch: Batch, method: Method, amount: Int) -> Bool {
   2 * abs(miss(batch, method, amount)) <= abs(miss_step(batch, method))
