@@ -33,7 +33,8 @@
 - If no amount gives the target exactly, but some come within 0.005 of it, the least is offered.
 - An exact amount that's halfway between two steps is rounded to the even one. If only the other of
   the two steps around the exact amount is on target, that one takes its place.
-- If the steps are too coarse and the rounded amount also breaks a limit, the refusal names the limit.
+- If the steps are too coarse, the refusal gives no amount. It also names each limit that the exact
+  amount breaks, since a smaller unit wouldn't mend that.
 - If milk is on target but doesn't fit, and a method can't mend that, only the vat is named.
 - In the report, the fat and protein weights of the cream or skim are the difference between the
   rounded rows for the milk and the vat, so that each column adds up.

@@ -62,13 +62,13 @@ Proved, for every batch:
 - Such a plan lists just the limits that the best amount breaks, and if there are any, it stops right
   at one of them. The best amount is the one that you'd aim at with no limits.
 - A method is refused only if no amount, in steps of 0.001, is both on target and within the limits.
-- If a refused method would work without the limits, it's refused over them. Such a refusal lists
-  just those that the needed amount breaks, and there's at least one.
+- If a refused method would work without the limits, it's refused over them. Such a refusal gives an
+  amount that's on target, and lists just the limits that this amount breaks. There's at least one.
 - A method is said to go the wrong way, or to be out of reach, only if no amount is on target, even
   with finer steps and no limits. It goes the wrong way if every amount takes the ratio further from
   the target, and is out of reach if none does.
-- The steps are called too coarse only if there's an exact amount, which breaks no limit once it's
-  rounded, and yet no step is on target.
+- The steps are called too coarse only if the exact amount is on target, and yet no step is. Such a
+  refusal lists just the limits that the exact amount breaks, before it's rounded.
 - Unless its output is lost, the command prints just the report for the batch that it read, and exits
   with 0 if some amount works, or else with 1. If the reader finds a mistake, it prints no report and
   exits with 2.

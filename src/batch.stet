@@ -30,6 +30,9 @@ pub data Batch {
   unit: Unit = :kg,
 }
 
+// An amount of cream or skim that isn't rounded. It's `parts / per` times the milk's weight.
+pub data Portion { parts: Int, per: Int } where parts >= 0, per > 0
+
 // `sign` says whether the method adds weight to the vat or takes it away.
 pub table Method | sign: Int {
   remove_cream   | -1

@@ -1,6 +1,6 @@
 // The three limits on a plan.
 import ./balance { final_fat, final_protein, final_weight, whole }
-import ./batch { Batch, Makeup, Method }
+import ./batch { Batch, Makeup, Method, Portion }
 import ./span { Span, holds }
 
 pub type Limit = cream_in_milk | skim_on_hand | vat_capacity
@@ -123,6 +123,31 @@ pub fn broken_by(batch: Batch, method: Method, amount: i128) -> List<Limit> {
   var broken = List<Limit>()
   if method == :remove_cream and amount > cream_held(batch) { broken.push(:cream_in_milk) }
   if method == :add_skim and amount > batch.skim_on_hand.units { broken.push(:skim_on_hand) }
+  if amount * method.sign > room { broken.push(:vat_capacity) }
+
+  broken
+}
+
+// The same, for an amount that falls between two thousandths.
+pub fn broken_by_portion(batch: Batch, method: Method, portion: Portion) -> List<Limit> {
+  claim every limit: Limit {
+    result.has(limit)
+      == fraction_breaks(batch, method, batch.milk_weight.units * portion.parts, portion.per, limit)
+  }
+
+  (parts, per) = (i128(portion.parts), i128(portion.per))
+  is_more_than_held = parts * batch.cream.fat.units > per * batch.milk.fat.units
+    or parts * batch.cream.protein.units > per * batch.milk.protein.units
+    or parts * rest(batch.cream) > per * rest(batch.milk)
+
+  // These three are all multiplied by `per`.
+  amount = parts * batch.milk_weight.units
+  on_hand = per * batch.skim_on_hand.units
+  room = per * (batch.vat_capacity.units - batch.milk_weight.units)
+
+  var broken = List<Limit>()
+  if method == :remove_cream and is_more_than_held { broken.push(:cream_in_milk) }
+  if method == :add_skim and amount > on_hand { broken.push(:skim_on_hand) }
   if amount * method.sign > room { broken.push(:vat_capacity) }
 
   broken

@@ -18,9 +18,18 @@ pub data Plan {
 
 pub type Refusal =
   | over_limit(needed: Amount, broken: List<Limit>)
-  | wrong_way      // The method takes the ratio further from the target.
-  | out_of_reach   // It never gets there, however much is used.
-  | between_steps  // A thousandth more or less jumps past the target, as it can in a tiny batch.
+  | wrong_way     // The method takes the ratio further from the target.
+  | out_of_reach  // It never gets there, however much is used.
+  // A thousandth more or less jumps past the target, as it can in a tiny batch. The exact amount
+  // may break some limits too.
+  | between_steps(broken: List<Limit>)
+
+pub fn Refusal.names_a_limit(self) -> Bool {
+  match self {
+    :over_limit(_, broken) | :between_steps(broken) => not broken.is_empty()
+    :wrong_way | :out_of_reach => false
+  }
+}
 
 pub fn decide(batch: Batch, method: Method) -> Outcome {
   // An offered plan is on target and within the limits, and it balances.
@@ -108,8 +117,11 @@ fn refusal(batch: Batch, method: Method) -> Refusal {
   claim is_true_reason(batch, method, result)
 
   if ideal_amount(batch, method) is some(needed) {
-    broken = limits.broken_by(batch, method, needed)
-    return if broken.is_empty() { :between_steps } else { :over_limit(needed, broken) }
+    return :over_limit(needed, limits.broken_by(batch, method, needed))
+  }
+
+  if target.exact_portion(batch, method) is some(exact) {
+    return :between_steps(limits.broken_by_portion(batch, method, exact))
   }
 
   prove every parts: i128 {
@@ -149,7 +161,7 @@ spec fn is_true_reason(batch: Batch, method: Method, reason: Refusal) -> Bool {
         not is_further_off(batch, method, amount)
       }
     }
-    :between_steps => would_do_if_finer(batch, method, [])
+    :between_steps(named) => would_do_if_finer(batch, method, named)
   }
 }
 
@@ -196,9 +208,7 @@ spec fn is_ideal(batch: Batch, method: Method, amount: Int) -> Bool {
 // Returns the amount to use if there were no limits. Milk that's on target is best left alone.
 fn ideal_amount(batch: Batch, method: Method) -> Amount? {
   claim if result is some(amount) { is_ideal(batch, method, amount) }
-  claim if result is none {
-    is_never_on_target(batch, method) and not has_exact_amount(batch, method)
-  }
+  claim if result is none { is_never_on_target(batch, method) }
 
   if target.is_milk_on_target(batch) { 0 } else { target.best_amount(batch, method) }
 }

@@ -57,7 +57,8 @@ test "milk that's on target but has to lose some cream aims at the target itself
 test "a target that can't be reached says why" {
   expect decide(Batch { ..cheddar(), target_ratio: 0.7 }, each(Method.all)) == :refused(:wrong_way)
   expect decide(Batch { ..cheddar(), target_ratio: 70 }, :add_skim) == :refused(:out_of_reach)
-  expect decide(Batch { ..cheddar(), milk_weight: 0.04 }, :remove_cream) == :refused(:between_steps)
+  expect decide(Batch { ..cheddar(), milk_weight: 0.04 }, :remove_cream)
+    == :refused(:between_steps([]))
 }
 
 test "a target below even the cream's ratio isn't blamed on a limit" {
@@ -154,12 +155,16 @@ fn Model.hits(self, amount: Int) -> Bool {
   fat > 0 and (2 * @ratio - 1) * fat <= 200 * @protein(amount) <= (2 * @ratio + 1) * fat
 }
 
-fn Model.broken(self, amount: Int) -> List<Limit> {
-  (fat, protein, weight) = (@fat(amount), @protein(amount), @weight + @change(amount))
+// Returns the limits that `parts / per` grams would break.
+fn Model.broken(self, parts: Int, per: Int = 1) -> List<Limit> {
+  change = @change(parts)
+  fat = per * @fat(0) + change * @other.fat
+  protein = per * @protein(0) + change * @other.protein
+  weight = per * @weight + change
   Limit.all.filter(limit => match limit {
     :cream_in_milk => fat < 0 or protein < 0 or fat + protein > 100 * weight
-    :skim_on_hand => @change(amount) > @on_hand
-    :vat_capacity => weight > @capacity
+    :skim_on_hand => change > per * @on_hand
+    :vat_capacity => weight > per * @capacity
   })
 }
 
@@ -171,13 +176,15 @@ fn Model.gap(self, amount: F64) -> F64 {
   (protein / fat - F64(@ratio) / 100.0).abs()
 }
 
-// Returns the amount, which needn't be whole, that gives the target itself.
-fn Model.exact(self) -> F64? {
+// Returns the amount that gives the target itself, as a numerator and a denominator.
+fn Model.fraction(self) -> (Int, Int)? {
   lacking = @ratio * @fat(0) - 100 * @protein(0)
   gained = lacking - (@ratio * @fat(1) - 100 * @protein(1))
   has_fat = (@fat(0) * gained + (@fat(1) - @fat(0)) * lacking) * gained > 0
-  if has_fat and lacking * gained >= 0 { F64(lacking) / F64(gained) } else { none }
+  if has_fat and lacking * gained >= 0 { (lacking.abs(), gained.abs()) } else { none }
 }
+
+fn Model.exact(self) -> F64? { @fraction().map(((parts, per)) => F64(parts) / F64(per)) }
 
 // Picks the nearest to the exact amount, and the even one in a tie, or else the least.
 fn Model.pick(self, amounts: [Int]) -> Int? {
@@ -189,8 +196,7 @@ fn Model.pick(self, amounts: [Int]) -> Int? {
 fn Model.best(self) -> Int? {
   if @exact() is some(exact) {
     below = exact.floor().to_int() else panic("the batch is small")
-    around = [below, below + 1]
-    return @pick(around.filter(amount => @hits(amount))) else @pick(around)
+    return @pick([below, below + 1].filter(amount => @hits(amount)))
   }
 
   if @hits(0) { return 0 }
@@ -216,13 +222,14 @@ fn Model.outcome(self) -> Outcome {
   }
 
   needed = (if @hits(0) { 0 } else { @best() }) else {
+    if @fraction() is some((parts, per)) { return :refused(:between_steps(@broken(parts, per))) }
+
     // A 64th of a gram is too little to take all of the fat.
     is_worse = @milk.fat > 0 and @gap(1.0 / 64.0) > @gap(0.0)
     return :refused(if is_worse { :wrong_way } else { :out_of_reach })
   }
 
-  broken = @broken(needed)
-  :refused(if broken.is_empty() { :between_steps } else { :over_limit(needed, broken) })
+  :refused(:over_limit(needed, @broken(needed)))
 }
 
 fn Model.plan(self, amount: Int, held_back_by: List<Limit>) -> Outcome {

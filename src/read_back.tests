@@ -89,19 +89,26 @@ fn Reader.expect_plan(edit self, batch: Batch, method: Method, offer: Plan) {
   expect @next() == "= Vat {vat.cells(vat.weights())}"
 }
 
+fn is_limited(refusal: Refusal) -> Bool { refusal is :over_limit(_, _) | :between_steps([_, ..]) }
+
 fn Reader.expect_refusal(edit self, batch: Batch, method: Method, refusal: Refusal) {
   (title, liquid, sign) = match method {
     :remove_cream => ("Removing cream", "cream", -1)
     :add_skim => ("Adding skim", "skim", 1)
   }
 
-  verdict = if refusal is :over_limit(_, _) { "refused" } else { "not possible" }
+  verdict = if is_limited(refusal) { "refused" } else { "not possible" }
   expect @next() == "{title}: {verdict}."
   match refusal {
     :wrong_way => expect @next() == "It would move the ratio away from the target."
     :out_of_reach => expect @next() == "No amount of this {liquid} gives the target ratio."
-    :between_steps =>
+    :between_steps(broken) => {
       expect @next() == "Steps of 0.001 {batch.unit} are too coarse to land on the target."
+      for limit in broken {
+        verb = if limit == :vat_capacity { "overflow" } else { "be more than" }
+        expect @next() == "The exact amount would also {verb} {named(batch, limit)}."
+      }
+    }
     :over_limit(needed, broken) => for limit in broken {
       takes = "It would take {weighed(batch, needed)} of {liquid}"
       start = if limit != :vat_capacity {
@@ -144,7 +151,7 @@ fn expect_true_report(batch: Batch) {
   expect answer.is_workable == outcomes.any(outcome => outcome is :offered(_))
   if answer.is_workable {
     expect reader.lines == []
-  } else if outcomes.any(outcome => outcome is :refused(:over_limit(_, _))) {
+  } else if outcomes.any(outcome => outcome is :refused(refusal) and is_limited(refusal)) {
     expect reader.lines == ["", "Neither method can reach the target within the limits."]
   } else {
     expect reader.lines == ["", "Neither method can reach the target."]

@@ -40,7 +40,7 @@ pub fn for_batch(batch: Batch) -> Report {
         text.add(plan_text(batch, method, offer))
       }
       :refused(refusal) => {
-        if refusal is :over_limit(_, _) { is_limited = true }
+        if refusal.names_a_limit() { is_limited = true }
         text.add(refusal_text(batch, method, refusal))
       }
     }
@@ -84,16 +84,23 @@ fn plan_text(batch: Batch, method: Method, offer: Plan) -> Text {
 
 fn refusal_text(batch: Batch, method: Method, refusal: Refusal) -> Text {
   words = wording(method)
-  reason = match refusal {
-    :over_limit(needed, broken) =>
-      "refused.\n" + broken.map(limit => "  {breach_text(batch, method, needed, limit)}\n").join("")
-    :wrong_way => "not possible.\n  It would move the ratio away from the target.\n"
-    :out_of_reach => "not possible.\n  No amount of this {words.liquid} gives the target ratio.\n"
-    :between_steps =>
-      "not possible.\n  Steps of {weight_text(batch, 1)} are too coarse to land on the target.\n"
+  reasons: List<Text> = match refusal {
+    :over_limit(needed, broken) => broken.map(limit => breach_text(batch, method, needed, limit))
+    :wrong_way => ["It would move the ratio away from the target."]
+    :out_of_reach => ["No amount of this {words.liquid} gives the target ratio."]
+    :between_steps(broken) => [
+      "Steps of {weight_text(batch, 1)} are too coarse to land on the target.",
+    ] + broken.map(limit => exact_breach_text(batch, limit))
   }
 
-  "{words.title}: {reason}"
+  verdict = if refusal.names_a_limit() { "refused" } else { "not possible" }
+  "{words.title}: {verdict}.\n" + reasons.map(reason => "  {reason}\n").join("")
+}
+
+// This gives no amount, since a rounded one might seem to be within the limit.
+fn exact_breach_text(batch: Batch, limit: Limit) -> Text {
+  verb = if limit == :vat_capacity { "overflow" } else { "be more than" }
+  "The exact amount would also {verb} {limit_text(batch, limit)}."
 }
 
 fn breach_text(batch: Batch, method: Method, needed: Amount, limit: Limit) -> Text {

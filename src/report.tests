@@ -85,8 +85,11 @@ test "a limit isn't blamed for steps that are too coarse" {
 
 test "a refusal doesn't send me for an amount that would miss the target" {
   // 2 g of skim gives 0.9304, and 3 g gives 0.9744.
-  expect not paragraphs(Batch { ..cheddar(), milk_weight: 0.02, skim_on_hand: 0 }).1
-    .contains("It would take 0.002 kg")
+  expect paragraphs(Batch { ..cheddar(), milk_weight: 0.02, skim_on_hand: 0 }).1 == """
+    Adding skim: refused.
+      Steps of 0.001 kg are too coarse to land on the target.
+      The exact amount would also be more than the skim on hand (0.000 kg).
+    """
 }
 
 // Returns the weight, fat and protein of each row that has this label.

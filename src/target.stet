@@ -2,7 +2,7 @@
 part proofs/target
 
 import ./balance { final_fat, final_protein }
-import ./batch { Batch, Makeup, Method, Ratio, max_ratio }
+import ./batch { Batch, Makeup, Method, Portion, Ratio, max_ratio }
 import ./span { Amount, Span, holds }
 
 // Targets are usually given to two places, so this is half of the last place.
@@ -69,15 +69,12 @@ pub fn is_milk_on_target(batch: Batch) -> Bool {
   fat > 0 and protein_surplus(batch.milk, batch.target_ratio.units).abs() <= tolerance.units * fat
 }
 
-// Returns the amount to aim at, whatever the limits, or none if there's nothing to aim at.
+// Returns the amount to aim at, whatever the limits, or none if no amount is on target.
 pub fn best_amount(batch: Batch, method: Method) -> Amount? {
   claim if result is some(amount) { is_best(batch, method, amount) }
-  claim if result is none {
-    is_never_on_target(batch, method) and not has_exact_amount(batch, method)
-  }
+  claim if result is none { is_never_on_target(batch, method) }
 
-  on_target = amounts_on_target(batch, method, Span { low: 0, high: none })
-    else return exact_amount(batch, method)
+  on_target = try amounts_on_target(batch, method, Span { low: 0, high: none })
   best_of(batch, method, on_target)
 }
 
@@ -100,20 +97,12 @@ pub fn best_of(batch: Batch, method: Method, amounts: Span) -> Amount {
   nearest
 }
 
-// The best amount is on target, and as good as any other that is. If they all miss, because the
-// steps are too coarse, it's the exact amount, rounded.
+// The best amount is on target, and as good as any other that is.
 pub spec fn is_best(batch: Batch, method: Method, amount: Int) -> Bool {
-  if amount < 0 { return false }
-  if is_on_target(batch, method, amount) {
-    every other: i128 {
-      if other >= 0 and is_on_target(batch, method, other) {
-        is_as_good(batch, method, amount, other)
-      }
+  amount >= 0 and is_on_target(batch, method, amount) and every other: i128 {
+    if other >= 0 and is_on_target(batch, method, other) {
+      is_as_good(batch, method, amount, other)
     }
-  } else {
-    is_never_on_target(batch, method)
-      and has_exact_amount(batch, method)
-      and is_nearest(batch, method, amount)
   }
 }
 
@@ -134,23 +123,34 @@ pub spec fn is_never_on_target(batch: Batch, method: Method) -> Bool {
   }
 }
 
-// Returns the amount that gives the target exactly, to the nearest thousandth and whatever the
-// limits. Returns none if the balance has no answer, a negative one or one that leaves no fat.
-fn exact_amount(batch: Batch, method: Method) -> Amount? {
+// Returns the amount that gives the target exactly, whatever the limits. Returns none if the
+// balance has no answer, a negative one or one that leaves no fat.
+pub fn exact_portion(batch: Batch, method: Method) -> Portion? {
   claim (result is not none) == has_exact_amount(batch, method)
-  claim if result is some(amount) { amount >= 0 and is_nearest(batch, method, amount) }
+  claim if result is some(portion) {
+    exact_fraction(batch, method) == (batch.milk_weight.units * portion.parts, portion.per)
+  }
 
   target = batch.target_ratio.units
-  in_milk = i128(batch.milk_weight.units) * protein_surplus(batch.milk, target)
-  per_amount = i128(method.sign * protein_surplus(batch.stream(method), target))
-  prove in_milk == miss(batch, method, 0)
+  in_milk = protein_surplus(batch.milk, target)
+  per_amount = method.sign * protein_surplus(batch.stream(method), target)
+  prove batch.milk_weight.units * in_milk == miss(batch, method, 0)
   prove per_amount == miss_step(batch, method)
   if per_amount == 0 or in_milk.sign() == per_amount.sign() { return none }
 
   // The balance can be met by taking out all of the fat, or more, but that leaves no ratio.
   if pull(batch, method) != per_amount.sign() { return none }
 
-  in_milk.abs().div_round(per_amount.abs(), :half_even) else never
+  Portion { parts: in_milk.abs(), per: per_amount.abs() }
+}
+
+// The same, to the nearest thousandth.
+fn exact_amount(batch: Batch, method: Method) -> Amount? {
+  claim (result is not none) == has_exact_amount(batch, method)
+  claim if result is some(amount) { amount >= 0 and is_nearest(batch, method, amount) }
+
+  portion = try exact_portion(batch, method)
+  (i128(batch.milk_weight.units) * portion.parts).div_round(portion.per, :half_even) else never
 }
 
 // The miss is linear in the amount. This says that it has one root, that the root isn't negative,
@@ -168,7 +168,7 @@ pub spec fn exact_fraction(batch: Batch, method: Method) -> (Int, Int) {
 }
 
 // The balance is exact within half a thousandth of `amount`.
-pub spec fn is_nearest(batch: Batch, method: Method, amount: Int) -> Bool {
+spec fn is_nearest(batch: Batch, method: Method, amount: Int) -> Bool {
   2 * abs(miss(batch, method, amount)) <= abs(miss_step(batch, method))
 }
 
