@@ -12,6 +12,11 @@ test "reads the sample, in any order and as any editor saves it" {
   expect parse(cheddar_file_with([("milk_fat", each("3.8%", "3.80 %"))])) == cheddar()
 }
 
+test "a comment ends at a carriage return" {
+  expect parse(cheddar_file + "# In pounds\runit = lb").unit == :lb
+  expect parse(cheddar_file.replace("\n", "\r")) == cheddar()
+}
+
 test "any batch reads back as it was written" (batch: Batch) {
   text = """
     unit = {batch.unit.name}
