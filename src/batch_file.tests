@@ -17,6 +17,25 @@ test "a comment ends at a carriage return" {
   expect parse(cheddar_file.replace("\n", "\r")) == cheddar()
 }
 
+table Ending | text: Str {
+  lf         | "\n"
+  cr_lf      | "\r\n"
+  cr         | "\r"
+}
+
+data LineStyle { ending: Ending, has_comment: Bool }
+
+test "every line is read and counted, however it ends" (styles: [LineStyle; 12]) {
+  var text = ""
+  for index, line in (cheddar_file + "unit = lb").lines() {
+    style = styles[index]
+    text.add("{line}{if style.has_comment { " # a note" } else { "" }}{style.ending.text}")
+  }
+
+  expect parse(text) == Batch { ..cheddar(), unit: :lb }
+  expect complaint(text + "unit = oz") == "line 13: unit is given twice"
+}
+
 test "any batch reads back as it was written" (batch: Batch) {
   text = """
     unit = {batch.unit.name}
