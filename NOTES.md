@@ -27,6 +27,7 @@
   requires the cream to be richer than the milk, or the skim to be leaner.
 - A percentage may end in `%`. A comma in a number, too many decimal places, an unknown name and a
   name that's given twice are all mistakes. Only the first mistake is reported.
+- A line of the batch file ends at LF, CR LF or a lone CR.
 - A limit may be reached exactly.
 - A vat with no fat has no ratio, and is never on target. So no method moves fat-free milk the wrong
   way, and one that can't work is out of reach.

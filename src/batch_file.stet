@@ -66,8 +66,9 @@ type Entry { line: Int, field: Field, value: Text }
 fn read_entries(text: Str) -> Map<Field, Entry> {
   var entries = Map<Field, Entry>()
 
-  // Some editors begin a file with a byte-order mark.
-  for index, whole_line in text.trim_prefix("\u{feff}").lines() {
+  // `lines` drops a byte-order mark, but doesn't end a line at a lone CR as an editor does.
+  lf_text = text.replace("\r\n", "\n").replace("\r", "\n")
+  for index, whole_line in lf_text.lines() {
     line = index + 1
     (content, _comment) = whole_line.cut('#')
     if content.is_blank() { continue }
