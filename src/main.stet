@@ -33,6 +33,20 @@ fn report_error(exit_code: u8, message: Str) -> u8 {
 }
 
 fn main() -> u8 {
+  // Unless it's only asked for help, it never gives a verdict on a batch without a report.
+  claim cli.read called
+  claim if result != 2 {
+    after cli.read(_, _, _, _, _) returned _ { report.for_batch returned _ }
+  }
+
+  // What's parsed is the whole of what was read, and input that can't be read gets no report.
+  claim after io.Reader.read_all(_) returned _ { batch_file.parse called }
+  claim before batch_file.parse(text) {
+    any io.Reader.read_all(_) returned contents { text == contents.utf8_lossy() }
+  }
+
+  claim if io.Reader.read_all failed _ { result == 2 and io.printed() == "".bytes }
+
   // A batch that's read gets a report, and no other batch does.
   claim after batch_file.parse(_) returned given { report.for_batch(given) called }
   claim before report.for_batch(given) { batch_file.parse returned given }
