@@ -61,8 +61,9 @@ spec fn milk_holds(batch: Batch, cream: Int) -> Bool {
   can_exist(final_weight(batch, :remove_cream, cream), fat, protein)
 }
 
+// This spells out 100%, so that it doesn't share a slip in `whole` with the code.
 spec fn can_exist(weight: Int, fat: Int, protein: Int) -> Bool {
-  fat >= 0 and protein >= 0 and fat + protein <= weight * whole
+  fat >= 0 and protein >= 0 and fat + protein <= weight * 1_000_000
 }
 
 // Returns the most cream that can be removed before the milk runs out of fat, of protein or of the

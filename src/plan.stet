@@ -1,5 +1,5 @@
 // Decides, for each method, what to offer or why to refuse.
-import ./balance { Contents, final_fat, final_protein, final_weight, vat_after, whole }
+import ./balance { Contents, final_fat, final_protein, final_weight, vat_after }
 import ./batch { Batch, Method, Thousandths, Weight }
 import ./limits { Limit, fraction_breaks, is_allowed, is_reached, lists_broken }
 import ./span { Amount, Span, holds }
@@ -47,7 +47,7 @@ pub fn decide(batch: Batch, method: Method) -> Outcome {
       and plan.vat.weight <= batch.milk_weight.units + batch.skim_on_hand.units
       and plan.vat.fat > 0
       and plan.vat.protein >= 0
-      and plan.vat.fat + plan.vat.protein <= plan.vat.weight * whole
+      and plan.vat.fat + plan.vat.protein <= plan.vat.weight * 1_000_000
   }
 
   // The milk is left alone just when it's on target and fits in the vat.
