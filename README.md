@@ -27,7 +27,8 @@ The two methods are alternatives. One that would overflow the vat, use more skim
 remove more cream than the milk holds is refused, with the limit named.
 
 It exits with 0 if there's a plan or the milk is already on target, 1 if neither method can reach
-the target, 2 for a bad file or command line, and 3 if the output couldn't be written.
+the target, 2 for a bad file or command line, and 3 if the report couldn't be written. If a pipe
+closes early, as with `| head`, it ends quietly with 141.
 
 ## The batch file
 
@@ -46,9 +47,9 @@ any order, and `#` begins a comment. To read the batch from standard input, give
 
 A vat is on target if its ratio is within 0.005 of the target. Milk that's already that close is
 left alone, if it fits in the vat. Otherwise a plan aims at the target itself, with its amount
-rounded to 0.001 of the unit. If that's too coarse for a batch of a few kg, the report says so, and
-you can give the weights in grams. The vat's makeup is worked out exactly from the rounded amount,
-and is only rounded to print it.
+rounded to 0.001 of the unit. If that's too coarse, as it can be for a few kg of milk or a very high
+target, the report says so, and you can give the weights in a smaller unit. The vat's makeup is
+worked out exactly from the rounded amount, and is only rounded to print it.
 
 ## What's proved and what's tested
 
@@ -65,13 +66,14 @@ Proved, for every batch:
 - If a refused method would work without the limits, it's refused over them. Such a refusal gives an
   amount that's on target, and lists just the limits that this amount breaks. There's at least one.
 - A method is said to go the wrong way, or to be out of reach, only if no amount is on target, even
-  with finer steps and no limits. It goes the wrong way if every amount takes the ratio further from
-  the target, and is out of reach if none does.
+  with finer steps and no limits. Of the steps that leave some fat in the vat, all take the ratio
+  further from the target if it's the wrong way, and none does if it's out of reach.
 - The steps are called too coarse only if the exact amount is on target, and yet no step is. Such a
   refusal lists just the limits that the exact amount breaks, before it's rounded.
-- Unless its output is lost, the command prints just the report for the batch that it read, and exits
-  with 0 if some amount works, or else with 1. If the reader finds a mistake, it prints no report and
-  exits with 2.
+- The reader is given the whole file. If it finds a mistake, the command prints no report and exits
+  with 2. Otherwise, unless its output is lost, the command prints just the report for that batch,
+  and exits with 0 if some amount works, or else with 1. Apart from `--help` and a bad command line,
+  it never exits with 0 or 1 without a report.
 - The arithmetic never overflows.
 
 The proofs start from the batch that the reader returns, and cover what's decided for it. They don't
@@ -81,9 +83,10 @@ Only tested:
 - Reading the batch file, and finding its mistakes.
 - The report's text. On thousands of drawn batches, which reach every kind of outcome, each line is
   compared with what was decided: the amounts, percentages, ratios, limits and reasons.
-- Which of two equally near amounts is offered, and the order of the limits. The tests compare the
-  whole decision with a search of every amount, on small batches.
-- The exit codes for a bad command line, a file that can't be read and lost output.
+- Which of two equally near amounts is offered, the order of the limits, and whether it's the wrong
+  way or out of reach when even one step would leave no fat. The tests compare the whole decision
+  with a search of every amount, on small batches.
+- The exit codes for a bad command line, a file that can't be opened and lost output.
 
 Checked at run time: three assumptions of the file reader and the report, such as that no row weighs
 nothing. If one were wrong, the command would stop without printing a plan.
