@@ -197,9 +197,7 @@ fn pull(batch: Batch, method: Method) -> Int {
   stream = batch.stream(method)
   difference =
     stream.protein.units * batch.milk.fat.units - batch.milk.protein.units * stream.fat.units
-  prove drift(batch, method) == 10_000 * method.sign * batch.milk_weight.units * difference by {
-    cases method
-  }
+  prove drift(batch, method) == 10_000 * method.sign * batch.milk_weight.units * difference
 
   method.sign * difference.sign()
 }
