@@ -70,17 +70,17 @@ Proved, for every batch:
   further from the target if it's the wrong way, and none does if it's out of reach.
 - The steps are called too coarse only if the exact amount is on target, and yet no step is. Such a
   refusal lists just the limits that the exact amount breaks, before it's rounded.
-- The reader is given the whole file. If it finds a mistake, the command prints no report and exits
-  with 2. Otherwise, unless its output is lost, the command prints just the report for that batch,
-  and exits with 0 if some amount works, or else with 1. Apart from `--help` and a bad command line,
-  it never exits with 0 or 1 without a report.
+- The reader is given all the input that was read. If it finds a mistake, the command prints no
+  report and exits with 2. Otherwise, unless its output is lost, the command prints just the report
+  for that batch, and exits with 0 if some amount works, or else with 1. Apart from `--help` and a
+  bad command line, it never exits with 0 or 1 without a report.
 - The arithmetic never overflows.
 
 The proofs start from the batch that the reader returns, and cover what's decided for it. They don't
 cover the words and numbers in the report's text.
 
 Only tested:
-- Reading the batch file, and finding its mistakes.
+- Opening the right file, reading a batch from it, and finding its mistakes.
 - The report's text. On thousands of drawn batches, which reach every kind of outcome, each line is
   compared with what was decided: the amounts, percentages, ratios, limits and reasons.
 - Which of two equally near amounts is offered, the order of the limits, and whether it's the wrong
