@@ -1,25 +1,12 @@
 # Notes
 
 ## Open questions about the spec
-- **How much cream does the milk hold?** We take it to be the most that can leave before the milk
-  runs out of fat, of protein or of everything else. A real separator stops a little sooner, since
-  it leaves some fat behind, but the skim in the batch file needn't come from that separator.
-  So with ordinary cream this limit never refuses a plan, since any ratio is reached before the fat
-  runs out. With `skim_fat = 0.5` and a target of 8, the sample vat is taken down to 0.41% fat,
-  which is leaner than its skim. The alternative is to refuse a plan that does that.
-- **Is cream that's hardly richer than the milk, or leaner, a mistake?** We take the numbers as
-  given, and the skim needn't be leaner than the milk either. So `cream_fat = 4`, typed for 40,
-  removes 227.778 kg from the sample vat, and swapping the cream and the skim can still give a plan.
-  The alternative is to refuse a file unless its cream is richer than its milk, and its skim leaner.
-  That would catch the swap, but not the 4.
-- **May the milk alone weigh more than the vat's capacity?** We take it that cream comes off on the
-  way to the vat, so only the final weight has to fit.
-- **Is a plan refused if the exact amount breaks a limit, but a nearby amount is still on target?**
-  We offer the nearby amount, which breaks no limit, and name each limit that the exact one breaks.
-- **Should a refusal give the exact amount, or the least that would do?** It gives the exact one. So
-  with 116.620 kg of skim the sample "would take 122.297 kg", though 116.621 kg gets a plan.
-- **Is a limit in the way if no amount is exact, but more skim would come within the tolerance?** We
-  say so, and give the least amount that's on target as what it would take.
+- **With a fill weight, what if the skim or cream is itself within 0.005 of the target, and no mix
+  with milk is exact?** A plan always uses some milk, so a vat of skim alone isn't an exact amount,
+  and the least that's on target is offered. The alternative is to aim at 0.001 of milk.
+- **And what if that mix would take less than 0.001 of milk?** A smaller unit would mend it, so we
+  say that the steps are too coarse, as for the sample with a fill of 1000 kg and a target of 68.
+  The alternative is to say that no amount gives the target.
 
 ## Rules that must always hold
 1. Weight, fat and protein all balance, including the protein that leaves with the cream.
@@ -29,17 +16,31 @@
 5. I'm never refused a method that would have worked.
 6. When a limit is in the way, I'm told which one, and I'm never told of one that isn't.
 7. A mistake in my batch file is pointed out, and never guessed at.
+8. With a fill weight, every plan's vat weighs exactly that.
+9. Every plan uses some milk, and none uses more milk or cream than I have.
+
+These hold for all three methods, with a fill weight or without.
 
 ## Other rules
-- The milk has to weigh more than 0. No weight can be above about 9.2e15, and the target has to be
-  above 0 and at most 1,000,000, which keeps the arithmetic exact.
+- The milk and the fill have to weigh more than 0. No weight can be above about 9.2e15, and the
+  target has to be above 0 and at most 1,000,000, which keeps the arithmetic exact.
 - The fat and protein of the milk, the cream or the skim can't add up to more than 100%.
 - A percentage may end in `%`, and a number may have an exponent, as in `1e3`. A comma in a number,
   too many decimal places, an unknown name and a name that's given twice are all mistakes.
 - Only one mistake is reported. A bad or repeated name, or a line with no `=`, comes before any
   missing names, and those come before a bad value.
 - A line of the batch file ends at LF, CR LF or a lone CR.
+- The makeups are taken as given. The cream needn't be richer than the milk, nor the skim leaner.
+- The cream that the milk holds is the most that can leave before the milk runs out of fat, of
+  protein or of everything else. So a vat may end up leaner than its own skim.
+- The milk alone may weigh more than the vat's capacity. Only the final weight has to fit.
 - A limit may be reached exactly.
+- If the exact amount breaks a limit but a nearby one is on target and breaks none, the nearby one
+  is offered, and each limit that the exact one breaks is named.
+- A refusal over a limit gives the exact amount, and not the least that would do. If no amount is
+  exact but some come within 0.005, it gives the least of those.
+- Limits are named in this order: the milk on hand, the cream that the milk holds, the skim or cream
+  on hand, and the vat's capacity.
 - A vat with no fat has no ratio, and is never on target. So no method moves fat-free milk the wrong
   way, and one that can't work is out of reach.
 - If no amount gives the target exactly, but some come within 0.005 of it, the least is offered.
@@ -47,6 +48,18 @@
   the two steps around the exact amount is on target, that one takes its place.
 - If the steps are too coarse, the refusal gives no amount. It also names each limit that the exact
   amount breaks, since a smaller unit wouldn't mend that.
-- If milk is on target but doesn't fit, and a method can't mend that, only the vat is named.
+- With no fill, if milk is on target but doesn't fit, and a method can't mend that, only the vat is
+  named.
 - In the report, the fat and protein weights of the cream or skim are the difference between the
   rounded rows for the milk and the vat, so that each column adds up.
+- Adding cream is reported last, and only if `cream_on_hand` is given, even as 0. The closing line
+  then begins "No method". Cream on hand has no bearing on removing cream.
+- With a fill, a plan uses the fill's weight of milk, plus the cream removed or less what's added.
+  It says so under its first line, with what's left over, and its Milk row is the milk used.
+- With a fill, the cream that the milk holds is that of the milk used. In a refusal, that's the milk
+  that it would take, which isn't rounded if the steps are too coarse.
+- Milk that's short of the fill can hold a plan back to more skim or cream than the exact amount.
+- If milk is on target and there's enough for the fill, the fill's weight of it is used as it is. If
+  there's too little, a method may make up the weight and stay on target. One that can't is refused
+  over the milk on hand alone, and would take the fill's weight of milk.
+- If the fill is above the vat's capacity, the report says only that, and the exit code is 1.
