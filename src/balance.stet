@@ -40,7 +40,7 @@ pub fn vat_after(batch: Batch, method: Method, amount: Weight) -> Contents {
 pub spec fn final_weight(batch: Batch, method: Method, amount: Int) -> Int {
   match method {
     :remove_cream => batch.milk_weight.units - amount
-    :add_skim => batch.milk_weight.units + amount
+    :add_skim | :add_cream => batch.milk_weight.units + amount
   }
 }
 
@@ -49,6 +49,7 @@ pub spec fn final_fat(batch: Batch, method: Method, amount: Int) -> Int {
   match method {
     :remove_cream => in_milk - amount * batch.cream.fat.units
     :add_skim => in_milk + amount * batch.skim.fat.units
+    :add_cream => in_milk + amount * batch.cream.fat.units
   }
 }
 
@@ -57,5 +58,6 @@ pub spec fn final_protein(batch: Batch, method: Method, amount: Int) -> Int {
   match method {
     :remove_cream => in_milk - amount * batch.cream.protein.units
     :add_skim => in_milk + amount * batch.skim.protein.units
+    :add_cream => in_milk + amount * batch.cream.protein.units
   }
 }

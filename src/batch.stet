@@ -28,6 +28,7 @@ pub data Batch {
   vat_capacity: Weight,
   target_ratio: Ratio,  // protein to fat
   unit: Unit = :kg,
+  cream_on_hand: Weight? = none,
 }
 
 // An amount of cream or skim that isn't rounded. It's `parts / per` times the milk's weight.
@@ -37,12 +38,19 @@ pub data Portion { parts: Int, per: Int } where parts >= 0, per > 0
 pub table Method | sign: Int {
   remove_cream   | -1
   add_skim       | 1
+  add_cream      | 1
+}
+
+// Returns the methods to report, in order.
+pub fn Batch.methods(self) -> List<Method> {
+  if @cream_on_hand is none { return [:remove_cream, :add_skim] }
+  [:remove_cream, :add_skim, :add_cream]
 }
 
 // Returns the makeup of what the method removes or adds.
 pub fn Batch.stream(self, method: Method) -> Makeup {
   match method {
-    :remove_cream => @cream
+    :remove_cream | :add_cream => @cream
     :add_skim => @skim
   }
 }

@@ -15,7 +15,10 @@ pub table Field | expected: Str {
   vat_capacity  | a_weight
   target_ratio  | "a ratio above 0 and up to 1000000, with at most 4 decimal places"
   unit          | "kg, g, lb or oz"
+  cream_on_hand | a_weight
 }
+
+pub fn Field.is_required(self) -> Bool { self is not :unit | :cream_on_hand }
 
 const a_percentage = "a percentage from 0 to 100, with at most 4 decimal places"
 const a_weight = "a weight of 0 or more, with at most 3 decimal places"
@@ -46,7 +49,7 @@ fn names(fields: [Field]) -> Text { fields.map(field => field.name).join(", ") }
 
 pub fn parse(text: Str) -> Batch {
   entries = read_entries(text)
-  missing = Field.all.filter(field => field != :unit and not entries.has(field))
+  missing = Field.all.filter(field => field.is_required() and not entries.has(field))
   if not missing.is_empty() { fail Mistake.missing(missing) }
 
   Batch {
@@ -58,6 +61,7 @@ pub fn parse(text: Str) -> Batch {
     vat_capacity: entry(entries, :vat_capacity).weight(),
     target_ratio: entry(entries, :target_ratio).ratio(),
     unit: if entries.get(:unit) is some(given) { given.unit() } else { :kg },
+    cream_on_hand: if entries.get(:cream_on_hand) is some(given) { given.weight() } else { none },
   }
 }
 

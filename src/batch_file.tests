@@ -49,6 +49,7 @@ test "any batch reads back as it was written" (batch: Batch) {
     skim_on_hand = {batch.skim_on_hand}
     vat_capacity = {batch.vat_capacity}
     target_ratio = {batch.target_ratio}
+    {if batch.cream_on_hand is some(cream) { "cream_on_hand = {cream}" } else { "" }}
     """
   expect parse(text) == batch
 }
@@ -68,7 +69,7 @@ test "all that's missing is listed" {
 }
 
 test "no field takes what isn't a plain number in its range" {
-  field = each(Field.all.filter(field => field != :unit))
+  field = each(Field.all.filter(field => field.is_required()))
   value = each("", "-1", "3,8", "1,000", "3 kg", "NaN", "inf", "1.00001", "1 = 2")
   expect parse(cheddar_file_with([(field.name, value)])) fails :bad_value(_, _, _)
 }
@@ -91,7 +92,7 @@ test "each range ends where it should" {
 }
 
 test "each field's mistakes are put down to that field, and its line" {
-  field = each(Field.all.filter(field => field != :unit))
+  field = each(Field.all.filter(field => field.is_required()))
   var lines = cheddar_file.lines()
   index = lines.find_where(line => line.starts_with(field.name)) else panic("the sample has it")
   expect complaint(cheddar_file_with([(field.name, "x")]))
@@ -119,4 +120,20 @@ test "no liquid is more than all fat and protein" {
   fat = "{liquid}_fat"
   expect complaint(cheddar_file_with([(fat, "99")]))
     == "{fat} and {liquid}_protein add up to more than 100"
+}
+
+test "an optional weight's mistakes are reported like any others" {
+  field = Field.cream_on_hand
+  line = "{field.name} = 1.001\n"
+  expect parse(cheddar_file + line) succeeds
+  expect complaint(cheddar_file + line + line) == "line 13: {field.name} is given twice"
+  expect complaint(cheddar_file + "{field.name} = 1e16") == "line 12: {field.name} is too large"
+
+  value = each("", "-1", "3,8", "3 kg", "NaN", "inf", "1.0001", "95%")
+  expect complaint(cheddar_file + "{field.name} = {value}")
+    == "line 12: {field.name} must be {field.expected}, not \"{value}\""
+}
+
+test "there may be no cream on hand" {
+  expect parse(cheddar_file + "cream_on_hand = 0").cream_on_hand == 0
 }

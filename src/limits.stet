@@ -1,15 +1,16 @@
-// The three limits on a plan.
+// The limits on a plan.
 import ./balance { final_fat, final_protein, final_weight, whole }
 import ./batch { Batch, Makeup, Method, Portion }
 import ./span { Span, holds }
 
-pub type Limit = cream_in_milk | skim_on_hand | vat_capacity
+pub type Limit = cream_in_milk | skim_on_hand | cream_on_hand | vat_capacity
 
 // Says whether removing or adding `amount` breaks the limit.
 pub spec fn breaks(batch: Batch, method: Method, amount: Int, limit: Limit) -> Bool {
   match limit {
     :cream_in_milk => method == :remove_cream and not milk_holds(batch, amount)
     :skim_on_hand => method == :add_skim and amount > batch.skim_on_hand.units
+    :cream_on_hand => method == :add_cream and amount > (batch.cream_on_hand?.units else 0)
     :vat_capacity => final_weight(batch, method, amount) > batch.vat_capacity.units
   }
 }
@@ -18,6 +19,7 @@ pub spec fn is_allowed(batch: Batch, method: Method, amount: Int) -> Bool {
   amount >= 0
     and not breaks(batch, method, amount, :cream_in_milk)
     and not breaks(batch, method, amount, :skim_on_hand)
+    and not breaks(batch, method, amount, :cream_on_hand)
     and not breaks(batch, method, amount, :vat_capacity)
 }
 
@@ -45,6 +47,7 @@ pub spec fn fraction_breaks(
   match limit {
     :cream_in_milk => method == :remove_cream and not can_exist(weight, fat, protein)
     :skim_on_hand => method == :add_skim and parts > per * batch.skim_on_hand.units
+    :cream_on_hand => method == :add_cream and parts > per * (batch.cream_on_hand?.units else 0)
     :vat_capacity => weight > per * batch.vat_capacity.units
   }
 }
@@ -101,6 +104,9 @@ fn cream_held_by_part(weight: WeightUnits, in_milk: Share, in_cream: Share) -> W
 // Returns the share that's neither fat nor protein, which is mostly water.
 fn rest(makeup: Makeup) -> Share { whole - makeup.fat.units - makeup.protein.units }
 
+// A batch that mentions no cream has none to pour in.
+pub fn cream_stock(batch: Batch) -> WeightUnits { batch.cream_on_hand?.units else 0 }
+
 // Returns the amounts that break no limit, or none if every amount breaks one.
 pub fn allowed_amounts(batch: Batch, method: Method) -> Span? {
   claim every amount: i128 { holds(result, amount) == is_allowed(batch, method, amount) }
@@ -108,6 +114,7 @@ pub fn allowed_amounts(batch: Batch, method: Method) -> Span? {
   available = match method {
     :remove_cream => cream_held(batch)
     :add_skim => batch.skim_on_hand.units
+    :add_cream => cream_stock(batch)
   }
 
   room = batch.vat_capacity.units - batch.milk_weight.units
@@ -124,6 +131,7 @@ pub fn broken_by(batch: Batch, method: Method, amount: i128) -> List<Limit> {
   var broken = List<Limit>()
   if method == :remove_cream and amount > cream_held(batch) { broken.push(:cream_in_milk) }
   if method == :add_skim and amount > batch.skim_on_hand.units { broken.push(:skim_on_hand) }
+  if method == :add_cream and amount > cream_stock(batch) { broken.push(:cream_on_hand) }
   if amount * method.sign > room { broken.push(:vat_capacity) }
 
   broken
@@ -141,14 +149,14 @@ pub fn broken_by_portion(batch: Batch, method: Method, portion: Portion) -> List
     or parts * batch.cream.protein.units > per * batch.milk.protein.units
     or parts * rest(batch.cream) > per * rest(batch.milk)
 
-  // These three are all multiplied by `per`.
+  // These are both multiplied by `per`.
   amount = parts * batch.milk_weight.units
-  on_hand = per * batch.skim_on_hand.units
   room = per * (batch.vat_capacity.units - batch.milk_weight.units)
 
   var broken = List<Limit>()
   if method == :remove_cream and is_more_than_held { broken.push(:cream_in_milk) }
-  if method == :add_skim and amount > on_hand { broken.push(:skim_on_hand) }
+  if method == :add_skim and amount > per * batch.skim_on_hand.units { broken.push(:skim_on_hand) }
+  if method == :add_cream and amount > per * cream_stock(batch) { broken.push(:cream_on_hand) }
   if amount * method.sign > room { broken.push(:vat_capacity) }
 
   broken

@@ -9,7 +9,7 @@ import system
 import ./batch_file
 import ./report
 
-// Works out how much cream to remove or skim to add, to reach a target ratio of protein to fat.
+// Works out how much cream to remove, or skim or cream to add, to reach a ratio of protein to fat.
 //
 // The batch file has a line such as `milk_fat = 3.8` for each of these:
 //   milk_weight, skim_on_hand, vat_capacity  (weights)
@@ -17,6 +17,7 @@ import ./report
 //   milk_protein, cream_protein, skim_protein  (percentages)
 //   target_ratio  (protein to fat)
 //   unit  (kg, g, lb or oz, and kg if it's left out)
+//   cream_on_hand  (optional: the weight of cream that can be added)
 data Options {
   file: cli.FileOrDash,  // the batch file, or - for standard input
 }

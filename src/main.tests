@@ -89,3 +89,30 @@ test "a reader that goes away ends the tool with 141" with scenarios {
     expect process.wait_for_exit(1m) == 141
   })
 }
+
+fn expect_report(file: Str, exit_code: u8, stdout: Str) {
+  with_tool(() => {
+    expect run_command("-", input: file) == CommandResult { exit_code, stdout }
+  })
+}
+
+test "lean milk gets a plan if there's cream on hand" with scenarios {
+  file = cheddar_file_with([("target_ratio", "0.79")]) + "cream_on_hand = 20\n"
+  expect_report(file, 0, """
+    Milk:   1000.000 kg, protein/fat 0.8421
+    Target: protein/fat 0.7900, give or take 0.0050
+
+    Removing cream: not possible.
+      It would move the ratio away from the target.
+
+    Adding skim: not possible.
+      It would move the ratio away from the target.
+
+    Adding cream: add 6.689 kg of cream.
+               Weight kg  Fat kg  Protein kg    Fat %  Protein %  Protein/fat
+        Milk    1000.000  38.000      32.000   3.8000     3.2000       0.8421
+      + Cream      6.689   2.676       0.134  40.0000     2.0000       0.0500
+      = Vat     1006.689  40.676      32.134   4.0405     3.1920       0.7900
+
+    """)
+}

@@ -44,7 +44,7 @@ pub fn decide(batch: Batch, method: Method) -> Outcome {
   claim if result is :offered(plan) {
     plan.amount >= 0
       and 0 < plan.vat.weight <= batch.vat_capacity.units
-      and plan.vat.weight <= batch.milk_weight.units + batch.skim_on_hand.units
+      and plan.vat.weight <= batch.milk_weight.units + on_hand(batch, method)
       and plan.vat.fat > 0
       and plan.vat.protein >= 0
       and plan.vat.fat + plan.vat.protein <= plan.vat.weight * 1_000_000
@@ -179,6 +179,15 @@ spec fn is_hopeless(batch: Batch, method: Method) -> Bool {
     every per: i128 {
       if parts >= 0 and per > 0 { not is_fraction_on_target(batch, method, parts, per) }
     }
+  }
+}
+
+// Returns how much there is of what the method pours in.
+spec fn on_hand(batch: Batch, method: Method) -> Int {
+  match method {
+    :remove_cream => 0
+    :add_skim => batch.skim_on_hand.units
+    :add_cream => batch.cream_on_hand?.units else 0
   }
 }
 

@@ -55,7 +55,9 @@ test "milk that's on target but has to lose some cream aims at the target itself
 }
 
 test "a target that can't be reached says why" {
-  expect decide(Batch { ..cheddar(), target_ratio: 0.7 }, each(Method.all)) == :refused(:wrong_way)
+  expect decide(Batch { ..cheddar(), target_ratio: 0.7 }, each(:remove_cream, :add_skim))
+    == :refused(:wrong_way)
+  expect decide(Batch { ..cheddar(), cream_on_hand: 20 }, :add_cream) == :refused(:wrong_way)
   expect decide(Batch { ..cheddar(), target_ratio: 70 }, :add_skim) == :refused(:out_of_reach)
   expect decide(Batch { ..cheddar(), milk_weight: 0.04 }, :remove_cream)
     == :refused(:between_steps([]))
@@ -68,7 +70,23 @@ test "a target below even the cream's ratio isn't blamed on a limit" {
 
 test "milk with no fat has no ratio to move the wrong way" {
   fat_free = Batch { ..cheddar(), milk: Makeup { fat: 0, protein: 3.2 } }
-  expect decide(fat_free, each(Method.all)) == :refused(:out_of_reach)
+  expect decide(fat_free, each(:remove_cream, :add_skim)) == :refused(:out_of_reach)
+
+  // It has 32 kg of protein too much, and each kg of cream makes up for 0.36 kg.
+  expect offer(Batch { ..fat_free, cream_on_hand: 100 }, :add_cream) == (88.889, [])
+}
+
+test "adding cream is limited by the cream on hand and by the vat" {
+  lean = Batch { ..cheddar(), target_ratio: 0.79, cream_on_hand: 20 }
+  expect offer(lean, :add_cream) == (6.689, [])
+  expect offer(Batch { ..lean, cream_on_hand: 6.5 }, :add_cream) == (6.5, [:cream_on_hand])
+  expect decide(Batch { ..lean, cream_on_hand: 0, vat_capacity: 1001 }, :add_cream)
+    == :refused(:over_limit(6_689, [:cream_on_hand, :vat_capacity]))
+}
+
+test "cream on hand has no bearing on the other methods" (batch: Batch) {
+  method: Method = each(:remove_cream, :add_skim)
+  expect decide(batch, method) == decide(Batch { ..batch, cream_on_hand: none }, method)
 }
 
 test "skim that has the target ratio can bring the vat within the tolerance" {
@@ -134,14 +152,15 @@ fn Model.batch(self) -> Batch {
     milk: @milk.makeup(),
     cream: if @method == :add_skim { unused } else { @other.makeup() },
     skim: if @method == :add_skim { @other.makeup() } else { unused },
-    skim_on_hand: Thousandths.units(@on_hand),
+    skim_on_hand: if @method == :add_cream { 0 } else { Thousandths.units(@on_hand) },
+    cream_on_hand: if @method == :add_skim { none } else { Thousandths.units(@on_hand) },
     vat_capacity: Thousandths.units(@capacity),
     target_ratio: TenThousandths.units(@ratio * 100),
   }
 }
 
 fn Model.change(self, amount: Int) -> Int {
-  if @method == :add_skim { amount } else { -amount }
+  if @method == :remove_cream { -amount } else { amount }
 }
 
 fn Model.fat(self, amount: Int) -> Int { @weight * @milk.fat + @change(amount) * @other.fat }
@@ -163,7 +182,8 @@ fn Model.broken(self, parts: Int, per: Int = 1) -> List<Limit> {
   weight = per * @weight + change
   Limit.all.filter(limit => match limit {
     :cream_in_milk => fat < 0 or protein < 0 or fat + protein > 100 * weight
-    :skim_on_hand => change > per * @on_hand
+    :skim_on_hand => @method == :add_skim and change > per * @on_hand
+    :cream_on_hand => @method == :add_cream and change > per * @on_hand
     :vat_capacity => weight > per * @capacity
   })
 }
@@ -260,7 +280,7 @@ fn draw_model(edit rng: random.Rng) -> Model {
   Model {
     milk,
     other,
-    method: Method.all[rng.below(2)],
+    method: Method.all[rng.below(3)],
     weight,
     on_hand: 1 + rng.below(if rng.chance(0.5) { 20 } else { 600 }),
     capacity: (weight + room).clamp(1, 600),
@@ -270,7 +290,7 @@ fn draw_model(edit rng: random.Rng) -> Model {
 
 test "matches that search on every kind of outcome" {
   var rng = random.new(1), seen = Set<Text>()
-  for _ in 0..20_000 {
+  for _ in 0..30_000 {
     model = draw_model(edit rng)
     outcome = decide(model.batch(), model.method)
     expect (model, outcome) == (model, model.outcome())  // A failure then shows the batch.

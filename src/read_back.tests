@@ -57,6 +57,8 @@ fn named(batch: Batch, limit: Limit) -> Text {
   match limit {
     :cream_in_milk => "the cream that the milk holds ({weighed(batch, limits.cream_held(batch))})"
     :skim_on_hand => "the skim on hand ({batch.skim_on_hand} {batch.unit})"
+    :cream_on_hand =>
+      "the cream on hand ({batch.cream_on_hand else panic("it's given")} {batch.unit})"
     :vat_capacity => "the vat's capacity ({batch.vat_capacity} {batch.unit})"
   }
 }
@@ -66,6 +68,7 @@ fn Reader.expect_plan(edit self, batch: Batch, method: Method, offer: Plan) {
   (title, label, makeup) = match method {
     :remove_cream => ("Removing cream: remove {amount} of cream.", "- Cream", batch.cream)
     :add_skim => ("Adding skim: add {amount} of skim.", "+ Skim", batch.skim)
+    :add_cream => ("Adding cream: add {amount} of cream.", "+ Cream", batch.cream)
   }
 
   expect @next() == title
@@ -79,7 +82,7 @@ fn Reader.expect_plan(edit self, batch: Batch, method: Method, offer: Plan) {
   vat = Row { weight: offer.vat.weight, fat: offer.vat.fat, protein: offer.vat.protein }
 
   // The middle row makes each column add up, and is within a thousandth of its own rounded weights.
-  sign = if method == :add_skim { 1 } else { -1 }
+  sign = if method == :remove_cream { -1 } else { 1 }
   middle = List.filled_by(3, column => (vat.weights()[column] - milk.weights()[column]) * sign)
   for column, weight in moved.weights() { expect (middle[column] - weight).abs() <= 1 }
 
@@ -95,6 +98,7 @@ fn Reader.expect_refusal(edit self, batch: Batch, method: Method, refusal: Refus
   (title, liquid, sign) = match method {
     :remove_cream => ("Removing cream", "cream", -1)
     :add_skim => ("Adding skim", "skim", 1)
+    :add_cream => ("Adding cream", "cream", 1)
   }
 
   verdict = if is_limited(refusal) { "refused" } else { "not possible" }
@@ -132,14 +136,16 @@ fn expect_true_report(batch: Batch) {
   expect reader.next() == "Target: protein/fat {batch.target_ratio}, give or take 0.0050"
 
   off_by = (milk.protein * 10_000 - milk.fat * batch.target_ratio.units).abs()
-  outcomes = Method.all.map(method => decide(batch, method))
+  (count, subject) = if batch.cream_on_hand is none { (2, "Neither") } else { (3, "No") }
+  methods = Method.all[..count]
+  outcomes = methods.map(method => decide(batch, method))
   if milk.fat > 0 and off_by <= 50 * milk.fat and batch.milk_weight <= batch.vat_capacity {
     expect reader.next() == ""
     expect reader.next() == "The milk is already on target, so there's nothing to remove or add."
     expect reader.next() == heading(batch.unit)
     expect reader.next() == "Vat {milk.cells(milk.weights())}"
   } else {
-    for index, method in Method.all {
+    for index, method in methods {
       expect reader.next() == ""
       match outcomes[index] {
         :offered(offer) => reader.expect_plan(batch, method, offer)
@@ -152,9 +158,9 @@ fn expect_true_report(batch: Batch) {
   if answer.is_workable {
     expect reader.lines == []
   } else if outcomes.any(outcome => outcome is :refused(refusal) and is_limited(refusal)) {
-    expect reader.lines == ["", "Neither method can reach the target within the limits."]
+    expect reader.lines == ["", "{subject} method can reach the target within the limits."]
   } else {
-    expect reader.lines == ["", "Neither method can reach the target."]
+    expect reader.lines == ["", "{subject} method can reach the target."]
   }
 }
 
@@ -177,7 +183,9 @@ fn draw_makeup(edit rng: random.Rng, most_fat: TenThousandths) -> Makeup {
 fn draw_batch(edit rng: random.Rng) -> Batch {
   milk = draw_makeup(edit rng, 6)
   weight = 1 + draw_number(edit rng, 8)
-  ratio = milk.protein.units * 10_000 / max(milk.fat.units, 1) + draw_number(edit rng, 4) - 60
+  has_cream = rng.chance(0.5)
+  offset = (draw_number(edit rng, 4) - 60) * if has_cream and rng.chance(0.5) { -1 } else { 1 }
+  ratio = milk.protein.units * 10_000 / max(milk.fat.units, 1) + offset
   room = draw_number(edit rng, 8) * if rng.chance(0.2) { -1 } else { 1 }
   cream_fat: TenThousandths = if rng.chance(0.5) { 50 } else { 5 }
   Batch {
@@ -189,15 +197,16 @@ fn draw_batch(edit rng: random.Rng) -> Batch {
     vat_capacity: Thousandths.units(max(weight + room, 0)),
     target_ratio: TenThousandths.units(max(ratio, 1)),
     unit: Unit.all[rng.below(Unit.all.size)],
+    cream_on_hand: if has_cream { Thousandths.units(draw_number(edit rng, 8)) } else { none },
   }
 }
 
 test "the report says what was decided, for every kind of outcome" {
   var rng = random.new(1), seen = Set<Text>()
-  for _ in 0..5000 {
+  for _ in 0..10_000 {
     batch = draw_batch(edit rng)
     expect_true_report(batch)
-    for method in Method.all { seen.extend(kinds(decide(batch, method))) }
+    for method in batch.methods() { seen.extend(kinds(decide(batch, method))) }
   }
 
   expect seen.keys().sorted() == every_kind.sorted()

@@ -10,26 +10,32 @@ import ./target
 pub data Report { text: Text, is_workable: Bool }
 
 table Wording | title: Str       | verb: Str | liquid: Str | row: Str {
-  cream       | "Removing cream" | "remove"  | "cream"     | "- Cream"
-  skim        | "Adding skim"    | "add"     | "skim"      | "+ Skim"
+  less_cream  | "Removing cream" | "remove"  | "cream"     | "- Cream"
+  more_skim   | "Adding skim"    | "add"     | "skim"      | "+ Skim"
+  more_cream  | "Adding cream"   | "add"     | "cream"     | "+ Cream"
 }
 
 table wording(method: Method) -> Wording {
-  :remove_cream => :cream
-  :add_skim     => :skim
+  :remove_cream => :less_cream
+  :add_skim     => :more_skim
+  :add_cream    => :more_cream
 }
 
 pub fn for_batch(batch: Batch) -> Report {
-  claim result.is_workable == (can_work(batch, :remove_cream) or can_work(batch, :add_skim))
+  claim result.is_workable
+    == (can_work(batch, :remove_cream)
+      or can_work(batch, :add_skim)
+      or (batch.cream_on_hand is not none and can_work(batch, :add_cream)))
 
   milk = contents_of(batch.milk_weight, batch.milk)
   var text = "Milk:   {weight_text(batch, milk.weight)}, protein/fat {ratio_text(milk)}\n"
   text.add("Target: protein/fat {batch.target_ratio}, give or take {target.tolerance}\n\n")
 
+  methods = batch.methods()
   var is_workable = false, is_limited = false
-  for method in Method.all {
+  for method in methods {
     match plan.decide(batch, method) {
-      // Using nothing is the same plan by either method, so it's printed once.
+      // Using nothing is the same plan by any method, so it's printed once.
       :offered(offer) if offer.amount == 0 => {
         text.add("The milk is already on target, so there's nothing to remove or add.\n")
         text.add(layout(batch, [row("Vat", offer.vat)]))
@@ -45,12 +51,13 @@ pub fn for_batch(batch: Batch) -> Report {
       }
     }
 
-    if method != Method.all.last() or not is_workable { text.add("\n") }
+    if method != methods.last() or not is_workable { text.add("\n") }
   }
 
   if not is_workable {
+    subject = if methods.size == 2 { "Neither method" } else { "No method" }
     text.add(
-      "Neither method can reach the target{if is_limited { " within the limits" } else { "" }}.\n"
+      "{subject} can reach the target{if is_limited { " within the limits" } else { "" }}.\n"
     )
   }
 
@@ -123,6 +130,7 @@ fn limit_text(batch: Batch, limit: Limit) -> Text {
     :cream_in_milk =>
       "the cream that the milk holds ({weight_text(batch, limits.cream_held(batch))})"
     :skim_on_hand => "the skim on hand ({weight_text(batch, batch.skim_on_hand.units)})"
+    :cream_on_hand => "the cream on hand ({weight_text(batch, limits.cream_stock(batch))})"
     :vat_capacity => "the vat's capacity ({weight_text(batch, batch.vat_capacity.units)})"
   }
 }

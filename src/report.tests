@@ -125,5 +125,6 @@ test "the printed columns add up" (grams: Grams, fat: Fat, ratio: Target) {
 test "any batch gets a report, with no negative number in it" (batch: Batch) {
   report = for_batch(batch)
   expect not report.text.replace("- Cream", "").has('-')
-  expect report.is_workable != report.text.contains("Neither method can reach the target")
+  subject = if batch.cream_on_hand is none { "Neither" } else { "No" }
+  expect report.is_workable != report.text.contains("{subject} method can reach the target")
 }

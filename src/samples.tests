@@ -46,14 +46,17 @@ pub const every_kind: List<Text> = [
   "offered",
   "held back by cream_in_milk",
   "held back by skim_on_hand",
+  "held back by cream_on_hand",
   "held back by vat_capacity",
   "over cream_in_milk",
   "over skim_on_hand",
+  "over cream_on_hand",
   "over vat_capacity",
   "wrong_way",
   "out_of_reach",
   "between_steps",
   "between_steps and over cream_in_milk",
   "between_steps and over skim_on_hand",
+  "between_steps and over cream_on_hand",
   "between_steps and over vat_capacity",
 ]

@@ -7,9 +7,10 @@ test "the exact amounts match a hand calculation" {
   expect exact_amount(cheddar(), :add_skim) == 122_297
 }
 
-test "a target below the milk's ratio has no amount" {
+test "only adding cream has an amount for a target below the milk's ratio" {
   richer = Batch { ..cheddar(), target_ratio: 0.7 }
-  method = each(Method.all)
+  expect exact_amount(richer, :add_cream) == 20_769  // 5.4 / 0.26 kg
+  method: Method = each(:remove_cream, :add_skim)
   expect exact_amount(richer, method) is none
   expect moves_away(richer, method)
   expect not moves_away(cheddar(), method)
