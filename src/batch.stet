@@ -5,7 +5,7 @@ pub type TenThousandths = Decimal(4)
 
 // All of a batch's weights are in its one unit.
 pub type Weight = Thousandths where it >= 0
-pub type MilkWeight = Thousandths where it > 0
+pub type PositiveWeight = Thousandths where it > 0
 pub type Percent = TenThousandths where 0 <= it <= 100
 
 pub type Ratio = TenThousandths where 0 < it <= max_ratio
@@ -20,7 +20,7 @@ pub type Unit = kg | g | lb | oz
 pub data Makeup { fat: Percent, protein: Percent } where fat + protein <= 100
 
 pub data Batch {
-  milk_weight: MilkWeight,
+  milk_weight: PositiveWeight,
   milk: Makeup,
   cream: Makeup,
   skim: Makeup,

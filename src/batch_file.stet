@@ -1,6 +1,6 @@
 // Reads a batch file, which has a `name = value` on each line.
 import ./batch {
-  Batch, Makeup, MilkWeight, Percent, Ratio, TenThousandths, Thousandths, Unit, Weight,
+  Batch, Makeup, PositiveWeight, Percent, Ratio, TenThousandths, Thousandths, Unit, Weight,
 }
 
 pub table Field | expected: Str {
@@ -111,7 +111,7 @@ fn Entry.weight(self) -> Weight {
   Weight.of(number) else fail @bad_value()
 }
 
-fn Entry.milk_weight(self) -> MilkWeight { MilkWeight.of(@weight()) else fail @bad_value() }
+fn Entry.milk_weight(self) -> PositiveWeight { PositiveWeight.of(@weight()) else fail @bad_value() }
 
 fn Entry.percent(self) -> Percent {
   number = TenThousandths.read(@value.trim_suffix("%").trim_end()) else fail @bad_value()

@@ -8,7 +8,8 @@ pub type Limit = cream_in_milk | skim_on_hand | cream_on_hand | vat_capacity
 // Says whether removing or adding `amount` breaks the limit.
 pub spec fn breaks(batch: Batch, method: Method, amount: Int, limit: Limit) -> Bool {
   match limit {
-    :cream_in_milk => method == :remove_cream and not milk_holds(batch, amount)
+    :cream_in_milk =>
+      method == :remove_cream and not milk_holds(batch, batch.milk_weight.units, amount)
     :skim_on_hand => method == :add_skim and amount > batch.skim_on_hand.units
     :cream_on_hand => method == :add_cream and amount > (batch.cream_on_hand?.units else 0)
     :vat_capacity => final_weight(batch, method, amount) > batch.vat_capacity.units
@@ -57,11 +58,11 @@ spec fn along(first: Int, second: Int, parts: Int, per: Int) -> Int {
   per * first + parts * (second - first)
 }
 
-// The milk holds this much cream if what's left has no less than none of anything.
-spec fn milk_holds(batch: Batch, cream: Int) -> Bool {
-  fat = final_fat(batch, :remove_cream, cream)
-  protein = final_protein(batch, :remove_cream, cream)
-  can_exist(final_weight(batch, :remove_cream, cream), fat, protein)
+// This much milk holds this much cream if what's left has no less than none of anything.
+spec fn milk_holds(batch: Batch, milk: Int, cream: Int) -> Bool {
+  fat = milk * batch.milk.fat.units - cream * batch.cream.fat.units
+  protein = milk * batch.milk.protein.units - cream * batch.cream.protein.units
+  can_exist(milk - cream, fat, protein)
 }
 
 // This spells out 100%, so that it doesn't share a slip in `whole` with the code.
@@ -69,22 +70,21 @@ spec fn can_exist(weight: Int, fat: Int, protein: Int) -> Bool {
   fat >= 0 and protein >= 0 and fat + protein <= weight * 1_000_000
 }
 
-// Returns the most cream that can be removed before the milk runs out of fat, of protein or of the
-// rest. For real cream, the fat runs out first.
-pub fn cream_held(batch: Batch) -> WeightUnits {
+// Returns the most cream that can be removed from this weight of milk before it runs out of fat, of
+// protein or of the rest. For real cream, the fat runs out first.
+pub fn cream_held(batch: Batch, weight: WeightUnits) -> WeightUnits {
   claim every cream: Int {
-    if cream >= 0 { (cream <= result) == milk_holds(batch, cream) }
+    if cream >= 0 { (cream <= result) == milk_holds(batch, weight, cream) }
   }
 
-  weight = batch.milk_weight.units
   by_fat = cream_held_by_part(weight, batch.milk.fat.units, batch.cream.fat.units)
   by_protein = cream_held_by_part(weight, batch.milk.protein.units, batch.cream.protein.units)
   by_rest = cream_held_by_part(weight, rest(batch.milk), rest(batch.cream))
   min(by_fat, min(by_protein, by_rest))
 }
 
-// A Weight, in thousandths.
-pub type WeightUnits = Int where it >= 0
+// A weight in thousandths. It may be far more than a Weight can hold.
+pub type WeightUnits = i128 where it >= 0
 
 // A part of a weight, in millionths.
 type Share = Int where 0 <= it <= whole
@@ -98,21 +98,21 @@ fn cream_held_by_part(weight: WeightUnits, in_milk: Share, in_cream: Share) -> W
   }
 
   if in_cream <= in_milk { return weight }
-  Int(i128(weight) * in_milk / in_cream)
+  weight.mul_div(in_milk, in_cream, :floor) else never
 }
 
 // Returns the share that's neither fat nor protein, which is mostly water.
 fn rest(makeup: Makeup) -> Share { whole - makeup.fat.units - makeup.protein.units }
 
 // A batch that mentions no cream has none to pour in.
-pub fn cream_stock(batch: Batch) -> WeightUnits { batch.cream_on_hand?.units else 0 }
+pub fn cream_stock(batch: Batch) -> Int { batch.cream_on_hand?.units else 0 }
 
 // Returns the amounts that break no limit, or none if every amount breaks one.
 pub fn allowed_amounts(batch: Batch, method: Method) -> Span? {
   claim every amount: i128 { holds(result, amount) == is_allowed(batch, method, amount) }
 
   available = match method {
-    :remove_cream => cream_held(batch)
+    :remove_cream => cream_held(batch, batch.milk_weight.units)
     :add_skim => batch.skim_on_hand.units
     :add_cream => cream_stock(batch)
   }
@@ -129,7 +129,10 @@ pub fn broken_by(batch: Batch, method: Method, amount: i128) -> List<Limit> {
 
   room = batch.vat_capacity.units - batch.milk_weight.units
   var broken = List<Limit>()
-  if method == :remove_cream and amount > cream_held(batch) { broken.push(:cream_in_milk) }
+  if method == :remove_cream and amount > cream_held(batch, batch.milk_weight.units) {
+    broken.push(:cream_in_milk)
+  }
+
   if method == :add_skim and amount > batch.skim_on_hand.units { broken.push(:skim_on_hand) }
   if method == :add_cream and amount > cream_stock(batch) { broken.push(:cream_on_hand) }
   if amount * method.sign > room { broken.push(:vat_capacity) }

@@ -2,9 +2,16 @@ import ./samples { cheddar }
 
 test "the milk holds cream until one of its parts runs out" {
   // The milk has 38 kg of fat, 32 kg of protein and 930 kg of the rest.
-  expect cream_held(cheddar()) == 95_000
-  expect cream_held(Batch { ..cheddar(), cream: Makeup { fat: 4, protein: 8 } }) == 400_000
-  expect cream_held(Batch { ..cheddar(), cream: Makeup { fat: 0, protein: 0 } }) == 930_000
+  expect cream_held(cheddar(), 1_000_000) == 95_000
+  expect cream_held(Batch { ..cheddar(), cream: Makeup { fat: 4, protein: 8 } }, 1_000_000)
+    == 400_000
+  expect cream_held(Batch { ..cheddar(), cream: Makeup { fat: 0, protein: 0 } }, 1_000_000)
+    == 930_000
+}
+
+test "more milk holds more cream, even if it's more than a weight can be" {
+  expect cream_held(cheddar(), 1_213_824) == 115_313
+  expect cream_held(cheddar(), 1000 << 116) == 95 << 116
 }
 
 test "a limit may be reached, but not passed" {

@@ -12,6 +12,7 @@ pub type Outcome = offered(Plan) | refused(Refusal)
 
 pub data Plan {
   amount: Weight,
+  milk: Weight,  // how much of the milk to use
   vat: Contents,
   held_back_by: List<Limit>,  // the limits that kept `amount` from being the best one
 }
@@ -97,13 +98,19 @@ pub fn decide(batch: Batch, method: Method) -> Outcome {
 
   workable = workable_amounts(batch, method) else return :refused(refusal(batch, method))
   if workable.low == 0 {
-    return :offered(Plan { amount: 0, vat: vat_after(batch, method, 0), held_back_by: [] })
+    return :offered(Plan {
+      amount: 0,
+      milk: batch.milk_weight,
+      vat: vat_after(batch, method, 0),
+      held_back_by: [],
+    })
   }
 
   amount = Thousandths.units(Int(target.best_of(batch, method, workable)))
   best = target.best_amount(batch, method) else never
   :offered(Plan {
     amount,
+    milk: batch.milk_weight,
     vat: vat_after(batch, method, amount),
     held_back_by: limits.broken_by(batch, method, best),
   })

@@ -259,7 +259,12 @@ fn Model.plan(self, amount: Int, held_back_by: List<Limit>) -> Outcome {
     protein: @protein(amount) * 10_000,
   }
 
-  :offered(Plan { amount: Thousandths.units(amount), vat, held_back_by })
+  :offered(Plan {
+    amount: Thousandths.units(amount),
+    milk: Thousandths.units(@weight),
+    vat,
+    held_back_by,
+  })
 }
 
 test "matches a search of every amount" (model: Model) {

@@ -55,7 +55,7 @@ fn heading(unit: Unit) -> Text {
 
 fn named(batch: Batch, limit: Limit) -> Text {
   match limit {
-    :cream_in_milk => "the cream that the milk holds ({weighed(batch, limits.cream_held(batch))})"
+    :cream_in_milk => "the cream that the milk holds ({weighed(batch, limits.cream_held(batch, batch.milk_weight.units))})"
     :skim_on_hand => "the skim on hand ({batch.skim_on_hand} {batch.unit})"
     :cream_on_hand =>
       "the cream on hand ({batch.cream_on_hand else panic("it's given")} {batch.unit})"

@@ -2,7 +2,7 @@
 import unicode
 import ./balance { Contents, Count, contents_of, whole }
 import ./batch { Batch, Method }
-import ./limits { Limit }
+import ./limits { Limit, WeightUnits }
 import ./plan { Plan, Refusal, can_work }
 import ./span { Amount }
 import ./target
@@ -71,11 +71,12 @@ fn plan_text(batch: Batch, method: Method, offer: Plan) -> Text {
 
   // This is one sentence, since it would be false of the looser of two limits by itself.
   if not offer.held_back_by.is_empty() {
-    in_the_way = offer.held_back_by.map(limit => limit_text(batch, limit)).join(" and ")
+    cream_held = limits.cream_held(batch, offer.milk.units)
+    in_the_way = offer.held_back_by.map(limit => limit_text(batch, limit, cream_held)).join(" and ")
     text.add("  This is as close as you can get with {in_the_way}.\n")
   }
 
-  milk = contents_of(batch.milk_weight, batch.milk)
+  milk = contents_of(offer.milk, batch.milk)
   moved = contents_of(offer.amount, batch.stream(method))
 
   // Rounding all three rows separately could leave a column a thousandth from adding up.
@@ -107,12 +108,13 @@ fn refusal_text(batch: Batch, method: Method, refusal: Refusal) -> Text {
 // This gives no amount, since a rounded one might seem to be within the limit.
 fn exact_breach_text(batch: Batch, limit: Limit) -> Text {
   verb = if limit == :vat_capacity { "overflow" } else { "be more than" }
-  "The exact amount would also {verb} {limit_text(batch, limit)}."
+  cream_held = limits.cream_held(batch, batch.milk_weight.units)
+  "The exact amount would also {verb} {limit_text(batch, limit, cream_held)}."
 }
 
 fn breach_text(batch: Batch, method: Method, needed: Amount, limit: Limit) -> Text {
   amount = "{weight_text(batch, needed)} of {wording(method).liquid}"
-  over = limit_text(batch, limit)
+  over = limit_text(batch, limit, limits.cream_held(batch, batch.milk_weight.units))
   if limit != :vat_capacity { return "It would take {amount}, more than {over}." }
 
   final_weight = batch.milk_weight.units + needed * method.sign
@@ -125,10 +127,9 @@ fn breach_text(batch: Batch, method: Method, needed: Amount, limit: Limit) -> Te
   "It would take {amount} and make {filled}, which overflows {over}."
 }
 
-fn limit_text(batch: Batch, limit: Limit) -> Text {
+fn limit_text(batch: Batch, limit: Limit, cream_held: WeightUnits) -> Text {
   match limit {
-    :cream_in_milk =>
-      "the cream that the milk holds ({weight_text(batch, limits.cream_held(batch))})"
+    :cream_in_milk => "the cream that the milk holds ({weight_text(batch, cream_held)})"
     :skim_on_hand => "the skim on hand ({weight_text(batch, batch.skim_on_hand.units)})"
     :cream_on_hand => "the cream on hand ({weight_text(batch, limits.cream_stock(batch))})"
     :vat_capacity => "the vat's capacity ({weight_text(batch, batch.vat_capacity.units)})"
