@@ -20,7 +20,7 @@ pub type Unit = kg | g | lb | oz
 pub data Makeup { fat: Percent, protein: Percent } where fat + protein <= 100
 
 pub data Batch {
-  milk_weight: PositiveWeight,
+  milk_weight: PositiveWeight,  // With a fill weight, this is the milk on hand.
   milk: Makeup,
   cream: Makeup,
   skim: Makeup,
@@ -29,9 +29,10 @@ pub data Batch {
   target_ratio: Ratio,  // protein to fat
   unit: Unit = :kg,
   cream_on_hand: Weight? = none,
+  fill_weight: PositiveWeight? = none,  // what the vat must weigh at the end
 }
 
-// An amount of cream or skim that isn't rounded. It's `parts / per` times the milk's weight.
+// An amount of cream or skim that isn't rounded. It's `parts / per` times the base weight.
 pub data Portion { parts: Int, per: Int } where parts >= 0, per > 0
 
 // `sign` says whether the method adds weight to the vat or takes it away.
@@ -54,3 +55,26 @@ pub fn Batch.stream(self, method: Method) -> Makeup {
     :add_skim => @skim
   }
 }
+
+// Returns the weight of milk that's used if nothing is removed or added.
+pub fn Batch.base_weight(self) -> PositiveWeight { @fill_weight else @milk_weight }
+
+// Returns how much more milk is used for each thousandth that's removed or added. With a fill, the
+// milk makes up the difference.
+pub fn Batch.milk_slope(self, method: Method) -> Int {
+  if @fill_weight is none { 0 } else { -method.sign }
+}
+
+// Returns how much more the vat has of something for each thousandth that's removed or added, given
+// how much of it is in a thousandth of the milk, and of the cream or skim.
+pub fn Batch.vat_slope(
+  self,
+  method: Method,
+  in_milk: PerThousandth,
+  in_stream: PerThousandth,
+) -> Int {
+  @milk_slope(method) * in_milk + method.sign * in_stream
+}
+
+// This has room for the product of a percentage and a ratio.
+pub type PerThousandth = Int where -(1 << 54) <= it <= 1 << 54

@@ -4,7 +4,7 @@ import ./batch {
 }
 
 pub table Field | expected: Str {
-  milk_weight   | "a weight above 0, with at most 3 decimal places"
+  milk_weight   | a_positive_weight
   milk_fat      | a_percentage
   milk_protein  | a_percentage
   cream_fat     | a_percentage
@@ -15,12 +15,14 @@ pub table Field | expected: Str {
   vat_capacity  | a_weight
   target_ratio  | "a ratio above 0 and up to 1000000, with at most 4 decimal places"
   unit          | "kg, g, lb or oz"
+  fill_weight   | a_positive_weight
   cream_on_hand | a_weight
 }
 
-pub fn Field.is_required(self) -> Bool { self is not :unit | :cream_on_hand }
+pub fn Field.is_required(self) -> Bool { self is not :unit | :fill_weight | :cream_on_hand }
 
 const a_percentage = "a percentage from 0 to 100, with at most 4 decimal places"
+const a_positive_weight = "a weight above 0, with at most 3 decimal places"
 const a_weight = "a weight of 0 or more, with at most 3 decimal places"
 
 pub type Mistake =
@@ -53,7 +55,7 @@ pub fn parse(text: Str) -> Batch {
   if not missing.is_empty() { fail Mistake.missing(missing) }
 
   Batch {
-    milk_weight: entry(entries, :milk_weight).milk_weight(),
+    milk_weight: entry(entries, :milk_weight).positive_weight(),
     milk: makeup(entry(entries, :milk_fat), entry(entries, :milk_protein)),
     cream: makeup(entry(entries, :cream_fat), entry(entries, :cream_protein)),
     skim: makeup(entry(entries, :skim_fat), entry(entries, :skim_protein)),
@@ -61,7 +63,8 @@ pub fn parse(text: Str) -> Batch {
     vat_capacity: entry(entries, :vat_capacity).weight(),
     target_ratio: entry(entries, :target_ratio).ratio(),
     unit: if entries.get(:unit) is some(given) { given.unit() } else { :kg },
-    cream_on_hand: if entries.get(:cream_on_hand) is some(given) { given.weight() } else { none },
+    fill_weight: entries.get(:fill_weight).map(given => given.positive_weight()),
+    cream_on_hand: entries.get(:cream_on_hand).map(given => given.weight()),
   }
 }
 
@@ -111,7 +114,9 @@ fn Entry.weight(self) -> Weight {
   Weight.of(number) else fail @bad_value()
 }
 
-fn Entry.milk_weight(self) -> PositiveWeight { PositiveWeight.of(@weight()) else fail @bad_value() }
+fn Entry.positive_weight(self) -> PositiveWeight {
+  PositiveWeight.of(@weight()) else fail @bad_value()
+}
 
 fn Entry.percent(self) -> Percent {
   number = TenThousandths.read(@value.trim_suffix("%").trim_end()) else fail @bad_value()

@@ -50,6 +50,7 @@ test "any batch reads back as it was written" (batch: Batch) {
     vat_capacity = {batch.vat_capacity}
     target_ratio = {batch.target_ratio}
     {if batch.cream_on_hand is some(cream) { "cream_on_hand = {cream}" } else { "" }}
+    {if batch.fill_weight is some(fill) { "fill_weight = {fill}" } else { "" }}
     """
   expect parse(text) == batch
 }
@@ -123,7 +124,7 @@ test "no liquid is more than all fat and protein" {
 }
 
 test "an optional weight's mistakes are reported like any others" {
-  field = Field.cream_on_hand
+  field: Field = each(:fill_weight, :cream_on_hand)
   line = "{field.name} = 1.001\n"
   expect parse(cheddar_file + line) succeeds
   expect complaint(cheddar_file + line + line) == "line 13: {field.name} is given twice"
@@ -134,6 +135,8 @@ test "an optional weight's mistakes are reported like any others" {
     == "line 12: {field.name} must be {field.expected}, not \"{value}\""
 }
 
-test "there may be no cream on hand" {
+test "there may be no cream on hand, but a fill weighs something" {
+  expect complaint(cheddar_file + "fill_weight = 0")
+    == `line 12: fill_weight must be a weight above 0, with at most 3 decimal places, not "0"`
   expect parse(cheddar_file + "cream_on_hand = 0").cream_on_hand == 0
 }

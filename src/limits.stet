@@ -1,15 +1,16 @@
 // The limits on a plan.
-import ./balance { final_fat, final_protein, final_weight, whole }
+import ./balance { final_fat, final_protein, final_weight, milk_for, milk_used, whole }
 import ./batch { Batch, Makeup, Method, Portion }
-import ./span { Span, holds }
+import ./span { Amount, Span, holds }
 
-pub type Limit = cream_in_milk | skim_on_hand | cream_on_hand | vat_capacity
+pub type Limit = milk_on_hand | cream_in_milk | skim_on_hand | cream_on_hand | vat_capacity
 
 // Says whether removing or adding `amount` breaks the limit.
 pub spec fn breaks(batch: Batch, method: Method, amount: Int, limit: Limit) -> Bool {
+  milk = milk_used(batch, method, amount)
   match limit {
-    :cream_in_milk =>
-      method == :remove_cream and not milk_holds(batch, batch.milk_weight.units, amount)
+    :milk_on_hand => milk > batch.milk_weight.units
+    :cream_in_milk => method == :remove_cream and not milk_holds(batch, milk, amount)
     :skim_on_hand => method == :add_skim and amount > batch.skim_on_hand.units
     :cream_on_hand => method == :add_cream and amount > (batch.cream_on_hand?.units else 0)
     :vat_capacity => final_weight(batch, method, amount) > batch.vat_capacity.units
@@ -18,6 +19,7 @@ pub spec fn breaks(batch: Batch, method: Method, amount: Int, limit: Limit) -> B
 
 pub spec fn is_allowed(batch: Batch, method: Method, amount: Int) -> Bool {
   amount >= 0
+    and not breaks(batch, method, amount, :milk_on_hand)
     and not breaks(batch, method, amount, :cream_in_milk)
     and not breaks(batch, method, amount, :skim_on_hand)
     and not breaks(batch, method, amount, :cream_on_hand)
@@ -42,10 +44,12 @@ pub spec fn fraction_breaks(
   per: Int,
   limit: Limit,
 ) -> Bool {
+  milk = along(milk_used(batch, method, 0), milk_used(batch, method, 1), parts, per)
   weight = along(final_weight(batch, method, 0), final_weight(batch, method, 1), parts, per)
   fat = along(final_fat(batch, method, 0), final_fat(batch, method, 1), parts, per)
   protein = along(final_protein(batch, method, 0), final_protein(batch, method, 1), parts, per)
   match limit {
+    :milk_on_hand => milk > per * batch.milk_weight.units
     :cream_in_milk => method == :remove_cream and not can_exist(weight, fat, protein)
     :skim_on_hand => method == :add_skim and parts > per * batch.skim_on_hand.units
     :cream_on_hand => method == :add_cream and parts > per * (batch.cream_on_hand?.units else 0)
@@ -112,30 +116,51 @@ pub fn allowed_amounts(batch: Batch, method: Method) -> Span? {
   claim every amount: i128 { holds(result, amount) == is_allowed(batch, method, amount) }
 
   available = match method {
-    :remove_cream => cream_held(batch, batch.milk_weight.units)
-    :add_skim => batch.skim_on_hand.units
-    :add_cream => cream_stock(batch)
+    :remove_cream => try removable_amounts(batch)
+    :add_skim => Span { low: 0, high: batch.skim_on_hand.units }
+    :add_cream => Span { low: 0, high: cream_stock(batch) }
   }
 
-  room = batch.vat_capacity.units - batch.milk_weight.units
-  Span { low: 0, high: available }.where_not_negative(room, -method.sign)
+  with_milk = try available.where_not_negative(spare_milk(batch), -batch.milk_slope(method))
+  with_milk.where_not_negative(room(batch), -batch.vat_slope(method, 1, 1))
 }
 
-// Returns each limit that `amount` breaks. The amount may be far more than a Weight can hold.
-pub fn broken_by(batch: Batch, method: Method, amount: i128) -> List<Limit> {
-  require amount >= 0
-
-  claim lists_broken(batch, method, amount, result)
-
-  room = batch.vat_capacity.units - batch.milk_weight.units
-  var broken = List<Limit>()
-  if method == :remove_cream and amount > cream_held(batch, batch.milk_weight.units) {
-    broken.push(:cream_in_milk)
+// Returns the amounts of cream that the milk used for them holds.
+fn removable_amounts(batch: Batch) -> Span? {
+  claim every amount: i128 {
+    holds(result, amount)
+      == (amount >= 0 and not breaks(batch, :remove_cream, amount, :cream_in_milk))
   }
 
+  (milk, cream) = (batch.milk, batch.cream)
+  with_fat = try leaving(batch, Span { low: 0, high: none }, milk.fat.units, cream.fat.units)
+  with_protein = try leaving(batch, with_fat, milk.protein.units, cream.protein.units)
+  leaving(batch, with_protein, rest(milk), rest(cream))
+}
+
+// Returns those amounts of cream that take no more of one part than the milk has.
+fn leaving(batch: Batch, amounts: Span, in_milk: Share, in_cream: Share) -> Span? {
+  amounts.where_not_negative(
+    i128(batch.base_weight().units) * in_milk,
+    batch.vat_slope(:remove_cream, in_milk, in_cream),
+  )
+}
+
+// These two are what's left if nothing is removed or added, and may be negative.
+fn spare_milk(batch: Batch) -> Int { batch.milk_weight.units - batch.base_weight().units }
+fn room(batch: Batch) -> Int { batch.vat_capacity.units - batch.base_weight().units }
+
+// Returns each limit that `amount` breaks. The amount may be far more than a Weight can hold.
+pub fn broken_by(batch: Batch, method: Method, amount: Amount) -> List<Limit> {
+  claim lists_broken(batch, method, amount, result)
+
+  milk = milk_for(batch, method, amount)
+  var broken = List<Limit>()
+  if milk > batch.milk_weight.units { broken.push(:milk_on_hand) }
+  if method == :remove_cream and amount > cream_held(batch, milk) { broken.push(:cream_in_milk) }
   if method == :add_skim and amount > batch.skim_on_hand.units { broken.push(:skim_on_hand) }
   if method == :add_cream and amount > cream_stock(batch) { broken.push(:cream_on_hand) }
-  if amount * method.sign > room { broken.push(:vat_capacity) }
+  if amount * batch.vat_slope(method, 1, 1) > room(batch) { broken.push(:vat_capacity) }
 
   broken
 }
@@ -143,24 +168,36 @@ pub fn broken_by(batch: Batch, method: Method, amount: i128) -> List<Limit> {
 // The same, for an amount that falls between two thousandths.
 pub fn broken_by_portion(batch: Batch, method: Method, portion: Portion) -> List<Limit> {
   claim every limit: Limit {
-    result.has(limit)
-      == fraction_breaks(batch, method, batch.milk_weight.units * portion.parts, portion.per, limit)
+    result.has(limit) == fraction_breaks(
+      batch,
+      method,
+      batch.base_weight().units * portion.parts,
+      portion.per,
+      limit,
+    )
   }
 
   (parts, per) = (i128(portion.parts), i128(portion.per))
-  is_more_than_held = parts * batch.cream.fat.units > per * batch.milk.fat.units
-    or parts * batch.cream.protein.units > per * batch.milk.protein.units
-    or parts * rest(batch.cream) > per * rest(batch.milk)
+  milk_parts = per + parts * batch.milk_slope(method)
+  is_more_than_held = parts * batch.cream.fat.units > milk_parts * batch.milk.fat.units
+    or parts * batch.cream.protein.units > milk_parts * batch.milk.protein.units
+    or parts * rest(batch.cream) > milk_parts * rest(batch.milk)
 
-  // These are both multiplied by `per`.
-  amount = parts * batch.milk_weight.units
-  room = per * (batch.vat_capacity.units - batch.milk_weight.units)
+  // This is multiplied by `per`, and so is what it's compared with.
+  amount = parts * batch.base_weight().units
 
   var broken = List<Limit>()
+  if amount * batch.milk_slope(method) > per * spare_milk(batch) { broken.push(:milk_on_hand) }
   if method == :remove_cream and is_more_than_held { broken.push(:cream_in_milk) }
   if method == :add_skim and amount > per * batch.skim_on_hand.units { broken.push(:skim_on_hand) }
   if method == :add_cream and amount > per * cream_stock(batch) { broken.push(:cream_on_hand) }
-  if amount * method.sign > room { broken.push(:vat_capacity) }
+  if amount * batch.vat_slope(method, 1, 1) > per * room(batch) { broken.push(:vat_capacity) }
 
   broken
+}
+
+// Returns the cream held by the milk that it takes to remove `portion`, without rounding that milk.
+pub fn cream_held_for_portion(batch: Batch, portion: Portion) -> WeightUnits {
+  milk_parts = i128(portion.per) + portion.parts * batch.milk_slope(:remove_cream)
+  cream_held(batch, batch.base_weight().units * milk_parts) / portion.per
 }

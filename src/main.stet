@@ -17,6 +17,7 @@ import ./report
 //   milk_protein, cream_protein, skim_protein  (percentages)
 //   target_ratio  (protein to fat)
 //   unit  (kg, g, lb or oz, and kg if it's left out)
+//   fill_weight  (optional: what the vat must weigh, and milk_weight is then the milk on hand)
 //   cream_on_hand  (optional: the weight of cream that can be added)
 data Options {
   file: cli.FileOrDash,  // the batch file, or - for standard input

@@ -1,5 +1,7 @@
 // Decides, for each method, what to offer or why to refuse.
-import ./balance { Contents, final_fat, final_protein, final_weight, vat_after }
+import ./balance {
+  Contents, final_fat, final_protein, final_weight, milk_for, milk_used, vat_after,
+}
 import ./batch { Batch, Method, Thousandths, Weight }
 import ./limits { Limit, fraction_breaks, is_allowed, is_reached, lists_broken }
 import ./span { Amount, Span, holds }
@@ -36,6 +38,7 @@ pub fn decide(batch: Batch, method: Method) -> Outcome {
   // An offered plan is on target and within the limits, and it balances.
   claim if result is :offered(plan) {
     is_workable(batch, method, plan.amount.units)
+      and plan.milk.units == milk_used(batch, method, plan.amount.units)
       and plan.vat.weight == final_weight(batch, method, plan.amount.units)
       and plan.vat.fat == final_fat(batch, method, plan.amount.units)
       and plan.vat.protein == final_protein(batch, method, plan.amount.units)
@@ -51,7 +54,17 @@ pub fn decide(batch: Batch, method: Method) -> Outcome {
       and plan.vat.fat + plan.vat.protein <= plan.vat.weight * 1_000_000
   }
 
-  // The milk is left alone just when it's on target and fits in the vat.
+  // Nor one of the wrong weight, or one that takes no milk, or more of anything than there is.
+  claim if result is :offered(plan) {
+    0 < plan.milk <= batch.milk_weight
+      and (method == :remove_cream or plan.amount.units <= on_hand(batch, method))
+      and match batch.fill_weight {
+        some(fill) => plan.vat.weight == fill.units
+        none => plan.milk == batch.milk_weight
+      }
+  }
+
+  // The milk is left alone just when it's on target, fits in the vat and makes up any fill.
   claim (result is :offered(plan) and plan.amount == 0) == needs_nothing(batch)
 
   // Any other plan has the workable amount that's nearest to the exact one.
@@ -100,7 +113,7 @@ pub fn decide(batch: Batch, method: Method) -> Outcome {
   if workable.low == 0 {
     return :offered(Plan {
       amount: 0,
-      milk: batch.milk_weight,
+      milk: batch.base_weight(),
       vat: vat_after(batch, method, 0),
       held_back_by: [],
     })
@@ -110,7 +123,7 @@ pub fn decide(batch: Batch, method: Method) -> Outcome {
   best = target.best_amount(batch, method) else never
   :offered(Plan {
     amount,
-    milk: batch.milk_weight,
+    milk: Thousandths.units(Int(milk_for(batch, method, amount.units))),
     vat: vat_after(batch, method, amount),
     held_back_by: limits.broken_by(batch, method, best),
   })
@@ -140,7 +153,7 @@ fn refusal(batch: Batch, method: Method) -> Refusal {
   }
 
   prove every amount: i128 {
-    if amount > 0 and final_fat(batch, method, amount) > 0 {
+    if is_a_mix(batch, method, amount) {
       is_further_off(batch, method, amount) == target.moves_away(batch, method)
     }
   } by {
@@ -159,17 +172,18 @@ spec fn is_true_reason(batch: Batch, method: Method, reason: Refusal) -> Bool {
       and named.size > 0
       and lists_broken(batch, method, needed, named)
     :wrong_way => is_hopeless(batch, method) and batch.milk.fat > 0 and every amount: i128 {
-      if amount > 0 and final_fat(batch, method, amount) > 0 {
-        is_further_off(batch, method, amount)
-      }
+      if is_a_mix(batch, method, amount) { is_further_off(batch, method, amount) }
     }
     :out_of_reach => is_hopeless(batch, method) and every amount: i128 {
-      if amount > 0 and final_fat(batch, method, amount) > 0 {
-        not is_further_off(batch, method, amount)
-      }
+      if is_a_mix(batch, method, amount) { not is_further_off(batch, method, amount) }
     }
     :between_steps(named) => would_do_if_finer(batch, method, named)
   }
+}
+
+// Something is removed or added, and the vat still has some milk and some fat.
+spec fn is_a_mix(batch: Batch, method: Method, amount: Int) -> Bool {
+  amount > 0 and milk_used(batch, method, amount) > 0 and final_fat(batch, method, amount) > 0
 }
 
 // With fine enough steps the exact amount would do, but for the limits that are named.
@@ -198,9 +212,10 @@ spec fn on_hand(batch: Batch, method: Method) -> Int {
   }
 }
 
-// The milk is on target as it is, and fits in the vat.
+// The milk is on target as it is, and what's used of it is on hand and fits in the vat.
 spec fn needs_nothing(batch: Batch) -> Bool {
-  is_on_target(batch, :add_skim, 0) and batch.milk_weight <= batch.vat_capacity
+  used = batch.fill_weight else batch.milk_weight
+  is_on_target(batch, :add_skim, 0) and used <= batch.milk_weight and used <= batch.vat_capacity
 }
 
 spec fn is_workable(batch: Batch, method: Method, amount: Int) -> Bool {

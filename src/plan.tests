@@ -143,6 +143,7 @@ data Model {
   on_hand: Grams,
   capacity: Grams,
   ratio: Hundredths,
+  fill: Grams?,
 }
 
 fn Model.batch(self) -> Batch {
@@ -156,6 +157,7 @@ fn Model.batch(self) -> Batch {
     cream_on_hand: if @method == :add_skim { none } else { Thousandths.units(@on_hand) },
     vat_capacity: Thousandths.units(@capacity),
     target_ratio: TenThousandths.units(@ratio * 100),
+    fill_weight: if @fill is some(fill) { Thousandths.units(fill) } else { none },
   }
 }
 
@@ -163,24 +165,33 @@ fn Model.change(self, amount: Int) -> Int {
   if @method == :remove_cream { -amount } else { amount }
 }
 
-fn Model.fat(self, amount: Int) -> Int { @weight * @milk.fat + @change(amount) * @other.fat }
+// Returns the milk that goes with `parts / per` grams, multiplied by `per`.
+fn Model.used(self, parts: Int, per: Int = 1) -> Int {
+  if @fill is some(fill) { per * fill - @change(parts) } else { per * @weight }
+}
+
+fn Model.fat(self, amount: Int) -> Int { @used(amount) * @milk.fat + @change(amount) * @other.fat }
 
 fn Model.protein(self, amount: Int) -> Int {
-  @weight * @milk.protein + @change(amount) * @other.protein
+  @used(amount) * @milk.protein + @change(amount) * @other.protein
 }
 
 fn Model.hits(self, amount: Int) -> Bool {
   fat = @fat(amount)
-  fat > 0 and (2 * @ratio - 1) * fat <= 200 * @protein(amount) <= (2 * @ratio + 1) * fat
+  @used(amount) > 0
+    and fat > 0
+    and (2 * @ratio - 1) * fat <= 200 * @protein(amount) <= (2 * @ratio + 1) * fat
 }
 
 // Returns the limits that `parts / per` grams would break.
 fn Model.broken(self, parts: Int, per: Int = 1) -> List<Limit> {
   change = @change(parts)
-  fat = per * @fat(0) + change * @other.fat
-  protein = per * @protein(0) + change * @other.protein
-  weight = per * @weight + change
+  milk = @used(parts, per)
+  fat = milk * @milk.fat + change * @other.fat
+  protein = milk * @milk.protein + change * @other.protein
+  weight = milk + change
   Limit.all.filter(limit => match limit {
+    :milk_on_hand => milk > per * @weight
     :cream_in_milk => fat < 0 or protein < 0 or fat + protein > 100 * weight
     :skim_on_hand => @method == :add_skim and change > per * @on_hand
     :cream_on_hand => @method == :add_cream and change > per * @on_hand
@@ -201,7 +212,8 @@ fn Model.fraction(self) -> (Int, Int)? {
   lacking = @ratio * @fat(0) - 100 * @protein(0)
   gained = lacking - (@ratio * @fat(1) - 100 * @protein(1))
   has_fat = (@fat(0) * gained + (@fat(1) - @fat(0)) * lacking) * gained > 0
-  if has_fat and lacking * gained >= 0 { (lacking.abs(), gained.abs()) } else { none }
+  (parts, per) = (lacking.abs(), gained.abs())
+  if has_fat and lacking * gained >= 0 and @used(parts, per) > 0 { (parts, per) } else { none }
 }
 
 fn Model.exact(self) -> F64? { @fraction().map(((parts, per)) => F64(parts) / F64(per)) }
@@ -223,6 +235,7 @@ fn Model.best(self) -> Int? {
 
   // The ratio can only creep toward the target, so bisect for where it first comes close enough.
   var too_little = 0, enough = 1_000_000_000
+  if @fill is some(fill) and @method != :remove_cream { enough = fill - 1 }
   if not @hits(enough) { return none }
   while enough - too_little > 1 {
     middle = (too_little + enough) / 2
@@ -254,14 +267,14 @@ fn Model.outcome(self) -> Outcome {
 
 fn Model.plan(self, amount: Int, held_back_by: List<Limit>) -> Outcome {
   vat = Contents {
-    weight: @weight + @change(amount),
+    weight: @fill else (@weight + @change(amount)),
     fat: @fat(amount) * 10_000,
     protein: @protein(amount) * 10_000,
   }
 
   :offered(Plan {
     amount: Thousandths.units(amount),
-    milk: Thousandths.units(@weight),
+    milk: Thousandths.units(@used(amount)),
     vat,
     held_back_by,
   })
@@ -282,6 +295,7 @@ fn draw_model(edit rng: random.Rng) -> Model {
   ratio = 100 * near.protein / max(near.fat, 1) + rng.below(2 * spread + 1) - spread
   weight = 1 + rng.below(600)
   room = if rng.chance(0.5) { rng.below(7) - 3 } else { rng.below(600) }
+  fill = weight + if rng.chance(0.5) { rng.below(21) - 10 } else { -rng.below(weight) }
   Model {
     milk,
     other,
@@ -290,12 +304,13 @@ fn draw_model(edit rng: random.Rng) -> Model {
     on_hand: 1 + rng.below(if rng.chance(0.5) { 20 } else { 600 }),
     capacity: (weight + room).clamp(1, 600),
     ratio: ratio.clamp(1, 300),
+    fill: if rng.chance(0.5) { fill.clamp(1, 600) } else { none },
   }
 }
 
 test "matches that search on every kind of outcome" {
   var rng = random.new(1), seen = Set<Text>()
-  for _ in 0..30_000 {
+  for _ in 0..60_000 {
     model = draw_model(edit rng)
     outcome = decide(model.batch(), model.method)
     expect (model, outcome) == (model, model.outcome())  // A failure then shows the batch.

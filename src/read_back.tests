@@ -6,6 +6,7 @@ import ./limits { Limit }
 import ./plan { Plan, Refusal, decide }
 import ./report
 import ./samples { every_kind, kinds }
+import ./target
 
 // The lines that are left to read, with single spaces between their words.
 type Reader { lines: List<Text> }
@@ -53,14 +54,29 @@ fn heading(unit: Unit) -> Text {
   "Weight {unit} Fat {unit} Protein {unit} Fat % Protein % Protein/fat"
 }
 
-fn named(batch: Batch, limit: Limit) -> Text {
+// Returns the milk that goes with `parts / per` thousandths, multiplied by `per`.
+fn milk_taken(batch: Batch, method: Method, parts: i128, per: i128 = 1) -> i128 {
+  fill = batch.fill_weight else return per * batch.milk_weight.units
+  per * fill.units + if method == :remove_cream { parts } else { -parts }
+}
+
+// The milk that's used weighs `milk / per` thousandths.
+fn named(batch: Batch, limit: Limit, milk: i128, per: i128 = 1) -> Text {
   match limit {
-    :cream_in_milk => "the cream that the milk holds ({weighed(batch, limits.cream_held(batch, batch.milk_weight.units))})"
+    :milk_on_hand => "the milk on hand ({batch.milk_weight} {batch.unit})"
+    :cream_in_milk =>
+      "the cream that the milk holds ({weighed(batch, limits.cream_held(batch, milk) / per)})"
     :skim_on_hand => "the skim on hand ({batch.skim_on_hand} {batch.unit})"
     :cream_on_hand =>
       "the cream on hand ({batch.cream_on_hand else panic("it's given")} {batch.unit})"
     :vat_capacity => "the vat's capacity ({batch.vat_capacity} {batch.unit})"
   }
+}
+
+fn Reader.expect_use(edit self, batch: Batch, milk: i128) {
+  if batch.fill_weight is none { return }
+  left = batch.milk_weight.units - milk
+  expect @next() == "Use {weighed(batch, milk)} of milk, leaving {weighed(batch, left)}."
 }
 
 fn Reader.expect_plan(edit self, batch: Batch, method: Method, offer: Plan) {
@@ -72,12 +88,14 @@ fn Reader.expect_plan(edit self, batch: Batch, method: Method, offer: Plan) {
   }
 
   expect @next() == title
+  used = milk_taken(batch, method, offer.amount.units)
+  @expect_use(batch, used)
   if not offer.held_back_by.is_empty() {
-    names = offer.held_back_by.map(limit => named(batch, limit))
+    names = offer.held_back_by.map(limit => named(batch, limit, used))
     expect @next() == "This is as close as you can get with {names.join(" and ")}."
   }
 
-  milk = row_of(batch.milk_weight, batch.milk)
+  milk = row_of(Thousandths.units(Int(used)), batch.milk)
   moved = row_of(offer.amount, makeup)
   vat = Row { weight: offer.vat.weight, fat: offer.vat.fat, protein: offer.vat.protein }
 
@@ -108,14 +126,21 @@ fn Reader.expect_refusal(edit self, batch: Batch, method: Method, refusal: Refus
     :out_of_reach => expect @next() == "No amount of this {liquid} gives the target ratio."
     :between_steps(broken) => {
       expect @next() == "Steps of 0.001 {batch.unit} are too coarse to land on the target."
+      exact = target.exact_portion(batch, method) else panic("it's this that falls between steps")
+      parts = milk_taken(batch, method, 0) * exact.parts
+      milk = milk_taken(batch, method, parts, exact.per)
       for limit in broken {
         verb = if limit == :vat_capacity { "overflow" } else { "be more than" }
-        expect @next() == "The exact amount would also {verb} {named(batch, limit)}."
+        expect @next()
+          == "The exact amount would also {verb} {named(batch, limit, milk, exact.per)}."
       }
     }
     :over_limit(needed, broken) => for limit in broken {
       takes = "It would take {weighed(batch, needed)} of {liquid}"
-      start = if limit != :vat_capacity {
+      milk = milk_taken(batch, method, needed)
+      start = if limit == :milk_on_hand {
+        "It would take {weighed(batch, milk)} of milk, more than"
+      } else if limit != :vat_capacity {
         "{takes}, more than"
       } else if needed == 0 {
         "The milk alone weighs {batch.milk_weight} {batch.unit}, which overflows"
@@ -123,7 +148,7 @@ fn Reader.expect_refusal(edit self, batch: Batch, method: Method, refusal: Refus
         "{takes} and make {weighed(batch, batch.milk_weight.units + needed * sign)}, which overflows"
       }
 
-      expect @next() == "{start} {named(batch, limit)}."
+      expect @next() == "{start} {named(batch, limit, milk)}."
     }
   }
 }
@@ -134,16 +159,27 @@ fn expect_true_report(batch: Batch) {
   milk = row_of(batch.milk_weight, batch.milk)
   expect reader.next() == "Milk: {batch.milk_weight} {batch.unit}, protein/fat {milk.ratio()}"
   expect reader.next() == "Target: protein/fat {batch.target_ratio}, give or take 0.0050"
+  if batch.fill_weight is some(fill) {
+    expect reader.next() == "Fill: {fill} {batch.unit}"
+    if fill > batch.vat_capacity {
+      expect reader.lines == ["", "The fill overflows {named(batch, :vat_capacity, 0)}."]
+      expect not answer.is_workable
+      return
+    }
+  }
 
+  as_it_is = row_of(batch.fill_weight else batch.milk_weight, batch.milk)
+  is_usable = as_it_is.weight <= min(batch.milk_weight.units, batch.vat_capacity.units)
   off_by = (milk.protein * 10_000 - milk.fat * batch.target_ratio.units).abs()
   (count, subject) = if batch.cream_on_hand is none { (2, "Neither") } else { (3, "No") }
   methods = Method.all[..count]
   outcomes = methods.map(method => decide(batch, method))
-  if milk.fat > 0 and off_by <= 50 * milk.fat and batch.milk_weight <= batch.vat_capacity {
+  if milk.fat > 0 and off_by <= 50 * milk.fat and is_usable {
     expect reader.next() == ""
     expect reader.next() == "The milk is already on target, so there's nothing to remove or add."
+    reader.expect_use(batch, as_it_is.weight)
     expect reader.next() == heading(batch.unit)
-    expect reader.next() == "Vat {milk.cells(milk.weights())}"
+    expect reader.next() == "Vat {as_it_is.cells(as_it_is.weights())}"
   } else {
     for index, method in methods {
       expect reader.next() == ""
@@ -188,8 +224,11 @@ fn draw_batch(edit rng: random.Rng) -> Batch {
   ratio = milk.protein.units * 10_000 / max(milk.fat.units, 1) + offset
   room = draw_number(edit rng, 8) * if rng.chance(0.2) { -1 } else { 1 }
   cream_fat: TenThousandths = if rng.chance(0.5) { 50 } else { 5 }
+  has_fill = rng.chance(0.5)
+  spare = draw_number(edit rng, 8) * if rng.chance(0.4) { -1 } else { 1 }
   Batch {
-    milk_weight: Thousandths.units(weight),
+    milk_weight: Thousandths.units(if has_fill { max(weight + spare, 1) } else { weight }),
+    fill_weight: if has_fill { Thousandths.units(weight) } else { none },
     milk,
     cream: draw_makeup(edit rng, cream_fat),
     skim: draw_makeup(edit rng, 1),
@@ -203,7 +242,7 @@ fn draw_batch(edit rng: random.Rng) -> Batch {
 
 test "the report says what was decided, for every kind of outcome" {
   var rng = random.new(1), seen = Set<Text>()
-  for _ in 0..10_000 {
+  for _ in 0..20_000 {
     batch = draw_batch(edit rng)
     expect_true_report(batch)
     for method in batch.methods() { seen.extend(kinds(decide(batch, method))) }

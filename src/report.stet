@@ -1,6 +1,6 @@
 // Words the outcome of each method for the cheesemaker.
 import unicode
-import ./balance { Contents, Count, contents_of, whole }
+import ./balance { Contents, Count, contents_of, milk_for, whole }
 import ./batch { Batch, Method }
 import ./limits { Limit, WeightUnits }
 import ./plan { Plan, Refusal, can_work }
@@ -29,7 +29,14 @@ pub fn for_batch(batch: Batch) -> Report {
 
   milk = contents_of(batch.milk_weight, batch.milk)
   var text = "Milk:   {weight_text(batch, milk.weight)}, protein/fat {ratio_text(milk)}\n"
-  text.add("Target: protein/fat {batch.target_ratio}, give or take {target.tolerance}\n\n")
+  text.add("Target: protein/fat {batch.target_ratio}, give or take {target.tolerance}\n")
+  if batch.fill_weight is some(fill) { text.add("Fill:   {weight_text(batch, fill.units)}\n") }
+  text.add("\n")
+
+  if batch.fill_weight is some(fill) and fill > batch.vat_capacity {
+    text.add("The fill overflows {capacity_text(batch)}.\n")
+    return Report { text, is_workable: false }
+  }
 
   methods = batch.methods()
   var is_workable = false, is_limited = false
@@ -38,6 +45,7 @@ pub fn for_batch(batch: Batch) -> Report {
       // Using nothing is the same plan by any method, so it's printed once.
       :offered(offer) if offer.amount == 0 => {
         text.add("The milk is already on target, so there's nothing to remove or add.\n")
+        text.add(use_text(batch, offer))
         text.add(layout(batch, [row("Vat", offer.vat)]))
         return Report { text, is_workable: true }
       }
@@ -68,6 +76,7 @@ fn plan_text(batch: Batch, method: Method, offer: Plan) -> Text {
   words = wording(method)
   var text =
     "{words.title}: {words.verb} {weight_text(batch, offer.amount.units)} of {words.liquid}.\n"
+  text.add(use_text(batch, offer))
 
   // This is one sentence, since it would be false of the looser of two limits by itself.
   if not offer.held_back_by.is_empty() {
@@ -90,6 +99,14 @@ fn plan_text(batch: Batch, method: Method, offer: Plan) -> Text {
   text + layout(batch, rows)
 }
 
+// With no fill, all of the milk is used, which goes without saying.
+fn use_text(batch: Batch, offer: Plan) -> Text {
+  if batch.fill_weight is none { return "" }
+  left = batch.milk_weight.units - offer.milk.units
+  if left < 0 { panic("a plan uses no more milk than there is") }
+  "  Use {weight_text(batch, offer.milk.units)} of milk, leaving {weight_text(batch, left)}.\n"
+}
+
 fn refusal_text(batch: Batch, method: Method, refusal: Refusal) -> Text {
   words = wording(method)
   reasons: List<Text> = match refusal {
@@ -98,7 +115,7 @@ fn refusal_text(batch: Batch, method: Method, refusal: Refusal) -> Text {
     :out_of_reach => ["No amount of this {words.liquid} gives the target ratio."]
     :between_steps(broken) => [
       "Steps of {weight_text(batch, 1)} are too coarse to land on the target.",
-    ] + broken.map(limit => exact_breach_text(batch, limit))
+    ] + broken.map(limit => exact_breach_text(batch, method, limit))
   }
 
   verdict = if refusal.names_a_limit() { "refused" } else { "not possible" }
@@ -106,18 +123,25 @@ fn refusal_text(batch: Batch, method: Method, refusal: Refusal) -> Text {
 }
 
 // This gives no amount, since a rounded one might seem to be within the limit.
-fn exact_breach_text(batch: Batch, limit: Limit) -> Text {
+fn exact_breach_text(batch: Batch, method: Method, limit: Limit) -> Text {
   verb = if limit == :vat_capacity { "overflow" } else { "be more than" }
-  cream_held = limits.cream_held(batch, batch.milk_weight.units)
+  exact = target.exact_portion(batch, method) else panic("it's this that falls between steps")
+  cream_held = limits.cream_held_for_portion(batch, exact)
   "The exact amount would also {verb} {limit_text(batch, limit, cream_held)}."
 }
 
 fn breach_text(batch: Batch, method: Method, needed: Amount, limit: Limit) -> Text {
   amount = "{weight_text(batch, needed)} of {wording(method).liquid}"
-  over = limit_text(batch, limit, limits.cream_held(batch, batch.milk_weight.units))
+  milk = milk_for(batch, method, needed)
+  if milk < 0 { panic("an amount that's on target uses some milk") }
+  over = limit_text(batch, limit, limits.cream_held(batch, milk))
+  if limit == :milk_on_hand {
+    return "It would take {weight_text(batch, milk)} of milk, more than {over}."
+  }
+
   if limit != :vat_capacity { return "It would take {amount}, more than {over}." }
 
-  final_weight = batch.milk_weight.units + needed * method.sign
+  final_weight = milk + needed * method.sign
   if final_weight < 0 { panic("a vat that overflows isn't empty") }
   filled = weight_text(batch, final_weight)
   if needed == 0 {
@@ -129,11 +153,16 @@ fn breach_text(batch: Batch, method: Method, needed: Amount, limit: Limit) -> Te
 
 fn limit_text(batch: Batch, limit: Limit, cream_held: WeightUnits) -> Text {
   match limit {
+    :milk_on_hand => "the milk on hand ({weight_text(batch, batch.milk_weight.units)})"
     :cream_in_milk => "the cream that the milk holds ({weight_text(batch, cream_held)})"
     :skim_on_hand => "the skim on hand ({weight_text(batch, batch.skim_on_hand.units)})"
     :cream_on_hand => "the cream on hand ({weight_text(batch, limits.cream_stock(batch))})"
-    :vat_capacity => "the vat's capacity ({weight_text(batch, batch.vat_capacity.units)})"
+    :vat_capacity => capacity_text(batch)
   }
+}
+
+fn capacity_text(batch: Batch) -> Text {
+  "the vat's capacity ({weight_text(batch, batch.vat_capacity.units)})"
 }
 
 fn layout(batch: Batch, rows: [List<Text>]) -> Text {

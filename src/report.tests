@@ -126,5 +126,12 @@ test "any batch gets a report, with no negative number in it" (batch: Batch) {
   report = for_batch(batch)
   expect not report.text.replace("- Cream", "").has('-')
   subject = if batch.cream_on_hand is none { "Neither" } else { "No" }
-  expect report.is_workable != report.text.contains("{subject} method can reach the target")
+  is_overfilled = batch.fill_weight is some(fill) and fill > batch.vat_capacity
+  verdict = if is_overfilled {
+    "The fill overflows"
+  } else {
+    "{subject} method can reach the target"
+  }
+
+  expect report.is_workable != report.text.contains(verdict)
 }

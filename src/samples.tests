@@ -44,10 +44,12 @@ pub fn kinds(outcome: Outcome) -> List<Text> {
 pub const every_kind: List<Text> = [
   "left alone",
   "offered",
+  "held back by milk_on_hand",
   "held back by cream_in_milk",
   "held back by skim_on_hand",
   "held back by cream_on_hand",
   "held back by vat_capacity",
+  "over milk_on_hand",
   "over cream_in_milk",
   "over skim_on_hand",
   "over cream_on_hand",
@@ -55,6 +57,7 @@ pub const every_kind: List<Text> = [
   "wrong_way",
   "out_of_reach",
   "between_steps",
+  "between_steps and over milk_on_hand",
   "between_steps and over cream_in_milk",
   "between_steps and over skim_on_hand",
   "between_steps and over cream_on_hand",

@@ -1,8 +1,8 @@
 // Which amounts of cream or skim bring the vat to the target ratio.
 part proofs/target
 
-import ./balance { final_fat, final_protein }
-import ./batch { Batch, Makeup, Method, Portion, Ratio, max_ratio }
+import ./balance { final_fat, final_protein, milk_used }
+import ./batch { Batch, Makeup, Method, PerThousandth, Portion, Ratio, max_ratio }
 import ./span { Amount, Span, holds }
 
 // Targets are usually given to two places, so this is half of the last place.
@@ -11,17 +11,24 @@ pub const tolerance: Ratio = 0.005
 // A ratio of 1, in the units of a Ratio.
 pub const one = 10_000
 
-// The vat is on target if it has some fat, and protein / fat is within 0.005 of the target.
+// The vat is on target if it has some milk and some fat, and protein / fat is within 0.005 of the
+// target.
 pub spec fn is_on_target(batch: Batch, method: Method, amount: Int) -> Bool {
   fat = final_fat(batch, method, amount)
-  fat > 0 and -50 * fat <= miss(batch, method, amount) <= 50 * fat
+  milk_used(batch, method, amount) > 0
+    and fat > 0
+    and -50 * fat <= miss(batch, method, amount) <= 50 * fat
 }
 
 // The same, for an amount of `parts / per` thousandths.
 pub spec fn is_fraction_on_target(batch: Batch, method: Method, parts: Int, per: Int) -> Bool {
   fat = per * final_fat(batch, method, 0) + parts * fat_step(batch, method)
   off_by = per * miss(batch, method, 0) + parts * miss_step(batch, method)
-  fat > 0 and -50 * fat <= off_by <= 50 * fat
+  uses_milk(batch, method, parts, per) and fat > 0 and -50 * fat <= off_by <= 50 * fat
+}
+
+spec fn uses_milk(batch: Batch, method: Method, parts: Int, per: Int) -> Bool {
+  per * milk_used(batch, method, 0) + parts * milk_step(batch, method) > 0
 }
 
 // This is protein / fat - target, multiplied by the fat so as to stay whole.
@@ -32,10 +39,21 @@ pub spec fn miss(batch: Batch, method: Method, amount: Int) -> Int {
 
 // Returns how much more protein the makeup has than `ratio` calls for. Weighted by weight, these
 // add up, and a mixture has that ratio just when they add up to zero.
-fn protein_surplus(makeup: Makeup, ratio: Int) -> Int {
+fn protein_surplus(makeup: Makeup, ratio: Int) -> PerThousandth {
   require -tolerance.units <= ratio <= (max_ratio + tolerance).units
 
   makeup.protein.units * one - makeup.fat.units * ratio
+}
+
+// Returns how much each thousandth that's removed or added changes the vat's surplus.
+fn surplus_slope(batch: Batch, method: Method, ratio: Int) -> Int {
+  require -tolerance.units <= ratio <= (max_ratio + tolerance).units
+
+  batch.vat_slope(
+    method,
+    protein_surplus(batch.milk, ratio),
+    protein_surplus(batch.stream(method), ratio),
+  )
 }
 
 // Returns those of `amounts` that put the vat on target, or none if there aren't any.
@@ -44,21 +62,22 @@ pub fn amounts_on_target(batch: Batch, method: Method, amounts: Span) -> Span? {
     holds(result, amount) == (holds(amounts, amount) and is_on_target(batch, method, amount))
   }
 
-  weight = i128(batch.milk_weight.units)
+  weight = i128(batch.base_weight().units)
   stream = batch.stream(method)
   lowest = batch.target_ratio.units - tolerance.units
   highest = batch.target_ratio.units + tolerance.units
-  with_fat = try amounts.where_not_negative(
+  with_milk = try amounts.where_not_negative(weight - 1, batch.milk_slope(method))
+  with_fat = try with_milk.where_not_negative(
     weight * batch.milk.fat.units - 1,
-    method.sign * stream.fat.units,
+    batch.vat_slope(method, batch.milk.fat.units, stream.fat.units),
   )
   high_enough = try with_fat.where_not_negative(
     weight * protein_surplus(batch.milk, lowest),
-    method.sign * protein_surplus(stream, lowest),
+    surplus_slope(batch, method, lowest),
   )
   high_enough.where_not_negative(
     -weight * protein_surplus(batch.milk, highest),
-    -method.sign * protein_surplus(stream, highest),
+    -surplus_slope(batch, method, highest),
   )
 }
 
@@ -124,24 +143,28 @@ pub spec fn is_never_on_target(batch: Batch, method: Method) -> Bool {
 }
 
 // Returns the amount that gives the target exactly, whatever the limits. Returns none if the
-// balance has no answer, a negative one or one that leaves no fat.
+// balance has no answer, a negative one or one that leaves no fat or uses no milk.
 pub fn exact_portion(batch: Batch, method: Method) -> Portion? {
   claim (result is not none) == has_exact_amount(batch, method)
   claim if result is some(portion) {
-    exact_fraction(batch, method) == (batch.milk_weight.units * portion.parts, portion.per)
+    exact_fraction(batch, method) == (batch.base_weight().units * portion.parts, portion.per)
   }
 
   target = batch.target_ratio.units
   in_milk = protein_surplus(batch.milk, target)
-  per_amount = method.sign * protein_surplus(batch.stream(method), target)
-  prove batch.milk_weight.units * in_milk == miss(batch, method, 0)
+  per_amount = surplus_slope(batch, method, target)
+  prove batch.base_weight().units * in_milk == miss(batch, method, 0)
   prove per_amount == miss_step(batch, method)
   if per_amount == 0 or in_milk.sign() == per_amount.sign() { return none }
 
   // The balance can be met by taking out all of the fat, or more, but that leaves no ratio.
   if pull(batch, method) != per_amount.sign() { return none }
 
-  Portion { parts: in_milk.abs(), per: per_amount.abs() }
+  // Nor is a fill of nothing but skim or cream a plan.
+  (parts, per) = (in_milk.abs(), per_amount.abs())
+  if per + parts * batch.milk_slope(method) <= 0 { return none }
+
+  Portion { parts, per }
 }
 
 // The same, to the nearest thousandth.
@@ -150,16 +173,17 @@ fn exact_amount(batch: Batch, method: Method) -> Amount? {
   claim if result is some(amount) { amount >= 0 and is_nearest(batch, method, amount) }
 
   portion = try exact_portion(batch, method)
-  (i128(batch.milk_weight.units) * portion.parts).div_round(portion.per, :half_even) else never
+  (i128(batch.base_weight().units) * portion.parts).div_round(portion.per, :half_even) else never
 }
 
 // The miss is linear in the amount. This says that it has one root, that the root isn't negative,
-// and that the vat has some fat there, which comes to `drift / miss_step`.
+// and that the vat has some milk there, and some fat, which comes to `drift / miss_step`.
 pub spec fn has_exact_amount(batch: Batch, method: Method) -> Bool {
   at_first = miss(batch, method, 0)
   step = miss_step(batch, method)
-  (at_first <= 0 and step > 0 and drift(batch, method) > 0)
+  is_a_root = (at_first <= 0 and step > 0 and drift(batch, method) > 0)
     or (at_first >= 0 and step < 0 and drift(batch, method) < 0)
+  is_a_root and uses_milk(batch, method, abs(at_first), abs(step))
 }
 
 // Returns that root, which is `parts / per` thousandths, as `(parts, per)`.
@@ -175,6 +199,10 @@ spec fn is_nearest(batch: Batch, method: Method, amount: Int) -> Bool {
 // How much each thousandth adds to the miss.
 spec fn miss_step(batch: Batch, method: Method) -> Int {
   miss(batch, method, 1) - miss(batch, method, 0)
+}
+
+spec fn milk_step(batch: Batch, method: Method) -> Int {
+  milk_used(batch, method, 1) - milk_used(batch, method, 0)
 }
 
 spec fn fat_step(batch: Batch, method: Method) -> Int {
@@ -197,7 +225,7 @@ fn pull(batch: Batch, method: Method) -> Int {
   stream = batch.stream(method)
   difference =
     stream.protein.units * batch.milk.fat.units - batch.milk.protein.units * stream.fat.units
-  prove drift(batch, method) == 10_000 * method.sign * batch.milk_weight.units * difference
+  prove drift(batch, method) == 10_000 * method.sign * batch.base_weight().units * difference
 
   method.sign * difference.sign()
 }

@@ -55,7 +55,7 @@ proof fn stays_within(
 // With no exact amount, the ratio never crosses the target. So every amount moves it the way that
 // the first thousandth does.
 pub proof fn keeps_direction(batch: Batch, method: Method, amount: Int) {
-  require amount > 0, final_fat(batch, method, amount) > 0
+  require amount > 0, milk_used(batch, method, amount) > 0, final_fat(batch, method, amount) > 0
   require not has_exact_amount(batch, method), not is_on_target(batch, method, 0)
 
   claim is_further_off(batch, method, amount) == starts_away(batch, method)
