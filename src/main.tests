@@ -116,3 +116,151 @@ test "lean milk gets a plan if there's cream on hand" with scenarios {
 
     """)
 }
+
+test "with a fill, each plan says how much milk to use" with scenarios {
+  file = cheddar_file_with([("milk_weight", "1300")]) + "fill_weight = 1200\n"
+  expect_report(file, 0, """
+    Milk:   1300.000 kg, protein/fat 0.8421
+    Target: protein/fat 0.9500, give or take 0.0050
+    Fill:   1200.000 kg
+
+    Removing cream: remove 13.824 kg of cream.
+      Use 1213.824 kg of milk, leaving 86.176 kg.
+               Weight kg  Fat kg  Protein kg    Fat %  Protein %  Protein/fat
+        Milk    1213.824  46.125      38.842   3.8000     3.2000       0.8421
+      - Cream     13.824   5.529       0.276  40.0000     2.0000       0.0500
+      = Vat     1200.000  40.596      38.566   3.3830     3.2138       0.9500
+
+    Adding skim: add 130.764 kg of skim.
+      Use 1069.236 kg of milk, leaving 230.764 kg.
+              Weight kg  Fat kg  Protein kg   Fat %  Protein %  Protein/fat
+        Milk   1069.236  40.631      34.216  3.8000     3.2000       0.8421
+      + Skim    130.764   0.065       4.446  0.0500     3.4000      68.0000
+      = Vat    1200.000  40.696      38.662  3.3914     3.2218       0.9500
+
+    """)
+}
+
+test "milk that's short refuses one plan, and holds back another" with scenarios {
+  file = cheddar_file_with([("milk_weight", "1066")]) + "fill_weight = 1200\n"
+  expect_report(file, 0, """
+    Milk:   1066.000 kg, protein/fat 0.8421
+    Target: protein/fat 0.9500, give or take 0.0050
+    Fill:   1200.000 kg
+
+    Removing cream: refused.
+      It would take 1213.824 kg of milk, more than the milk on hand (1066.000 kg).
+
+    Adding skim: add 134.000 kg of skim.
+      Use 1066.000 kg of milk, leaving 0.000 kg.
+      This is as close as you can get with the milk on hand (1066.000 kg).
+              Weight kg  Fat kg  Protein kg   Fat %  Protein %  Protein/fat
+        Milk   1066.000  40.508      34.112  3.8000     3.2000       0.8421
+      + Skim    134.000   0.067       4.556  0.0500     3.4000      68.0000
+      = Vat    1200.000  40.575      38.668  3.3813     3.2223       0.9530
+
+    """)
+}
+
+test "the milk on hand is named first, and three methods can all fail" with scenarios {
+  file = cheddar_file_with([("skim_on_hand", "60")]) + "fill_weight = 1200\ncream_on_hand = 20\n"
+  expect_report(file, 1, """
+    Milk:   1000.000 kg, protein/fat 0.8421
+    Target: protein/fat 0.9500, give or take 0.0050
+    Fill:   1200.000 kg
+
+    Removing cream: refused.
+      It would take 1213.824 kg of milk, more than the milk on hand (1000.000 kg).
+
+    Adding skim: refused.
+      It would take 1069.236 kg of milk, more than the milk on hand (1000.000 kg).
+      It would take 130.764 kg of skim, more than the skim on hand (60.000 kg).
+
+    Adding cream: not possible.
+      It would move the ratio away from the target.
+
+    No method can reach the target within the limits.
+
+    """)
+}
+
+test "milk that's on target makes up the fill as it is" with scenarios {
+  file =
+    cheddar_file_with([("vat_capacity", "900"), ("target_ratio", "0.84")]) + "fill_weight = 900\n"
+  expect_report(file, 0, """
+    Milk:   1000.000 kg, protein/fat 0.8421
+    Target: protein/fat 0.8400, give or take 0.0050
+    Fill:   900.000 kg
+
+    The milk is already on target, so there's nothing to remove or add.
+      Use 900.000 kg of milk, leaving 100.000 kg.
+           Weight kg  Fat kg  Protein kg   Fat %  Protein %  Protein/fat
+      Vat    900.000  34.200      28.800  3.8000     3.2000       0.8421
+
+    """)
+}
+
+test "a fill that overflows the vat gets no plan" with scenarios {
+  file = cheddar_file_with([("milk_weight", "1500")]) + "fill_weight = 1200.001\n"
+  expect_report(file, 1, """
+    Milk:   1500.000 kg, protein/fat 0.8421
+    Target: protein/fat 0.9500, give or take 0.0050
+    Fill:   1200.001 kg
+
+    The fill overflows the vat's capacity (1200.000 kg).
+
+    """)
+}
+
+test "a fill and cream on hand work together" with scenarios {
+  file = cheddar_file_with([
+    ("milk_weight", "2700"),
+    ("vat_capacity", "2600"),
+    ("target_ratio", "0.79"),
+  ]) + "fill_weight = 2500\ncream_on_hand = 15\nunit = lb\n"
+  expect_report(file, 0, """
+    Milk:   2700.000 lb, protein/fat 0.8421
+    Target: protein/fat 0.7900, give or take 0.0050
+    Fill:   2500.000 lb
+
+    Removing cream: not possible.
+      It would move the ratio away from the target.
+
+    Adding skim: not possible.
+      It would move the ratio away from the target.
+
+    Adding cream: add 15.000 lb of cream.
+      Use 2485.000 lb of milk, leaving 215.000 lb.
+      This is as close as you can get with the cream on hand (15.000 lb).
+               Weight lb   Fat lb  Protein lb    Fat %  Protein %  Protein/fat
+        Milk    2485.000   94.430      79.520   3.8000     3.2000       0.8421
+      + Cream     15.000    6.000       0.300  40.0000     2.0000       0.0500
+      = Vat     2500.000  100.430      79.820   4.0172     3.1928       0.7948
+
+    """)
+}
+
+test "milk that's on target but short may be made up" with scenarios {
+  file = cheddar_file_with([("milk_weight", "1198"), ("target_ratio", "0.84")])
+    + "fill_weight = 1200\ncream_on_hand = 0\n"
+  expect_report(file, 0, """
+    Milk:   1198.000 kg, protein/fat 0.8421
+    Target: protein/fat 0.8400, give or take 0.0050
+    Fill:   1200.000 kg
+
+    Removing cream: refused.
+      It would take 1200.000 kg of milk, more than the milk on hand (1198.000 kg).
+
+    Adding skim: add 2.000 kg of skim.
+      Use 1198.000 kg of milk, leaving 0.000 kg.
+      This is as close as you can get with the milk on hand (1198.000 kg).
+              Weight kg  Fat kg  Protein kg   Fat %  Protein %  Protein/fat
+        Milk   1198.000  45.524      38.336  3.8000     3.2000       0.8421
+      + Skim      2.000   0.001       0.068  0.0500     3.4000      68.0000
+      = Vat    1200.000  45.525      38.404  3.7938     3.2003       0.8436
+
+    Adding cream: refused.
+      It would take 1200.000 kg of milk, more than the milk on hand (1198.000 kg).
+
+    """)
+}

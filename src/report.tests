@@ -135,3 +135,33 @@ test "any batch gets a report, with no negative number in it" (batch: Batch) {
 
   expect report.is_workable != report.text.contains(verdict)
 }
+
+test "with a fill, the cream that the milk holds is that of the milk used" {
+  // The milk is 93% water and the like, and this cream is 99%, so the milk holds 93/99 of its
+  // weight.
+  watery = Batch {
+    ..cheddar(),
+    milk_weight: 50_000,
+    fill_weight: 600,
+    cream: Makeup { fat: 1, protein: 0 },
+    target_ratio: 1.13,
+  }
+
+  // It would take 18833.333 kg of milk.
+  expect body(watery).contains(
+    "It would take 18233.333 kg of cream, more than the cream that the milk holds (17691.918 kg)."
+  )
+  expect body(Batch { ..watery, target_ratio: 1.12 }).contains(
+    "  Use 9900.000 kg of milk, leaving 40100.000 kg.\n"
+      + "  This is as close as you can get with the cream that the milk holds (9300.000 kg)."
+  )
+}
+
+test "milk that's short is named even if the steps are too coarse" {
+  // It takes 0.461 g of cream, and so 40.461 g of milk.
+  expect body(Batch { ..cheddar(), milk_weight: 0.04, fill_weight: 0.04 }).contains("""
+    Removing cream: refused.
+      Steps of 0.001 kg are too coarse to land on the target.
+      The exact amount would also be more than the milk on hand (0.040 kg).
+    """)
+}

@@ -64,6 +64,18 @@ write_batch $most $most $most 68
 expect_exit 0 "$PROGRAM" batch
 expect_text out "It would take 9414517198946554180824.268 kg of skim, more than the skim on hand"
 
+# The largest fill, and the most cream.
+write_batch $most $most $most 0.95
+echo "fill_weight = $most" >> batch
+expect_exit 0 "$PROGRAM" batch
+expect_text out 'It would take 9329626112019441.670 kg of milk, more than the milk on hand'
+expect_text out 'add 1005071770129025.404 kg of skim'
+
+write_batch $most $most $most 0.79
+printf 'fill_weight = %s\ncream_on_hand = %s\n' $most $most >> batch
+expect_exit 0 "$PROGRAM" batch
+expect_text out 'add 61286920709351.151 kg of cream'
+
 expect_exit 2 "$PROGRAM" missing
 expect_text err 'no such file or folder'
 
