@@ -24,7 +24,7 @@ pub type Refusal =
   | wrong_way     // The method takes the ratio further from the target.
   | out_of_reach  // It never gets there, however much is used.
   // A thousandth more or less jumps past the target, as it can in a tiny batch. The exact amount
-  // may break some limits too.
+  // may break some limits too. It's also this if a fill has room for under a thousandth of milk.
   | between_steps(broken: List<Limit>)
 
 pub fn Refusal.names_a_limit(self) -> Bool {
@@ -140,8 +140,8 @@ fn refusal(batch: Batch, method: Method) -> Refusal {
     return :over_limit(needed, limits.broken_by(batch, method, needed))
   }
 
-  if target.exact_portion(batch, method) is some(exact) {
-    return :between_steps(limits.broken_by_portion(batch, method, exact))
+  if target.finer_portion(batch, method) is some(portion) {
+    return :between_steps(limits.broken_by_portion(batch, method, portion))
   }
 
   prove every parts: i128 {
@@ -177,7 +177,11 @@ spec fn is_true_reason(batch: Batch, method: Method, reason: Refusal) -> Bool {
     :out_of_reach => is_hopeless(batch, method) and every amount: i128 {
       if is_a_mix(batch, method, amount) { not is_further_off(batch, method, amount) }
     }
-    :between_steps(named) => would_do_if_finer(batch, method, named)
+    :between_steps(named) => if has_exact_amount(batch, method) {
+      would_do_if_finer(batch, method, named)
+    } else {
+      needs_a_trace_of_milk(batch, method, named)
+    }
   }
 }
 
@@ -191,6 +195,20 @@ spec fn would_do_if_finer(batch: Batch, method: Method, named: [Limit]) -> Bool 
   (parts, per) = exact_fraction(batch, method)
   per > 0 and is_fraction_on_target(batch, method, parts, per) and every limit: Limit {
     named.has(limit) == fraction_breaks(batch, method, parts, per, limit)
+  }
+}
+
+// Some finer amounts would do. Each leaves room in the fill for less than a thousandth of milk, and
+// breaks just the limits that are named.
+spec fn needs_a_trace_of_milk(batch: Batch, method: Method, named: [Limit]) -> Bool {
+  batch.fill_weight is some(fill) and not is_hopeless(batch, method) and every parts: i128 {
+    every per: i128 {
+      if parts >= 0 and per > 0 and is_fraction_on_target(batch, method, parts, per) {
+        (fill.units - 1) * per < parts < fill.units * per and every limit: Limit {
+          named.has(limit) == fraction_breaks(batch, method, parts, per, limit)
+        }
+      }
+    }
   }
 }
 

@@ -170,25 +170,27 @@ fn Model.used(self, parts: Int, per: Int = 1) -> Int {
   if @fill is some(fill) { per * fill - @change(parts) } else { per * @weight }
 }
 
-fn Model.fat(self, amount: Int) -> Int { @used(amount) * @milk.fat + @change(amount) * @other.fat }
-
-fn Model.protein(self, amount: Int) -> Int {
-  @used(amount) * @milk.protein + @change(amount) * @other.protein
+fn Model.fat(self, amount: Int, per: Int = 1) -> Int {
+  @used(amount, per) * @milk.fat + @change(amount) * @other.fat
 }
 
-fn Model.hits(self, amount: Int) -> Bool {
-  fat = @fat(amount)
-  @used(amount) > 0
+fn Model.protein(self, amount: Int, per: Int = 1) -> Int {
+  @used(amount, per) * @milk.protein + @change(amount) * @other.protein
+}
+
+fn Model.hits(self, amount: Int, per: Int = 1) -> Bool {
+  fat = @fat(amount, per)
+  @used(amount, per) > 0
     and fat > 0
-    and (2 * @ratio - 1) * fat <= 200 * @protein(amount) <= (2 * @ratio + 1) * fat
+    and (2 * @ratio - 1) * fat <= 200 * @protein(amount, per) <= (2 * @ratio + 1) * fat
 }
 
 // Returns the limits that `parts / per` grams would break.
 fn Model.broken(self, parts: Int, per: Int = 1) -> List<Limit> {
   change = @change(parts)
   milk = @used(parts, per)
-  fat = milk * @milk.fat + change * @other.fat
-  protein = milk * @milk.protein + change * @other.protein
+  fat = @fat(parts, per)
+  protein = @protein(parts, per)
   weight = milk + change
   Limit.all.filter(limit => match limit {
     :milk_on_hand => milk > per * @weight
@@ -245,6 +247,8 @@ fn Model.best(self) -> Int? {
   enough
 }
 
+const fine = 1_000_000
+
 fn Model.outcome(self) -> Outcome {
   works = List
     .filled_by(601, amount => amount)
@@ -256,6 +260,11 @@ fn Model.outcome(self) -> Outcome {
 
   needed = (if @hits(0) { 0 } else { @best() }) else {
     if @fraction() is some((parts, per)) { return :refused(:between_steps(@broken(parts, per))) }
+
+    // A fill may be on target with less than a gram of milk, so weigh it in far finer steps.
+    if @fill is some(fill) and @method != :remove_cream and @hits(fill * fine - 1, fine) {
+      return :refused(:between_steps(@broken(fill * fine - 1, fine)))
+    }
 
     // A 64th of a gram is too little to take all of the fat.
     is_worse = @milk.fat > 0 and @gap(1.0 / 64.0) > @gap(0.0)
@@ -318,4 +327,19 @@ test "matches that search on every kind of outcome" {
   }
 
   expect seen.keys().sorted() == every_kind.sorted()
+}
+
+test "a fill is never all skim, even if the skim has the target ratio" {
+  // 1.176 g of milk in 1200 kg takes the ratio down to 67.995.
+  lean = Batch { ..cheddar(), skim_on_hand: 1200, target_ratio: 68, fill_weight: 1200 }
+  expect offer(lean, :add_skim) == (1199.999, [])
+
+  // In 1000 kg, it's 0.980 g.
+  smaller = Batch { ..lean, fill_weight: 1000 }
+  expect decide(smaller, :add_skim) == :refused(:between_steps([]))
+  expect decide(Batch { ..smaller, skim_on_hand: 999.999 }, :add_skim)
+    == :refused(:between_steps([:skim_on_hand]))
+
+  // The skim alone is just on target here, but any milk at all takes it off.
+  expect decide(Batch { ..lean, target_ratio: 68.005 }, :add_skim) == :refused(:out_of_reach)
 }

@@ -126,7 +126,7 @@ fn Reader.expect_refusal(edit self, batch: Batch, method: Method, refusal: Refus
     :out_of_reach => expect @next() == "No amount of this {liquid} gives the target ratio."
     :between_steps(broken) => {
       expect @next() == "Steps of 0.001 {batch.unit} are too coarse to land on the target."
-      exact = target.exact_portion(batch, method) else panic("it's this that falls between steps")
+      exact = target.finer_portion(batch, method) else panic("it's this that falls between steps")
       parts = milk_taken(batch, method, 0) * exact.parts
       milk = milk_taken(batch, method, parts, exact.per)
       for limit in broken {

@@ -125,8 +125,8 @@ fn refusal_text(batch: Batch, method: Method, refusal: Refusal) -> Text {
 // This gives no amount, since a rounded one might seem to be within the limit.
 fn exact_breach_text(batch: Batch, method: Method, limit: Limit) -> Text {
   verb = if limit == :vat_capacity { "overflow" } else { "be more than" }
-  exact = target.exact_portion(batch, method) else panic("it's this that falls between steps")
-  cream_held = limits.cream_held_for_portion(batch, exact)
+  portion = target.finer_portion(batch, method) else panic("it's this that falls between steps")
+  cream_held = limits.cream_held_for_portion(batch, portion)
   "The exact amount would also {verb} {limit_text(batch, limit, cream_held)}."
 }
 

@@ -176,6 +176,27 @@ fn exact_amount(batch: Batch, method: Method) -> Amount? {
   (i128(batch.base_weight().units) * portion.parts).div_round(portion.per, :half_even) else never
 }
 
+// Returns an amount that would be on target with fine enough steps, for when no step is.
+pub fn finer_portion(batch: Batch, method: Method) -> Portion? {
+  exact_portion(batch, method) else all_but_a_trace(batch, method)
+}
+
+// This is more than any surplus, so one part of milk in this many can't outweigh the rest.
+const dilution = 1 << 55
+
+// If the skim or cream is itself on target, a fill may only get there with less than a thousandth
+// of milk. Returns the amount that leaves room for just a trace of milk, if that's on target.
+fn all_but_a_trace(batch: Batch, method: Method) -> Portion? {
+  if batch.fill_weight is none or method == :remove_cream { return none }
+
+  (stream, target) = (batch.stream(method), batch.target_ratio.units)
+  fat = i128(stream.fat.units) * dilution + batch.milk.fat.units
+  surplus = i128(protein_surplus(stream, target)) * dilution + protein_surplus(batch.milk, target)
+  if fat == 0 or surplus.abs() > tolerance.units * fat { return none }
+
+  Portion { parts: dilution, per: dilution + 1 }
+}
+
 // The miss is linear in the amount. This says that it has one root, that the root isn't negative,
 // and that the vat has some milk there, and some fat, which comes to `drift / miss_step`.
 pub spec fn has_exact_amount(batch: Batch, method: Method) -> Bool {
