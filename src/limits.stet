@@ -1,4 +1,6 @@
 // The limits on a plan.
+part proofs/limits
+
 import ./balance { final_fat, final_protein, final_weight, milk_for, milk_used, whole }
 import ./batch { Batch, Makeup, Method, Portion }
 import ./span { Amount, Span, holds }
@@ -77,7 +79,7 @@ spec fn can_exist(weight: Int, fat: Int, protein: Int) -> Bool {
 // Returns the most cream that can be removed from this weight of milk before it runs out of fat, of
 // protein or of the rest. For real cream, the fat runs out first.
 pub fn cream_held(batch: Batch, weight: WeightUnits) -> WeightUnits {
-  claim every cream: Int {
+  claim every cream: i128 {
     if cream >= 0 { (cream <= result) == milk_holds(batch, weight, cream) }
   }
 
@@ -95,7 +97,7 @@ type Share = Int where 0 <= it <= whole
 
 // Returns the most cream, up to the whole weight, that takes no more of one part than the milk has.
 fn cream_held_by_part(weight: WeightUnits, in_milk: Share, in_cream: Share) -> WeightUnits {
-  claim every cream: Int {
+  claim every cream: i128 {
     if cream >= 0 {
       (cream <= result) == (cream <= weight and cream * in_cream <= weight * in_milk)
     }
@@ -161,6 +163,13 @@ pub fn broken_by(batch: Batch, method: Method, amount: Amount) -> List<Limit> {
   if method == :add_skim and amount > batch.skim_on_hand.units { broken.push(:skim_on_hand) }
   if method == :add_cream and amount > cream_stock(batch) { broken.push(:cream_on_hand) }
   if amount * batch.vat_slope(method, 1, 1) > room(batch) { broken.push(:vat_capacity) }
+  prove final_weight(batch, method, amount)
+    == batch.base_weight().units + amount * batch.vat_slope(method, 1, 1)
+  prove broken.has(:milk_on_hand) == breaks(batch, method, amount, :milk_on_hand)
+  prove broken.has(:cream_in_milk) == breaks(batch, method, amount, :cream_in_milk)
+  prove broken.has(:skim_on_hand) == breaks(batch, method, amount, :skim_on_hand)
+  prove broken.has(:cream_on_hand) == breaks(batch, method, amount, :cream_on_hand)
+  prove broken.has(:vat_capacity) == breaks(batch, method, amount, :vat_capacity)
 
   broken
 }
@@ -185,6 +194,7 @@ pub fn broken_by_portion(batch: Batch, method: Method, portion: Portion) -> List
 
   // This is multiplied by `per`, and so is what it's compared with.
   amount = parts * batch.base_weight().units
+  proof portion_in_closed_form(batch, method, parts, per)
 
   var broken = List<Limit>()
   if amount * batch.milk_slope(method) > per * spare_milk(batch) { broken.push(:milk_on_hand) }

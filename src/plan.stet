@@ -1,4 +1,6 @@
 // Decides, for each method, what to offer or why to refuse.
+part proofs/plan
+
 import ./balance {
   Contents, final_fat, final_protein, final_weight, milk_for, milk_used, vat_after,
 }
@@ -110,6 +112,7 @@ pub fn decide(batch: Batch, method: Method) -> Outcome {
   claim if result is :refused(reason) { is_true_reason(batch, method, reason) }
 
   workable = workable_amounts(batch, method) else return :refused(refusal(batch, method))
+  prove is_workable(batch, method, 0) == needs_nothing(batch)
   if workable.low == 0 {
     return :offered(Plan {
       amount: 0,
@@ -121,11 +124,20 @@ pub fn decide(batch: Batch, method: Method) -> Outcome {
 
   amount = Thousandths.units(Int(target.best_of(batch, method, workable)))
   best = target.best_amount(batch, method) else never
+  held_back_by = limits.broken_by(batch, method, best)
+  proof limits.vat_can_exist(batch, method, amount.units)
+  spec next = toward(amount.units, best)
+  prove if best != amount.units {
+    is_on_target(batch, method, next) and not holds(workable, next)
+  }
+
+  proof stops_at_a_limit(batch, method, amount.units, best, held_back_by)
+
   :offered(Plan {
     amount,
     milk: Thousandths.units(Int(milk_for(batch, method, amount.units))),
     vat: vat_after(batch, method, amount),
-    held_back_by: limits.broken_by(batch, method, best),
+    held_back_by,
   })
 }
 
@@ -141,7 +153,16 @@ fn refusal(batch: Batch, method: Method) -> Refusal {
   }
 
   if target.finer_portion(batch, method) is some(portion) {
-    return :between_steps(limits.broken_by_portion(batch, method, portion))
+    broken = limits.broken_by_portion(batch, method, portion)
+    spec aim = batch.base_weight().units * portion.parts
+    prove if has_exact_amount(batch, method) { would_do_if_finer(batch, method, broken) }
+    prove if not has_exact_amount(batch, method) {
+      needs_a_trace_of_milk(batch, method, broken)
+    } by {
+      only_a_trace_will_do(batch, method, aim, portion.per, broken)
+    }
+
+    return :between_steps(broken)
   }
 
   prove every parts: i128 {
@@ -149,7 +170,11 @@ fn refusal(batch: Batch, method: Method) -> Refusal {
       if parts >= 0 and per > 0 { not is_fraction_on_target(batch, method, parts, per) }
     }
   } by {
-    target.fractions_add_nothing(batch, method, parts, per)
+    if not target.displaces_milk(batch, method) {
+      target.fractions_add_nothing(batch, method, parts, per)
+    } else if is_fraction_on_target(batch, method, parts, per) {
+      target.less_milk_will_do(batch, method, parts, per)
+    }
   }
 
   prove every amount: i128 {

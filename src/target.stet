@@ -153,8 +153,7 @@ pub fn exact_portion(batch: Batch, method: Method) -> Portion? {
   target = batch.target_ratio.units
   in_milk = protein_surplus(batch.milk, target)
   per_amount = surplus_slope(batch, method, target)
-  prove batch.base_weight().units * in_milk == miss(batch, method, 0)
-  prove per_amount == miss_step(batch, method)
+  proof in_closed_form(batch, method)
   if per_amount == 0 or in_milk.sign() == per_amount.sign() { return none }
 
   // The balance can be met by taking out all of the fat, or more, but that leaves no ratio.
@@ -162,6 +161,11 @@ pub fn exact_portion(batch: Batch, method: Method) -> Portion? {
 
   // Nor is a fill of nothing but skim or cream a plan.
   (parts, per) = (in_milk.abs(), per_amount.abs())
+  spec base = batch.base_weight().units
+  prove exact_fraction(batch, method) == (base * parts, per)
+  prove per * milk_used(batch, method, 0) + base * parts * milk_step(batch, method)
+    == base * (per + parts * batch.milk_slope(method))
+  prove uses_milk(batch, method, base * parts, per) == (per + parts * batch.milk_slope(method) > 0)
   if per + parts * batch.milk_slope(method) <= 0 { return none }
 
   Portion { parts, per }
@@ -173,11 +177,32 @@ fn exact_amount(batch: Batch, method: Method) -> Amount? {
   claim if result is some(amount) { amount >= 0 and is_nearest(batch, method, amount) }
 
   portion = try exact_portion(batch, method)
-  (i128(batch.base_weight().units) * portion.parts).div_round(portion.per, :half_even) else never
+  amount =
+    (i128(batch.base_weight().units) * portion.parts).div_round(portion.per, :half_even) else never
+  proof is_linear(batch, method, amount)
+  prove abs(miss(batch, method, amount))
+    == abs(amount * portion.per - batch.base_weight().units * portion.parts)
+
+  amount
 }
 
 // Returns an amount that would be on target with fine enough steps, for when no step is.
 pub fn finer_portion(batch: Batch, method: Method) -> Portion? {
+  claim if result is some(portion) {
+    is_fraction_on_target(batch, method, batch.base_weight().units * portion.parts, portion.per)
+  }
+
+  prove if has_exact_amount(batch, method) {
+    is_fraction_on_target(
+      batch,
+      method,
+      exact_fraction(batch, method).0,
+      exact_fraction(batch, method).1,
+    )
+  } by {
+    exact_is_on_target(batch, method)
+  }
+
   exact_portion(batch, method) else all_but_a_trace(batch, method)
 }
 
@@ -187,14 +212,35 @@ const dilution = 1 << 55
 // If the skim or cream is itself on target, a fill may only get there with less than a thousandth
 // of milk. Returns the amount that leaves room for just a trace of milk, if that's on target.
 fn all_but_a_trace(batch: Batch, method: Method) -> Portion? {
+  claim (result is not none)
+    == (displaces_milk(batch, method)
+      and is_fraction_on_target(batch, method, batch.base_weight().units * dilution, dilution + 1))
+  claim if result is some(portion) { portion.parts == dilution and portion.per == dilution + 1 }
+
   if batch.fill_weight is none or method == :remove_cream { return none }
 
   (stream, target) = (batch.stream(method), batch.target_ratio.units)
   fat = i128(stream.fat.units) * dilution + batch.milk.fat.units
   surplus = i128(protein_surplus(stream, target)) * dilution + protein_surplus(batch.milk, target)
+  spec fill = batch.base_weight().units
+  prove is_fraction_on_target(batch, method, fill * dilution, dilution + 1)
+      == is_within(fat, surplus) by {
+    is_a_blend(batch, method, fill * dilution, dilution + 1)
+    prove is_fraction_on_target(batch, method, fill * dilution, dilution + 1)
+      == is_within(fill * fat, fill * surplus)
+    keeps_order(fill, fat, 0)
+    keeps_order(fill, -50 * fat, surplus)
+    keeps_order(fill, surplus, 50 * fat)
+  }
+
   if fat == 0 or surplus.abs() > tolerance.units * fat { return none }
 
   Portion { parts: dilution, per: dilution + 1 }
+}
+
+// What's added takes the place of some milk.
+pub spec fn displaces_milk(batch: Batch, method: Method) -> Bool {
+  batch.fill_weight is not none and method != :remove_cream
 }
 
 // The miss is linear in the amount. This says that it has one root, that the root isn't negative,

@@ -13,9 +13,12 @@ proof fn miss_grows(batch: Batch, method: Method, exact: Int, near: Int, far: In
 }
 
 // With no exact amount, the vat can't pass through the tolerance between two steps. So if a
-// fraction is on target, then so is a whole number.
+// fraction is on target, then so is a whole number, unless that would crowd the milk out of a fill.
 pub proof fn fractions_add_nothing(batch: Batch, method: Method, parts: Int, per: Int) {
-  require parts >= 0, per > 0, not has_exact_amount(batch, method)
+  require parts >= 0,
+    per > 0,
+    not has_exact_amount(batch, method),
+    not displaces_milk(batch, method)
 
   claim if is_fraction_on_target(batch, method, parts, per) {
     is_on_target(batch, method, 0) or is_on_target(batch, method, parts)
@@ -52,6 +55,112 @@ proof fn stays_within(
   claim 0 <= excess + parts * excess_rise <= 50 * (fat + parts * fat_rise)
 }
 
+// The same for a fill, where less milk keeps the vat on target. So a trace of milk does, and so
+// does the last step, unless the fraction is beyond it.
+pub proof fn less_milk_will_do(batch: Batch, method: Method, parts: Int, per: Int) {
+  require parts >= 0, per > 0, is_fraction_on_target(batch, method, parts, per)
+  require displaces_milk(batch, method)
+  require not has_exact_amount(batch, method), not is_on_target(batch, method, 0)
+
+  spec fill = batch.base_weight().units
+  claim is_fraction_on_target(batch, method, fill * dilution, dilution + 1)
+  claim is_on_target(batch, method, fill - 1) or parts > (fill - 1) * per
+
+  stream = batch.stream(method)
+  in_milk = protein_surplus(batch.milk, batch.target_ratio.units)
+  in_stream = protein_surplus(stream, batch.target_ratio.units)
+  (milk_fat, stream_fat) = (batch.milk.fat.units, stream.fat.units)
+  opposites_meet(batch, method)
+  is_a_blend(batch, method, 0, 1)
+  is_a_blend(batch, method, parts, per)
+  is_a_blend(batch, method, fill - 1, 1)
+  is_a_blend(batch, method, fill * dilution, dilution + 1)
+  is_linear(batch, method, fill - 1)
+  prove not is_within(milk_fat, in_milk)
+  thinner_blends(milk_fat, in_milk, stream_fat, in_stream, per * fill - parts, parts, fill)
+}
+
+// A fill is a blend of the milk and what's added.
+proof fn is_a_blend(batch: Batch, method: Method, parts: Int, per: Int) {
+  require displaces_milk(batch, method)
+
+  spec milk = per * batch.base_weight().units - parts
+  spec stream = batch.stream(method)
+  spec ratio = batch.target_ratio.units
+  claim is_fraction_on_target(batch, method, parts, per)
+    == (milk > 0
+      and is_within(
+        milk * batch.milk.fat.units + parts * stream.fat.units,
+        milk * protein_surplus(batch.milk, ratio) + parts * protein_surplus(stream, ratio),
+      ))
+
+  prove milk_step(batch, method) == -1
+  prove per * final_fat(batch, method, 0) + parts * fat_step(batch, method)
+    == milk * batch.milk.fat.units + parts * stream.fat.units
+  prove per * miss(batch, method, 0) + parts * miss_step(batch, method)
+    == milk * protein_surplus(batch.milk, ratio) + parts * protein_surplus(stream, ratio)
+}
+
+spec fn is_within(fat: Int, surplus: Int) -> Bool { fat > 0 and -50 * fat <= surplus <= 50 * fat }
+
+// If the milk is on one side of the target and what's added is on the other, some blend is exact.
+proof fn opposites_meet(batch: Batch, method: Method) {
+  require displaces_milk(batch, method), not has_exact_amount(batch, method)
+
+  spec in_milk = protein_surplus(batch.milk, batch.target_ratio.units)
+  spec in_stream = protein_surplus(batch.stream(method), batch.target_ratio.units)
+  claim not (in_milk < 0 < in_stream) and not (in_stream < 0 < in_milk)
+
+  in_closed_form(batch, method)
+  fill = batch.base_weight().units
+  (at_first, step) = (miss(batch, method, 0), miss_step(batch, method))
+  prove step == in_stream - in_milk
+  prove milk_step(batch, method) == -1
+  cross = in_stream * batch.milk.fat.units - in_milk * batch.stream(method).fat.units
+  prove drift(batch, method) == fill * cross
+  if in_milk < 0 < in_stream {
+    prove batch.milk.fat.units > 0
+    prove cross > 0
+    prove at_first < 0 and drift(batch, method) > 0
+    prove abs(step) * fill - abs(at_first) == fill * in_stream
+    prove uses_milk(batch, method, abs(at_first), abs(step))
+  } else if in_stream < 0 < in_milk {
+    prove batch.stream(method).fat.units > 0
+    prove cross < 0
+    prove at_first > 0 and drift(batch, method) < 0
+    prove abs(step) * fill - abs(at_first) == -fill * in_stream
+    prove uses_milk(batch, method, abs(at_first), abs(step))
+  }
+}
+
+// If milk that's off target blends to within the tolerance from one side, it does with less milk.
+proof fn thinner_blends(
+  milk_fat: Int,
+  in_milk: Int,
+  stream_fat: Int,
+  in_stream: Int,
+  milk: Int,
+  added: Int,
+  fill: Int,
+) {
+  require milk_fat >= 0, stream_fat >= 0, milk > 0, added >= 0, fill > 0, abs(in_milk) <= dilution
+  require not is_within(milk_fat, in_milk)
+  require not (in_milk < 0 < in_stream), not (in_stream < 0 < in_milk)
+  require is_within(milk * milk_fat + added * stream_fat, milk * in_milk + added * in_stream)
+
+  claim is_within(
+    fill * milk_fat + fill * dilution * stream_fat,
+    fill * in_milk + fill * dilution * in_stream,
+  )
+  claim if added <= milk * (fill - 1) {
+    is_within(milk_fat + (fill - 1) * stream_fat, in_milk + (fill - 1) * in_stream)
+  }
+
+  prove added > 0
+  prove is_within(stream_fat, in_stream)
+  prove is_within(milk_fat + dilution * stream_fat, in_milk + dilution * in_stream)
+}
+
 // With no exact amount, the ratio never crosses the target. So every amount moves it the way that
 // the first thousandth does.
 pub proof fn keeps_direction(batch: Batch, method: Method, amount: Int) {
@@ -64,6 +173,30 @@ pub proof fn keeps_direction(batch: Batch, method: Method, amount: Int) {
   before = miss(batch, method, 0) * final_fat(batch, method, amount)
   after = miss(batch, method, amount) * final_fat(batch, method, 0)
   prove after - before == amount * drift(batch, method)
+
+  // A fill may have a root, but only beyond the amounts that use some milk.
+  (at_first, step) = (miss(batch, method, 0), miss_step(batch, method))
+  if step != 0 and not uses_milk(batch, method, abs(at_first), abs(step)) {
+    prove milk_step(batch, method) == -1 and amount < milk_used(batch, method, 0)
+    prove amount * abs(step) < abs(at_first)
+  }
+
+  never_crosses(final_fat(batch, method, 0), fat_step(batch, method), at_first, step, amount)
+}
+
+proof fn never_crosses(fat: Int, fat_rise: Int, at_first: Int, step: Int, amount: Int) {
+  spec rise = step * fat - at_first * fat_rise
+
+  require amount > 0, fat >= 0, fat + amount * fat_rise > 0, fat == 0 or at_first != 0
+  require amount * abs(step) < abs(at_first)
+    or not ((at_first <= 0 and step > 0 and rise > 0) or (at_first >= 0 and step < 0 and rise < 0))
+
+  claim (abs(at_first + amount * step) * fat > abs(at_first) * (fat + amount * fat_rise))
+    == (fat > 0 and ((at_first > 0 and rise > 0) or (at_first < 0 and rise < 0)))
+
+  prove (at_first + amount * step) * fat - at_first * (fat + amount * fat_rise) == amount * rise
+  prove if fat > 0 and at_first > 0 { at_first + amount * step > 0 }
+  prove if fat > 0 and at_first < 0 { at_first + amount * step < 0 }
 }
 
 proof fn is_linear(batch: Batch, method: Method, amount: Int) {
@@ -73,4 +206,37 @@ proof fn is_linear(batch: Batch, method: Method, amount: Int) {
   claim drift(batch, method)
     == miss_step(batch, method) * final_fat(batch, method, 0)
       - miss(batch, method, 0) * fat_step(batch, method)
+}
+
+// The balances, in the terms that the code uses.
+proof fn in_closed_form(batch: Batch, method: Method) {
+  spec base = batch.base_weight().units
+  spec stream = batch.stream(method)
+  spec in_milk = protein_surplus(batch.milk, batch.target_ratio.units)
+  spec in_stream = protein_surplus(stream, batch.target_ratio.units)
+  claim milk_used(batch, method, 0) == base and milk_step(batch, method) == batch.milk_slope(method)
+  claim miss(batch, method, 0) == base * in_milk
+  claim miss_step(batch, method) == surplus_slope(batch, method, batch.target_ratio.units)
+  claim drift(batch, method)
+    == method.sign * base * (in_stream * batch.milk.fat.units - in_milk * stream.fat.units)
+}
+
+// The exact amount gives the target, and leaves some milk and some fat.
+pub proof fn exact_is_on_target(batch: Batch, method: Method) {
+  require has_exact_amount(batch, method)
+
+  spec exact = exact_fraction(batch, method)
+  claim exact.1 > 0 and is_fraction_on_target(batch, method, exact.0, exact.1)
+
+  is_linear(batch, method, 0)
+  prove exact.1 * miss(batch, method, 0) + exact.0 * miss_step(batch, method) == 0
+  prove exact.1 * final_fat(batch, method, 0) + exact.0 * fat_step(batch, method)
+    == abs(drift(batch, method))
+}
+
+// Multiplying by a positive number changes no comparison.
+proof fn keeps_order(factor: Int, low: Int, high: Int) {
+  require factor > 0
+
+  claim (factor * low <= factor * high) == (low <= high)
 }
