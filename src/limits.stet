@@ -165,11 +165,6 @@ pub fn broken_by(batch: Batch, method: Method, amount: Amount) -> List<Limit> {
   if amount * batch.vat_slope(method, 1, 1) > room(batch) { broken.push(:vat_capacity) }
   prove final_weight(batch, method, amount)
     == batch.base_weight().units + amount * batch.vat_slope(method, 1, 1)
-  prove broken.has(:milk_on_hand) == breaks(batch, method, amount, :milk_on_hand)
-  prove broken.has(:cream_in_milk) == breaks(batch, method, amount, :cream_in_milk)
-  prove broken.has(:skim_on_hand) == breaks(batch, method, amount, :skim_on_hand)
-  prove broken.has(:cream_on_hand) == breaks(batch, method, amount, :cream_on_hand)
-  prove broken.has(:vat_capacity) == breaks(batch, method, amount, :vat_capacity)
 
   broken
 }

@@ -226,9 +226,6 @@ fn all_but_a_trace(batch: Batch, method: Method) -> Portion? {
   prove is_fraction_on_target(batch, method, fill * dilution, dilution + 1)
       == is_within(fat, surplus) by {
     is_a_blend(batch, method, fill * dilution, dilution + 1)
-    prove is_fraction_on_target(batch, method, fill * dilution, dilution + 1)
-      == is_within(fill * fat, fill * surplus)
-    keeps_order(fill, fat, 0)
     keeps_order(fill, -50 * fat, surplus)
     keeps_order(fill, surplus, 50 * fat)
   }

@@ -48,8 +48,6 @@ proof fn portion_in_closed_form(batch: Batch, method: Method, parts: Int, per: I
       == base * protein
     prove along(final_weight(batch, method, 0), final_weight(batch, method, 1), amount, per)
       == base * (milk - parts)
-    prove can_exist(base * (milk - parts), base * fat, base * protein)
-      == can_exist(milk - parts, fat, protein)
   }
 }
 

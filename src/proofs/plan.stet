@@ -19,10 +19,8 @@ proof fn only_a_trace_will_do(
   claim needs_a_trace_of_milk(batch, method, named)
 
   fill = batch.base_weight().units
-  prove not is_on_target(batch, method, 0) and not is_on_target(batch, method, fill - 1)
   target.less_milk_will_do(batch, method, aim, aim_per)
   limits.last_step_breaks_alike(batch, method, aim, aim_per)
-  prove not is_hopeless(batch, method)
   prove every parts: i128 {
     every per: i128 {
       if parts >= 0 and per > 0 and is_fraction_on_target(batch, method, parts, per) {
@@ -55,10 +53,6 @@ proof fn stops_at_a_limit(batch: Batch, method: Method, amount: Int, best: Int, 
   }
 
   if best != amount {
-    next = toward(amount, best)
-    limits.stays_broken(batch, method, amount, next, best)
-    prove any limit: Limit { limits.breaks(batch, method, next, limit) }
-  } else if not named.is_empty() {
-    prove limits.breaks(batch, method, best, named[0])
+    limits.stays_broken(batch, method, amount, toward(amount, best), best)
   }
 }

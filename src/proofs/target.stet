@@ -72,11 +72,9 @@ pub proof fn less_milk_will_do(batch: Batch, method: Method, parts: Int, per: In
   (milk_fat, stream_fat) = (batch.milk.fat.units, stream.fat.units)
   opposites_meet(batch, method)
   is_a_blend(batch, method, 0, 1)
-  is_a_blend(batch, method, parts, per)
   is_a_blend(batch, method, fill - 1, 1)
   is_a_blend(batch, method, fill * dilution, dilution + 1)
   is_linear(batch, method, fill - 1)
-  prove not is_within(milk_fat, in_milk)
   thinner_blends(milk_fat, in_milk, stream_fat, in_stream, per * fill - parts, parts, fill)
 }
 
@@ -94,9 +92,6 @@ proof fn is_a_blend(batch: Batch, method: Method, parts: Int, per: Int) {
         milk * protein_surplus(batch.milk, ratio) + parts * protein_surplus(stream, ratio),
       ))
 
-  prove milk_step(batch, method) == -1
-  prove per * final_fat(batch, method, 0) + parts * fat_step(batch, method)
-    == milk * batch.milk.fat.units + parts * stream.fat.units
   prove per * miss(batch, method, 0) + parts * miss_step(batch, method)
     == milk * protein_surplus(batch.milk, ratio) + parts * protein_surplus(stream, ratio)
 }
@@ -117,15 +112,11 @@ proof fn opposites_meet(batch: Batch, method: Method) {
   prove step == in_stream - in_milk
   prove milk_step(batch, method) == -1
   cross = in_stream * batch.milk.fat.units - in_milk * batch.stream(method).fat.units
-  prove drift(batch, method) == fill * cross
   if in_milk < 0 < in_stream {
-    prove batch.milk.fat.units > 0
     prove cross > 0
     prove at_first < 0 and drift(batch, method) > 0
-    prove abs(step) * fill - abs(at_first) == fill * in_stream
     prove uses_milk(batch, method, abs(at_first), abs(step))
   } else if in_stream < 0 < in_milk {
-    prove batch.stream(method).fat.units > 0
     prove cross < 0
     prove at_first > 0 and drift(batch, method) < 0
     prove abs(step) * fill - abs(at_first) == -fill * in_stream
@@ -170,20 +161,17 @@ pub proof fn keeps_direction(batch: Batch, method: Method, amount: Int) {
   claim is_further_off(batch, method, amount) == starts_away(batch, method)
 
   is_linear(batch, method, amount)
-  before = miss(batch, method, 0) * final_fat(batch, method, amount)
-  after = miss(batch, method, amount) * final_fat(batch, method, 0)
-  prove after - before == amount * drift(batch, method)
 
   // A fill may have a root, but only beyond the amounts that use some milk.
   (at_first, step) = (miss(batch, method, 0), miss_step(batch, method))
   if step != 0 and not uses_milk(batch, method, abs(at_first), abs(step)) {
     prove milk_step(batch, method) == -1 and amount < milk_used(batch, method, 0)
-    prove amount * abs(step) < abs(at_first)
   }
 
   never_crosses(final_fat(batch, method, 0), fat_step(batch, method), at_first, step, amount)
 }
 
+// With no root on the way, the miss keeps its sign, so the ratio moves as it does at first.
 proof fn never_crosses(fat: Int, fat_rise: Int, at_first: Int, step: Int, amount: Int) {
   spec rise = step * fat - at_first * fat_rise
 
@@ -194,8 +182,6 @@ proof fn never_crosses(fat: Int, fat_rise: Int, at_first: Int, step: Int, amount
   claim (abs(at_first + amount * step) * fat > abs(at_first) * (fat + amount * fat_rise))
     == (fat > 0 and ((at_first > 0 and rise > 0) or (at_first < 0 and rise < 0)))
 
-  prove (at_first + amount * step) * fat - at_first * (fat + amount * fat_rise) == amount * rise
-  prove if fat > 0 and at_first > 0 { at_first + amount * step > 0 }
   prove if fat > 0 and at_first < 0 { at_first + amount * step < 0 }
 }
 
@@ -229,9 +215,6 @@ pub proof fn exact_is_on_target(batch: Batch, method: Method) {
   claim exact.1 > 0 and is_fraction_on_target(batch, method, exact.0, exact.1)
 
   is_linear(batch, method, 0)
-  prove exact.1 * miss(batch, method, 0) + exact.0 * miss_step(batch, method) == 0
-  prove exact.1 * final_fat(batch, method, 0) + exact.0 * fat_step(batch, method)
-    == abs(drift(batch, method))
 }
 
 // Multiplying by a positive number changes no comparison.
