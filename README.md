@@ -1,7 +1,7 @@
 # Vat Milk Standardizer
 
-Tells a cheesemaker how much cream to remove, or how much skim milk to add, to bring a vat to a
-target ratio of protein to fat.
+Tells a cheesemaker how much cream to remove, or how much skim milk or cream to add, to bring a vat
+to a target ratio of protein to fat.
 
     stet build -o tmp/standardize
     tmp/standardize cheddar.batch
@@ -23,12 +23,21 @@ Adding skim: add 122.297 kg of skim.
   = Vat    1122.297  38.061      36.158  3.3914     3.2218       0.9500
 ```
 
-The two methods are alternatives. One that would overflow the vat, use more skim than there is or
-remove more cream than the milk holds is refused, with the limit named.
+If the batch gives `cream_on_hand`, adding cream is reported as a third method. The methods are
+alternatives. One that would overflow the vat, use more milk, skim or cream than there is or remove
+more cream than the milk holds is refused, with the limit named.
 
-It exits with 0 if there's a plan or the milk is already on target, 1 if neither method can reach
-the target, 2 for a bad file or command line, and 3 if the report couldn't be written. If a pipe
-closes early, as with `| head`, it ends quietly with 141.
+If the batch gives `fill_weight`, every plan makes a vat of just that weight. `milk_weight` is then
+the milk on hand, and each plan says how much of it to use:
+
+```
+Removing cream: remove 13.824 kg of cream.
+  Use 1213.824 kg of milk, leaving 86.176 kg.
+```
+
+It exits with 0 if there's a plan or the milk is already on target, 1 if no method can reach the
+target or the fill overflows the vat, 2 for a bad file or command line, and 3 if the report couldn't
+be written. If a pipe closes early, as with `| head`, it ends quietly with 141.
 
 ## The batch file
 
@@ -41,39 +50,46 @@ any order, and `#` begins a comment. To read the batch from standard input, give
 | `milk_fat`, `cream_fat`, `skim_fat` | A percentage by weight, with up to 4 decimal places |
 | `milk_protein`, `cream_protein`, `skim_protein` | The same |
 | `target_ratio` | Protein divided by fat, with up to 4 decimal places |
-| `unit` | `kg`, `g`, `lb` or `oz`, for all of the weights. Only this may be left out, and it's then `kg` |
+| `unit` | `kg`, `g`, `lb` or `oz`, for all of the weights. Optional, and `kg` if it's left out |
+| `fill_weight` | Optional. What the vat must weigh at the end, above 0 |
+| `cream_on_hand` | Optional. The weight of cream that can be poured in, 0 or more |
 
 ## Rounding, and what's on target
 
 A vat is on target if its ratio is within 0.005 of the target. Milk that's already that close is
-left alone, if it fits in the vat. Otherwise a plan aims at the target itself, with its amount
-rounded to 0.001 of the unit. If that's too coarse, as it can be for a few kg of milk or a very high
-target, the report says so, and you can give the weights in a smaller unit. The vat's makeup is
-worked out exactly from the rounded amount, and is only rounded to print it.
+left alone, if it fits in the vat and there's enough for any fill. Otherwise a plan aims at the
+target itself, with its amount rounded to 0.001 of the unit. If that's too coarse, as it can be for
+a few kg of milk or a very high target, the report says so, and you can give the weights in a
+smaller unit. The vat's makeup is worked out exactly from the rounded amount, and is only rounded to
+print it.
 
 ## What's proved and what's tested
 
-Proved, for every batch:
-- A plan's final weight, fat and protein are exactly the milk's, less the cream's or plus the skim's.
+Proved, for every batch and all three methods:
+- A plan's final weight, fat and protein are exactly those of the milk that it uses, less what's
+  removed or plus what's added.
+- With a fill, a plan's vat weighs exactly that. Without one, a plan uses all of the milk.
 - A plan is on target, and its amount isn't negative.
-- A plan fits in the vat, uses no more skim than there is, and removes no more cream than the milk
-  holds.
-- The milk is left alone just when it's on target and fits. Any other plan has the workable amount
-  that's nearest to the exact one, or the least that works if no amount is exact.
+- A plan fits in the vat, uses some milk, uses no more milk, skim or cream than there is, and
+  removes no more cream than the milk that it uses holds.
+- The milk is left alone just when it's on target, fits and is enough for any fill. Any other plan
+  has the workable amount that's nearest to the exact one, or the least that works if no amount is
+  exact. An amount that leaves no room for milk never counts as exact or on target.
 - Such a plan lists just the limits that the best amount breaks, and if there are any, it stops right
   at one of them. The best amount is the one that you'd aim at with no limits.
 - A method is refused only if no amount, in steps of 0.001, is both on target and within the limits.
 - If a refused method would work without the limits, it's refused over them. Such a refusal gives an
   amount that's on target, and lists just the limits that this amount breaks. There's at least one.
 - A method is said to go the wrong way, or to be out of reach, only if no amount is on target, even
-  with finer steps and no limits. Of the steps that leave some fat in the vat, all take the ratio
-  further from the target if it's the wrong way, and none does if it's out of reach.
-- The steps are called too coarse only if the exact amount is on target, and yet no step is. Such a
-  refusal lists just the limits that the exact amount breaks, before it's rounded.
+  with finer steps and no limits. Of the steps that leave some milk and fat in the vat, all take the
+  ratio further from the target if it's the wrong way, and none does if it's out of reach.
+- The steps are called too coarse only if some finer amount is on target, and yet no step is. Such a
+  refusal lists just the limits that the exact amount breaks, before it's rounded. If none is exact,
+  the amounts on target all leave under 0.001 of milk in a fill, and it lists the limits they break.
 - The reader is given all the input that was read. If it finds a mistake, the command prints no
   report and exits with 2. Otherwise, unless its output is lost, the command prints just the report
-  for that batch, and exits with 0 if some amount works, or else with 1. Apart from `--help` and a
-  bad command line, it never exits with 0 or 1 without a report.
+  for that batch, and exits with 0 if some amount works by a method that the batch has, or else with
+  1. Apart from `--help` and a bad command line, it never exits with 0 or 1 without a report.
 - The arithmetic never overflows.
 
 The proofs start from the batch that the reader returns, and cover what's decided for it. They don't
@@ -82,11 +98,12 @@ cover the words and numbers in the report's text.
 Only tested:
 - Opening the right file, reading a batch from it, and finding its mistakes.
 - The report's text. On thousands of drawn batches, which reach every kind of outcome, each line is
-  compared with what was decided: the amounts, percentages, ratios, limits and reasons.
+  compared with what was decided: the amounts, percentages, ratios, limits and reasons. That
+  includes the milk left over, which methods are shown, and the line for a fill that overflows.
 - Which of two equally near amounts is offered, the order of the limits, and whether it's the wrong
-  way or out of reach when even one step would leave no fat. The tests compare the whole decision
-  with a search of every amount, on small batches.
+  way or out of reach when even one step would leave no fat or no milk. The tests compare the whole
+  decision with a search of every amount, on small batches.
 - The exit codes for a bad command line, a file that can't be opened and lost output.
 
-Checked at run time: three assumptions of the file reader and the report, such as that no row weighs
+Checked at run time: six assumptions of the file reader and the report, such as that no row weighs
 nothing. If one were wrong, the command would stop without printing a plan.
