@@ -75,8 +75,8 @@ Proved, for every batch and all three methods:
 - The milk is left alone just when it's on target, fits and is enough for any fill. Any other plan
   has the workable amount that's nearest to the exact one, or the least that works if no amount is
   exact. An amount that leaves no room for milk never counts as exact or on target.
-- Such a plan lists just the limits that the best amount breaks, and if there are any, it stops right
-  at one of them. The best amount is the one that you'd aim at with no limits.
+- Such a plan lists just the limits that the best amount breaks, and if there are any, it stops
+  right at one of them. The best amount is the one that you'd aim at with no limits.
 - A method is refused only if no amount, in steps of 0.001, is both on target and within the limits.
 - If a refused method would work without the limits, it's refused over them. Such a refusal gives an
   amount that's on target, and lists just the limits that this amount breaks. There's at least one.
