@@ -1,12 +1,11 @@
 # Notes
 
 ## Open questions about the spec
-- **With a fill weight, what if the skim or cream is itself within 0.005 of the target, and no mix
-  with milk is exact?** A plan always uses some milk, so a vat of skim alone isn't an exact amount,
-  and the least that's on target is offered. The alternative is to aim at 0.001 of milk.
-- **And what if that mix would take less than 0.001 of milk?** A smaller unit would mend it, so we
-  say that the steps are too coarse, as for the sample with a fill of 1000 kg and a target of 68.
-  The alternative is to say that no amount gives the target.
+- **What if the nearest whole number of scale steps misses the target, or breaks a limit?** The
+  ticket says to round to the nearest, but rules 2, 3, 5 and 9 outrank that. So the nearest number
+  of steps that works is offered, and if none does, the method is refused. The sample with
+  `scale_step = 5` is told that the steps are too coarse to remove cream, since 10 kg gives 0.9353.
+  The alternative is to show that vat with a warning.
 
 ## Rules that must always hold
 1. Weight, fat and protein all balance, including the protein that leaves with the cream.
@@ -18,12 +17,14 @@
 7. A mistake in my batch file is pointed out, and never guessed at.
 8. With a fill weight, every plan's vat weighs exactly that.
 9. Every plan uses some milk, and none uses more milk or cream than I have.
+10. With a scale step, every amount that I'm told to remove or add is a whole number of steps.
 
-These hold for all three methods, with a fill weight or without.
+These hold for all three methods, with a fill weight or without. With a scale step, a method would
+have worked only if some whole number of steps does.
 
 ## Other rules
-- The milk and the fill have to weigh more than 0. No weight can be above about 9.2e15, and the
-  target has to be above 0 and at most 1,000,000, which keeps the arithmetic exact.
+- The milk, the fill and the scale step have to weigh more than 0. No weight can be above about
+  9.2e15, and the target has to be above 0 and at most 1,000,000, which keeps the arithmetic exact.
 - The fat and protein of the milk, the cream or the skim can't add up to more than 100%.
 - A percentage may end in `%`, and a number may have an exponent, as in `1e3`. A comma in a number,
   too many decimal places, an unknown name and a name that's given twice are all mistakes.
@@ -35,19 +36,24 @@ These hold for all three methods, with a fill weight or without.
   protein or of everything else. So a vat may end up leaner than its own skim.
 - The milk alone may weigh more than the vat's capacity. Only the final weight has to fit.
 - A limit may be reached exactly.
-- If the exact amount breaks a limit but a nearby one is on target and breaks none, the nearby one
-  is offered, and each limit that the exact one breaks is named.
-- A refusal over a limit gives the exact amount, and not the least that would do. If no amount is
-  exact but some come within 0.005, it gives the least of those.
+- A step is the `scale_step`, or else 0.001 of the unit. The exact amount is rounded just once,
+  straight to a whole number of steps. The milk to use and the limits aren't rounded to steps.
+- If the rounded amount breaks a limit but a nearby step is on target and breaks none, the nearby
+  one is offered, and each limit that the rounded amount breaks is named.
+- A refusal over a limit gives the rounded amount, and not the least that would do. If no amount is
+  exact but some steps come within 0.005, it gives the least of those.
 - Limits are named in this order: the milk on hand, the cream that the milk holds, the skim or cream
   on hand, and the vat's capacity.
 - A vat with no fat has no ratio, and is never on target. So no method moves fat-free milk the wrong
   way, and one that can't work is out of reach.
-- If no amount gives the target exactly, but some come within 0.005 of it, the least is offered.
-- An exact amount that's halfway between two steps is rounded to the even one. If only the other of
-  the two steps around the exact amount is on target, that one takes its place.
-- If the steps are too coarse, the refusal gives no amount. It also names each limit that the exact
-  amount breaks, since a smaller unit wouldn't mend that.
+- If no amount gives the target exactly, but some steps come within 0.005, the least is offered.
+- A fill of skim or cream alone is never an exact amount, since a plan uses some milk. So if the
+  skim or cream is itself within 0.005 of the target, and no mix is exact, the least that's on
+  target is offered. If every such mix takes under 0.001 of milk, the steps are too coarse.
+- An exact amount that's halfway between two steps goes to the even number of steps. If only the
+  other of the two steps around the exact amount is on target, that one takes its place.
+- If the steps are too coarse, the refusal gives the size of a step, and no amount. It also names
+  each limit that the exact amount breaks, or if none is exact, that the least on target breaks.
 - With no fill, if milk is on target but doesn't fit, and a method can't mend that, only the vat is
   named.
 - In the report, the fat and protein weights of the cream or skim are the difference between the
@@ -63,3 +69,4 @@ These hold for all three methods, with a fill weight or without.
   there's too little, a method may make up the weight and stay on target. One that can't is refused
   over the milk on hand alone, and would take the fill's weight of milk.
 - If the fill is above the vat's capacity, the report says only that, and the exit code is 1.
+- With a scale step, the heading always ends with a `Scale:` line, even if nothing is to be weighed.
