@@ -30,6 +30,7 @@ pub data Batch {
   unit: Unit = :kg,
   cream_on_hand: Weight? = none,
   fill_weight: PositiveWeight? = none,  // what the vat must weigh at the end
+  scale_step: PositiveWeight? = none,   // what the scale for cream and skim reads in
 }
 
 // An amount of cream or skim that isn't rounded. It's `parts / per` times the base weight.
@@ -58,6 +59,16 @@ pub fn Batch.stream(self, method: Method) -> Makeup {
 
 // Returns the weight of milk that's used if nothing is removed or added.
 pub fn Batch.base_weight(self) -> PositiveWeight { @fill_weight else @milk_weight }
+
+// Cream and skim are weighed in whole steps of this many thousandths.
+pub fn Batch.step(self) -> Int { @scale_step?.units else 1 }
+
+// The same, for claims.
+pub spec fn step_size(batch: Batch) -> Int {
+  if batch.scale_step is some(step) { step.units } else { 1 }
+}
+
+pub spec fn is_weighable(batch: Batch, amount: Int) -> Bool { amount % step_size(batch) == 0 }
 
 // Returns how much more milk is used for each thousandth that's removed or added. With a fill, the
 // milk makes up the difference.

@@ -17,9 +17,12 @@ pub table Field | expected: Str {
   unit          | "kg, g, lb or oz"
   fill_weight   | a_positive_weight
   cream_on_hand | a_weight
+  scale_step    | a_positive_weight
 }
 
-pub fn Field.is_required(self) -> Bool { self is not :unit | :fill_weight | :cream_on_hand }
+pub fn Field.is_required(self) -> Bool {
+  self is not :unit | :fill_weight | :cream_on_hand | :scale_step
+}
 
 const a_percentage = "a percentage from 0 to 100, with at most 4 decimal places"
 const a_positive_weight = "a weight above 0, with at most 3 decimal places"
@@ -65,6 +68,7 @@ pub fn parse(text: Str) -> Batch {
     unit: if entries.get(:unit) is some(given) { given.unit() } else { :kg },
     fill_weight: entries.get(:fill_weight).map(given => given.positive_weight()),
     cream_on_hand: entries.get(:cream_on_hand).map(given => given.weight()),
+    scale_step: entries.get(:scale_step).map(given => given.positive_weight()),
   }
 }
 

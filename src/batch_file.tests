@@ -51,6 +51,7 @@ test "any batch reads back as it was written" (batch: Batch) {
     target_ratio = {batch.target_ratio}
     {if batch.cream_on_hand is some(cream) { "cream_on_hand = {cream}" } else { "" }}
     {if batch.fill_weight is some(fill) { "fill_weight = {fill}" } else { "" }}
+    {if batch.scale_step is some(step) { "scale_step = {step}" } else { "" }}
     """
   expect parse(text) == batch
 }
@@ -124,7 +125,7 @@ test "no liquid is more than all fat and protein" {
 }
 
 test "an optional weight's mistakes are reported like any others" {
-  field: Field = each(:fill_weight, :cream_on_hand)
+  field: Field = each(:fill_weight, :cream_on_hand, :scale_step)
   line = "{field.name} = 1.001\n"
   expect parse(cheddar_file + line) succeeds
   expect complaint(cheddar_file + line + line) == "line 13: {field.name} is given twice"
@@ -139,4 +140,9 @@ test "there may be no cream on hand, but a fill weighs something" {
   expect complaint(cheddar_file + "fill_weight = 0")
     == `line 12: fill_weight must be a weight above 0, with at most 3 decimal places, not "0"`
   expect parse(cheddar_file + "cream_on_hand = 0").cream_on_hand == 0
+}
+
+test "a step of the scale weighs something" {
+  expect complaint(cheddar_file + "scale_step = 0")
+    == `line 12: scale_step must be a weight above 0, with at most 3 decimal places, not "0"`
 }

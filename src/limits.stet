@@ -2,7 +2,7 @@
 part proofs/limits
 
 import ./balance { final_fat, final_protein, final_weight, milk_for, milk_used, whole }
-import ./batch { Batch, Makeup, Method, Portion }
+import ./batch { Batch, Makeup, Method, Portion, step_size }
 import ./span { Amount, Span, holds }
 
 pub type Limit = milk_on_hand | cream_in_milk | skim_on_hand | cream_on_hand | vat_capacity
@@ -28,9 +28,10 @@ pub spec fn is_allowed(batch: Batch, method: Method, amount: Int) -> Bool {
     and not breaks(batch, method, amount, :vat_capacity)
 }
 
-// Says whether a thousandth more or less than `amount` breaks the limit.
+// Says whether a step more or less than `amount` breaks the limit.
 pub spec fn is_reached(batch: Batch, method: Method, amount: Int, limit: Limit) -> Bool {
-  breaks(batch, method, amount + 1, limit) or breaks(batch, method, amount - 1, limit)
+  step = step_size(batch)
+  breaks(batch, method, amount + step, limit) or breaks(batch, method, amount - step, limit)
 }
 
 // Says whether `named` has all the limits that `amount` breaks, and no others.

@@ -19,6 +19,7 @@ import ./report
 //   unit  (kg, g, lb or oz, and kg if it's left out)
 //   fill_weight  (optional: what the vat must weigh, and milk_weight is then the milk on hand)
 //   cream_on_hand  (optional: the weight of cream that can be added)
+//   scale_step  (optional: the weight of one step of the scale that the cream or skim goes on)
 data Options {
   file: cli.FileOrDash,  // the batch file, or - for standard input
 }

@@ -4,12 +4,12 @@ part proofs/plan
 import ./balance {
   Contents, final_fat, final_protein, final_weight, milk_for, milk_used, vat_after,
 }
-import ./batch { Batch, Method, Thousandths, Weight }
+import ./batch { Batch, Method, Thousandths, Weight, is_weighable, step_size }
 import ./limits { Limit, fraction_breaks, is_allowed, is_reached, lists_broken }
 import ./span { Amount, Span, holds }
 import ./target {
   exact_fraction, has_exact_amount, is_as_good, is_best, is_fraction_on_target, is_further_off,
-  is_never_on_target, is_on_target,
+  is_least, is_never_on_target, is_no_step_on_target, is_on_target,
 }
 
 pub type Outcome = offered(Plan) | refused(Refusal)
@@ -25,8 +25,8 @@ pub type Refusal =
   | over_limit(needed: Amount, broken: List<Limit>)
   | wrong_way     // The method takes the ratio further from the target.
   | out_of_reach  // It never gets there, however much is used.
-  // A thousandth more or less jumps past the target, as it can in a tiny batch. The exact amount
-  // may break some limits too. It's also this if a fill has room for under a thousandth of milk.
+  // A step more or less jumps past the target, as it can in a tiny batch or on a coarse scale. The
+  // exact amount may break some limits too. It's also this if only a fill's last step would do.
   | between_steps(broken: List<Limit>)
 
 pub fn Refusal.names_a_limit(self) -> Bool {
@@ -64,6 +64,15 @@ pub fn decide(batch: Batch, method: Method) -> Outcome {
         some(fill) => plan.vat.weight == fill.units
         none => plan.milk == batch.milk_weight
       }
+  }
+
+  // Nor is anyone told of an amount that their scale can't weigh.
+  claim if batch.scale_step is some(step) {
+    match result {
+      :offered(plan) => plan.amount.units % step.units == 0
+      :refused(:over_limit(needed, _)) => needed % step.units == 0
+      :refused(_) => true
+    }
   }
 
   // The milk is left alone just when it's on target, fits in the vat and makes up any fill.
@@ -105,7 +114,7 @@ pub fn decide(batch: Batch, method: Method) -> Outcome {
 
   // If the method would have worked without the limits, it's refused over them.
   claim if result is :refused(reason) {
-    reason is :over_limit(_, _) or is_never_on_target(batch, method)
+    reason is :over_limit(_, _) or is_no_step_on_target(batch, method)
   }
 
   // The reason that a refusal gives is true.
@@ -122,11 +131,12 @@ pub fn decide(batch: Batch, method: Method) -> Outcome {
     })
   }
 
-  amount = Thousandths.units(Int(target.best_of(batch, method, workable)))
+  nearest = target.best_of(batch, method, workable) else return :refused(refusal(batch, method))
+  amount = Thousandths.units(Int(nearest))
   best = target.best_amount(batch, method) else never
   held_back_by = limits.broken_by(batch, method, best)
   proof limits.vat_can_exist(batch, method, amount.units)
-  spec next = toward(amount.units, best)
+  spec next = toward(batch, amount.units, best)
   prove if best != amount.units {
     is_on_target(batch, method, next) and not holds(workable, next)
   }
@@ -145,11 +155,17 @@ pub fn decide(batch: Batch, method: Method) -> Outcome {
 fn refusal(batch: Batch, method: Method) -> Refusal {
   proved require every amount: i128 { not is_workable(batch, method, amount) }
 
-  claim result is :over_limit(_, _) or is_never_on_target(batch, method)
+  claim result is :over_limit(_, _) or is_no_step_on_target(batch, method)
   claim is_true_reason(batch, method, result)
 
   if ideal_amount(batch, method) is some(needed) {
     return :over_limit(needed, limits.broken_by(batch, method, needed))
+  }
+
+  // With no exact amount, a finer scale would aim at the least that's on target.
+  if target.exact_portion(batch, method) is none
+      and target.least_amount(batch, method) is some(least) {
+    return :between_steps(limits.broken_by(batch, method, least))
   }
 
   if target.finer_portion(batch, method) is some(portion) {
@@ -204,8 +220,12 @@ spec fn is_true_reason(batch: Batch, method: Method, reason: Refusal) -> Bool {
     }
     :between_steps(named) => if has_exact_amount(batch, method) {
       would_do_if_finer(batch, method, named)
-    } else {
+    } else if is_never_on_target(batch, method) {
       needs_a_trace_of_milk(batch, method, named)
+    } else {
+      any least: i128 {
+        is_least(batch, method, least) and lists_broken(batch, method, least, named)
+      }
     }
   }
 }
@@ -262,15 +282,21 @@ spec fn needs_nothing(batch: Batch) -> Bool {
 }
 
 spec fn is_workable(batch: Batch, method: Method, amount: Int) -> Bool {
-  is_allowed(batch, method, amount) and is_on_target(batch, method, amount)
+  is_weighable(batch, amount)
+    and is_allowed(batch, method, amount)
+    and is_on_target(batch, method, amount)
 }
 
 pub spec fn can_work(batch: Batch, method: Method) -> Bool {
   any amount: i128 { is_workable(batch, method, amount) }
 }
 
+// Returns the amounts that would work, if the scale can weigh them.
 fn workable_amounts(batch: Batch, method: Method) -> Span? {
-  claim every amount: i128 { holds(result, amount) == is_workable(batch, method, amount) }
+  claim every amount: i128 {
+    holds(result, amount)
+      == (is_allowed(batch, method, amount) and is_on_target(batch, method, amount))
+  }
 
   target.amounts_on_target(batch, method, try limits.allowed_amounts(batch, method))
 }
@@ -282,7 +308,7 @@ spec fn is_ideal(batch: Batch, method: Method, amount: Int) -> Bool {
 // Returns the amount to use if there were no limits. Milk that's on target is best left alone.
 fn ideal_amount(batch: Batch, method: Method) -> Amount? {
   claim if result is some(amount) { is_ideal(batch, method, amount) }
-  claim if result is none { is_never_on_target(batch, method) }
+  claim if result is none { is_no_step_on_target(batch, method) }
 
   if target.is_milk_on_target(batch) { 0 } else { target.best_amount(batch, method) }
 }

@@ -123,6 +123,83 @@ test "a limit is named when only the step beyond the nearest is on target" {
   expect offer(tiny, :add_skim) == (0.001, [])
   expect decide(Batch { ..tiny, skim_on_hand: 0 }, :add_skim)
     == :refused(:over_limit(1, [:skim_on_hand]))
+
+  // It's the same on a scale that reads in kilos, with a thousand times the milk.
+  kilos = Batch { ..tiny, milk_weight: 10, scale_step: 1 }
+  expect offer(kilos, :add_skim) == (1, [])
+  expect decide(Batch { ..kilos, skim_on_hand: 0.999 }, :add_skim)
+    == :refused(:over_limit(1000, [:skim_on_hand]))
+}
+
+test "an amount is rounded to the nearest step of the scale" {
+  expect offer(Batch { ..cheddar(), scale_step: 0.5 }, :remove_cream) == (11.5, [])
+  expect offer(Batch { ..cheddar(), scale_step: 0.2 }, :add_skim) == (122.2, [])
+}
+
+test "just halfway goes to the even number of steps" {
+  // It takes an eighth of the milk's weight in skim.
+  even = Batch {
+    ..cheddar(),
+    milk: Makeup { fat: 4, protein: 3.5 },
+    skim: Makeup { fat: 0, protein: 4 },
+    target_ratio: 1,
+    scale_step: 2,
+  }
+
+  expect offer(even, :add_skim) == (124, [])
+  expect offer(Batch { ..even, milk_weight: 1016 }, :add_skim) == (128, [])
+
+  // These take 125.000125 kg and 126.999875 kg, which are only halfway if they're rounded twice.
+  expect offer(Batch { ..even, milk_weight: 1000.001 }, :add_skim) == (126, [])
+  expect offer(Batch { ..even, milk_weight: 1015.999 }, :add_skim) == (126, [])
+}
+
+test "rounding to a step never takes a plan past a limit" {
+  halves = Batch { ..cheddar(), scale_step: 0.5 }
+  expect offer(Batch { ..halves, skim_on_hand: 122.4 }, :add_skim) == (122, [:skim_on_hand])
+  expect offer(Batch { ..halves, vat_capacity: 1122.4 }, :add_skim) == (122, [:vat_capacity])
+  expect offer(Batch { ..halves, fill_weight: 1200, milk_weight: 1066.3 }, :add_skim)
+    == (134, [:milk_on_hand])
+
+  // 116.7 kg would be on target, but 116.5 kg isn't.
+  expect decide(Batch { ..halves, skim_on_hand: 116.7 }, :add_skim)
+    == :refused(:over_limit(122_500, [:skim_on_hand]))
+
+  // Only the exact amount is more than this.
+  expect offer(Batch { ..cheddar(), scale_step: 2, skim_on_hand: 122.1 }, :add_skim) == (122, [])
+}
+
+test "rounding to a step never takes a plan off target" {
+  // Only 10.922 kg to 11.850 kg of cream is on target.
+  expect decide(Batch { ..cheddar(), scale_step: each(2, 5, 10.921, 50) }, :remove_cream)
+    == :refused(:between_steps([]))
+  expect offer(Batch { ..cheddar(), scale_step: 10.922 }, :remove_cream) == (10.922, [])
+}
+
+test "a scale has no bearing on milk that's left alone" (batch: Batch) {
+  method = each(Method.all)
+  expect (offer(batch, method)?.0 == 0)
+    == (offer(Batch { ..batch, scale_step: none }, method)?.0 == 0)
+}
+
+test "with no exact amount, the least number of steps that's on target is offered" {
+  // It takes at least 600 kg of skim.
+  near = Batch {
+    ..cheddar(),
+    milk: Makeup { fat: 3, protein: 2.97 },
+    skim: Makeup { fat: 3, protein: 3 },
+    skim_on_hand: 1100,
+    target_ratio: 1,
+    fill_weight: 1200,
+  }
+
+  expect offer(Batch { ..near, scale_step: 7 }, :add_skim) == (602, [])
+
+  // One step of this would leave no room for milk. A finer scale wouldn't need all of the skim.
+  coarse = Batch { ..near, scale_step: 1200 }
+  expect decide(coarse, :add_skim) == :refused(:between_steps([]))
+  expect decide(Batch { ..coarse, skim_on_hand: 599 }, :add_skim)
+    == :refused(:between_steps([:skim_on_hand]))
 }
 
 // This model tries every amount of a small batch, in grams and whole percentages.
@@ -144,6 +221,7 @@ data Model {
   capacity: Grams,
   ratio: Hundredths,
   fill: Grams?,
+  scale: Grams?,
 }
 
 fn Model.batch(self) -> Batch {
@@ -158,8 +236,11 @@ fn Model.batch(self) -> Batch {
     vat_capacity: Thousandths.units(@capacity),
     target_ratio: TenThousandths.units(@ratio * 100),
     fill_weight: if @fill is some(fill) { Thousandths.units(fill) } else { none },
+    scale_step: if @scale is some(step) { Thousandths.units(step) } else { none },
   }
 }
+
+fn Model.step(self) -> Int { @scale else 1 }
 
 fn Model.change(self, amount: Int) -> Int {
   if @method == :remove_cream { -amount } else { amount }
@@ -220,19 +301,26 @@ fn Model.fraction(self) -> (Int, Int)? {
 
 fn Model.exact(self) -> F64? { @fraction().map(((parts, per)) => F64(parts) / F64(per)) }
 
-// Picks the nearest to the exact amount, and the even one in a tie, or else the least.
+// Picks the nearest to the exact amount, and the even number of steps in a tie, or else the least.
 fn Model.pick(self, amounts: [Int]) -> Int? {
   aim = @exact() else 0.0
-  amounts.min_by(amount => ((F64(amount) - aim).abs(), amount % 2))
+  amounts.min_by(amount => ((F64(amount) - aim).abs(), amount / @step() % 2))
 }
 
 // Returns the amount to aim at if there were no limits.
 fn Model.best(self) -> Int? {
   if @exact() is some(exact) {
-    below = exact.floor().to_int() else panic("the batch is small")
-    return @pick([below, below + 1].filter(amount => @hits(amount)))
+    grams = exact.floor().to_int() else panic("the batch is small")
+    below = grams - grams % @step()
+    return @pick([below, below + @step()].filter(amount => @hits(amount)))
   }
 
+  amount = (try @least()).round_up(@step())
+  if @hits(amount) { amount } else { none }
+}
+
+// Returns the fewest grams that are on target, for when no amount is exact.
+fn Model.least(self) -> Int? {
   if @hits(0) { return 0 }
 
   // The ratio can only creep toward the target, so bisect for where it first comes close enough.
@@ -251,7 +339,7 @@ const fine = 1_000_000
 
 fn Model.outcome(self) -> Outcome {
   works = List
-    .filled_by(601, amount => amount)
+    .filled_by(600 / @step() + 1, steps => steps * @step())
     .filter(amount => @hits(amount) and @broken(amount).is_empty())
   if works.has(0) { return @plan(0, []) }
   if @pick(works) is some(amount) {
@@ -260,6 +348,7 @@ fn Model.outcome(self) -> Outcome {
 
   needed = (if @hits(0) { 0 } else { @best() }) else {
     if @fraction() is some((parts, per)) { return :refused(:between_steps(@broken(parts, per))) }
+    if @least() is some(least) { return :refused(:between_steps(@broken(least))) }
 
     // A fill may be on target with less than a gram of milk, so weigh it in far finer steps.
     if @fill is some(fill) and @method != :remove_cream and @hits(fill * fine - 1, fine) {
@@ -314,13 +403,17 @@ fn draw_model(edit rng: random.Rng) -> Model {
     capacity: (weight + room).clamp(1, 600),
     ratio: ratio.clamp(1, 300),
     fill: if rng.chance(0.5) { fill.clamp(1, 600) } else { none },
+    scale: none,
   }
 }
 
 test "matches that search on every kind of outcome" {
+  has_scale = each(false, true)
   var rng = random.new(1), seen = Set<Text>()
-  for _ in 0..60_000 {
-    model = draw_model(edit rng)
+  for _ in 0..150_000 {
+    var model = draw_model(edit rng)
+    if has_scale { model.scale = 2 + rng.below([1, 4, 100][rng.below(3)]) }
+
     outcome = decide(model.batch(), model.method)
     expect (model, outcome) == (model, model.outcome())  // A failure then shows the batch.
     seen.extend(kinds(outcome))

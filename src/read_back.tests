@@ -125,7 +125,8 @@ fn Reader.expect_refusal(edit self, batch: Batch, method: Method, refusal: Refus
     :wrong_way => expect @next() == "It would move the ratio away from the target."
     :out_of_reach => expect @next() == "No amount of this {liquid} gives the target ratio."
     :between_steps(broken) => {
-      expect @next() == "Steps of 0.001 {batch.unit} are too coarse to land on the target."
+      step = batch.scale_step else 0.001
+      expect @next() == "Steps of {step} {batch.unit} are too coarse to land on the target."
       exact = target.finer_portion(batch, method) else panic("it's this that falls between steps")
       parts = milk_taken(batch, method, 0) * exact.parts
       milk = milk_taken(batch, method, parts, exact.per)
@@ -159,13 +160,15 @@ fn expect_true_report(batch: Batch) {
   milk = row_of(batch.milk_weight, batch.milk)
   expect reader.next() == "Milk: {batch.milk_weight} {batch.unit}, protein/fat {milk.ratio()}"
   expect reader.next() == "Target: protein/fat {batch.target_ratio}, give or take 0.0050"
-  if batch.fill_weight is some(fill) {
-    expect reader.next() == "Fill: {fill} {batch.unit}"
-    if fill > batch.vat_capacity {
-      expect reader.lines == ["", "The fill overflows {named(batch, :vat_capacity, 0)}."]
-      expect not answer.is_workable
-      return
-    }
+  if batch.fill_weight is some(fill) { expect reader.next() == "Fill: {fill} {batch.unit}" }
+  if batch.scale_step is some(step) {
+    expect reader.next() == "Scale: steps of {step} {batch.unit}"
+  }
+
+  if batch.fill_weight is some(fill) and fill > batch.vat_capacity {
+    expect reader.lines == ["", "The fill overflows {named(batch, :vat_capacity, 0)}."]
+    expect not answer.is_workable
+    return
   }
 
   as_it_is = row_of(batch.fill_weight else batch.milk_weight, batch.milk)
@@ -241,9 +244,14 @@ fn draw_batch(edit rng: random.Rng) -> Batch {
 }
 
 test "the report says what was decided, for every kind of outcome" {
+  has_scale = each(false, true)
   var rng = random.new(1), seen = Set<Text>()
   for _ in 0..20_000 {
-    batch = draw_batch(edit rng)
+    var batch = draw_batch(edit rng)
+    if has_scale {
+      batch.scale_step = Thousandths.units(1 + draw_number(edit rng, 4))
+    }
+
     expect_true_report(batch)
     for method in batch.methods() { seen.extend(kinds(decide(batch, method))) }
   }

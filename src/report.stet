@@ -31,6 +31,10 @@ pub fn for_batch(batch: Batch) -> Report {
   var text = "Milk:   {weight_text(batch, milk.weight)}, protein/fat {ratio_text(milk)}\n"
   text.add("Target: protein/fat {batch.target_ratio}, give or take {target.tolerance}\n")
   if batch.fill_weight is some(fill) { text.add("Fill:   {weight_text(batch, fill.units)}\n") }
+  if batch.scale_step is some(step) {
+    text.add("Scale:  steps of {weight_text(batch, step.units)}\n")
+  }
+
   text.add("\n")
 
   if batch.fill_weight is some(fill) and fill > batch.vat_capacity {
@@ -114,7 +118,7 @@ fn refusal_text(batch: Batch, method: Method, refusal: Refusal) -> Text {
     :wrong_way => ["It would move the ratio away from the target."]
     :out_of_reach => ["No amount of this {words.liquid} gives the target ratio."]
     :between_steps(broken) => [
-      "Steps of {weight_text(batch, 1)} are too coarse to land on the target.",
+      "Steps of {weight_text(batch, batch.step())} are too coarse to land on the target.",
     ] + broken.map(limit => exact_breach_text(batch, method, limit))
   }
 

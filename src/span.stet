@@ -6,13 +6,18 @@ pub type Amount = i128 where 0 <= it <= largest
 
 const largest: i128 = 1 << 120
 
+// The end of a span, with room to round it up to a step.
+type End = i128 where 0 <= it <= furthest
+
+const furthest: i128 = 1 << 119
+
 // The amounts from `low` to `high`, including both. With no `high`, they go on forever.
-pub data Span { low: Amount, high: Amount? } where low <= (high else low)
+pub data Span { low: End, high: End? } where low <= (high else low)
 
 // Returns the part of the span where `base + slope * amount` isn't negative, or none if it has no
 // such part.
 pub fn Span.where_not_negative(self, base: i128, slope: Int) -> Span? {
-  require -largest <= base <= largest
+  require -furthest <= base <= furthest
 
   claim every amount: i128 {
     holds(result, amount) == (holds(self, amount) and base + slope * amount >= 0)
@@ -32,8 +37,16 @@ pub fn Span.where_not_negative(self, base: i128, slope: Int) -> Span? {
   Span { low, high }
 }
 
-// Returns the amount in the span that's nearest to `amount`.
-pub fn Span.nearest_to(self, amount: Amount) -> Amount { amount.clamp(@low, @high else largest) }
+// Returns the whole number of steps in the span that's nearest to `aim`, which is one too. Returns
+// none if the span falls between two steps.
+pub fn Span.nearest_step(self, aim: Amount, step: Int) -> Amount? {
+  require step > 0
+
+  first = @low + (-@low).floor_mod(step)
+  high = @high else return max(aim, first)
+  if first > high { return none }
+  aim.clamp(first, high - high % step)
+}
 
 pub spec fn holds(span: Span?, amount: Int) -> Bool {
   span is some(range) and range.low <= amount and if range.high is some(high) { amount <= high }

@@ -2,7 +2,9 @@
 part proofs/target
 
 import ./balance { final_fat, final_protein, milk_used }
-import ./batch { Batch, Makeup, Method, PerThousandth, Portion, Ratio, max_ratio }
+import ./batch {
+  Batch, Makeup, Method, PerThousandth, Portion, Ratio, is_weighable, max_ratio, step_size,
+}
 import ./span { Amount, Span, holds }
 
 // Targets are usually given to two places, so this is half of the last place.
@@ -88,27 +90,32 @@ pub fn is_milk_on_target(batch: Batch) -> Bool {
   fat > 0 and protein_surplus(batch.milk, batch.target_ratio.units).abs() <= tolerance.units * fat
 }
 
-// Returns the amount to aim at, whatever the limits, or none if no amount is on target.
+// Returns the amount to aim at, whatever the limits, or none if no step is on target.
 pub fn best_amount(batch: Batch, method: Method) -> Amount? {
   claim if result is some(amount) { is_best(batch, method, amount) }
-  claim if result is none { is_never_on_target(batch, method) }
+  claim if result is none { is_no_step_on_target(batch, method) }
 
   on_target = try amounts_on_target(batch, method, Span { low: 0, high: none })
   best_of(batch, method, on_target)
 }
 
-// Returns the one of `amounts` that's nearest to the exact amount.
-pub fn best_of(batch: Batch, method: Method, amounts: Span) -> Amount {
-  claim holds(amounts, result)
+// Returns the whole number of steps in `amounts` that's nearest to the exact amount, or none if
+// there isn't one.
+pub fn best_of(batch: Batch, method: Method, amounts: Span) -> Amount? {
+  claim if result is some(best) { holds(amounts, best) and is_weighable(batch, best) }
   claim every other: i128 {
-    if holds(amounts, other) { is_as_good(batch, method, result, other) }
+    if holds(amounts, other) and is_weighable(batch, other) {
+      result is some(best) and is_as_good(batch, method, best, other)
+    }
   }
 
   // With no exact amount, the vat can still come within the tolerance. The least will do.
-  exact = exact_amount(batch, method) else return amounts.low
-  nearest = amounts.nearest_to(exact)
+  exact = exact_amount(batch, method) else return amounts.nearest_step(0, batch.step())
+  nearest = try amounts.nearest_step(exact, batch.step())
   prove every other: i128 {
-    if holds(amounts, other) { is_as_good(batch, method, nearest, other) }
+    if holds(amounts, other) and is_weighable(batch, other) {
+      is_as_good(batch, method, nearest, other)
+    }
   } by {
     miss_grows(batch, method, exact, nearest, other)
   }
@@ -116,12 +123,15 @@ pub fn best_of(batch: Batch, method: Method, amounts: Span) -> Amount {
   nearest
 }
 
-// The best amount is on target, and as good as any other that is.
+// The amount can be weighed out, and puts the vat on target.
+pub spec fn is_step_on_target(batch: Batch, method: Method, amount: Int) -> Bool {
+  amount >= 0 and is_weighable(batch, amount) and is_on_target(batch, method, amount)
+}
+
+// The best amount is a step that's on target, and as good as any other.
 pub spec fn is_best(batch: Batch, method: Method, amount: Int) -> Bool {
-  amount >= 0 and is_on_target(batch, method, amount) and every other: i128 {
-    if other >= 0 and is_on_target(batch, method, other) {
-      is_as_good(batch, method, amount, other)
-    }
+  is_step_on_target(batch, method, amount) and every other: i128 {
+    if is_step_on_target(batch, method, other) { is_as_good(batch, method, amount, other) }
   }
 }
 
@@ -135,7 +145,12 @@ pub spec fn is_as_good(batch: Batch, method: Method, amount: Int, other: Int) ->
   }
 }
 
-// No whole number of thousandths puts the vat on target, even without the limits.
+// No whole number of steps puts the vat on target, even without the limits.
+pub spec fn is_no_step_on_target(batch: Batch, method: Method) -> Bool {
+  every amount: i128 { not is_step_on_target(batch, method, amount) }
+}
+
+// Nor does any whole number of thousandths.
 pub spec fn is_never_on_target(batch: Batch, method: Method) -> Bool {
   every amount: i128 {
     if amount >= 0 { not is_on_target(batch, method, amount) }
@@ -171,19 +186,36 @@ pub fn exact_portion(batch: Batch, method: Method) -> Portion? {
   Portion { parts, per }
 }
 
-// The same, to the nearest thousandth.
+// The same, to the nearest whole number of steps.
 fn exact_amount(batch: Batch, method: Method) -> Amount? {
   claim (result is not none) == has_exact_amount(batch, method)
-  claim if result is some(amount) { amount >= 0 and is_nearest(batch, method, amount) }
+  claim if result is some(amount) {
+    is_weighable(batch, amount) and is_nearest(batch, method, amount)
+  }
 
   portion = try exact_portion(batch, method)
-  amount =
-    (i128(batch.base_weight().units) * portion.parts).div_round(portion.per, :half_even) else never
+  parts = i128(batch.base_weight().units) * portion.parts
+  steps = parts.div_round(i128(portion.per) * batch.step(), :half_even) else never
+  amount = steps * batch.step()
   proof is_linear(batch, method, amount)
-  prove abs(miss(batch, method, amount))
-    == abs(amount * portion.per - batch.base_weight().units * portion.parts)
+  prove abs(miss(batch, method, amount)) == abs(amount * portion.per - parts)
 
   amount
+}
+
+// Returns the least whole number of thousandths that's on target, whatever the scale and the
+// limits.
+pub fn least_amount(batch: Batch, method: Method) -> Amount? {
+  claim if result is some(amount) { is_least(batch, method, amount) }
+  claim if result is none { is_never_on_target(batch, method) }
+
+  amounts_on_target(batch, method, Span { low: 0, high: none })?.low
+}
+
+pub spec fn is_least(batch: Batch, method: Method, amount: Int) -> Bool {
+  amount >= 0 and is_on_target(batch, method, amount) and every other: i128 {
+    if 0 <= other < amount { not is_on_target(batch, method, other) }
+  }
 }
 
 // Returns an amount that would be on target with fine enough steps, for when no step is.
@@ -255,9 +287,9 @@ pub spec fn exact_fraction(batch: Batch, method: Method) -> (Int, Int) {
   (abs(miss(batch, method, 0)), abs(miss_step(batch, method)))
 }
 
-// The balance is exact within half a thousandth of `amount`.
+// The balance is exact within half a step of `amount`.
 spec fn is_nearest(batch: Batch, method: Method, amount: Int) -> Bool {
-  2 * abs(miss(batch, method, amount)) <= abs(miss_step(batch, method))
+  2 * abs(miss(batch, method, amount)) <= step_size(batch) * abs(miss_step(batch, method))
 }
 
 // How much each thousandth adds to the miss.
