@@ -264,3 +264,170 @@ test "milk that's on target but short may be made up" with scenarios {
 
     """)
 }
+
+test "amounts are rounded to the scale's step" with scenarios {
+  file = cheddar_file + "scale_step = 0.5\n"
+  expect_report(file, 0, """
+    Milk:   1000.000 kg, protein/fat 0.8421
+    Target: protein/fat 0.9500, give or take 0.0050
+    Scale:  steps of 0.500 kg
+
+    Removing cream: remove 11.500 kg of cream.
+               Weight kg  Fat kg  Protein kg    Fat %  Protein %  Protein/fat
+        Milk    1000.000  38.000      32.000   3.8000     3.2000       0.8421
+      - Cream     11.500   4.600       0.230  40.0000     2.0000       0.0500
+      = Vat      988.500  33.400      31.770   3.3789     3.2140       0.9512
+
+    Adding skim: add 122.500 kg of skim.
+              Weight kg  Fat kg  Protein kg   Fat %  Protein %  Protein/fat
+        Milk   1000.000  38.000      32.000  3.8000     3.2000       0.8421
+      + Skim    122.500   0.061       4.165  0.0500     3.4000      68.0000
+      = Vat    1122.500  38.061      36.165  3.3908     3.2218       0.9502
+
+    """)
+}
+
+test "with a fill, only the cream or skim is a whole number of steps" with scenarios {
+  file =
+    cheddar_file_with([("milk_weight", "1300.4")]) + "fill_weight = 1150.3\nscale_step = 0.25\n"
+  expect_report(file, 0, """
+    Milk:   1300.400 kg, protein/fat 0.8421
+    Target: protein/fat 0.9500, give or take 0.0050
+    Fill:   1150.300 kg
+    Scale:  steps of 0.250 kg
+
+    Removing cream: remove 13.250 kg of cream.
+      Use 1163.550 kg of milk, leaving 136.850 kg.
+               Weight kg  Fat kg  Protein kg    Fat %  Protein %  Protein/fat
+        Milk    1163.550  44.215      37.234   3.8000     3.2000       0.8421
+      - Cream     13.250   5.300       0.265  40.0000     2.0000       0.0500
+      = Vat     1150.300  38.915      36.969   3.3830     3.2138       0.9500
+
+    Adding skim: add 125.250 kg of skim.
+      Use 1025.050 kg of milk, leaving 275.350 kg.
+              Weight kg  Fat kg  Protein kg   Fat %  Protein %  Protein/fat
+        Milk   1025.050  38.952      32.802  3.8000     3.2000       0.8421
+      + Skim    125.250   0.063       4.258  0.0500     3.4000      68.0000
+      = Vat    1150.300  39.015      37.060  3.3917     3.2218       0.9499
+
+    """)
+}
+
+test "cream is added in whole steps too" with scenarios {
+  file = cheddar_file_with([
+    ("milk_weight", "9000"),
+    ("milk_fat", "3.1"),
+    ("vat_capacity", "10000"),
+  ]) + "cream_on_hand = 120\nunit = lb\nscale_step = 2\n"
+  expect_report(file, 0, """
+    Milk:   9000.000 lb, protein/fat 1.0323
+    Target: protein/fat 0.9500, give or take 0.0050
+    Scale:  steps of 2.000 lb
+
+    Removing cream: not possible.
+      It would move the ratio away from the target.
+
+    Adding skim: not possible.
+      It would move the ratio away from the target.
+
+    Adding cream: add 64.000 lb of cream.
+               Weight lb   Fat lb  Protein lb    Fat %  Protein %  Protein/fat
+        Milk    9000.000  279.000     288.000   3.1000     3.2000       1.0323
+      + Cream     64.000   25.600       1.280  40.0000     2.0000       0.0500
+      = Vat     9064.000  304.600     289.280   3.3605     3.1915       0.9497
+
+    """)
+}
+
+test "an amount that's just halfway goes to the even number of steps" with scenarios {
+  file = cheddar_file_with([
+    ("milk_fat", "4"),
+    ("milk_protein", "3.5"),
+    ("cream_fat", "38"),
+    ("skim_fat", "0"),
+    ("skim_protein", "4"),
+    ("target_ratio", "1"),
+  ]) + "scale_step = 2\n"
+  expect_report(file, 0, """
+    Milk:   1000.000 kg, protein/fat 0.8750
+    Target: protein/fat 1.0000, give or take 0.0050
+    Scale:  steps of 2.000 kg
+
+    Removing cream: remove 14.000 kg of cream.
+               Weight kg  Fat kg  Protein kg    Fat %  Protein %  Protein/fat
+        Milk    1000.000  40.000      35.000   4.0000     3.5000       0.8750
+      - Cream     14.000   5.320       0.280  38.0000     2.0000       0.0526
+      = Vat      986.000  34.680      34.720   3.5172     3.5213       1.0012
+
+    Adding skim: add 124.000 kg of skim.
+              Weight kg  Fat kg  Protein kg   Fat %  Protein %  Protein/fat
+        Milk   1000.000  40.000      35.000  4.0000     3.5000       0.8750
+      + Skim    124.000   0.000       4.960  0.0000     4.0000     (no fat)
+      = Vat    1124.000  40.000      39.960  3.5587     3.5552       0.9990
+
+    """)
+}
+
+test "a refusal goes by the rounded amount" with scenarios {
+  file =
+    cheddar_file_with([("skim_on_hand", "50"), ("vat_capacity", "1050")]) + "scale_step = 0.2\n"
+  expect_report(file, 0, """
+    Milk:   1000.000 kg, protein/fat 0.8421
+    Target: protein/fat 0.9500, give or take 0.0050
+    Scale:  steps of 0.200 kg
+
+    Removing cream: remove 11.400 kg of cream.
+               Weight kg  Fat kg  Protein kg    Fat %  Protein %  Protein/fat
+        Milk    1000.000  38.000      32.000   3.8000     3.2000       0.8421
+      - Cream     11.400   4.560       0.228  40.0000     2.0000       0.0500
+      = Vat      988.600  33.440      31.772   3.3826     3.2138       0.9501
+
+    Adding skim: refused.
+      It would take 122.200 kg of skim, more than the skim on hand (50.000 kg).
+      It would take 122.200 kg of skim and make 1122.200 kg, which overflows the vat's capacity (1050.000 kg).
+
+    """)
+}
+
+test "milk that's on target is left alone, whatever the scale" with scenarios {
+  file = cheddar_file_with([("target_ratio", "0.84")]) + "scale_step = 5\n"
+  expect_report(file, 0, """
+    Milk:   1000.000 kg, protein/fat 0.8421
+    Target: protein/fat 0.8400, give or take 0.0050
+    Scale:  steps of 5.000 kg
+
+    The milk is already on target, so there's nothing to remove or add.
+           Weight kg  Fat kg  Protein kg   Fat %  Protein %  Protein/fat
+      Vat   1000.000  38.000      32.000  3.8000     3.2000       0.8421
+
+    """)
+}
+
+test "a scale step of 0 is a mistake" with scenarios {
+  stderr =
+    "standardize: line 12: scale_step must be a weight above 0, with at most 3 decimal places,"
+      + " not \"0\"\n"
+  with_tool(() => {
+    expect run_command("-", input: cheddar_file + "scale_step = 0")
+      == CommandResult { exit_code: 2, stderr }
+  })
+}
+
+test "a scale that's too coarse gets no plan that's off target" with scenarios {
+  file = cheddar_file_with([("skim_on_hand", "100")]) + "scale_step = 50\n"
+  expect_report(file, 1, """
+    Milk:   1000.000 kg, protein/fat 0.8421
+    Target: protein/fat 0.9500, give or take 0.0050
+    Scale:  steps of 50.000 kg
+
+    Removing cream: not possible.
+      Steps of 50.000 kg are too coarse to land on the target.
+
+    Adding skim: refused.
+      Steps of 50.000 kg are too coarse to land on the target.
+      The exact amount would also be more than the skim on hand (100.000 kg).
+
+    Neither method can reach the target within the limits.
+
+    """)
+}

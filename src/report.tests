@@ -173,3 +173,9 @@ test "a fill that has room for less than a step of milk is put down to the steps
       The exact amount would also be more than the skim on hand (200.000 kg).
     """
 }
+
+test "a scale that reads in thousandths only adds its line to the heading" (batch: Batch) {
+  text = for_batch(Batch { ..batch, scale_step: 0.001 }).text
+  expect text.replace("Scale:  steps of 0.001 {batch.unit}\n", "")
+    == for_batch(Batch { ..batch, scale_step: none }).text
+}

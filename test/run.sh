@@ -76,6 +76,18 @@ printf 'fill_weight = %s\ncream_on_hand = %s\n' $most $most >> batch
 expect_exit 0 "$PROGRAM" batch
 expect_text out 'add 61286920709351.151 kg of cream'
 
+# The largest batch on a scale, and the largest step.
+write_batch $most $most $most 0.95
+echo "scale_step = 0.5" >> batch
+expect_exit 0 "$PROGRAM" batch
+expect_text out 'remove 105043959308624.000 kg of cream'
+
+write_batch $most $most $most 68
+echo "scale_step = $most" >> batch
+expect_exit 1 "$PROGRAM" batch
+expect_text out "Steps of $most kg are too coarse"
+expect_text out "It would take 9414517198946554180824.268 kg of skim, more than the skim on hand"
+
 expect_exit 2 "$PROGRAM" missing
 expect_text err 'no such file or folder'
 
