@@ -137,6 +137,8 @@ pub fn decide(batch: Batch, method: Method) -> Outcome {
   held_back_by = limits.broken_by(batch, method, best)
   proof limits.vat_can_exist(batch, method, amount.units)
   spec next = toward(batch, amount.units, best)
+  proof if amount.units < best { span.steps_apart(amount.units, best, step_size(batch)) }
+  proof if best < amount.units { span.steps_apart(best, amount.units, step_size(batch)) }
   prove if best != amount.units {
     is_on_target(batch, method, next) and not holds(workable, next)
   }

@@ -41,11 +41,71 @@ pub fn Span.where_not_negative(self, base: i128, slope: Int) -> Span? {
 // none if the span falls between two steps.
 pub fn Span.nearest_step(self, aim: Amount, step: Int) -> Amount? {
   require step > 0
+  proved require aim % step == 0
 
-  first = @low + (-@low).floor_mod(step)
+  claim if result is some(nearest) { holds(self, nearest) and nearest % step == 0 }
+  claim every other: i128 {
+    if holds(self, other) and other % step == 0 {
+      result is some(nearest) and (aim <= nearest <= other or other <= nearest <= aim)
+    }
+  }
+
+  first = step_up(@low, step)
   high = @high else return max(aim, first)
   if first > high { return none }
-  aim.clamp(first, high - high % step)
+  aim.clamp(first, step_down(high, step))
+}
+
+// Returns the first whole number of steps from `end` on.
+fn step_up(end: End, step: Int) -> Amount {
+  require step > 0
+
+  claim result >= end and result % step == 0
+  claim every other: i128 {
+    if other >= end and other % step == 0 { other >= result }
+  }
+
+  first = step_down(end + step - 1, step)
+  prove every other: i128 {
+    if other >= end and other % step == 0 { other >= first }
+  } by {
+    if end <= other < first and other % step == 0 { steps_apart(other, first, step) }
+  }
+
+  first
+}
+
+// Returns the last whole number of steps up to `amount`.
+fn step_down(amount: Amount, step: Int) -> Amount {
+  require step > 0
+
+  claim amount - step < result <= amount and result % step == 0
+  claim every other: i128 {
+    if 0 <= other <= amount and other % step == 0 { other <= result }
+  }
+
+  last = amount - amount % step
+  proof division_is_unique(last, step, amount / step, 0)
+  prove every other: i128 {
+    if 0 <= other <= amount and other % step == 0 { other <= last }
+  } by {
+    if other > last and other % step == 0 { steps_apart(last, other, step) }
+  }
+
+  last
+}
+
+// Two different whole numbers of steps are at least a step apart.
+pub proof fn steps_apart(low: Int, high: Int, step: Int) {
+  require step > 0, 0 <= low < high, low % step == 0, high % step == 0
+
+  claim low + step <= high and (low + step) % step == 0 and (high - step) % step == 0
+
+  (few, many) = (low / step, high / step)
+  prove few < many
+  mul_monotonic(few + 1, many, step)
+  division_is_unique(low + step, step, few + 1, 0)
+  division_is_unique(high - step, step, many - 1, 0)
 }
 
 pub spec fn holds(span: Span?, amount: Int) -> Bool {

@@ -196,7 +196,10 @@ fn exact_amount(batch: Batch, method: Method) -> Amount? {
   portion = try exact_portion(batch, method)
   parts = i128(batch.base_weight().units) * portion.parts
   steps = parts.div_round(i128(portion.per) * batch.step(), :half_even) else never
+  proof mul_monotonic(1, portion.per, steps * batch.step())
+  prove 0 <= steps * batch.step() <= parts + batch.step()
   amount = steps * batch.step()
+  proof division_is_unique(amount, batch.step(), steps, 0)
   proof is_linear(batch, method, amount)
   prove abs(miss(batch, method, amount)) == abs(amount * portion.per - parts)
 

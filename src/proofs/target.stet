@@ -4,12 +4,30 @@ part of target
 // The miss grows on each side of the exact amount.
 proof fn miss_grows(batch: Batch, method: Method, exact: Int, near: Int, far: Int) {
   require is_nearest(batch, method, exact), exact <= near <= far or far <= near <= exact
+  require exact >= 0,
+    far >= 0,
+    is_weighable(batch, exact),
+    is_weighable(batch, near),
+    is_weighable(batch, far)
 
   claim abs(miss(batch, method, near)) <= abs(miss(batch, method, far))
 
   step = miss_step(batch, method)
   prove miss(batch, method, near) == miss(batch, method, exact) + (near - exact) * step
   prove miss(batch, method, far) == miss(batch, method, near) + (far - near) * step
+  if exact < far { span.steps_apart(exact, far, step_size(batch)) }
+  if far < exact { span.steps_apart(far, exact, step_size(batch)) }
+  if exact < near { span.steps_apart(exact, near, step_size(batch)) }
+  if near < exact { span.steps_apart(near, exact, step_size(batch)) }
+  grows_outward(miss(batch, method, exact), step, step_size(batch), near - exact, far - exact)
+}
+
+// A line that's within half a step of its root only gets further from it, a step or more away.
+proof fn grows_outward(at_first: Int, slope: Int, step: Int, near: Int, far: Int) {
+  require step > 0, 2 * abs(at_first) <= step * abs(slope), 0 <= near <= far or far <= near <= 0
+  require near == 0 or abs(near) >= step, far == 0 or abs(far) >= step
+
+  claim abs(at_first + near * slope) <= abs(at_first + far * slope)
 }
 
 // With no exact amount, the vat can't pass through the tolerance between two steps. So if a
