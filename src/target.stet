@@ -136,14 +136,17 @@ pub spec fn is_best(batch: Batch, method: Method, amount: Int) -> Bool {
 }
 
 // Of two amounts, the better is the nearer to the exact amount, or the smaller if there's none. The
-// miss is in proportion to that distance.
+// miss is in proportion to that distance. If they're equally near, it's the even number of steps.
 pub spec fn is_as_good(batch: Batch, method: Method, amount: Int, other: Int) -> Bool {
   if has_exact_amount(batch, method) {
-    abs(miss(batch, method, amount)) <= abs(miss(batch, method, other))
+    (gap, other_gap) = (abs(miss(batch, method, amount)), abs(miss(batch, method, other)))
+    gap < other_gap or amount == other or (gap == other_gap and is_even_steps(batch, amount))
   } else {
     amount <= other
   }
 }
+
+spec fn is_even_steps(batch: Batch, amount: Int) -> Bool { amount / step_size(batch) % 2 == 0 }
 
 // No whole number of steps puts the vat on target, even without the limits.
 pub spec fn is_no_step_on_target(batch: Batch, method: Method) -> Bool {
@@ -290,9 +293,11 @@ pub spec fn exact_fraction(batch: Batch, method: Method) -> (Int, Int) {
   (abs(miss(batch, method, 0)), abs(miss_step(batch, method)))
 }
 
-// The balance is exact within half a step of `amount`.
+// The balance is exact within half a step of `amount`, and just that far only from an even one.
 spec fn is_nearest(batch: Batch, method: Method, amount: Int) -> Bool {
-  2 * abs(miss(batch, method, amount)) <= step_size(batch) * abs(miss_step(batch, method))
+  gap = 2 * abs(miss(batch, method, amount))
+  whole_step = step_size(batch) * abs(miss_step(batch, method))
+  gap < whole_step or (gap == whole_step and is_even_steps(batch, amount))
 }
 
 // How much each thousandth adds to the miss.

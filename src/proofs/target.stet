@@ -3,6 +3,7 @@ part of target
 
 // The miss grows on each side of the exact amount.
 proof fn miss_grows(batch: Batch, method: Method, exact: Int, near: Int, far: Int) {
+  require has_exact_amount(batch, method)
   require is_nearest(batch, method, exact), exact <= near <= far or far <= near <= exact
   require exact >= 0,
     far >= 0,
@@ -10,7 +11,7 @@ proof fn miss_grows(batch: Batch, method: Method, exact: Int, near: Int, far: In
     is_weighable(batch, near),
     is_weighable(batch, far)
 
-  claim abs(miss(batch, method, near)) <= abs(miss(batch, method, far))
+  claim is_as_good(batch, method, near, far)
 
   step = miss_step(batch, method)
   prove miss(batch, method, near) == miss(batch, method, exact) + (near - exact) * step
@@ -24,10 +25,18 @@ proof fn miss_grows(batch: Batch, method: Method, exact: Int, near: Int, far: In
 
 // A line that's within half a step of its root only gets further from it, a step or more away.
 proof fn grows_outward(at_first: Int, slope: Int, step: Int, near: Int, far: Int) {
-  require step > 0, 2 * abs(at_first) <= step * abs(slope), 0 <= near <= far or far <= near <= 0
+  require step > 0,
+    slope != 0,
+    2 * abs(at_first) <= step * abs(slope),
+    0 <= near <= far or far <= near <= 0
   require near == 0 or abs(near) >= step, far == 0 or abs(far) >= step
 
   claim abs(at_first + near * slope) <= abs(at_first + far * slope)
+
+  // The only tie is from just halfway.
+  claim if near != far and abs(at_first + near * slope) == abs(at_first + far * slope) {
+    near == 0 and 2 * abs(at_first) == step * abs(slope)
+  }
 }
 
 // With no exact amount, the vat can't pass through the tolerance between two steps. So if a
