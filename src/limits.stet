@@ -164,8 +164,6 @@ pub fn broken_by(batch: Batch, method: Method, amount: Amount) -> List<Limit> {
   if method == :add_skim and amount > batch.skim_on_hand.units { broken.push(:skim_on_hand) }
   if method == :add_cream and amount > cream_stock(batch) { broken.push(:cream_on_hand) }
   if amount * batch.vat_slope(method, 1, 1) > room(batch) { broken.push(:vat_capacity) }
-  prove final_weight(batch, method, amount)
-    == batch.base_weight().units + amount * batch.vat_slope(method, 1, 1)
 
   broken
 }

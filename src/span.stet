@@ -65,14 +65,7 @@ fn step_up(end: End, step: Int) -> Amount {
     if other >= end and other % step == 0 { other >= result }
   }
 
-  first = step_down(end + step - 1, step)
-  prove every other: i128 {
-    if other >= end and other % step == 0 { other >= first }
-  } by {
-    if end <= other < first and other % step == 0 { steps_apart(other, first, step) }
-  }
-
-  first
+  step_down(end + step - 1, step)
 }
 
 // Returns the last whole number of steps up to `amount`.
@@ -84,15 +77,7 @@ fn step_down(amount: Amount, step: Int) -> Amount {
     if 0 <= other <= amount and other % step == 0 { other <= result }
   }
 
-  last = amount - amount % step
-  proof division_is_unique(last, step, amount / step, 0)
-  prove every other: i128 {
-    if 0 <= other <= amount and other % step == 0 { other <= last }
-  } by {
-    if other > last and other % step == 0 { steps_apart(last, other, step) }
-  }
-
-  last
+  amount - amount % step
 }
 
 // Two different whole numbers of steps are at least a step apart.
@@ -100,12 +85,6 @@ pub proof fn steps_apart(low: Int, high: Int, step: Int) {
   require step > 0, 0 <= low < high, low % step == 0, high % step == 0
 
   claim low + step <= high and (low + step) % step == 0 and (high - step) % step == 0
-
-  (few, many) = (low / step, high / step)
-  prove few < many
-  mul_monotonic(few + 1, many, step)
-  division_is_unique(low + step, step, few + 1, 0)
-  division_is_unique(high - step, step, many - 1, 0)
 }
 
 pub spec fn holds(span: Span?, amount: Int) -> Bool {

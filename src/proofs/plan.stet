@@ -53,8 +53,6 @@ proof fn stops_at_a_limit(batch: Batch, method: Method, amount: Int, best: Int, 
     }
   }
 
-  if amount < best { span.steps_apart(amount, best, step_size(batch)) }
-  if best < amount { span.steps_apart(best, amount, step_size(batch)) }
   if best != amount {
     limits.stays_broken(batch, method, amount, toward(batch, amount, best), best)
   }

@@ -16,10 +16,6 @@ proof fn miss_grows(batch: Batch, method: Method, exact: Int, near: Int, far: In
   step = miss_step(batch, method)
   prove miss(batch, method, near) == miss(batch, method, exact) + (near - exact) * step
   prove miss(batch, method, far) == miss(batch, method, near) + (far - near) * step
-  if exact < far { span.steps_apart(exact, far, step_size(batch)) }
-  if far < exact { span.steps_apart(far, exact, step_size(batch)) }
-  if exact < near { span.steps_apart(exact, near, step_size(batch)) }
-  if near < exact { span.steps_apart(near, exact, step_size(batch)) }
   grows_outward(miss(batch, method, exact), step, step_size(batch), near - exact, far - exact)
 }
 
@@ -141,7 +137,6 @@ proof fn opposites_meet(batch: Batch, method: Method) {
   cross = in_stream * batch.milk.fat.units - in_milk * batch.stream(method).fat.units
   if in_milk < 0 < in_stream {
     prove cross > 0
-    prove at_first < 0 and drift(batch, method) > 0
     prove uses_milk(batch, method, abs(at_first), abs(step))
   } else if in_stream < 0 < in_milk {
     prove cross < 0
@@ -208,8 +203,6 @@ proof fn never_crosses(fat: Int, fat_rise: Int, at_first: Int, step: Int, amount
 
   claim (abs(at_first + amount * step) * fat > abs(at_first) * (fat + amount * fat_rise))
     == (fat > 0 and ((at_first > 0 and rise > 0) or (at_first < 0 and rise < 0)))
-
-  prove if fat > 0 and at_first < 0 { at_first + amount * step < 0 }
 }
 
 proof fn is_linear(batch: Batch, method: Method, amount: Int) {
