@@ -35,6 +35,15 @@ Removing cream: remove 13.824 kg of cream.
   Use 1213.824 kg of milk, leaving 86.176 kg.
 ```
 
+If the batch gives `scale_step`, the cream or skim is a whole number of those steps, and the table
+shows the vat that this makes. With `scale_step = 0.5`:
+
+```
+Scale:  steps of 0.500 kg
+
+Removing cream: remove 11.500 kg of cream.
+```
+
 It exits with 0 if there's a plan or the milk is already on target, 1 if no method can reach the
 target or the fill overflows the vat, 2 for a bad file or command line, and 3 if the report couldn't
 be written. If a pipe closes early, as with `| head`, it ends quietly with 141.
@@ -53,15 +62,20 @@ any order, and `#` begins a comment. To read the batch from standard input, give
 | `unit` | `kg`, `g`, `lb` or `oz`, for all of the weights. Optional, and `kg` if it's left out |
 | `fill_weight` | Optional. What the vat must weigh at the end, above 0 |
 | `cream_on_hand` | Optional. The weight of cream that can be poured in, 0 or more |
+| `scale_step` | Optional. The weight of one step of the scale for the cream or skim, above 0 |
 
 ## Rounding, and what's on target
 
 A vat is on target if its ratio is within 0.005 of the target. Milk that's already that close is
 left alone, if it fits in the vat and there's enough for any fill. Otherwise a plan aims at the
-target itself, with its amount rounded to 0.001 of the unit. If that's too coarse, as it can be for
-a few kg of milk or a very high target, the report says so, and you can give the weights in a
-smaller unit. The vat's makeup is worked out exactly from the rounded amount, and is only rounded to
-print it.
+target itself, with its amount rounded to the nearest whole number of steps. A step is the
+`scale_step`, or else 0.001 of the unit, and just halfway goes to the even number of steps. The
+vat's makeup is worked out exactly from the rounded amount, and is only rounded to print it.
+
+Rounding never takes a plan off target or past a limit. If it would, the nearest number of steps
+that works is offered. If no number of steps is on target, as can happen with a coarse scale, a few
+kg of milk or a very high target, the report says that the steps are too coarse. You can then use a
+finer scale, or give the weights in a smaller unit.
 
 ## What's proved and what's tested
 
@@ -70,22 +84,27 @@ Proved, for every batch and all three methods:
   removed or plus what's added.
 - With a fill, a plan's vat weighs exactly that. Without one, a plan uses all of the milk.
 - A plan is on target, and its amount isn't negative.
+- With a scale step, the cream or skim in a plan, or that a refusal would take, is a whole number of
+  steps.
 - A plan fits in the vat, uses some milk, uses no more milk, skim or cream than there is, and
   removes no more cream than the milk that it uses holds.
 - The milk is left alone just when it's on target, fits and is enough for any fill. Any other plan
-  has the workable amount that's nearest to the exact one, or the least that works if no amount is
-  exact. An amount that leaves no room for milk never counts as exact or on target.
+  has the workable number of steps that's nearest to the exact amount, and the even one if two are
+  equally near, or the least that works if no amount is exact. An amount that leaves no room for
+  milk never counts as exact or on target.
 - Such a plan lists just the limits that the best amount breaks, and if there are any, it stops
-  right at one of them. The best amount is the one that you'd aim at with no limits.
-- A method is refused only if no amount, in steps of 0.001, is both on target and within the limits.
-- If a refused method would work without the limits, it's refused over them. Such a refusal gives an
-  amount that's on target, and lists just the limits that this amount breaks. There's at least one.
+  within a step of one of them. The best amount is the one that you'd aim at with no limits.
+- A method is refused only if no whole number of steps is both on target and within the limits.
+- If a refused method would work without the limits, it's refused over them. Such a refusal gives
+  the best amount, or 0 if the milk is on target, and lists just the limits that this amount breaks.
+  There's at least one.
 - A method is said to go the wrong way, or to be out of reach, only if no amount is on target, even
-  with finer steps and no limits. Of the steps that leave some milk and fat in the vat, all take the
-  ratio further from the target if it's the wrong way, and none does if it's out of reach.
+  with finer steps and no limits. Of the amounts that leave some milk and fat in the vat, all take
+  the ratio further from the target if it's the wrong way, and none does if it's out of reach.
 - The steps are called too coarse only if some finer amount is on target, and yet no step is. Such a
   refusal lists just the limits that the exact amount breaks, before it's rounded. If none is exact,
-  the amounts on target all leave under 0.001 of milk in a fill, and it lists the limits they break.
+  it lists those of the least amount that's on target in steps of 0.001. If there's none of those
+  either, the amounts on target all leave under 0.001 of milk in a fill, and it lists their limits.
 - The reader is given all the input that was read. If it finds a mistake, the command prints no
   report and exits with 2. Otherwise, unless its output is lost, the command prints just the report
   for that batch, and exits with 0 if some amount works by a method that the batch has, or else with
@@ -99,10 +118,10 @@ Only tested:
 - Opening the right file, reading a batch from it, and finding its mistakes.
 - The report's text. On thousands of drawn batches, which reach every kind of outcome, each line is
   compared with what was decided: the amounts, percentages, ratios, limits and reasons. That
-  includes the milk left over, which methods are shown, and the line for a fill that overflows.
-- Which of two equally near amounts is offered, the order of the limits, and whether it's the wrong
-  way or out of reach when even one step would leave no fat or no milk. The tests compare the whole
-  decision with a search of every amount, on small batches.
+  includes the heading, the milk left over, which methods are shown, and a fill that overflows.
+- The order of the limits, and whether it's the wrong way or out of reach when even 0.001 would
+  leave no fat or no milk. The tests compare the whole decision with a search of every amount, on
+  small batches, with a scale step and without.
 - The exit codes for a bad command line, a file that can't be opened and lost output.
 
 Checked at run time: six assumptions of the file reader and the report, such as that no row weighs
