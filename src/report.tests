@@ -179,3 +179,21 @@ test "a scale that reads in thousandths only adds its line to the heading" (batc
   expect text.replace("Scale:  steps of 0.001 {batch.unit}\n", "")
     == for_batch(Batch { ..batch, scale_step: none }).text
 }
+
+test "a coarse scale is named along with a limit, even if no amount is exact" {
+  // It takes at least 600 kg of skim, and one step would leave no room for milk.
+  text = for_batch(Batch {
+    ..cheddar(),
+    milk: Makeup { fat: 3, protein: 2.97 },
+    skim: Makeup { fat: 3, protein: 3 },
+    target_ratio: 1,
+    fill_weight: 1200,
+    scale_step: 1200,
+  }).text
+
+  expect text.contains("""
+    Adding skim: refused.
+      Steps of 1200.000 kg are too coarse to land on the target.
+      The exact amount would also be more than the skim on hand (200.000 kg).
+    """)
+}
