@@ -13,10 +13,16 @@ proof fn miss_grows(batch: Batch, method: Method, exact: Int, near: Int, far: In
 
   claim is_as_good(batch, method, near, far)
 
-  step = miss_step(batch, method)
-  prove miss(batch, method, near) == miss(batch, method, exact) + (near - exact) * step
-  prove miss(batch, method, far) == miss(batch, method, near) + (far - near) * step
-  grows_outward(miss(batch, method, exact), step, step_size(batch), near - exact, far - exact)
+  miss_changes_evenly(batch, method, exact, near)
+  miss_changes_evenly(batch, method, exact, far)
+  slope = miss_step(batch, method)
+  grows_outward(miss(batch, method, exact), slope, step_size(batch), near - exact, far - exact)
+}
+
+// This is a lemma of its own since it's slow to prove among facts about whole steps.
+proof fn miss_changes_evenly(batch: Batch, method: Method, from: Int, to: Int) {
+  claim miss(batch, method, to)
+    == miss(batch, method, from) + (to - from) * miss_step(batch, method)
 }
 
 // A line that's within half a step of its root only gets further from it, a step or more away.
