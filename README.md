@@ -79,40 +79,50 @@ finer scale, or give the weights in a smaller unit.
 
 ## What's proved and what's tested
 
-Proved, for every batch and all three methods:
-- A plan's final weight, fat and protein are exactly those of the milk that it uses, less what's
-  removed or plus what's added.
-- With a fill, a plan's vat weighs exactly that. Without one, a plan uses all of the milk.
-- A plan is on target, and its amount isn't negative.
-- With a scale step, the cream or skim in a plan, or that a refusal would take, is a whole number of
-  steps.
-- A plan fits in the vat, uses some milk, uses no more milk, skim or cream than there is, and
-  removes no more cream than the milk that it uses holds.
-- The milk is left alone just when it's on target, fits and is enough for any fill. Any other plan
-  has the workable number of steps that's nearest to the exact amount, and the even one if two are
-  equally near, or the least that works if no amount is exact. An amount that leaves no room for
-  milk never counts as exact or on target.
-- Such a plan lists just the limits that the best amount breaks, and if there are any, it stops
-  within a step of one of them. The best amount is the one that you'd aim at with no limits.
-- A method is refused only if no whole number of steps is both on target and within the limits.
-- If a refused method would work without the limits, it's refused over them. Such a refusal gives
-  the best amount, or 0 if the milk is on target, and lists just the limits that this amount breaks.
-  There's at least one.
-- A method is said to go the wrong way, or to be out of reach, only if no amount is on target, even
-  with finer steps and no limits. Of the amounts that leave some milk and fat in the vat, all take
-  the ratio further from the target if it's the wrong way, and none does if it's out of reach.
-- The steps are called too coarse only if some finer amount is on target, and yet no step is. Such a
-  refusal lists just the limits that the exact amount breaks, before it's rounded. If none is exact,
-  it lists those of the least amount that's on target in steps of 0.001. If there's none of those
-  either, the amounts on target all leave under 0.001 of milk in a fill, and it lists their limits.
-- The reader is given all the input that was read. If it finds a mistake, the command prints no
-  report and exits with 2. Otherwise, unless its output is lost, the command prints just the report
-  for that batch, and exits with 0 if some amount works by a method that the batch has, or else with
-  1. Apart from `--help` and a bad command line, it never exits with 0 or 1 without a report.
-- The arithmetic never overflows.
+The proofs cover what's decided for a batch, for every batch and all three methods. Reading the
+batch from your file, and putting the decision into the report's words and numbers, are only tested.
 
-The proofs start from the batch that the reader returns, and cover what's decided for it. They don't
-cover the words and numbers in the report's text.
+Below, an amount of cream or skim *works* if it's a whole number of steps, is on target and breaks
+no limit. The *exact amount* gives the target itself, before any rounding. The *best amount* is the
+whole number of steps on target that's nearest to it, whatever the limits, or the least on target if
+no amount is exact. An amount that leaves no milk or no fat in the vat is never exact or on target.
+
+Proved of a plan:
+- Its final weight, fat and protein are exactly those of the milk that it uses, less what's removed
+  or plus what's added.
+- It's on target. Its amount is a whole number of steps, and isn't negative.
+- With a fill, its vat weighs exactly that. Without one, it uses all of the milk.
+- Its final weight fits in the vat, though the milk may not fit until the cream is removed.
+- It uses some milk, and no more milk, skim or cream than there is. It removes no more cream than
+  the milk that it uses holds.
+- The milk is left alone just when it's on target, fits and is enough for any fill.
+- Otherwise, of the amounts that work, the plan has the nearest to the exact amount, and a tie goes
+  to the even number of steps. If no amount is exact, it has the least that works.
+- A plan that removes or adds something names just the limits that the best amount breaks. If there
+  are any, it stops within a step of one of them.
+
+Proved of a refusal:
+- A method is refused only if no amount works.
+- If only the limits stop it, the refusal gives the best amount, or 0 if the milk is on target. It
+  names just the limits that this amount breaks, and there's at least one.
+- A method is said to go the wrong way, or to be out of reach, only if no amount is on target, even
+  with finer steps and no limits. It's the wrong way if using it takes the ratio further from the
+  target, and out of reach if it doesn't.
+- The steps are called too coarse only if no whole number of them is on target, but some finer
+  amount is. The refusal names just the limits that the exact amount breaks. If none is exact, it
+  goes by the least that's on target in steps of 0.001, or failing that, by a fill with under 0.001
+  of milk.
+
+So a refusal names the limits of one amount. You may not have to lift them all, and lifting one that
+isn't named may do instead, since another amount may be on target too.
+
+Proved of the command:
+- The file reader is given all of the input that was read. If it finds a mistake, the command
+  prints no report and exits with 2.
+- Otherwise, unless its output is lost, it prints just the report for that batch. It exits with 0 if
+  some amount works by one of the batch's methods, and with 1 if none does.
+- Apart from `--help` and a bad command line, it never exits with 0 or 1 without a report.
+- The arithmetic never overflows.
 
 Only tested:
 - Opening the right file, reading a batch from it, and finding its mistakes.
