@@ -44,3 +44,57 @@ Each input is cheddar.batch with the changes shown. The most important is first.
    also be more than the skim on hand". No mix gets past 1.000, and it means the least on target.
 7. **A file that's cut short inside its last number is still read.** `target_ratio = 0.95` cut to
    `0.9` gets a plan for 0.9000. Only the heading shows it.
+
+## 2027-01-06, second review, at 071d8b8
+
+**One small bug found.** It's a false sentence in the report. The plan beside it is on target and
+within the limits.
+
+### Bug: "This is as close as you can get" is said of the furthest plan that works
+Input: cheddar.batch with `milk_weight = 5`, `fill_weight = 100`, `cream_on_hand = 100` and
+`target_ratio = 0.05`. The program prints this, with a vat whose ratio is 0.0539:
+
+    Adding cream: add 95.000 kg of cream.
+      Use 5.000 kg of milk, leaving 0.000 kg.
+      This is as close as you can get with the milk on hand (5.000 kg).
+
+The right answer doesn't say that, since it's untrue. With the same stock, 99 kg of cream and 1 kg
+of milk give 0.0508, and the program itself offers that vat when `milk_weight = 1`. Of the amounts
+that work, 95 kg is the furthest from the target. Nor would more milk help, as the sentence implies:
+with `milk_weight = 50` the plan is 93.733 kg, which gives 0.0550. The amount follows NOTES.md,
+which offers the least when none is exact, so it's the sentence that's wrong.
+
+Adding skim does it too. With `milk_weight = 5`, `fill_weight = 1000`, `skim_on_hand = 1000`,
+`skim_fat = 3.4` and `target_ratio = 1.003`, it says this of 995 kg, though 999 kg is closer. It was
+seen only with a fill and a target within 0.005 of the cream's or skim's own ratio, which is rare.
+
+### What was tried
+The first review checked the decisions, so this one looked at the rest of the report, and at errors.
+- 40,000 drawn batches, with the printed text judged in exact fractions: all three rows of each
+  table, the figures in refusals, "as close as you can get", wrong way or out of reach, and the
+  closing line. All were right. The bug above was found by reading, and the draws missed it.
+- Following the advice. Raising the limits to what a refusal says it would take always gave that
+  plan, and a plan's vat, given back as the milk, was on target (2,565 ordinary plans).
+- About 20,000 of those batches have no `scale_step`. Each got the same bytes as from the build
+  before the ticket (73c9928), and the same plans with `scale_step = 0.001`.
+- 5,000 shuffled files with up to three mistakes, for which one is reported and on what line. Every
+  byte at the end of a comment, huge exponents, numbers of 5 million digits and a 20 MB name.
+- A file replaced while in use, input that's slow, non-blocking, closed or typed at a terminal, odd
+  file names, a loop of links, and the report added to the end of its own batch.
+
+### For the owner to decide
+These are beside the seven above. Each input is cheddar.batch with the changes shown.
+
+8. **A plan can remove more cream than a separator could.** With `skim_fat = 0.5` and
+   `target_ratio = 8`, it says to remove 85.535 kg, leaving a vat of 0.414% fat, which is leaner
+   than the skim. Splitting all of the milk into that cream and skim gives only 83.544 kg. NOTES.md
+   allows this, but it may be just what SPEC.md means by "more cream than the milk holds". Should
+   that limit stop at the skim's fat?
+9. **Milk given as fractions gets a believable plan.** With `milk_fat = 0.038` and
+   `milk_protein = 0.032`, as a spreadsheet may export them, the heading is the same as the
+   sample's. It says to remove 0.114 kg of cream, a hundredth of what's needed. Only the table shows
+   the slip. Should milk with almost no protein be a mistake, or get a warning?
+10. **A setting can vanish into a comment.** If the file's last line has a comment, as the sample's
+    does, and an editor drops its line ending, then `echo 'fill_weight = 900' >> FILE` joins that
+    comment. The plan is for all of the milk, and only the missing `Fill:` line shows it. Likewise
+    `milk_weight = 2200#`, meant as pounds, is reported as 2200 kg.
