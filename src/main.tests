@@ -431,3 +431,20 @@ test "a scale that's too coarse gets no plan that's off target" with scenarios {
 
     """)
 }
+
+fn expect_mistake(file: Str, message: Str) {
+  with_tool(() => {
+    expect run_command("-", input: file)
+      == CommandResult { exit_code: 2, stderr: "standardize: {message}\n" }
+  })
+}
+
+test "cream that's leaner than the milk is a mistake" with scenarios {
+  file = cheddar_file_with([("cream_fat", "0.4"), ("target_ratio", "0.8")])
+  expect_mistake(file, "cream_fat (0.4%) is below milk_fat (3.8%)")
+}
+
+test "skim that's richer than the milk is a mistake" with scenarios {
+  file = cheddar_file_with([("milk_fat", "0.038"), ("milk_protein", "0.032")])
+  expect_mistake(file, "skim_fat (0.05%) is above milk_fat (0.038%)")
+}
