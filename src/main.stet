@@ -54,6 +54,9 @@ fn main() -> u8 {
   claim after batch_file.parse(_) returned given { report.for_batch(given) called }
   claim before report.for_batch(given) { batch_file.parse returned given }
 
+  // Nobody gets a plan from cream that's leaner than their milk, or skim that's richer.
+  claim before report.for_batch(given) { given.skim.fat <= given.milk.fat <= given.cream.fat }
+
   // Unless output is lost, it prints just that report, and exits with 0 only for a plan.
   claim every report.for_batch(_) returned made {
     result == 3
