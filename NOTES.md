@@ -18,6 +18,7 @@
 8. With a fill weight, every plan's vat weighs exactly that.
 9. Every plan uses some milk, and none uses more milk or cream than I have.
 10. With a scale step, every amount that I'm told to remove or add is a whole number of steps.
+11. I never get a plan from cream that's leaner than my milk, or skim that's richer.
 
 These hold for all three methods, with a fill weight or without. With a scale step, a method would
 have worked only if some whole number of steps does.
@@ -29,9 +30,9 @@ have worked only if some whole number of steps does.
 - A percentage may end in `%`, and a number may have an exponent, as in `1e3`. A comma in a number,
   too many decimal places, an unknown name and a name that's given twice are all mistakes.
 - Only one mistake is reported. A bad or repeated name, or a line with no `=`, comes before any
-  missing names, and those come before a bad value.
+  missing names, and those come before a bad value. Fats that are out of order come last.
 - A line of the batch file ends at LF, CR LF or a lone CR.
-- The makeups are taken as given. The cream needn't be richer than the milk, nor the skim leaner.
+- The fats have to be in order even if the milk is on target, or there's no skim on hand.
 - The cream that the milk holds is the most that can leave before the milk runs out of fat, of
   protein or of everything else. So a vat may end up leaner than its own skim.
 - The milk alone may weigh more than the vat's capacity. Only the final weight has to fit.

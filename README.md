@@ -64,6 +64,12 @@ any order, and `#` begins a comment. To read the batch from standard input, give
 | `cream_on_hand` | Optional. The weight of cream that can be poured in, 0 or more |
 | `scale_step` | Optional. The weight of one step of the scale for the cream or skim, above 0 |
 
+It's a mistake, with exit code 2, if `cream_fat` is below `milk_fat`, or else if `skim_fat` is above
+`milk_fat`. Equal is allowed. The message names both settings, and any other mistake is reported
+first. That catches `cream_fat = 0.4` for 40%, but other slips go unnoticed: `cream_fat = 4` gets a
+plan, and so does a file that's cut short inside its last number, or whose optional setting has run
+into a comment.
+
 ## Rounding, and what's on target
 
 A vat is on target if its ratio is within 0.005 of the target. Milk that's already that close is
@@ -121,6 +127,7 @@ Proved of the command:
   prints no report and exits with 2.
 - Otherwise, unless its output is lost, it prints just the report for that batch. It exits with 0 if
   some amount works by one of the batch's methods, and with 1 if none does.
+- It never reports on a batch whose cream has less fat than its milk, or whose skim has more.
 - Apart from `--help` and a bad command line, it never exits with 0 or 1 without a report.
 - The arithmetic never overflows.
 

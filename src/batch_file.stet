@@ -36,6 +36,8 @@ pub type Mistake =
   | too_large(line: Int, field: Field)
   | missing(List<Field>)
   | over_100_percent(fat: Field, protein: Field)
+  | lean_cream(cream_fat: Percent, milk_fat: Percent)
+  | rich_skim(skim_fat: Percent, milk_fat: Percent)
 
 pub fn Mistake.message(self) -> Text {
   match self {
@@ -47,17 +49,23 @@ pub fn Mistake.message(self) -> Text {
     :too_large(line, field) => "line {line}: {field.name} is too large"
     :missing(fields) => "the batch has no {names(fields)}"
     :over_100_percent(fat, protein) => "{fat.name} and {protein.name} add up to more than 100"
+    :lean_cream(cream, milk) => "cream_fat ({shown(cream)}) is below milk_fat ({shown(milk)})"
+    :rich_skim(skim, milk) => "skim_fat ({shown(skim)}) is above milk_fat ({shown(milk)})"
   }
 }
+
+fn shown(percent: Percent) -> Text { "{percent.text().without_trailing_zeros()}%" }
 
 fn names(fields: [Field]) -> Text { fields.map(field => field.name).join(", ") }
 
 pub fn parse(text: Str) -> Batch {
+  claim if succeeds { result.skim.fat <= result.milk.fat <= result.cream.fat }
+
   entries = read_entries(text)
   missing = Field.all.filter(field => field.is_required() and not entries.has(field))
   if not missing.is_empty() { fail Mistake.missing(missing) }
 
-  Batch {
+  batch = Batch {
     milk_weight: entry(entries, :milk_weight).positive_weight(),
     milk: makeup(entry(entries, :milk_fat), entry(entries, :milk_protein)),
     cream: makeup(entry(entries, :cream_fat), entry(entries, :cream_protein)),
@@ -70,6 +78,12 @@ pub fn parse(text: Str) -> Batch {
     cream_on_hand: entries.get(:cream_on_hand).map(given => given.weight()),
     scale_step: entries.get(:scale_step).map(given => given.positive_weight()),
   }
+
+  // These come last, since any other mistake is reported first.
+  if batch.cream.fat < batch.milk.fat { fail Mistake.lean_cream(batch.cream.fat, batch.milk.fat) }
+  if batch.skim.fat > batch.milk.fat { fail Mistake.rich_skim(batch.skim.fat, batch.milk.fat) }
+
+  batch
 }
 
 type Entry { line: Int, field: Field, value: Text }

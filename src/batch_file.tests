@@ -36,8 +36,8 @@ test "every line is read and counted, however it ends" (styles: [LineStyle; 12])
   expect complaint(text + "unit = oz") == "line 13: unit is given twice"
 }
 
-test "any batch reads back as it was written" (batch: Batch) {
-  text = """
+fn written(batch: Batch) -> Text {
+  """
     unit = {batch.unit.name}
     milk_weight = {batch.milk_weight}
     milk_fat = {batch.milk.fat}
@@ -53,7 +53,39 @@ test "any batch reads back as it was written" (batch: Batch) {
     {if batch.fill_weight is some(fill) { "fill_weight = {fill}" } else { "" }}
     {if batch.scale_step is some(step) { "scale_step = {step}" } else { "" }}
     """
-  expect parse(text) == batch
+}
+
+test "any batch reads back as it was written, if its fats are in order" (drawn: Batch) {
+  by_fat = [drawn.skim, drawn.milk, drawn.cream].sorted_by(makeup => makeup.fat.units)
+  batch = Batch { ..drawn, skim: by_fat[0], milk: by_fat[1], cream: by_fat[2] }
+  expect parse(written(batch)) == batch
+}
+
+test "any other order is a mistake, and the cream's comes first" (batch: Batch) {
+  if batch.cream.fat < batch.milk.fat {
+    expect parse(written(batch)) fails :lean_cream(_, _)
+  } else if batch.skim.fat > batch.milk.fat {
+    expect parse(written(batch)) fails :rich_skim(_, _)
+  } else {
+    expect parse(written(batch)) == batch
+  }
+}
+
+test "the cream and the skim may have just the milk's fat" {
+  expect parse(cheddar_file_with([("cream_fat", "3.8"), ("skim_fat", "3.8")])) succeeds
+  expect complaint(cheddar_file_with([("cream_fat", "3.7999"), ("skim_fat", each("0", "40"))]))
+    == "cream_fat (3.7999%) is below milk_fat (3.8%)"
+  expect complaint(cheddar_file_with([("skim_fat", "3.8001")]))
+    == "skim_fat (3.8001%) is above milk_fat (3.8%)"
+  expect complaint(cheddar_file_with([("milk_fat", "10"), ("cream_fat", "0")]))
+    == "cream_fat (0%) is below milk_fat (10%)"
+}
+
+test "any other mistake comes before fats that are out of order" {
+  slip: (Str, Str) = each(("cream_fat", "0.4"), ("skim_fat", "5"))
+  expect parse(cheddar_file_with([slip, ("target_ratio", "0")])) fails :bad_value(11, _, _)
+  expect parse(cheddar_file_with([slip, ("skim_protein", "100")])) fails :over_100_percent(_, _)
+  expect parse(cheddar_file_with([slip]) + "scale_step = 0") fails :bad_value(12, _, _)
 }
 
 test "a line that makes no sense is named" {
