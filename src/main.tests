@@ -448,3 +448,25 @@ test "skim that's richer than the milk is a mistake" with scenarios {
   file = cheddar_file_with([("milk_fat", "0.038"), ("milk_protein", "0.032")])
   expect_mistake(file, "skim_fat (0.05%) is above milk_fat (0.038%)")
 }
+
+test "a refusal doesn't speak of an exact amount when there's none" with scenarios {
+  file = cheddar_file_with([("skim_fat", "3.4"), ("target_ratio", "1.003")])
+    + "fill_weight = 1000\nscale_step = 300\n"
+  expect_report(file, 1, """
+    Milk:   1000.000 kg, protein/fat 0.8421
+    Target: protein/fat 1.0030, give or take 0.0050
+    Fill:   1000.000 kg
+    Scale:  steps of 300.000 kg
+
+    Removing cream: refused.
+      Steps of 300.000 kg are too coarse to land on the target.
+      Landing on it would also take more than the milk on hand (1000.000 kg).
+
+    Adding skim: refused.
+      Steps of 300.000 kg are too coarse to land on the target.
+      Landing on it would also take more than the skim on hand (200.000 kg).
+
+    Neither method can reach the target within the limits.
+
+    """)
+}
