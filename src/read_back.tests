@@ -131,9 +131,8 @@ fn Reader.expect_refusal(edit self, batch: Batch, method: Method, refusal: Refus
       parts = milk_taken(batch, method, 0) * exact.parts
       milk = milk_taken(batch, method, parts, exact.per)
       for limit in broken {
-        verb = if limit == :vat_capacity { "overflow" } else { "be more than" }
-        expect @next()
-          == "The exact amount would also {verb} {named(batch, limit, milk, exact.per)}."
+        verb = if limit == :vat_capacity { "overflow" } else { "take more than" }
+        expect @next() == "Landing on it would also {verb} {named(batch, limit, milk, exact.per)}."
       }
     }
     :over_limit(needed, broken) => for limit in broken {
