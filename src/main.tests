@@ -425,7 +425,7 @@ test "a scale that's too coarse gets no plan that's off target" with scenarios {
 
     Adding skim: refused.
       Steps of 50.000 kg are too coarse to land on the target.
-      The exact amount would also be more than the skim on hand (100.000 kg).
+      Landing on it would also take more than the skim on hand (100.000 kg).
 
     Neither method can reach the target within the limits.
 

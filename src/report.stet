@@ -119,7 +119,7 @@ fn refusal_text(batch: Batch, method: Method, refusal: Refusal) -> Text {
     :out_of_reach => ["No amount of this {words.liquid} gives the target ratio."]
     :between_steps(broken) => [
       "Steps of {weight_text(batch, batch.step())} are too coarse to land on the target.",
-    ] + broken.map(limit => exact_breach_text(batch, method, limit))
+    ] + broken.map(limit => landing_text(batch, method, limit))
   }
 
   verdict = if refusal.names_a_limit() { "refused" } else { "not possible" }
@@ -127,11 +127,11 @@ fn refusal_text(batch: Batch, method: Method, refusal: Refusal) -> Text {
 }
 
 // This gives no amount, since a rounded one might seem to be within the limit.
-fn exact_breach_text(batch: Batch, method: Method, limit: Limit) -> Text {
-  verb = if limit == :vat_capacity { "overflow" } else { "be more than" }
+fn landing_text(batch: Batch, method: Method, limit: Limit) -> Text {
+  verb = if limit == :vat_capacity { "overflow" } else { "take more than" }
   portion = target.finer_portion(batch, method) else panic("it's this that falls between steps")
   cream_held = limits.cream_held_for_portion(batch, portion)
-  "The exact amount would also {verb} {limit_text(batch, limit, cream_held)}."
+  "Landing on it would also {verb} {limit_text(batch, limit, cream_held)}."
 }
 
 fn breach_text(batch: Batch, method: Method, needed: Amount, limit: Limit) -> Text {

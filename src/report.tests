@@ -88,7 +88,7 @@ test "a refusal doesn't send me for an amount that would miss the target" {
   expect paragraphs(Batch { ..cheddar(), milk_weight: 0.02, skim_on_hand: 0 }).1 == """
     Adding skim: refused.
       Steps of 0.001 kg are too coarse to land on the target.
-      The exact amount would also be more than the skim on hand (0.000 kg).
+      Landing on it would also take more than the skim on hand (0.000 kg).
     """
 }
 
@@ -162,7 +162,7 @@ test "milk that's short is named even if the steps are too coarse" {
   expect body(Batch { ..cheddar(), milk_weight: 0.04, fill_weight: 0.04 }).contains("""
     Removing cream: refused.
       Steps of 0.001 kg are too coarse to land on the target.
-      The exact amount would also be more than the milk on hand (0.040 kg).
+      Landing on it would also take more than the milk on hand (0.040 kg).
     """)
 }
 
@@ -170,7 +170,7 @@ test "a fill that has room for less than a step of milk is put down to the steps
   expect paragraphs(Batch { ..cheddar(), target_ratio: 68, fill_weight: 1000 }).1 == """
     Adding skim: refused.
       Steps of 0.001 kg are too coarse to land on the target.
-      The exact amount would also be more than the skim on hand (200.000 kg).
+      Landing on it would also take more than the skim on hand (200.000 kg).
     """
 }
 
@@ -194,6 +194,6 @@ test "a coarse scale is named along with a limit, even if no amount is exact" {
   expect text.contains("""
     Adding skim: refused.
       Steps of 1200.000 kg are too coarse to land on the target.
-      The exact amount would also be more than the skim on hand (200.000 kg).
+      Landing on it would also take more than the skim on hand (200.000 kg).
     """)
 }
