@@ -1,11 +1,7 @@
 # Notes
 
 ## Open questions about the spec
-- **What if the nearest whole number of scale steps misses the target, or breaks a limit?** The
-  ticket says to round to the nearest, but rules 2, 3, 5 and 9 outrank that. So the nearest number
-  of steps that works is offered, and if none does, the method is refused. The sample with
-  `scale_step = 5` is told that the steps are too coarse to remove cream, since 10 kg gives 0.9353.
-  The alternative is to show that vat with a warning.
+None.
 
 ## Rules that must always hold
 1. Weight, fat and protein all balance, including the protein that leaves with the cream.
@@ -53,8 +49,9 @@ have worked only if some whole number of steps does.
   target is offered. If every such mix takes under 0.001 of milk, the steps are too coarse.
 - An exact amount that's halfway between two steps goes to the even number of steps. If only the
   other of the two steps around the exact amount is on target, that one takes its place.
-- If the steps are too coarse, the refusal gives the size of a step, and no amount. It also names
-  each limit that the exact amount breaks, or if none is exact, that the least on target breaks.
+- If the steps are too coarse, the refusal gives the size of a step. It also names each limit that
+  the exact amount breaks, or if none is exact, that the least on target breaks.
+- Such a refusal gives the nearest amount even with no `scale_step`, when the steps are 0.001.
 - With no fill, if milk is on target but doesn't fit, and a method can't mend that, only the vat is
   named.
 - In the report, the fat and protein weights of the cream or skim are the difference between the

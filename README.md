@@ -81,7 +81,17 @@ vat's makeup is worked out exactly from the rounded amount, and is only rounded 
 Rounding never takes a plan off target or past a limit. If it would, the nearest number of steps
 that works is offered. If no number of steps is on target, as can happen with a coarse scale, a few
 kg of milk or a very high target, the report says that the steps are too coarse. You can then use a
-finer scale, or give the weights in a smaller unit.
+finer scale, or give the weights in a smaller unit. The refusal ends with the exact amount, rounded
+to steps, and the ratio of its vat:
+
+```
+Removing cream: not possible.
+  Steps of 0.500 kg are too coarse to land on the target.
+  The nearest is 2.500 kg of cream, which would give 0.9621.
+```
+
+That's off target, so it isn't a plan, and doesn't change the exit code. The line is left out if no
+amount is exact, or if the rounded one is 0, leaves no milk or no fat, or breaks a limit.
 
 ## What's proved and what's tested
 

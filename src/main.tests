@@ -426,6 +426,7 @@ test "a scale that's too coarse gets no plan that's off target" with scenarios {
     Adding skim: refused.
       Steps of 50.000 kg are too coarse to land on the target.
       Landing on it would also take more than the skim on hand (100.000 kg).
+      The nearest is 100.000 kg of skim, which would give 0.9304.
 
     Neither method can reach the target within the limits.
 
@@ -465,6 +466,25 @@ test "a refusal doesn't speak of an exact amount when there's none" with scenari
     Adding skim: refused.
       Steps of 300.000 kg are too coarse to land on the target.
       Landing on it would also take more than the skim on hand (200.000 kg).
+
+    Neither method can reach the target within the limits.
+
+    """)
+}
+
+test "a small vat on a coarse scale is told the nearest amount" with scenarios {
+  file = cheddar_file_with([("milk_weight", "200"), ("skim_on_hand", "0")]) + "scale_step = 0.5\n"
+  expect_report(file, 1, """
+    Milk:   200.000 kg, protein/fat 0.8421
+    Target: protein/fat 0.9500, give or take 0.0050
+    Scale:  steps of 0.500 kg
+
+    Removing cream: not possible.
+      Steps of 0.500 kg are too coarse to land on the target.
+      The nearest is 2.500 kg of cream, which would give 0.9621.
+
+    Adding skim: refused.
+      It would take 24.500 kg of skim, more than the skim on hand (0.000 kg).
 
     Neither method can reach the target within the limits.
 

@@ -9,7 +9,7 @@ import ./limits { Limit, fraction_breaks, is_allowed, is_reached, lists_broken }
 import ./span { Amount, Span, holds }
 import ./target {
   exact_fraction, has_exact_amount, is_as_good, is_best, is_fraction_on_target, is_further_off,
-  is_least, is_never_on_target, is_no_step_on_target, is_on_target,
+  is_least, is_nearest, is_never_on_target, is_no_step_on_target, is_on_target,
 }
 
 pub type Outcome = offered(Plan) | refused(Refusal)
@@ -27,11 +27,14 @@ pub type Refusal =
   | out_of_reach  // It never gets there, however much is used.
   // A step more or less jumps past the target, as it can in a tiny batch or on a coarse scale. The
   // exact amount may break some limits too. It's also this if only a fill's last step would do.
-  | between_steps(broken: List<Limit>)
+  | between_steps(broken: List<Limit>, nearest: NearMiss?)
+
+// The exact amount, rounded to whole steps, and the vat that this makes. It's off target.
+pub data NearMiss { amount: Weight, vat: Contents }
 
 pub fn Refusal.names_a_limit(self) -> Bool {
   match self {
-    :over_limit(_, broken) | :between_steps(broken) => not broken.is_empty()
+    :over_limit(_, broken) | :between_steps(broken, _) => not broken.is_empty()
     :wrong_way | :out_of_reach => false
   }
 }
@@ -41,9 +44,7 @@ pub fn decide(batch: Batch, method: Method) -> Outcome {
   claim if result is :offered(plan) {
     is_workable(batch, method, plan.amount.units)
       and plan.milk.units == milk_used(batch, method, plan.amount.units)
-      and plan.vat.weight == final_weight(batch, method, plan.amount.units)
-      and plan.vat.fat == final_fat(batch, method, plan.amount.units)
-      and plan.vat.protein == final_protein(batch, method, plan.amount.units)
+      and is_vat_after(batch, method, plan.amount.units, plan.vat)
   }
 
   // Whatever the rules say, nobody is sent to make a vat that can't exist or would spill.
@@ -120,6 +121,11 @@ pub fn decide(batch: Batch, method: Method) -> Outcome {
   // The reason that a refusal gives is true.
   claim if result is :refused(reason) { is_true_reason(batch, method, reason) }
 
+  // If the steps are too coarse, it gives the nearest of them just when that vat can be made.
+  claim if result is :refused(:between_steps(_, nearest)) {
+    is_true_near_miss(batch, method, nearest)
+  }
+
   workable = workable_amounts(batch, method) else return :refused(refusal(batch, method))
   prove is_workable(batch, method, 0) == needs_nothing(batch)
   if workable.low == 0 {
@@ -159,6 +165,7 @@ fn refusal(batch: Batch, method: Method) -> Refusal {
 
   claim result is :over_limit(_, _) or is_no_step_on_target(batch, method)
   claim is_true_reason(batch, method, result)
+  claim if result is :between_steps(_, nearest) { is_true_near_miss(batch, method, nearest) }
 
   if ideal_amount(batch, method) is some(needed) {
     return :over_limit(needed, limits.broken_by(batch, method, needed))
@@ -167,7 +174,7 @@ fn refusal(batch: Batch, method: Method) -> Refusal {
   // With no exact amount, a finer scale would aim at the least that's on target.
   if target.exact_portion(batch, method) is none
       and target.least_amount(batch, method) is some(least) {
-    return :between_steps(limits.broken_by(batch, method, least))
+    return :between_steps(limits.broken_by(batch, method, least), none)
   }
 
   if target.finer_portion(batch, method) is some(portion) {
@@ -180,7 +187,7 @@ fn refusal(batch: Batch, method: Method) -> Refusal {
       only_a_trace_will_do(batch, method, aim, portion.per, broken)
     }
 
-    return :between_steps(broken)
+    return :between_steps(broken, near_miss(batch, method))
   }
 
   prove every parts: i128 {
@@ -206,6 +213,41 @@ fn refusal(batch: Batch, method: Method) -> Refusal {
   if target.moves_away(batch, method) { :wrong_way } else { :out_of_reach }
 }
 
+// Returns the exact amount in whole steps, unless that's nothing, or its vat can't be made or has
+// no ratio.
+fn near_miss(batch: Batch, method: Method) -> NearMiss? {
+  claim is_true_near_miss(batch, method, result)
+
+  rounded = try target.exact_amount(batch, method)
+  if rounded == 0 or milk_for(batch, method, rounded) <= 0 { return none }
+  if not limits.broken_by(batch, method, rounded).is_empty() { return none }
+
+  proof limits.vat_can_exist(batch, method, rounded)
+  amount = Thousandths.units(Int(rounded))
+  vat = vat_after(batch, method, amount)
+  if vat.fat == 0 { none } else { NearMiss { amount, vat } }
+}
+
+spec fn is_true_near_miss(batch: Batch, method: Method, nearest: NearMiss?) -> Bool {
+  if not has_exact_amount(batch, method) { return nearest is none }
+
+  any rounded: i128 {
+    is_weighable(batch, rounded)
+      and is_nearest(batch, method, rounded)
+      and (nearest is not none)
+        == (is_a_mix(batch, method, rounded) and is_allowed(batch, method, rounded))
+      and if nearest is some(near) {
+        near.amount.units == rounded and is_vat_after(batch, method, rounded, near.vat)
+      }
+  }
+}
+
+spec fn is_vat_after(batch: Batch, method: Method, amount: Int, vat: Contents) -> Bool {
+  vat.weight == final_weight(batch, method, amount)
+    and vat.fat == final_fat(batch, method, amount)
+    and vat.protein == final_protein(batch, method, amount)
+}
+
 // What each reason tells the cheesemaker.
 spec fn is_true_reason(batch: Batch, method: Method, reason: Refusal) -> Bool {
   match reason {
@@ -220,7 +262,7 @@ spec fn is_true_reason(batch: Batch, method: Method, reason: Refusal) -> Bool {
     :out_of_reach => is_hopeless(batch, method) and every amount: i128 {
       if is_a_mix(batch, method, amount) { not is_further_off(batch, method, amount) }
     }
-    :between_steps(named) => if has_exact_amount(batch, method) {
+    :between_steps(named, _) => if has_exact_amount(batch, method) {
       would_do_if_finer(batch, method, named)
     } else if is_never_on_target(batch, method) {
       needs_a_trace_of_milk(batch, method, named)

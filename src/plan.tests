@@ -7,6 +7,12 @@ fn offer(batch: Batch, method: Method) -> (Weight, List<Limit>)? {
   (plan.amount, plan.held_back_by)
 }
 
+// Returns the limits and the nearest amount that a refusal gives, if the steps are too coarse.
+fn too_coarse(batch: Batch, method: Method) -> (List<Limit>, Weight?)? {
+  :refused(:between_steps(named, nearest)) = decide(batch, method) else return none
+  (named, nearest?.amount)
+}
+
 test "both methods are offered at their exact amounts" {
   expect offer(cheddar(), :remove_cream) == (11.389, [])
   expect offer(cheddar(), :add_skim) == (122.297, [])
@@ -60,7 +66,7 @@ test "a target that can't be reached says why" {
   expect decide(Batch { ..cheddar(), cream_on_hand: 20 }, :add_cream) == :refused(:wrong_way)
   expect decide(Batch { ..cheddar(), target_ratio: 70 }, :add_skim) == :refused(:out_of_reach)
   expect decide(Batch { ..cheddar(), milk_weight: 0.04 }, :remove_cream)
-    == :refused(:between_steps([]))
+    == :refused(:between_steps([], none))
 }
 
 test "a target below even the cream's ratio isn't blamed on a limit" {
@@ -171,9 +177,27 @@ test "rounding to a step never takes a plan past a limit" {
 
 test "rounding to a step never takes a plan off target" {
   // Only 10.922 kg to 11.850 kg of cream is on target.
-  expect decide(Batch { ..cheddar(), scale_step: each(2, 5, 10.921, 50) }, :remove_cream)
-    == :refused(:between_steps([]))
+  (step, nearest): (Weight, Weight?) = each((2, 12), (5, 10), (10.921, 10.921), (50, none))
+  expect too_coarse(Batch { ..cheddar(), scale_step: step }, :remove_cream) == ([], nearest)
   expect offer(Batch { ..cheddar(), scale_step: 10.922 }, :remove_cream) == (10.922, [])
+}
+
+test "the nearest step is left out if its vat can't be made, or has no ratio" {
+  // The exact amount is 122.297 kg.
+  coarse = Batch { ..cheddar(), scale_step: 150 }
+  expect too_coarse(Batch { ..coarse, skim_on_hand: 150 }, :add_skim) == ([], 150)
+  expect too_coarse(Batch { ..coarse, skim_on_hand: 149.999 }, :add_skim) == ([], none)
+  expect too_coarse(Batch { ..coarse, vat_capacity: 1149.999 }, :add_skim) == ([], none)
+
+  // It takes 95 kg of cream to remove all of the fat.
+  lean = Batch { ..cheddar(), target_ratio: 5 }
+  expect too_coarse(Batch { ..lean, scale_step: 94.999 }, :remove_cream) == ([], 94.999)
+  expect too_coarse(Batch { ..lean, scale_step: each(95, 96) }, :remove_cream) == ([], none)
+
+  // A fill of 100 kg takes 83.377 kg of skim.
+  filled = Batch { ..lean, fill_weight: 100 }
+  expect too_coarse(Batch { ..filled, scale_step: 99.999 }, :add_skim) == ([], 99.999)
+  expect too_coarse(Batch { ..filled, scale_step: each(100, 101) }, :add_skim) == ([], none)
 }
 
 test "a scale has no bearing on milk that's left alone" (batch: Batch) {
@@ -197,9 +221,9 @@ test "with no exact amount, the least number of steps that's on target is offere
 
   // One step of this would leave no room for milk. A finer scale wouldn't need all of the skim.
   coarse = Batch { ..near, scale_step: 1200 }
-  expect decide(coarse, :add_skim) == :refused(:between_steps([]))
+  expect decide(coarse, :add_skim) == :refused(:between_steps([], none))
   expect decide(Batch { ..coarse, skim_on_hand: 599 }, :add_skim)
-    == :refused(:between_steps([:skim_on_hand]))
+    == :refused(:between_steps([:skim_on_hand], none))
 }
 
 // This model tries every amount of a small batch, in grams and whole percentages.
@@ -307,13 +331,23 @@ fn Model.pick(self, amounts: [Int]) -> Int? {
   amounts.min_by(amount => ((F64(amount) - aim).abs(), amount / @step() % 2))
 }
 
+// Returns the whole numbers of steps on each side of the exact amount.
+fn Model.steps_around(self) -> List<Int>? {
+  (parts, per) = try @fraction()
+  below = parts / per / @step() * @step()
+  [below, below + @step()]
+}
+
+fn Model.near_miss(self) -> NearMiss? {
+  amount = try @pick(try @steps_around())
+  if amount == 0 or @used(amount) <= 0 or @fat(amount) <= 0 { return none }
+  if not @broken(amount).is_empty() { return none }
+  NearMiss { amount: Thousandths.units(amount), vat: @vat(amount) }
+}
+
 // Returns the amount to aim at if there were no limits.
 fn Model.best(self) -> Int? {
-  if @exact() is some(exact) {
-    grams = exact.floor().to_int() else panic("the batch is small")
-    below = grams - grams % @step()
-    return @pick([below, below + @step()].filter(amount => @hits(amount)))
-  }
+  if @steps_around() is some(steps) { return @pick(steps.filter(amount => @hits(amount))) }
 
   amount = (try @least()).round_up(@step())
   if @hits(amount) { amount } else { none }
@@ -347,12 +381,15 @@ fn Model.outcome(self) -> Outcome {
   }
 
   needed = (if @hits(0) { 0 } else { @best() }) else {
-    if @fraction() is some((parts, per)) { return :refused(:between_steps(@broken(parts, per))) }
-    if @least() is some(least) { return :refused(:between_steps(@broken(least))) }
+    if @fraction() is some((parts, per)) {
+      return :refused(:between_steps(@broken(parts, per), @near_miss()))
+    }
+
+    if @least() is some(least) { return :refused(:between_steps(@broken(least), none)) }
 
     // A fill may be on target with less than a gram of milk, so weigh it in far finer steps.
     if @fill is some(fill) and @method != :remove_cream and @hits(fill * fine - 1, fine) {
-      return :refused(:between_steps(@broken(fill * fine - 1, fine)))
+      return :refused(:between_steps(@broken(fill * fine - 1, fine), none))
     }
 
     // A 64th of a gram is too little to take all of the fat.
@@ -363,17 +400,19 @@ fn Model.outcome(self) -> Outcome {
   :refused(:over_limit(needed, @broken(needed)))
 }
 
-fn Model.plan(self, amount: Int, held_back_by: List<Limit>) -> Outcome {
-  vat = Contents {
+fn Model.vat(self, amount: Int) -> Contents {
+  Contents {
     weight: @fill else (@weight + @change(amount)),
     fat: @fat(amount) * 10_000,
     protein: @protein(amount) * 10_000,
   }
+}
 
+fn Model.plan(self, amount: Int, held_back_by: List<Limit>) -> Outcome {
   :offered(Plan {
     amount: Thousandths.units(amount),
     milk: Thousandths.units(@used(amount)),
-    vat,
+    vat: @vat(amount),
     held_back_by,
   })
 }
@@ -429,9 +468,9 @@ test "a fill is never all skim, even if the skim has the target ratio" {
 
   // In 1000 kg, it's 0.980 g.
   smaller = Batch { ..lean, fill_weight: 1000 }
-  expect decide(smaller, :add_skim) == :refused(:between_steps([]))
+  expect decide(smaller, :add_skim) == :refused(:between_steps([], none))
   expect decide(Batch { ..smaller, skim_on_hand: 999.999 }, :add_skim)
-    == :refused(:between_steps([:skim_on_hand]))
+    == :refused(:between_steps([:skim_on_hand], none))
 
   // The skim alone is just on target here, but any milk at all takes it off.
   expect decide(Batch { ..lean, target_ratio: 68.005 }, :add_skim) == :refused(:out_of_reach)

@@ -110,7 +110,9 @@ fn Reader.expect_plan(edit self, batch: Batch, method: Method, offer: Plan) {
   expect @next() == "= Vat {vat.cells(vat.weights())}"
 }
 
-fn is_limited(refusal: Refusal) -> Bool { refusal is :over_limit(_, _) | :between_steps([_, ..]) }
+fn is_limited(refusal: Refusal) -> Bool {
+  refusal is :over_limit(_, _) | :between_steps([_, ..], _)
+}
 
 fn Reader.expect_refusal(edit self, batch: Batch, method: Method, refusal: Refusal) {
   (title, liquid, sign) = match method {
@@ -124,7 +126,7 @@ fn Reader.expect_refusal(edit self, batch: Batch, method: Method, refusal: Refus
   match refusal {
     :wrong_way => expect @next() == "It would move the ratio away from the target."
     :out_of_reach => expect @next() == "No amount of this {liquid} gives the target ratio."
-    :between_steps(broken) => {
+    :between_steps(broken, nearest) => {
       step = batch.scale_step else 0.001
       expect @next() == "Steps of {step} {batch.unit} are too coarse to land on the target."
       exact = target.finer_portion(batch, method) else panic("it's this that falls between steps")
@@ -133,6 +135,13 @@ fn Reader.expect_refusal(edit self, batch: Batch, method: Method, refusal: Refus
       for limit in broken {
         verb = if limit == :vat_capacity { "overflow" } else { "take more than" }
         expect @next() == "Landing on it would also {verb} {named(batch, limit, milk, exact.per)}."
+      }
+
+      if nearest is some(near) {
+        ratio =
+          Row { weight: near.vat.weight, fat: near.vat.fat, protein: near.vat.protein }.ratio()
+        expect @next()
+          == "The nearest is {near.amount} {batch.unit} of {liquid}, which would give {ratio}."
       }
     }
     :over_limit(needed, broken) => for limit in broken {

@@ -3,7 +3,7 @@ import unicode
 import ./balance { Contents, Count, contents_of, milk_for, whole }
 import ./batch { Batch, Method }
 import ./limits { Limit, WeightUnits }
-import ./plan { Plan, Refusal, can_work }
+import ./plan { NearMiss, Plan, Refusal, can_work }
 import ./span { Amount }
 import ./target
 
@@ -117,13 +117,29 @@ fn refusal_text(batch: Batch, method: Method, refusal: Refusal) -> Text {
     :over_limit(needed, broken) => broken.map(limit => breach_text(batch, method, needed, limit))
     :wrong_way => ["It would move the ratio away from the target."]
     :out_of_reach => ["No amount of this {words.liquid} gives the target ratio."]
-    :between_steps(broken) => [
-      "Steps of {weight_text(batch, batch.step())} are too coarse to land on the target.",
-    ] + broken.map(limit => landing_text(batch, method, limit))
+    :between_steps(broken, nearest) => too_coarse_lines(batch, method, broken, nearest)
   }
 
   verdict = if refusal.names_a_limit() { "refused" } else { "not possible" }
   "{words.title}: {verdict}.\n" + reasons.map(reason => "  {reason}\n").join("")
+}
+
+fn too_coarse_lines(
+  batch: Batch,
+  method: Method,
+  broken: [Limit],
+  nearest: NearMiss?,
+) -> List<Text> {
+  var lines: List<Text> = [
+    "Steps of {weight_text(batch, batch.step())} are too coarse to land on the target.",
+  ]
+  lines += broken.map(limit => landing_text(batch, method, limit))
+  if nearest is some(near) {
+    amount = "{weight_text(batch, near.amount.units)} of {wording(method).liquid}"
+    lines.push("The nearest is {amount}, which would give {ratio_text(near.vat)}.")
+  }
+
+  lines
 }
 
 // This gives no amount, since a rounded one might seem to be within the limit.

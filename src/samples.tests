@@ -35,8 +35,9 @@ pub fn kinds(outcome: Outcome) -> List<Text> {
     :offered(offer) if offer.held_back_by.is_empty() => ["offered"]
     :offered(offer) => offer.held_back_by.map(limit => "held back by {limit}")
     :refused(:over_limit(_, broken)) => broken.map(limit => "over {limit}")
-    :refused(:between_steps([])) => ["between_steps"]
-    :refused(:between_steps(broken)) => broken.map(limit => "between_steps and over {limit}")
+    :refused(:between_steps([], none)) => ["between_steps"]
+    :refused(:between_steps([], _)) => ["between_steps with a near miss"]
+    :refused(:between_steps(broken, _)) => broken.map(limit => "between_steps and over {limit}")
     :refused(reason) => ["{reason}"]
   }
 }
@@ -57,6 +58,7 @@ pub const every_kind: List<Text> = [
   "wrong_way",
   "out_of_reach",
   "between_steps",
+  "between_steps with a near miss",
   "between_steps and over milk_on_hand",
   "between_steps and over cream_in_milk",
   "between_steps and over skim_on_hand",

@@ -190,7 +190,7 @@ pub fn exact_portion(batch: Batch, method: Method) -> Portion? {
 }
 
 // The same, to the nearest whole number of steps.
-fn exact_amount(batch: Batch, method: Method) -> Amount? {
+pub fn exact_amount(batch: Batch, method: Method) -> Amount? {
   claim (result is not none) == has_exact_amount(batch, method)
   claim if result is some(amount) {
     is_weighable(batch, amount) and is_nearest(batch, method, amount)
@@ -294,7 +294,7 @@ pub spec fn exact_fraction(batch: Batch, method: Method) -> (Int, Int) {
 }
 
 // The balance is exact within half a step of `amount`, and just that far only from an even one.
-spec fn is_nearest(batch: Batch, method: Method, amount: Int) -> Bool {
+pub spec fn is_nearest(batch: Batch, method: Method, amount: Int) -> Bool {
   gap = 2 * abs(miss(batch, method, amount))
   whole_step = step_size(batch) * abs(miss_step(batch, method))
   gap < whole_step or (gap == whole_step and is_even_steps(batch, amount))
