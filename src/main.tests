@@ -490,3 +490,61 @@ test "a small vat on a coarse scale is told the nearest amount" with scenarios {
 
     """)
 }
+
+test "I'm not sent for skim when only the vat is in the way" with scenarios {
+  file = cheddar_file_with([("skim_on_hand", "120"), ("vat_capacity", "1050")])
+  expect_report(file, 0, """
+    Milk:   1000.000 kg, protein/fat 0.8421
+    Target: protein/fat 0.9500, give or take 0.0050
+
+    Removing cream: remove 11.389 kg of cream.
+               Weight kg  Fat kg  Protein kg    Fat %  Protein %  Protein/fat
+        Milk    1000.000  38.000      32.000   3.8000     3.2000       0.8421
+      - Cream     11.389   4.556       0.228  40.0000     2.0000       0.0500
+      = Vat      988.611  33.444      31.772   3.3830     3.2138       0.9500
+
+    Adding skim: refused.
+      It would take 122.297 kg of skim and make 1122.297 kg, which overflows the vat's capacity (1050.000 kg).
+
+    """)
+}
+
+test "a coarse scale isn't blamed on skim that a finer one wouldn't need" with scenarios {
+  file = cheddar_file_with([("skim_on_hand", "120")]) + "scale_step = 50\n"
+  expect_report(file, 1, """
+    Milk:   1000.000 kg, protein/fat 0.8421
+    Target: protein/fat 0.9500, give or take 0.0050
+    Scale:  steps of 50.000 kg
+
+    Removing cream: not possible.
+      Steps of 50.000 kg are too coarse to land on the target.
+
+    Adding skim: not possible.
+      Steps of 50.000 kg are too coarse to land on the target.
+      The nearest is 100.000 kg of skim, which would give 0.9304.
+
+    Neither method can reach the target.
+
+    """)
+}
+
+test "a coarse scale is named with just the limit that a finer one would meet" with scenarios {
+  file =
+    cheddar_file_with([("skim_on_hand", "110"), ("vat_capacity", "1120")]) + "scale_step = 50\n"
+  expect_report(file, 1, """
+    Milk:   1000.000 kg, protein/fat 0.8421
+    Target: protein/fat 0.9500, give or take 0.0050
+    Scale:  steps of 50.000 kg
+
+    Removing cream: not possible.
+      Steps of 50.000 kg are too coarse to land on the target.
+
+    Adding skim: refused.
+      Steps of 50.000 kg are too coarse to land on the target.
+      Landing on it would also take more than the skim on hand (110.000 kg).
+      The nearest is 100.000 kg of skim, which would give 0.9304.
+
+    Neither method can reach the target within the limits.
+
+    """)
+}
