@@ -70,6 +70,8 @@ pub spec fn step_size(batch: Batch) -> Int {
 
 pub spec fn is_weighable(batch: Batch, amount: Int) -> Bool { amount % step_size(batch) == 0 }
 
+pub fn Batch.without_scale(self) -> Batch { Batch { ..self, scale_step: none } }
+
 // Returns how much more milk is used for each thousandth that's removed or added. With a fill, the
 // milk makes up the difference.
 pub fn Batch.milk_slope(self, method: Method) -> Int {

@@ -28,6 +28,11 @@ pub spec fn is_allowed(batch: Batch, method: Method, amount: Int) -> Bool {
     and not breaks(batch, method, amount, :vat_capacity)
 }
 
+// The same, if one limit is lifted.
+pub spec fn is_allowed_without(batch: Batch, method: Method, amount: Int, lifted: Limit?) -> Bool {
+  amount >= 0 and every limit: Limit { limit == lifted or not breaks(batch, method, amount, limit) }
+}
+
 // Says whether a step more or less than `amount` breaks the limit.
 pub spec fn is_reached(batch: Batch, method: Method, amount: Int, limit: Limit) -> Bool {
   step = step_size(batch)

@@ -5,11 +5,13 @@ import ./balance {
   Contents, final_fat, final_protein, final_weight, milk_for, milk_used, vat_after,
 }
 import ./batch { Batch, Method, Thousandths, Weight, is_weighable, step_size }
-import ./limits { Limit, fraction_breaks, is_allowed, is_reached, lists_broken }
+import ./limits {
+  Limit, breaks, fraction_breaks, is_allowed, is_allowed_without, is_reached, lists_broken,
+}
 import ./span { Amount, Span, holds }
 import ./target {
   exact_fraction, has_exact_amount, is_as_good, is_best, is_fraction_on_target, is_further_off,
-  is_least, is_nearest, is_never_on_target, is_no_step_on_target, is_on_target,
+  is_least, is_nearest, is_never_on_target, is_no_step_on_target, is_on_target, is_step_on_target,
 }
 
 pub type Outcome = offered(Plan) | refused(Refusal)
@@ -120,6 +122,15 @@ pub fn decide(batch: Batch, method: Method) -> Outcome {
 
   // The reason that a refusal gives is true.
   claim if result is :refused(reason) { is_true_reason(batch, method, reason) }
+
+  // Nobody is sent to lift a limit for nothing.
+  claim if result is :refused(:over_limit(_, named)) { is_worth_lifting(batch, method, named) }
+
+  // Nor to lift one that a finer scale wouldn't need lifted.
+  claim if result is :refused(:between_steps(named, _)) and not is_never_on_target(batch, method) {
+    fine = batch.without_scale()
+    if can_work(fine, method) { named.is_empty() } else { is_worth_lifting(fine, method, named) }
+  }
 
   // If the steps are too coarse, it gives the nearest of them just when that vat can be made.
   claim if result is :refused(:between_steps(_, nearest)) {
@@ -274,6 +285,24 @@ spec fn is_true_reason(batch: Batch, method: Method, reason: Refusal) -> Bool {
   }
 }
 
+// Lifting all of these limits would get a plan. If one of them alone would, then so would any
+// other.
+spec fn is_worth_lifting(batch: Batch, method: Method, named: [Limit]) -> Bool {
+  is_enough = any amount: i128 {
+    is_step_on_target(batch, method, amount) and every limit: Limit {
+      if breaks(batch, method, amount, limit) { named.has(limit) }
+    }
+  }
+
+  is_enough and every limit: Limit {
+    every other: Limit {
+      if named.has(limit) and named.has(other) and can_work_without(batch, method, other) {
+        can_work_without(batch, method, limit)
+      }
+    }
+  }
+}
+
 // Something is removed or added, and the vat still has some milk and some fat.
 spec fn is_a_mix(batch: Batch, method: Method, amount: Int) -> Bool {
   amount > 0 and milk_used(batch, method, amount) > 0 and final_fat(batch, method, amount) > 0
@@ -333,6 +362,12 @@ spec fn is_workable(batch: Batch, method: Method, amount: Int) -> Bool {
 
 pub spec fn can_work(batch: Batch, method: Method) -> Bool {
   any amount: i128 { is_workable(batch, method, amount) }
+}
+
+spec fn can_work_without(batch: Batch, method: Method, lifted: Limit) -> Bool {
+  any amount: i128 {
+    is_step_on_target(batch, method, amount) and is_allowed_without(batch, method, amount, lifted)
+  }
 }
 
 // Returns the amounts that would work, if the scale can weigh them.

@@ -461,6 +461,45 @@ test "matches that search on every kind of outcome" {
   expect seen.keys().sorted() == every_kind.sorted()
 }
 
+// Returns the limits that a method is refused over.
+fn named_limits(batch: Batch, method: Method) -> List<Limit> {
+  match decide(batch, method) {
+    :refused(:over_limit(_, named)) | :refused(:between_steps(named, _)) => named
+    else => []
+  }
+}
+
+// Changes the batch as its owner would, to have plenty of one thing.
+fn with_plenty(batch: Batch, limit: Limit) -> Batch {
+  plenty: Thousandths = 1_000_000_000
+  match limit {
+    :milk_on_hand => Batch { ..batch, milk_weight: plenty }
+    :skim_on_hand => Batch { ..batch, skim_on_hand: plenty }
+    :cream_on_hand => Batch { ..batch, cream_on_hand: plenty }
+    :vat_capacity => Batch { ..batch, vat_capacity: plenty }
+    :cream_in_milk => panic("no setting lifts this")
+  }
+}
+
+test "doing what a refusal says gets a plan, and none of it is for nothing" {
+  var rng = random.new(2)
+  for _ in 0..50_000 {
+    model = Model { ..draw_model(edit rng), scale: 1 + rng.below([1, 4, 100][rng.below(3)]) }
+    (batch, method) = (model.batch(), model.method)
+    named = named_limits(batch, method)
+    if too_coarse(batch, method) is not none {
+      expect (model, named) == (model, named_limits(Batch { ..batch, scale_step: none }, method))
+    } else if not named.is_empty() and not named.has(:cream_in_milk) {
+      var lifted = batch
+      for limit in named { lifted = with_plenty(lifted, limit) }
+      expect (model, offer(lifted, method) is not none) == (model, true)
+
+      enough = named.filter(limit => offer(with_plenty(batch, limit), method) is not none)
+      if not enough.is_empty() { expect (model, named) == (model, enough) }
+    }
+  }
+}
+
 test "a fill is never all skim, even if the skim has the target ratio" {
   // 1.176 g of milk in 1200 kg takes the ratio down to 67.995.
   lean = Batch { ..cheddar(), skim_on_hand: 1200, target_ratio: 68, fill_weight: 1200 }
