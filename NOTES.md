@@ -9,7 +9,8 @@ None.
 3. No plan overflows my vat, uses more skim than I have or removes more cream than my milk holds.
 4. I'm never offered a negative amount.
 5. I'm never refused a method that would have worked.
-6. When a limit is in the way, I'm told which one, and I'm never told of one that isn't.
+6. When a limit is in the way, I'm told which one. A refusal names a limit only if lifting it would
+   help.
 7. A mistake in my batch file is pointed out, and never guessed at.
 8. With a fill weight, every plan's vat weighs exactly that.
 9. Every plan uses some milk, and none uses more milk or cream than I have.
@@ -39,6 +40,8 @@ have worked only if some whole number of steps does.
   one is offered, and each limit that the rounded amount breaks is named.
 - A refusal over a limit gives the rounded amount, and not the least that would do. If no amount is
   exact but some steps come within 0.005, it gives the least of those.
+- Lifting a limit means ignoring it, and it has to get a plan by the same method, in whole steps.
+  That goes for the cream that the milk holds too, though no setting lifts it.
 - Limits are named in this order: the milk on hand, the cream that the milk holds, the skim or cream
   on hand, and the vat's capacity.
 - A vat with no fat has no ratio, and is never on target. So no method moves fat-free milk the wrong
@@ -49,8 +52,8 @@ have worked only if some whole number of steps does.
   target is offered. If every such mix takes under 0.001 of milk, the steps are too coarse.
 - An exact amount that's halfway between two steps goes to the even number of steps. If only the
   other of the two steps around the exact amount is on target, that one takes its place.
-- If the steps are too coarse, the refusal gives the size of a step. It also names each limit that
-  the exact amount breaks, or if none is exact, that the least on target breaks.
+- If the steps are too coarse, the refusal gives the size of a step. If even steps of 0.001 are, it
+  names each limit that the exact amount breaks, or if none is exact, that all on target break.
 - Such a refusal gives the nearest amount even with no `scale_step`, when the steps are 0.001.
 - With no fill, if milk is on target but doesn't fit, and a method can't mend that, only the vat is
   named.

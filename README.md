@@ -25,7 +25,9 @@ Adding skim: add 122.297 kg of skim.
 
 If the batch gives `cream_on_hand`, adding cream is reported as a third method. The methods are
 alternatives. One that would overflow the vat, use more milk, skim or cream than there is or remove
-more cream than the milk holds is refused, with the limit named.
+more cream than the milk holds is refused, with the limit named. If the amount that it would take
+breaks two limits, and lifting just one of them would get a plan, only that one is named. If either
+would do, or it takes both, both are named.
 
 If the batch gives `fill_weight`, every plan makes a vat of just that weight. `milk_weight` is then
 the milk on hand, and each plan says how much of it to use:
@@ -81,8 +83,9 @@ vat's makeup is worked out exactly from the rounded amount, and is only rounded 
 Rounding never takes a plan off target or past a limit. If it would, the nearest number of steps
 that works is offered. If no number of steps is on target, as can happen with a coarse scale, a few
 kg of milk or a very high target, the report says that the steps are too coarse. You can then use a
-finer scale, or give the weights in a smaller unit. The refusal ends with the exact amount, rounded
-to steps, and the ratio of its vat:
+finer scale, or give the weights in a smaller unit. The refusal names just the limits that the same
+file without `scale_step` is refused over. It ends with the exact amount, rounded to steps, and the
+ratio of its vat:
 
 ```
 Removing cream: not possible.

@@ -20,17 +20,17 @@ pub spec fn breaks(batch: Batch, method: Method, amount: Int, limit: Limit) -> B
 }
 
 pub spec fn is_allowed(batch: Batch, method: Method, amount: Int) -> Bool {
-  amount >= 0
-    and not breaks(batch, method, amount, :milk_on_hand)
-    and not breaks(batch, method, amount, :cream_in_milk)
-    and not breaks(batch, method, amount, :skim_on_hand)
-    and not breaks(batch, method, amount, :cream_on_hand)
-    and not breaks(batch, method, amount, :vat_capacity)
+  is_allowed_without(batch, method, amount, none)
 }
 
-// The same, if one limit is lifted.
+// The amount breaks no limit, unless it's the one that's lifted.
 pub spec fn is_allowed_without(batch: Batch, method: Method, amount: Int, lifted: Limit?) -> Bool {
-  amount >= 0 and every limit: Limit { limit == lifted or not breaks(batch, method, amount, limit) }
+  amount >= 0
+    and (lifted == :milk_on_hand or not breaks(batch, method, amount, :milk_on_hand))
+    and (lifted == :cream_in_milk or not breaks(batch, method, amount, :cream_in_milk))
+    and (lifted == :skim_on_hand or not breaks(batch, method, amount, :skim_on_hand))
+    and (lifted == :cream_on_hand or not breaks(batch, method, amount, :cream_on_hand))
+    and (lifted == :vat_capacity or not breaks(batch, method, amount, :vat_capacity))
 }
 
 // Says whether a step more or less than `amount` breaks the limit.
@@ -119,18 +119,25 @@ fn rest(makeup: Makeup) -> Share { whole - makeup.fat.units - makeup.protein.uni
 // A batch that mentions no cream has none to pour in.
 pub fn cream_stock(batch: Batch) -> Int { batch.cream_on_hand?.units else 0 }
 
-// Returns the amounts that break no limit, or none if every amount breaks one.
-pub fn allowed_amounts(batch: Batch, method: Method) -> Span? {
-  claim every amount: i128 { holds(result, amount) == is_allowed(batch, method, amount) }
-
-  available = match method {
-    :remove_cream => try removable_amounts(batch)
-    :add_skim => Span { low: 0, high: batch.skim_on_hand.units }
-    :add_cream => Span { low: 0, high: cream_stock(batch) }
+// Returns the amounts that break no limit but `lifted`, or none if every amount breaks one.
+pub fn allowed_amounts(batch: Batch, method: Method, lifted: Limit? = none) -> Span? {
+  claim every amount: i128 {
+    holds(result, amount) == is_allowed_without(batch, method, amount, lifted)
   }
 
-  with_milk = try available.where_not_negative(spare_milk(batch), -batch.milk_slope(method))
-  with_milk.where_not_negative(room(batch), -batch.vat_slope(method, 1, 1))
+  var allowed = match method {
+    :remove_cream if lifted != :cream_in_milk => try removable_amounts(batch)
+    :add_skim if lifted != :skim_on_hand => Span { low: 0, high: batch.skim_on_hand.units }
+    :add_cream if lifted != :cream_on_hand => Span { low: 0, high: cream_stock(batch) }
+    else => Span { low: 0, high: none }
+  }
+
+  if lifted != :milk_on_hand {
+    allowed = try allowed.where_not_negative(spare_milk(batch), -batch.milk_slope(method))
+  }
+
+  if lifted == :vat_capacity { return allowed }
+  allowed.where_not_negative(room(batch), -batch.vat_slope(method, 1, 1))
 }
 
 // Returns the amounts of cream that the milk used for them holds.

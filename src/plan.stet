@@ -11,7 +11,7 @@ import ./limits {
 import ./span { Amount, Span, holds }
 import ./target {
   exact_fraction, has_exact_amount, is_as_good, is_best, is_fraction_on_target, is_further_off,
-  is_least, is_nearest, is_never_on_target, is_no_step_on_target, is_on_target, is_step_on_target,
+  is_nearest, is_never_on_target, is_no_step_on_target, is_on_target, is_step_on_target,
 }
 
 pub type Outcome = offered(Plan) | refused(Refusal)
@@ -24,19 +24,19 @@ pub data Plan {
 }
 
 pub type Refusal =
-  | over_limit(needed: Amount, broken: List<Limit>)
+  | over_limit(needed: Amount, named: List<Limit>)
   | wrong_way     // The method takes the ratio further from the target.
   | out_of_reach  // It never gets there, however much is used.
-  // A step more or less jumps past the target, as it can in a tiny batch or on a coarse scale. The
-  // exact amount may break some limits too. It's also this if only a fill's last step would do.
-  | between_steps(broken: List<Limit>, nearest: NearMiss?)
+  // A step more or less jumps past the target, as it can in a tiny batch or on a coarse scale. Some
+  // limits may stop finer steps too. It's also this if only a fill's last step would do.
+  | between_steps(named: List<Limit>, nearest: NearMiss?)
 
 // The exact amount, rounded to whole steps, and the vat that this makes. It's off target.
 pub data NearMiss { amount: Weight, vat: Contents }
 
 pub fn Refusal.names_a_limit(self) -> Bool {
   match self {
-    :over_limit(_, broken) | :between_steps(broken, _) => not broken.is_empty()
+    :over_limit(_, named) | :between_steps(named, _) => not named.is_empty()
     :wrong_way | :out_of_reach => false
   }
 }
@@ -179,13 +179,15 @@ fn refusal(batch: Batch, method: Method) -> Refusal {
   claim if result is :between_steps(_, nearest) { is_true_near_miss(batch, method, nearest) }
 
   if ideal_amount(batch, method) is some(needed) {
-    return :over_limit(needed, limits.broken_by(batch, method, needed))
+    return :over_limit(needed, in_the_way(batch, method, needed))
   }
 
-  // With no exact amount, a finer scale would aim at the least that's on target.
-  if target.exact_portion(batch, method) is none
-      and target.least_amount(batch, method) is some(least) {
-    return :between_steps(limits.broken_by(batch, method, least), none)
+  // If it's only the scale that's too coarse, the limits are those that would stop it with no
+  // scale.
+  fine = batch.without_scale()
+  if ideal_amount(fine, method) is some(needed) {
+    named: List<Limit> = if has_plan(fine, method) { [] } else { in_the_way(fine, method, needed) }
+    return :between_steps(named, near_miss(batch, method))
   }
 
   if target.finer_portion(batch, method) is some(portion) {
@@ -222,6 +224,35 @@ fn refusal(batch: Batch, method: Method) -> Refusal {
   }
 
   if target.moves_away(batch, method) { :wrong_way } else { :out_of_reach }
+}
+
+// Returns the limits that `needed` breaks. If lifting one of them would do, it leaves out any that
+// wouldn't.
+fn in_the_way(batch: Batch, method: Method, needed: Amount) -> List<Limit> {
+  claim lists_in_the_way(batch, method, needed, result)
+
+  broken = limits.broken_by(batch, method, needed)
+  enough = broken.filter(limit => has_plan(batch, method, lifted: limit))
+  if enough.is_empty() { broken } else { enough }
+}
+
+spec fn lists_in_the_way(batch: Batch, method: Method, needed: Int, named: [Limit]) -> Bool {
+  is_one_enough = any limit: Limit {
+    breaks(batch, method, needed, limit) and can_work_without(batch, method, limit)
+  }
+
+  every limit: Limit {
+    named.has(limit)
+      == (breaks(batch, method, needed, limit)
+        and (can_work_without(batch, method, limit) or not is_one_enough))
+  }
+}
+
+fn has_plan(batch: Batch, method: Method, lifted: Limit? = none) -> Bool {
+  claim result == can_work_without(batch, method, lifted)
+
+  workable = workable_amounts(batch, method, lifted) else return false
+  workable.nearest_step(0, batch.step()) is not none
 }
 
 // Returns the exact amount in whole steps, unless that's nothing, or its vat can't be made or has
@@ -262,27 +293,36 @@ spec fn is_vat_after(batch: Batch, method: Method, amount: Int, vat: Contents) -
 // What each reason tells the cheesemaker.
 spec fn is_true_reason(batch: Batch, method: Method, reason: Refusal) -> Bool {
   match reason {
-    // The needed amount would do, but for the limits that are named.
-    :over_limit(needed, named) => is_ideal(batch, method, needed)
-      and is_on_target(batch, method, needed)
-      and named.size > 0
-      and lists_broken(batch, method, needed, named)
+    :over_limit(needed, named) => is_over_limit(batch, method, needed, named)
     :wrong_way => is_hopeless(batch, method) and batch.milk.fat > 0 and every amount: i128 {
       if is_a_mix(batch, method, amount) { is_further_off(batch, method, amount) }
     }
     :out_of_reach => is_hopeless(batch, method) and every amount: i128 {
       if is_a_mix(batch, method, amount) { not is_further_off(batch, method, amount) }
     }
-    :between_steps(named, _) => if has_exact_amount(batch, method) {
+    :between_steps(named, _) => if not is_never_on_target(batch, method) {
+      is_stopped_with_no_scale(batch, method, named)
+    } else if has_exact_amount(batch, method) {
       would_do_if_finer(batch, method, named)
-    } else if is_never_on_target(batch, method) {
-      needs_a_trace_of_milk(batch, method, named)
     } else {
-      any least: i128 {
-        is_least(batch, method, least) and lists_broken(batch, method, least, named)
-      }
+      needs_a_trace_of_milk(batch, method, named)
     }
   }
+}
+
+// The needed amount would do but for the limits, and those in the way are named.
+spec fn is_over_limit(batch: Batch, method: Method, needed: Int, named: [Limit]) -> Bool {
+  is_ideal(batch, method, needed)
+    and is_on_target(batch, method, needed)
+    and named.size > 0
+    and lists_in_the_way(batch, method, needed, named)
+}
+
+// These are the limits that the batch would be refused over if it had no scale step.
+spec fn is_stopped_with_no_scale(batch: Batch, method: Method, named: [Limit]) -> Bool {
+  fine = batch.without_scale()
+  if can_work(fine, method) { return named.is_empty() }
+  any needed: i128 { is_over_limit(fine, method, needed, named) }
 }
 
 // Lifting all of these limits would get a plan. If one of them alone would, then so would any
@@ -364,20 +404,20 @@ pub spec fn can_work(batch: Batch, method: Method) -> Bool {
   any amount: i128 { is_workable(batch, method, amount) }
 }
 
-spec fn can_work_without(batch: Batch, method: Method, lifted: Limit) -> Bool {
+spec fn can_work_without(batch: Batch, method: Method, lifted: Limit?) -> Bool {
   any amount: i128 {
     is_step_on_target(batch, method, amount) and is_allowed_without(batch, method, amount, lifted)
   }
 }
 
 // Returns the amounts that would work, if the scale can weigh them.
-fn workable_amounts(batch: Batch, method: Method) -> Span? {
+fn workable_amounts(batch: Batch, method: Method, lifted: Limit? = none) -> Span? {
   claim every amount: i128 {
     holds(result, amount)
-      == (is_allowed(batch, method, amount) and is_on_target(batch, method, amount))
+      == (is_allowed_without(batch, method, amount, lifted) and is_on_target(batch, method, amount))
   }
 
-  target.amounts_on_target(batch, method, try limits.allowed_amounts(batch, method))
+  target.amounts_on_target(batch, method, try limits.allowed_amounts(batch, method, lifted))
 }
 
 spec fn is_ideal(batch: Batch, method: Method, amount: Int) -> Bool {

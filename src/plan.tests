@@ -37,6 +37,29 @@ test "a refusal names each limit in the way" {
   expect decide(thin, :remove_cream) == :refused(:over_limit(1_025_000, [:cream_in_milk]))
 }
 
+test "of two limits, one is named alone if only lifting that one would do" {
+  // From 116.621 kg of skim is on target, and the exact amount is 122.297 kg.
+  (skim, capacity, named): (Weight, Weight, List<Limit>) = each(
+    (116.621, 1116.62, [:vat_capacity]),
+    (116.62, 1116.621, [:skim_on_hand]),
+    (116.62, 1116.62, [:skim_on_hand, :vat_capacity]),
+  )
+  expect decide(Batch { ..cheddar(), skim_on_hand: skim, vat_capacity: capacity }, :add_skim)
+    == :refused(:over_limit(122_297, named))
+
+  // The skim that's on hand has to do in whole steps.
+  halves = Batch { ..cheddar(), scale_step: 0.5, skim_on_hand: 116.9, vat_capacity: 1050 }
+  expect decide(halves, :add_skim) == :refused(:over_limit(122_500, [:skim_on_hand, :vat_capacity]))
+}
+
+test "two limits are both named if lifting either would do" {
+  // More milk would go with the 128 kg of skim, and more skim with the 1067 kg of milk.
+  short = Batch { ..cheddar(), fill_weight: 1200, milk_weight: 1067, skim_on_hand: 128 }
+  expect decide(short, :add_skim) == :refused(:over_limit(130_764, [:milk_on_hand, :skim_on_hand]))
+  expect too_coarse(Batch { ..short, scale_step: 100 }, :add_skim)
+    == ([:milk_on_hand, :skim_on_hand], none)
+}
+
 test "a plan may stop at a limit if it's still on target" {
   // 3.91 / 0.0335275 = 116.6207 kg of skim gives 0.945.
   expect offer(Batch { ..cheddar(), skim_on_hand: 116.621 }, :add_skim)
@@ -381,11 +404,18 @@ fn Model.outcome(self) -> Outcome {
   }
 
   needed = (if @hits(0) { 0 } else { @best() }) else {
+    if @scale is not none {
+      return match Model { ..self, scale: none }.outcome() {
+        :offered(_) => :refused(:between_steps([], @near_miss()))
+        :refused(:over_limit(_, named)) | :refused(:between_steps(named, _)) =>
+          :refused(:between_steps(named, @near_miss()))
+        :refused(hopeless) => :refused(hopeless)
+      }
+    }
+
     if @fraction() is some((parts, per)) {
       return :refused(:between_steps(@broken(parts, per), @near_miss()))
     }
-
-    if @least() is some(least) { return :refused(:between_steps(@broken(least), none)) }
 
     // A fill may be on target with less than a gram of milk, so weigh it in far finer steps.
     if @fill is some(fill) and @method != :remove_cream and @hits(fill * fine - 1, fine) {
@@ -397,7 +427,22 @@ fn Model.outcome(self) -> Outcome {
     return :refused(if is_worse { :wrong_way } else { :out_of_reach })
   }
 
-  :refused(:over_limit(needed, @broken(needed)))
+  broken = @broken(needed)
+  enough = broken.filter(limit => broken.size > 1 and @works_without(limit, broken))
+  :refused(:over_limit(needed, if enough.size == 1 { enough } else { broken }))
+}
+
+// Says whether some amount breaks no limit but `lifted`. The others that are `broken` end the
+// search.
+fn Model.works_without(self, lifted: Limit, broken: [Limit]) -> Bool {
+  // With no end of milk, a fill's milk can hold up to a hundred times the fill in cream.
+  most = if lifted == :milk_on_hand and broken.has(:cream_in_milk) { 60_000 } else { 1200 }
+  for steps in 0..=most / @step() {
+    amount = steps * @step()
+    if @hits(amount) and @broken(amount).all(limit => limit == lifted) { return true }
+  }
+
+  false
 }
 
 fn Model.vat(self, amount: Int) -> Contents {

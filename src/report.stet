@@ -114,10 +114,10 @@ fn use_text(batch: Batch, offer: Plan) -> Text {
 fn refusal_text(batch: Batch, method: Method, refusal: Refusal) -> Text {
   words = wording(method)
   reasons: List<Text> = match refusal {
-    :over_limit(needed, broken) => broken.map(limit => breach_text(batch, method, needed, limit))
+    :over_limit(needed, named) => named.map(limit => breach_text(batch, method, needed, limit))
     :wrong_way => ["It would move the ratio away from the target."]
     :out_of_reach => ["No amount of this {words.liquid} gives the target ratio."]
-    :between_steps(broken, nearest) => too_coarse_lines(batch, method, broken, nearest)
+    :between_steps(named, nearest) => too_coarse_lines(batch, method, named, nearest)
   }
 
   verdict = if refusal.names_a_limit() { "refused" } else { "not possible" }
@@ -127,13 +127,13 @@ fn refusal_text(batch: Batch, method: Method, refusal: Refusal) -> Text {
 fn too_coarse_lines(
   batch: Batch,
   method: Method,
-  broken: [Limit],
+  named: [Limit],
   nearest: NearMiss?,
 ) -> List<Text> {
   var lines: List<Text> = [
     "Steps of {weight_text(batch, batch.step())} are too coarse to land on the target.",
   ]
-  lines += broken.map(limit => landing_text(batch, method, limit))
+  lines += named.map(limit => landing_text(batch, method, limit))
   if nearest is some(near) {
     amount = "{weight_text(batch, near.amount.units)} of {wording(method).liquid}"
     lines.push("The nearest is {amount}, which would give {ratio_text(near.vat)}.")

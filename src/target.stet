@@ -209,21 +209,6 @@ pub fn exact_amount(batch: Batch, method: Method) -> Amount? {
   amount
 }
 
-// Returns the least whole number of thousandths that's on target, whatever the scale and the
-// limits.
-pub fn least_amount(batch: Batch, method: Method) -> Amount? {
-  claim if result is some(amount) { is_least(batch, method, amount) }
-  claim if result is none { is_never_on_target(batch, method) }
-
-  amounts_on_target(batch, method, Span { low: 0, high: none })?.low
-}
-
-pub spec fn is_least(batch: Batch, method: Method, amount: Int) -> Bool {
-  amount >= 0 and is_on_target(batch, method, amount) and every other: i128 {
-    if 0 <= other < amount { not is_on_target(batch, method, other) }
-  }
-}
-
 // Returns an amount that would be on target with fine enough steps, for when no step is.
 pub fn finer_portion(batch: Batch, method: Method) -> Portion? {
   claim if result is some(portion) {
