@@ -548,3 +548,27 @@ test "a coarse scale is named with just the limit that a finer one would meet" w
 
     """)
 }
+
+test "a plan isn't called the closest when more cream would be closer" with scenarios {
+  file = cheddar_file_with([("milk_weight", "5"), ("target_ratio", "0.05")])
+    + "fill_weight = 100\ncream_on_hand = 100\n"
+  expect_report(file, 0, """
+    Milk:   5.000 kg, protein/fat 0.8421
+    Target: protein/fat 0.0500, give or take 0.0050
+    Fill:   100.000 kg
+
+    Removing cream: not possible.
+      It would move the ratio away from the target.
+
+    Adding skim: not possible.
+      It would move the ratio away from the target.
+
+    Adding cream: add 95.000 kg of cream.
+      Use 5.000 kg of milk, leaving 0.000 kg.
+               Weight kg  Fat kg  Protein kg    Fat %  Protein %  Protein/fat
+        Milk       5.000   0.190       0.160   3.8000     3.2000       0.8421
+      + Cream     95.000  38.000       1.900  40.0000     2.0000       0.0500
+      = Vat      100.000  38.190       2.060  38.1900     2.0600       0.0539
+
+    """)
+}

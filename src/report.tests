@@ -61,6 +61,26 @@ test "two limits that hold a plan back are named together" {
   )
 }
 
+test "a plan isn't called the closest when more skim would be closer" {
+  batch = Batch {
+    ..cheddar(),
+    milk_weight: 5,
+    skim: Makeup { fat: 3.4, protein: 3.4 },
+    skim_on_hand: 995.001,
+    target_ratio: 1.003,
+    fill_weight: 1000,
+  }
+
+  plan = "add 995.000 kg of skim.\n  Use 5.000 kg of milk, leaving 0.000 kg.\n"
+  expect body(batch).contains(plan)
+  expect not body(batch).contains("as close as")
+
+  // With no more skim, or too little for another step, it's true.
+  closest = plan + "  This is as close as you can get with the milk on hand (5.000 kg).\n"
+  expect body(Batch { ..batch, skim_on_hand: 995 }).contains(closest)
+  expect body(Batch { ..batch, scale_step: 0.5 }).contains(closest)
+}
+
 // Returns the paragraph about removing cream, and the one about adding skim.
 fn paragraphs(batch: Batch) -> (Text, Text) {
   parts = body(batch).split_text("\n\n").map(part => "{part}")
