@@ -10,8 +10,9 @@ import ./limits {
 }
 import ./span { Amount, Span, holds }
 import ./target {
-  exact_fraction, has_exact_amount, is_as_good, is_best, is_fraction_on_target, is_further_off,
-  is_nearest, is_never_on_target, is_no_step_on_target, is_on_target, is_step_on_target,
+  exact_fraction, has_exact_amount, is_as_good, is_best, is_closer, is_fraction_on_target,
+  is_further_off, is_nearest, is_never_on_target, is_no_step_on_target, is_on_target,
+  is_step_on_target,
 }
 
 pub type Outcome = offered(Plan) | refused(Refusal)
@@ -108,6 +109,11 @@ pub fn decide(batch: Batch, method: Method) -> Outcome {
     any limit: Limit {
       plan.held_back_by.has(limit) and is_reached(batch, method, plan.amount.units, limit)
     }
+  }
+
+  // Nobody is told that a plan is as close as they can get, if they can get closer.
+  claim if result is :offered(plan) and not plan.held_back_by.is_empty() {
+    not can_get_closer(batch, method, plan.amount.units)
   }
 
   // A method is refused only if no amount would have worked.
@@ -402,6 +408,12 @@ spec fn is_workable(batch: Batch, method: Method, amount: Int) -> Bool {
 
 pub spec fn can_work(batch: Batch, method: Method) -> Bool {
   any amount: i128 { is_workable(batch, method, amount) }
+}
+
+spec fn can_get_closer(batch: Batch, method: Method, amount: Int) -> Bool {
+  any other: i128 {
+    is_workable(batch, method, other) and is_closer(batch, method, other, amount)
+  }
 }
 
 spec fn can_work_without(batch: Batch, method: Method, lifted: Limit?) -> Bool {

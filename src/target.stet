@@ -337,6 +337,11 @@ spec fn starts_away(batch: Batch, method: Method) -> Bool {
 
 // Says whether `amount` leaves the ratio further from the target than the milk's is.
 pub spec fn is_further_off(batch: Batch, method: Method, amount: Int) -> Bool {
-  abs(miss(batch, method, amount)) * final_fat(batch, method, 0)
-    > abs(miss(batch, method, 0)) * final_fat(batch, method, amount)
+  is_closer(batch, method, 0, amount)
+}
+
+// Says whether `amount` leaves the ratio closer to the target than `other` does.
+pub spec fn is_closer(batch: Batch, method: Method, amount: Int, other: Int) -> Bool {
+  abs(miss(batch, method, amount)) * final_fat(batch, method, other)
+    < abs(miss(batch, method, other)) * final_fat(batch, method, amount)
 }
