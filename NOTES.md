@@ -16,6 +16,7 @@ None.
 9. Every plan uses some milk, and none uses more milk or cream than I have.
 10. With a scale step, every amount that I'm told to remove or add is a whole number of steps.
 11. I never get a plan from cream that's leaner than my milk, or skim that's richer.
+12. I'm told that a plan is as close as I can get only if it is.
 
 These hold for all three methods, with a fill weight or without. With a scale step, a method would
 have worked only if some whole number of steps does.
@@ -46,7 +47,9 @@ have worked only if some whole number of steps does.
   on hand, and the vat's capacity.
 - A vat with no fat has no ratio, and is never on target. So no method moves fat-free milk the wrong
   way, and one that can't work is out of reach.
-- If no amount gives the target exactly, but some steps come within 0.005, the least is offered.
+- If no amount gives the target exactly, but some steps come within 0.005, the least is offered. It
+  isn't called "as close as you can get" if another amount that works by that method is closer to
+  the target. Ratios are compared before they're rounded, and a tie isn't closer.
 - A fill of skim or cream alone is never an exact amount, since a plan uses some milk. So if the
   skim or cream is itself within 0.005 of the target, and no mix is exact, the least that's on
   target is offered. If every such mix takes under 0.001 of milk, the steps are too coarse.

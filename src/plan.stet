@@ -21,7 +21,8 @@ pub data Plan {
   amount: Weight,
   milk: Weight,  // how much of the milk to use
   vat: Contents,
-  held_back_by: List<Limit>,  // the limits that kept `amount` from being the best one
+  // The limits that kept `amount` from being the best one. It's empty if a closer amount works.
+  held_back_by: List<Limit>,
 }
 
 pub type Refusal =
@@ -89,9 +90,9 @@ pub fn decide(batch: Batch, method: Method) -> Outcome {
     }
   }
 
-  // A plan is held back by just the limits that the best amount breaks.
+  // A plan is held back by just the limits that the best amount breaks, unless one can get closer.
   claim if result is :offered(plan) {
-    if plan.amount == 0 {
+    if plan.amount == 0 or can_get_closer(batch, method, plan.amount.units) {
       plan.held_back_by.is_empty()
     } else {
       target.best_amount(batch, method) is some(best)
@@ -99,9 +100,9 @@ pub fn decide(batch: Batch, method: Method) -> Outcome {
     }
   }
 
-  // If a plan names no limit, then lifting them all wouldn't give a better one.
+  // If the closest plan names no limit, then lifting them all wouldn't give a better one.
   claim if result is :offered(plan) and plan.amount > 0 and plan.held_back_by.is_empty() {
-    is_best(batch, method, plan.amount.units)
+    is_best(batch, method, plan.amount.units) or can_get_closer(batch, method, plan.amount.units)
   }
 
   // If it names some, then it stops right at one of them.
@@ -157,7 +158,7 @@ pub fn decide(batch: Batch, method: Method) -> Outcome {
   nearest = target.best_of(batch, method, workable) else return :refused(refusal(batch, method))
   amount = Thousandths.units(Int(nearest))
   best = target.best_amount(batch, method) else never
-  held_back_by = limits.broken_by(batch, method, best)
+  broken = limits.broken_by(batch, method, best)
   proof limits.vat_can_exist(batch, method, amount.units)
   spec next = toward(batch, amount.units, best)
   proof if amount.units < best { span.steps_apart(amount.units, best, step_size(batch)) }
@@ -166,13 +167,15 @@ pub fn decide(batch: Batch, method: Method) -> Outcome {
     is_on_target(batch, method, next) and not holds(workable, next)
   }
 
-  proof stops_at_a_limit(batch, method, amount.units, best, held_back_by)
+  proof stops_at_a_limit(batch, method, amount.units, best, broken)
 
+  // With no exact amount, a plan has the least that works, and a step more may be closer.
+  has_closer = target.more_is_closer(batch, method) and workable.has(nearest + batch.step())
   :offered(Plan {
     amount,
     milk: Thousandths.units(Int(milk_for(batch, method, amount.units))),
     vat: vat_after(batch, method, amount),
-    held_back_by,
+    held_back_by: if has_closer { [] } else { broken },
   })
 }
 

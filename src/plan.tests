@@ -337,6 +337,11 @@ fn Model.gap(self, amount: F64) -> F64 {
   (protein / fat - F64(@ratio) / 100.0).abs()
 }
 
+fn Model.is_closer(self, amount: Int, other: Int) -> Bool {
+  (100 * @protein(amount) - @ratio * @fat(amount)).abs() * @fat(other)
+    < (100 * @protein(other) - @ratio * @fat(other)).abs() * @fat(amount)
+}
+
 // Returns the amount that gives the target itself, as a numerator and a denominator.
 fn Model.fraction(self) -> (Int, Int)? {
   lacking = @ratio * @fat(0) - 100 * @protein(0)
@@ -400,6 +405,7 @@ fn Model.outcome(self) -> Outcome {
     .filter(amount => @hits(amount) and @broken(amount).is_empty())
   if works.has(0) { return @plan(0, []) }
   if @pick(works) is some(amount) {
+    if works.any(other => @is_closer(other, amount)) { return @plan(amount, []) }
     return @plan(amount, @broken(@best() else panic("some amount is on target")))
   }
 

@@ -14,6 +14,12 @@ const furthest: i128 = 1 << 119
 // The amounts from `low` to `high`, including both. With no `high`, they go on forever.
 pub data Span { low: End, high: End? } where low <= (high else low)
 
+pub fn Span.has(self, amount: i128) -> Bool {
+  claim result == holds(self, amount)
+
+  @low <= amount <= (@high else amount)
+}
+
 // Returns the part of the span where `base + slope * amount` isn't negative, or none if it has no
 // such part.
 pub fn Span.where_not_negative(self, base: i128, slope: Int) -> Span? {

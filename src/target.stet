@@ -335,6 +335,21 @@ spec fn starts_away(batch: Batch, method: Method) -> Bool {
   final_fat(batch, method, 0) > 0 and ((at_first > 0 and rise > 0) or (at_first < 0 and rise < 0))
 }
 
+// Says whether the method takes the ratio toward the target without ever reaching it.
+pub fn more_is_closer(batch: Batch, method: Method) -> Bool {
+  claim result == (not has_exact_amount(batch, method) and starts_toward(batch, method))
+
+  exact_portion(batch, method) is none
+    and pull(batch, method) * protein_surplus(batch.milk, batch.target_ratio.units).sign() < 0
+}
+
+// The milk has too much protein and the method lowers its ratio, or too little and it raises it.
+spec fn starts_toward(batch: Batch, method: Method) -> Bool {
+  at_first = miss(batch, method, 0)
+  rise = drift(batch, method)
+  (at_first > 0 and rise < 0) or (at_first < 0 and rise > 0)
+}
+
 // Says whether `amount` leaves the ratio further from the target than the milk's is.
 pub spec fn is_further_off(batch: Batch, method: Method, amount: Int) -> Bool {
   is_closer(batch, method, 0, amount)
