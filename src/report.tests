@@ -103,6 +103,31 @@ test "a limit isn't blamed for steps that are too coarse" {
     == "Removing cream: not possible.\n  Steps of 0.001 kg are too coarse to land on the target."
 }
 
+test "the cream that the milk holds isn't blamed if finer steps alone would do" {
+  // The milk holds 9.6674 kg of this cream, which gives 25.3158.
+  batch = Batch {
+    ..cheddar(),
+    milk_weight: 10,
+    cream: Makeup { fat: 3.8, protein: 0 },
+    target_ratio: 25.32,
+  }
+
+  in_grams = Batch { ..batch, milk_weight: 10_000, vat_capacity: 1_200_000, unit: :g }
+  expect paragraphs(in_grams).0.starts_with("Removing cream: remove 9667.359 g of cream.")
+  expect paragraphs(batch).0 == """
+    Removing cream: not possible.
+      Steps of 0.001 kg are too coarse to land on the target.
+      The nearest is 9.667 kg of cream, which would give 25.2884.
+    """
+
+  expect paragraphs(Batch { ..batch, target_ratio: 25.321 }).0 == """
+    Removing cream: refused.
+      Steps of 0.001 kg are too coarse to land on the target.
+      Landing on it would also take more than the cream that the milk holds (9.667 kg).
+      The nearest is 9.667 kg of cream, which would give 25.2884.
+    """
+}
+
 test "a refusal doesn't send me for an amount that would miss the target" {
   // 2 g of skim gives 0.9304, and 3 g gives 0.9744.
   expect paragraphs(Batch { ..cheddar(), milk_weight: 0.02, skim_on_hand: 0 }).1 == """
