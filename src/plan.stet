@@ -139,6 +139,13 @@ pub fn decide(batch: Batch, method: Method) -> Outcome {
     if can_work(fine, method) { named.is_empty() } else { is_worth_lifting(fine, method, named) }
   }
 
+  // If even thousandths are too coarse, it names just the limits that no finer amount gets past.
+  claim if result is :refused(:between_steps(named, _)) and is_never_on_target(batch, method) {
+    every limit: Limit {
+      named.has(limit) == stops_every_fraction(batch, method, limit)
+    }
+  }
+
   // If the steps are too coarse, it gives the nearest of them just when that vat can be made.
   claim if result is :refused(:between_steps(_, nearest)) {
     is_true_near_miss(batch, method, nearest)
@@ -374,6 +381,17 @@ spec fn needs_a_trace_of_milk(batch: Batch, method: Method, named: [Limit]) -> B
         (fill.units - 1) * per < parts < fill.units * per and every limit: Limit {
           named.has(limit) == fraction_breaks(batch, method, parts, per, limit)
         }
+      }
+    }
+  }
+}
+
+// However finely it's weighed, an amount that's on target breaks this limit.
+spec fn stops_every_fraction(batch: Batch, method: Method, limit: Limit) -> Bool {
+  every parts: i128 {
+    every per: i128 {
+      if parts >= 0 and per > 0 and is_fraction_on_target(batch, method, parts, per) {
+        fraction_breaks(batch, method, parts, per, limit)
       }
     }
   }
