@@ -56,7 +56,7 @@ have worked only if some whole number of steps does.
 - An exact amount that's halfway between two steps goes to the even number of steps. If only the
   other of the two steps around the exact amount is on target, that one takes its place.
 - If the steps are too coarse, the refusal gives the size of a step. If even steps of 0.001 are, it
-  names each limit that the exact amount breaks, or if none is exact, that all on target break.
+  names each limit that all of the finer amounts on target break.
 - Such a refusal gives the nearest amount even with no `scale_step`, when the steps are 0.001.
 - With no fill, if milk is on target but doesn't fit, and a method can't mend that, only the vat is
   named.

@@ -217,3 +217,9 @@ pub fn cream_held_for_portion(batch: Batch, portion: Portion) -> WeightUnits {
   milk_parts = i128(portion.per) + portion.parts * batch.milk_slope(:remove_cream)
   cream_held(batch, batch.base_weight().units * milk_parts) / portion.per
 }
+
+// Returns the cream that would leave nothing in the vat but fat and protein, if any would.
+pub fn cream_that_drains(batch: Batch) -> Portion? {
+  slope = batch.vat_slope(:remove_cream, rest(batch.milk), rest(batch.cream))
+  if slope < 0 { Portion { parts: rest(batch.milk), per: -slope } } else { none }
+}

@@ -4,15 +4,14 @@ part proofs/plan
 import ./balance {
   Contents, final_fat, final_protein, final_weight, milk_for, milk_used, vat_after,
 }
-import ./batch { Batch, Method, Thousandths, Weight, is_weighable, step_size }
+import ./batch { Batch, Method, Portion, Thousandths, Weight, is_weighable, step_size }
 import ./limits {
   Limit, breaks, fraction_breaks, is_allowed, is_allowed_without, is_reached, lists_broken,
 }
 import ./span { Amount, Span, holds }
 import ./target {
-  exact_fraction, has_exact_amount, is_as_good, is_best, is_closer, is_fraction_on_target,
-  is_further_off, is_nearest, is_never_on_target, is_no_step_on_target, is_on_target,
-  is_step_on_target,
+  has_exact_amount, is_as_good, is_best, is_closer, is_fraction_on_target, is_further_off,
+  is_nearest, is_never_on_target, is_no_step_on_target, is_on_target, is_step_on_target,
 }
 
 pub type Outcome = offered(Plan) | refused(Refusal)
@@ -207,16 +206,7 @@ fn refusal(batch: Batch, method: Method) -> Refusal {
   }
 
   if target.finer_portion(batch, method) is some(portion) {
-    broken = limits.broken_by_portion(batch, method, portion)
-    spec aim = batch.base_weight().units * portion.parts
-    prove if has_exact_amount(batch, method) { would_do_if_finer(batch, method, broken) }
-    prove if not has_exact_amount(batch, method) {
-      needs_a_trace_of_milk(batch, method, broken)
-    } by {
-      only_a_trace_will_do(batch, method, aim, portion.per, broken)
-    }
-
-    return :between_steps(broken, near_miss(batch, method))
+    return :between_steps(always_broken(batch, method, portion), near_miss(batch, method))
   }
 
   prove every parts: i128 {
@@ -262,6 +252,19 @@ spec fn lists_in_the_way(batch: Batch, method: Method, needed: Int, named: [Limi
       == (breaks(batch, method, needed, limit)
         and (can_work_without(batch, method, limit) or not is_one_enough))
   }
+}
+
+// Returns the limits that all of the amounts on target break, when they lie between two thousandths
+// and `portion` is one of them.
+fn always_broken(batch: Batch, method: Method, portion: Portion) -> List<Limit> {
+  // The other limits are whole thousandths, but the milk may hold just some of those amounts.
+  if method == :remove_cream
+      and limits.cream_that_drains(batch) is some(most)
+      and target.is_portion_on_target(batch, method, most) {
+    return limits.broken_by_portion(batch, method, portion).filter(limit => limit != :cream_in_milk)
+  }
+
+  limits.broken_by_portion(batch, method, portion)
 }
 
 fn has_plan(batch: Batch, method: Method, lifted: Limit? = none) -> Bool {
@@ -318,10 +321,10 @@ spec fn is_true_reason(batch: Batch, method: Method, reason: Refusal) -> Bool {
     }
     :between_steps(named, _) => if not is_never_on_target(batch, method) {
       is_stopped_with_no_scale(batch, method, named)
-    } else if has_exact_amount(batch, method) {
-      would_do_if_finer(batch, method, named)
     } else {
-      needs_a_trace_of_milk(batch, method, named)
+      not is_hopeless(batch, method) and every limit: Limit {
+        named.has(limit) == stops_every_fraction(batch, method, limit)
+      }
     }
   }
 }
@@ -362,28 +365,6 @@ spec fn is_worth_lifting(batch: Batch, method: Method, named: [Limit]) -> Bool {
 // Something is removed or added, and the vat still has some milk and some fat.
 spec fn is_a_mix(batch: Batch, method: Method, amount: Int) -> Bool {
   amount > 0 and milk_used(batch, method, amount) > 0 and final_fat(batch, method, amount) > 0
-}
-
-// With fine enough steps the exact amount would do, but for the limits that are named.
-spec fn would_do_if_finer(batch: Batch, method: Method, named: [Limit]) -> Bool {
-  (parts, per) = exact_fraction(batch, method)
-  per > 0 and is_fraction_on_target(batch, method, parts, per) and every limit: Limit {
-    named.has(limit) == fraction_breaks(batch, method, parts, per, limit)
-  }
-}
-
-// Some finer amounts would do. Each leaves room in the fill for less than a thousandth of milk, and
-// breaks just the limits that are named.
-spec fn needs_a_trace_of_milk(batch: Batch, method: Method, named: [Limit]) -> Bool {
-  batch.fill_weight is some(fill) and not is_hopeless(batch, method) and every parts: i128 {
-    every per: i128 {
-      if parts >= 0 and per > 0 and is_fraction_on_target(batch, method, parts, per) {
-        (fill.units - 1) * per < parts < fill.units * per and every limit: Limit {
-          named.has(limit) == fraction_breaks(batch, method, parts, per, limit)
-        }
-      }
-    }
-  }
 }
 
 // However finely it's weighed, an amount that's on target breaks this limit.

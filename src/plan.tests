@@ -420,7 +420,8 @@ fn Model.outcome(self) -> Outcome {
     }
 
     if @fraction() is some((parts, per)) {
-      return :refused(:between_steps(@broken(parts, per), @near_miss()))
+      named = @broken(parts, per).filter(limit => limit != :cream_in_milk or not @hits_when_dry())
+      return :refused(:between_steps(named, @near_miss()))
     }
 
     // A fill may be on target with less than a gram of milk, so weigh it in far finer steps.
@@ -436,6 +437,17 @@ fn Model.outcome(self) -> Outcome {
   broken = @broken(needed)
   enough = broken.filter(limit => broken.size > 1 and @works_without(limit, broken))
   :refused(:over_limit(needed, if enough.size == 1 { enough } else { broken }))
+}
+
+// Returns what's neither fat nor protein.
+fn Model.water(self, amount: Int) -> Int {
+  100 * (@used(amount) + @change(amount)) - @fat(amount) - @protein(amount)
+}
+
+// Says whether the vat is on target just as its water runs out, which may be between two grams.
+fn Model.hits_when_dry(self) -> Bool {
+  lost = @water(0) - @water(1)
+  lost > 0 and @hits(@water(0), lost)
 }
 
 // Says whether some amount breaks no limit but `lifted`. The others that are `broken` end the

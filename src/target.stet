@@ -242,20 +242,20 @@ fn all_but_a_trace(batch: Batch, method: Method) -> Portion? {
 
   if batch.fill_weight is none or method == :remove_cream { return none }
 
-  (stream, target) = (batch.stream(method), batch.target_ratio.units)
-  fat = i128(stream.fat.units) * dilution + batch.milk.fat.units
-  surplus = i128(protein_surplus(stream, target)) * dilution + protein_surplus(batch.milk, target)
-  spec fill = batch.base_weight().units
-  prove is_fraction_on_target(batch, method, fill * dilution, dilution + 1)
-      == is_within(fat, surplus) by {
-    is_a_blend(batch, method, fill * dilution, dilution + 1)
-    keeps_order(fill, -50 * fat, surplus)
-    keeps_order(fill, surplus, 50 * fat)
-  }
+  diluted = Portion { parts: dilution, per: dilution + 1 }
+  if is_portion_on_target(batch, method, diluted) { diluted } else { none }
+}
 
-  if fat == 0 or surplus.abs() > tolerance.units * fat { return none }
+pub fn is_portion_on_target(batch: Batch, method: Method, portion: Portion) -> Bool {
+  claim result
+    == is_fraction_on_target(batch, method, batch.base_weight().units * portion.parts, portion.per)
 
-  Portion { parts: dilution, per: dilution + 1 }
+  (parts, per, target) = (i128(portion.parts), i128(portion.per), batch.target_ratio.units)
+  milk = per + parts * batch.milk_slope(method)
+  fat = per * batch.milk.fat.units
+    + parts * batch.vat_slope(method, batch.milk.fat.units, batch.stream(method).fat.units)
+  surplus = per * protein_surplus(batch.milk, target) + parts * surplus_slope(batch, method, target)
+  milk > 0 and fat > 0 and surplus.abs() <= tolerance.units * fat
 }
 
 // What's added takes the place of some milk.

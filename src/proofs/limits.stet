@@ -14,18 +14,6 @@ pub proof fn stays_broken(batch: Batch, method: Method, allowed: Int, near: Int,
   }
 }
 
-// Adding all but a fraction of a thousandth of a fill breaks the same limits as adding all of it.
-pub proof fn last_step_breaks_alike(batch: Batch, method: Method, parts: Int, per: Int) {
-  spec fill = batch.base_weight().units
-
-  require batch.fill_weight is not none, method != :remove_cream
-  require per > 0, (fill - 1) * per < parts < fill * per
-
-  claim every limit: Limit {
-    fraction_breaks(batch, method, parts, per, limit) == breaks(batch, method, fill, limit)
-  }
-}
-
 // The limits that `parts / per` times the base weight breaks, in the terms that the code uses.
 proof fn portion_in_closed_form(batch: Batch, method: Method, parts: Int, per: Int) {
   require parts >= 0, per > 0

@@ -242,10 +242,3 @@ pub proof fn exact_is_on_target(batch: Batch, method: Method) {
 
   is_linear(batch, method, 0)
 }
-
-// Multiplying by a positive number changes no comparison.
-proof fn keeps_order(factor: Int, low: Int, high: Int) {
-  require factor > 0
-
-  claim (factor * low <= factor * high) == (low <= high)
-}
