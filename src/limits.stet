@@ -220,6 +220,38 @@ pub fn cream_held_for_portion(batch: Batch, portion: Portion) -> WeightUnits {
 
 // Returns the cream that would leave nothing in the vat but fat and protein, if any would.
 pub fn cream_that_drains(batch: Batch) -> Portion? {
+  claim is_where_it_drains(batch, result)
+
   slope = batch.vat_slope(:remove_cream, rest(batch.milk), rest(batch.cream))
+  prove every parts: i128 {
+    every per: i128 {
+      is_overdrained(batch, parts, per)
+        == (per * batch.base_weight().units * rest(batch.milk) + parts * slope < 0)
+    }
+  }
+
   if slope < 0 { Portion { parts: rest(batch.milk), per: -slope } } else { none }
+}
+
+pub spec fn is_where_it_drains(batch: Batch, most: Portion?) -> Bool {
+  every parts: i128 {
+    every per: i128 {
+      if parts >= 0 and per > 0 {
+        is_overdrained(batch, parts, per)
+          == (most is some(last)
+            and parts * last.per > batch.base_weight().units * last.parts * per)
+      }
+    }
+  }
+}
+
+// Removing `parts / per` thousandths of cream would leave a vat that's over 100% fat and protein.
+pub spec fn is_overdrained(batch: Batch, parts: Int, per: Int) -> Bool {
+  along(rest_left(batch, 0), rest_left(batch, 1), parts, per) < 0
+}
+
+spec fn rest_left(batch: Batch, cream: Int) -> Int {
+  final_weight(batch, :remove_cream, cream) * 1_000_000
+    - final_fat(batch, :remove_cream, cream)
+    - final_protein(batch, :remove_cream, cream)
 }

@@ -138,13 +138,6 @@ pub fn decide(batch: Batch, method: Method) -> Outcome {
     if can_work(fine, method) { named.is_empty() } else { is_worth_lifting(fine, method, named) }
   }
 
-  // If even thousandths are too coarse, it names just the limits that no finer amount gets past.
-  claim if result is :refused(:between_steps(named, _)) and is_never_on_target(batch, method) {
-    every limit: Limit {
-      named.has(limit) == stops_every_fraction(batch, method, limit)
-    }
-  }
-
   // If the steps are too coarse, it gives the nearest of them just when that vat can be made.
   claim if result is :refused(:between_steps(_, nearest)) {
     is_true_near_miss(batch, method, nearest)
@@ -174,6 +167,7 @@ pub fn decide(batch: Batch, method: Method) -> Outcome {
   }
 
   proof stops_at_a_limit(batch, method, amount.units, best, broken)
+  proof only_more_is_closer(batch, method, workable, nearest, best)
 
   // With no exact amount, a plan has the least that works, and a step more may be closer.
   has_closer = target.more_is_closer(batch, method) and workable.has(nearest + batch.step())
@@ -257,14 +251,27 @@ spec fn lists_in_the_way(batch: Batch, method: Method, needed: Int, named: [Limi
 // Returns the limits that all of the amounts on target break, when they lie between two thousandths
 // and `portion` is one of them.
 fn always_broken(batch: Batch, method: Method, portion: Portion) -> List<Limit> {
-  // The other limits are whole thousandths, but the milk may hold just some of those amounts.
-  if method == :remove_cream
-      and limits.cream_that_drains(batch) is some(most)
-      and target.is_portion_on_target(batch, method, most) {
-    return limits.broken_by_portion(batch, method, portion).filter(limit => limit != :cream_in_milk)
+  spec aim = batch.base_weight().units * portion.parts
+
+  proved require is_never_on_target(batch, method)
+  proved require is_fraction_on_target(batch, method, aim, portion.per)
+  proved require if method == :remove_cream {
+    has_exact_amount(batch, method) and target.exact_fraction(batch, method) == (aim, portion.per)
   }
 
-  limits.broken_by_portion(batch, method, portion)
+  claim every limit: Limit {
+    result.has(limit) == stops_every_fraction(batch, method, limit)
+  }
+
+  broken = limits.broken_by_portion(batch, method, portion)
+  proof fractions_break_alike(batch, method, aim, portion.per)
+  if method != :remove_cream { return broken }
+
+  // The other limits are whole thousandths, but the milk may hold just some of those amounts.
+  most = limits.cream_that_drains(batch)
+  proof cream_runs_out(batch, aim, portion.per, most)
+  is_one_held = most is some(held) and target.is_portion_on_target(batch, method, held)
+  if is_one_held { broken.filter(limit => limit != :cream_in_milk) } else { broken }
 }
 
 fn has_plan(batch: Batch, method: Method, lifted: Limit? = none) -> Bool {
@@ -322,6 +329,7 @@ spec fn is_true_reason(batch: Batch, method: Method, reason: Refusal) -> Bool {
     :between_steps(named, _) => if not is_never_on_target(batch, method) {
       is_stopped_with_no_scale(batch, method, named)
     } else {
+      // Even thousandths are too coarse, so it names just the limits that no finer amount escapes.
       not is_hopeless(batch, method) and every limit: Limit {
         named.has(limit) == stops_every_fraction(batch, method, limit)
       }

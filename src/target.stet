@@ -215,6 +215,11 @@ pub fn finer_portion(batch: Batch, method: Method) -> Portion? {
     is_fraction_on_target(batch, method, batch.base_weight().units * portion.parts, portion.per)
   }
 
+  claim if result is some(portion) and method == :remove_cream {
+    has_exact_amount(batch, method)
+      and exact_fraction(batch, method) == (batch.base_weight().units * portion.parts, portion.per)
+  }
+
   prove if has_exact_amount(batch, method) {
     is_fraction_on_target(
       batch,
@@ -255,6 +260,19 @@ pub fn is_portion_on_target(batch: Batch, method: Method, portion: Portion) -> B
   fat = per * batch.milk.fat.units
     + parts * batch.vat_slope(method, batch.milk.fat.units, batch.stream(method).fat.units)
   surplus = per * protein_surplus(batch.milk, target) + parts * surplus_slope(batch, method, target)
+  spec base = batch.base_weight().units
+  prove is_fraction_on_target(batch, method, base * parts, per)
+      == (milk > 0 and is_within(fat, surplus)) by {
+    in_closed_form(batch, method)
+    prove per * milk_used(batch, method, 0) + base * parts * milk_step(batch, method) == base * milk
+    prove per * final_fat(batch, method, 0) + base * parts * fat_step(batch, method) == base * fat
+    prove per * miss(batch, method, 0) + base * parts * miss_step(batch, method) == base * surplus
+    keeps_order(base, milk, 0)
+    keeps_order(base, fat, 0)
+    keeps_order(base, -50 * fat, surplus)
+    keeps_order(base, surplus, 50 * fat)
+  }
+
   milk > 0 and fat > 0 and surplus.abs() <= tolerance.units * fat
 }
 
@@ -344,7 +362,7 @@ pub fn more_is_closer(batch: Batch, method: Method) -> Bool {
 }
 
 // The milk has too much protein and the method lowers its ratio, or too little and it raises it.
-spec fn starts_toward(batch: Batch, method: Method) -> Bool {
+pub spec fn starts_toward(batch: Batch, method: Method) -> Bool {
   at_first = miss(batch, method, 0)
   rise = drift(batch, method)
   (at_first > 0 and rise < 0) or (at_first < 0 and rise > 0)

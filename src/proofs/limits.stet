@@ -14,6 +14,18 @@ pub proof fn stays_broken(batch: Batch, method: Method, allowed: Int, near: Int,
   }
 }
 
+// A limit in whole thousandths can't tell apart the amounts between `below` and the next.
+pub proof fn breaks_as_the_next(batch: Batch, method: Method, below: Int, parts: Int, per: Int) {
+  require per > 0, below * per < parts < (below + 1) * per
+
+  claim every limit: Limit {
+    if limit != :cream_in_milk {
+      fraction_breaks(batch, method, parts, per, limit)
+        == (breaks(batch, method, below, limit) or breaks(batch, method, below + 1, limit))
+    }
+  }
+}
+
 // The limits that `parts / per` times the base weight breaks, in the terms that the code uses.
 proof fn portion_in_closed_form(batch: Batch, method: Method, parts: Int, per: Int) {
   require parts >= 0, per > 0

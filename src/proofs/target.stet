@@ -211,6 +211,166 @@ proof fn never_crosses(fat: Int, fat_rise: Int, at_first: Int, step: Int, amount
     == (fat > 0 and ((at_first > 0 and rise > 0) or (at_first < 0 and rise < 0)))
 }
 
+// With no exact amount, more is closer just when the method starts toward the target.
+pub proof fn creeps_closer(batch: Batch, method: Method, less: Int, more: Int) {
+  require not has_exact_amount(batch, method), 0 <= less < more
+  require is_on_target(batch, method, less), is_on_target(batch, method, more)
+
+  claim is_closer(batch, method, more, less) == starts_toward(batch, method)
+
+  keeps_side(batch, method, less)
+  keeps_side(batch, method, more)
+  ratio_rises_evenly(batch, method, less, more)
+  is_linear(batch, method, 0)
+}
+
+// With no exact amount, the vat stays on the milk's side of the target.
+proof fn keeps_side(batch: Batch, method: Method, amount: Int) {
+  require not has_exact_amount(batch, method), amount >= 0, is_on_target(batch, method, amount)
+
+  claim if miss(batch, method, 0) > 0 { miss(batch, method, amount) > 0 }
+  claim if miss(batch, method, 0) < 0 { miss(batch, method, amount) < 0 }
+  claim if miss(batch, method, 0) == 0 { drift(batch, method) == 0 }
+
+  is_linear(batch, method, amount)
+  ratio_rises_evenly(batch, method, 0, amount)
+  (at_first, step) = (miss(batch, method, 0), miss_step(batch, method))
+  if at_first == 0 {
+    prove drift(batch, method) == step * final_fat(batch, method, 0)
+    prove uses_milk(batch, method, 0, abs(step)) or step == 0
+  } else if at_first * miss(batch, method, amount) <= 0 {
+    crosses(
+      final_fat(batch, method, 0),
+      final_fat(batch, method, amount),
+      at_first,
+      step,
+      drift(batch, method),
+      amount,
+    )
+    milk = milk_used(batch, method, 0)
+    prove milk > 0
+      and (milk_step(batch, method) >= 0 or (milk_step(batch, method) == -1 and milk > amount))
+    keeps_order(abs(step), milk, amount)
+    keeps_order(abs(step), milk, 0)
+    prove uses_milk(batch, method, abs(at_first), abs(step))
+    prove has_exact_amount(batch, method)
+  }
+}
+
+// A miss that has changed its sign met a root on the way, and the ratio was moving toward it.
+proof fn crosses(fat: Int, last_fat: Int, at_first: Int, step: Int, rise: Int, amount: Int) {
+  require fat >= 0, last_fat > 0, amount >= 0, at_first != 0
+  require at_first * (at_first + amount * step) <= 0
+  require (at_first + amount * step) * fat - at_first * last_fat == amount * rise
+
+  claim abs(at_first) <= amount * abs(step)
+  claim (at_first < 0 and step > 0 and rise > 0) or (at_first > 0 and step < 0 and rise < 0)
+}
+
+// Of two amounts on the same side of the best one, the nearer to the exact amount is no further
+// off.
+pub proof fn nearer_is_closer(batch: Batch, method: Method, best: Int, near: Int, far: Int) {
+  require has_exact_amount(batch, method), best < min(near, far) or best > max(near, far)
+  require is_on_target(batch, method, near), is_on_target(batch, method, far)
+  require is_as_good(batch, method, best, near), is_as_good(batch, method, best, far)
+  require is_as_good(batch, method, near, far)
+
+  claim not is_closer(batch, method, far, near)
+
+  miss_changes_evenly(batch, method, best, near)
+  miss_changes_evenly(batch, method, best, far)
+  miss_changes_evenly(batch, method, near, far)
+  ratio_rises_evenly(batch, method, near, far)
+  (at_near, at_far) = (miss(batch, method, near), miss(batch, method, far))
+  prove 0 < at_near <= at_far or at_far <= at_near < 0
+  prove if at_near > 0 { (far - near) * drift(batch, method) >= 0 }
+  prove if at_near < 0 { (far - near) * drift(batch, method) <= 0 }
+}
+
+// The rise in the ratio from one amount to another, multiplied by the fat of both.
+proof fn ratio_rises_evenly(batch: Batch, method: Method, from: Int, to: Int) {
+  claim miss(batch, method, to) * final_fat(batch, method, from)
+      - miss(batch, method, from) * final_fat(batch, method, to)
+    == (to - from) * drift(batch, method)
+
+  is_linear(batch, method, from)
+  is_linear(batch, method, to)
+}
+
+// Says whether one fraction is no more than another. Each is a `(parts, per)`.
+pub spec fn is_at_most(low: (Int, Int), high: (Int, Int)) -> Bool {
+  low.1 > 0 and high.1 > 0 and low.0 * high.1 <= high.0 * low.1
+}
+
+// A fraction is on target if it's between two that are.
+pub proof fn on_target_between(
+  batch: Batch,
+  method: Method,
+  low: (Int, Int),
+  middle: (Int, Int),
+  high: (Int, Int),
+) {
+  require is_at_most(low, middle), is_at_most(middle, high)
+  require is_fraction_on_target(batch, method, low.0, low.1)
+  require is_fraction_on_target(batch, method, high.0, high.1)
+
+  claim is_fraction_on_target(batch, method, middle.0, middle.1)
+
+  (fat, fat_rise) = (final_fat(batch, method, 0), fat_step(batch, method))
+  (at_first, step) = (miss(batch, method, 0), miss_step(batch, method))
+  keeps_sign(milk_used(batch, method, 0), milk_step(batch, method), low, middle, high)
+  keeps_sign(fat, fat_rise, low, middle, high)
+  keeps_sign(50 * fat + at_first, 50 * fat_rise + step, low, middle, high)
+  keeps_sign(50 * fat - at_first, 50 * fat_rise - step, low, middle, high)
+}
+
+// A line that's above zero at two fractions is above it between them.
+proof fn keeps_sign(
+  at_first: Int,
+  slope: Int,
+  low: (Int, Int),
+  middle: (Int, Int),
+  high: (Int, Int),
+) {
+  require is_at_most(low, middle), is_at_most(middle, high)
+
+  spec least = min(low.1 * at_first + low.0 * slope, high.1 * at_first + high.0 * slope)
+  claim if least >= 0 { middle.1 * at_first + middle.0 * slope >= 0 }
+  claim if least > 0 { middle.1 * at_first + middle.0 * slope > 0 }
+}
+
+// If no thousandth is on target, the fractions that are all lie between the same two.
+pub proof fn within_a_thousandth(
+  batch: Batch,
+  method: Method,
+  first: (i128, i128),
+  other: (i128, i128),
+) {
+  require is_never_on_target(batch, method), first.0 >= 0, first.1 > 0, other.0 >= 0, other.1 > 0
+  require is_fraction_on_target(batch, method, first.0, first.1)
+  require is_fraction_on_target(batch, method, other.0, other.1)
+
+  spec below = first.0 / first.1
+  claim below * first.1 < first.0 < (below + 1) * first.1
+  claim below * other.1 < other.0 < (below + 1) * other.1
+
+  is_a_fraction(batch, method, below)
+  is_a_fraction(batch, method, below + 1)
+  prove not is_on_target(batch, method, below)
+  if below * first.1 == first.0 { on_target_between(batch, method, first, (below, 1), first) }
+  prove not is_on_target(batch, method, below + 1)
+  if other.0 <= below * other.1 { on_target_between(batch, method, other, (below, 1), first) }
+  if other.0 >= (below + 1) * other.1 {
+    on_target_between(batch, method, first, (below + 1, 1), other)
+  }
+}
+
+proof fn is_a_fraction(batch: Batch, method: Method, amount: Int) {
+  claim is_fraction_on_target(batch, method, amount, 1) == is_on_target(batch, method, amount)
+
+  is_linear(batch, method, amount)
+}
+
 proof fn is_linear(batch: Batch, method: Method, amount: Int) {
   claim final_fat(batch, method, amount)
     == final_fat(batch, method, 0) + amount * fat_step(batch, method)
@@ -233,6 +393,23 @@ proof fn in_closed_form(batch: Batch, method: Method) {
     == method.sign * base * (in_stream * batch.milk.fat.units - in_milk * stream.fat.units)
 }
 
+// A vat that's exactly on target has some protein, as does any on the way to it.
+pub proof fn exact_has_protein(batch: Batch, method: Method, parts: Int, per: Int) {
+  spec exact = exact_fraction(batch, method)
+
+  require has_exact_amount(batch, method), parts >= 0, is_at_most((parts, per), exact)
+
+  spec at_first = final_protein(batch, method, 0)
+  spec rise = final_protein(batch, method, 1) - at_first
+  claim per * at_first + parts * rise >= 0
+
+  exact_is_on_target(batch, method)
+  fat = exact.1 * final_fat(batch, method, 0) + exact.0 * fat_step(batch, method)
+  prove exact.1 * miss(batch, method, 0) + exact.0 * miss_step(batch, method) == 0
+  prove 10_000 * (exact.1 * at_first + exact.0 * rise) == batch.target_ratio.units * fat
+  keeps_sign(at_first, rise, (0, 1), (parts, per), exact)
+}
+
 // The exact amount gives the target, and leaves some milk and some fat.
 pub proof fn exact_is_on_target(batch: Batch, method: Method) {
   require has_exact_amount(batch, method)
@@ -241,4 +418,11 @@ pub proof fn exact_is_on_target(batch: Batch, method: Method) {
   claim exact.1 > 0 and is_fraction_on_target(batch, method, exact.0, exact.1)
 
   is_linear(batch, method, 0)
+}
+
+// Multiplying by a positive number changes no comparison.
+proof fn keeps_order(factor: Int, low: Int, high: Int) {
+  require factor > 0
+
+  claim (factor * low <= factor * high) == (low <= high)
 }
