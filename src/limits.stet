@@ -223,13 +223,6 @@ pub fn cream_that_drains(batch: Batch) -> Portion? {
   claim is_where_it_drains(batch, result)
 
   slope = batch.vat_slope(:remove_cream, rest(batch.milk), rest(batch.cream))
-  prove every parts: i128 {
-    every per: i128 {
-      is_overdrained(batch, parts, per)
-        == (per * batch.base_weight().units * rest(batch.milk) + parts * slope < 0)
-    }
-  }
-
   if slope < 0 { Portion { parts: rest(batch.milk), per: -slope } } else { none }
 }
 

@@ -264,7 +264,6 @@ pub fn is_portion_on_target(batch: Batch, method: Method, portion: Portion) -> B
   prove is_fraction_on_target(batch, method, base * parts, per)
       == (milk > 0 and is_within(fat, surplus)) by {
     in_closed_form(batch, method)
-    prove per * milk_used(batch, method, 0) + base * parts * milk_step(batch, method) == base * milk
     prove per * final_fat(batch, method, 0) + base * parts * fat_step(batch, method) == base * fat
     prove per * miss(batch, method, 0) + base * parts * miss_step(batch, method) == base * surplus
     keeps_order(base, milk, 0)

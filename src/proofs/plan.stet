@@ -50,6 +50,7 @@ proof fn only_more_is_closer(
   }
 
   if has_closer {
+    // The next step is the amount that's closer.
     target.creeps_closer(batch, method, amount, next)
     prove is_workable(batch, method, next) and is_closer(batch, method, next, amount)
   } else if not holds(workable, best) {
@@ -61,7 +62,6 @@ proof fn only_more_is_closer(
         if has_exact_amount(batch, method) {
           target.nearer_is_closer(batch, method, best, amount, other)
         } else {
-          span.steps_apart(amount, other, step_size(batch))
           target.creeps_closer(batch, method, amount, other)
         }
       }
@@ -116,13 +116,10 @@ proof fn cream_runs_out(batch: Batch, aim: i128, aim_per: i128, most: Portion?) 
         and is_fraction_on_target(batch, method, base * last.parts, last.per)))
 
   target.exact_is_on_target(batch, method)
-  only_draining_breaks(batch, aim, aim_per)
   if limits.is_overdrained(batch, aim, aim_per) and most is some(last) {
     (drained, drained_per) = (i128(base) * last.parts, i128(last.per))
-    prove target.is_at_most((drained, drained_per), (aim, aim_per))
     if is_fraction_on_target(batch, method, drained, drained_per) {
       only_draining_breaks(batch, drained, drained_per)
-      prove not limits.is_overdrained(batch, drained, drained_per)
     } else {
       prove every parts: i128 {
         every per: i128 {

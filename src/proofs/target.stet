@@ -221,7 +221,6 @@ pub proof fn creeps_closer(batch: Batch, method: Method, less: Int, more: Int) {
   keeps_side(batch, method, less)
   keeps_side(batch, method, more)
   ratio_rises_evenly(batch, method, less, more)
-  is_linear(batch, method, 0)
 }
 
 // With no exact amount, the vat stays on the milk's side of the target.
@@ -233,10 +232,8 @@ proof fn keeps_side(batch: Batch, method: Method, amount: Int) {
   claim if miss(batch, method, 0) == 0 { drift(batch, method) == 0 }
 
   is_linear(batch, method, amount)
-  ratio_rises_evenly(batch, method, 0, amount)
   (at_first, step) = (miss(batch, method, 0), miss_step(batch, method))
   if at_first == 0 {
-    prove drift(batch, method) == step * final_fat(batch, method, 0)
     prove uses_milk(batch, method, 0, abs(step)) or step == 0
   } else if at_first * miss(batch, method, amount) <= 0 {
     crosses(
@@ -250,10 +247,7 @@ proof fn keeps_side(batch: Batch, method: Method, amount: Int) {
     milk = milk_used(batch, method, 0)
     prove milk > 0
       and (milk_step(batch, method) >= 0 or (milk_step(batch, method) == -1 and milk > amount))
-    keeps_order(abs(step), milk, amount)
-    keeps_order(abs(step), milk, 0)
     prove uses_milk(batch, method, abs(at_first), abs(step))
-    prove has_exact_amount(batch, method)
   }
 }
 
@@ -315,13 +309,6 @@ pub proof fn on_target_between(
   require is_fraction_on_target(batch, method, high.0, high.1)
 
   claim is_fraction_on_target(batch, method, middle.0, middle.1)
-
-  (fat, fat_rise) = (final_fat(batch, method, 0), fat_step(batch, method))
-  (at_first, step) = (miss(batch, method, 0), miss_step(batch, method))
-  keeps_sign(milk_used(batch, method, 0), milk_step(batch, method), low, middle, high)
-  keeps_sign(fat, fat_rise, low, middle, high)
-  keeps_sign(50 * fat + at_first, 50 * fat_rise + step, low, middle, high)
-  keeps_sign(50 * fat - at_first, 50 * fat_rise - step, low, middle, high)
 }
 
 // A line that's above zero at two fractions is above it between them.
@@ -356,9 +343,7 @@ pub proof fn within_a_thousandth(
 
   is_a_fraction(batch, method, below)
   is_a_fraction(batch, method, below + 1)
-  prove not is_on_target(batch, method, below)
   if below * first.1 == first.0 { on_target_between(batch, method, first, (below, 1), first) }
-  prove not is_on_target(batch, method, below + 1)
   if other.0 <= below * other.1 { on_target_between(batch, method, other, (below, 1), first) }
   if other.0 >= (below + 1) * other.1 {
     on_target_between(batch, method, first, (below + 1, 1), other)
@@ -393,7 +378,7 @@ proof fn in_closed_form(batch: Batch, method: Method) {
     == method.sign * base * (in_stream * batch.milk.fat.units - in_milk * stream.fat.units)
 }
 
-// A vat that's exactly on target has some protein, as does any on the way to it.
+// The protein doesn't run out on the way to the exact amount.
 pub proof fn exact_has_protein(batch: Batch, method: Method, parts: Int, per: Int) {
   spec exact = exact_fraction(batch, method)
 
@@ -405,7 +390,6 @@ pub proof fn exact_has_protein(batch: Batch, method: Method, parts: Int, per: In
 
   exact_is_on_target(batch, method)
   fat = exact.1 * final_fat(batch, method, 0) + exact.0 * fat_step(batch, method)
-  prove exact.1 * miss(batch, method, 0) + exact.0 * miss_step(batch, method) == 0
   prove 10_000 * (exact.1 * at_first + exact.0 * rise) == batch.target_ratio.units * fat
   keeps_sign(at_first, rise, (0, 1), (parts, per), exact)
 }
