@@ -88,6 +88,13 @@ expect_exit 1 "$PROGRAM" batch
 expect_text out "Steps of $most kg are too coarse"
 expect_text out "It would take 9414517198946554180824.268 kg of skim, more than the skim on hand"
 
+# The nearest amount, for the largest batch on a scale that's too coarse.
+write_batch $most $most $most 0.95
+echo "scale_step = 2e14" >> batch
+expect_exit 1 "$PROGRAM" batch
+expect_text out 'The nearest is 200000000000000.000 kg of cream, which would give 1.0764.'
+expect_text out "Landing on it would also overflow the vat's capacity ($most kg)"
+
 expect_exit 2 "$PROGRAM" missing
 expect_text err 'no such file or folder'
 
