@@ -1,7 +1,10 @@
 # Notes
 
 ## Open questions about the spec
-None.
+- **Should a fill that overflows the vat be named if no vat would help?** With `fill_weight = 1300`
+  and `target_ratio = 0.7`, the sample's report says only that the fill overflows, though a bigger
+  vat gets no plan either. That's kept, as a fault of the whole batch and not a method's refusal
+  under rule 6. The alternative is to report each method too.
 
 ## Rules that must always hold
 1. Weight, fat and protein all balance, including the protein that leaves with the cream.
@@ -29,6 +32,8 @@ have worked only if some whole number of steps does.
   too many decimal places, an unknown name and a name that's given twice are all mistakes.
 - Only one mistake is reported. A bad or repeated name, or a line with no `=`, comes before any
   missing names, and those come before a bad value. Fats that are out of order come last.
+- A file that's cut short inside its last number is read as it stands, and a `#` begins a comment
+  wherever it is.
 - A line of the batch file ends at LF, CR LF or a lone CR.
 - The fats have to be in order even if the milk is on target, or there's no skim on hand.
 - The cream that the milk holds is the most that can leave before the milk runs out of fat, of

@@ -84,8 +84,8 @@ Rounding never takes a plan off target or past a limit. If it would, the nearest
 that works is offered. If no number of steps is on target, as can happen with a coarse scale, a few
 kg of milk or a very high target, the report says that the steps are too coarse. You can then use a
 finer scale, or give the weights in a smaller unit. The refusal names just the limits that the same
-file without `scale_step` is refused over. It ends with the exact amount, rounded to steps, and the
-ratio of its vat:
+file without `scale_step` is refused over, and none if that gets a plan by this method. It ends with
+the exact amount, rounded to steps, and the ratio of its vat:
 
 ```
 Removing cream: not possible.
@@ -117,23 +117,29 @@ Proved of a plan:
 - The milk is left alone just when it's on target, fits and is enough for any fill.
 - Otherwise, of the amounts that work, the plan has the nearest to the exact amount, and a tie goes
   to the even number of steps. If no amount is exact, it has the least that works.
-- A plan that removes or adds something names just the limits that the best amount breaks. If there
-  are any, it stops within a step of one of them.
+- A plan that removes or adds something names no limit if another amount that works has a ratio
+  closer to the target. So it's only called as close as you can get if it is, for that method.
+- Otherwise it names just the limits that the best amount breaks. If there are any, it stops within
+  a step of one of them.
 
 Proved of a refusal:
 - A method is refused only if no amount works.
-- If only the limits stop it, the refusal gives the best amount, or 0 if the milk is on target. It
-  names just the limits that this amount breaks, and there's at least one.
+- If only the limits stop it, the refusal gives the best amount, or 0 if the milk is on target. Of
+  the limits that this amount breaks, it names those that would get a plan if they were lifted
+  alone, or all of them if none would. Either way, lifting the limits that it names gets a plan.
 - A method is said to go the wrong way, or to be out of reach, only if no amount is on target, even
   with finer steps and no limits. It's the wrong way if using it takes the ratio further from the
   target, and out of reach if it doesn't.
 - The steps are called too coarse only if no whole number of them is on target, but some finer
-  amount is. The refusal names just the limits that the exact amount breaks. If none is exact, it
-  goes by the least that's on target in steps of 0.001, or failing that, by a fill with under 0.001
-  of milk.
+  amount is. If steps of 0.001 can land on the target, the refusal names no limit if they get a
+  plan, and otherwise the limits that they'd be refused over. If they can't, it names just the
+  limits that every finer amount on target breaks.
+- That refusal gives a nearest amount just when there's an exact one which, rounded to steps, is
+  above 0, leaves some milk and some fat, and breaks no limit. It's that rounded amount, and its vat
+  balances.
 
-So a refusal names the limits of one amount. You may not have to lift them all, and lifting one that
-isn't named may do instead, since another amount may be on target too.
+Lifting a limit that isn't named may do instead, since another amount may be on target too. And if
+the steps are too coarse, lifting a limit only helps along with finer steps.
 
 Proved of the command:
 - The file reader is given all of the input that was read. If it finds a mistake, the command
@@ -145,7 +151,8 @@ Proved of the command:
 - The arithmetic never overflows.
 
 Only tested:
-- Opening the right file, reading a batch from it, and finding its mistakes.
+- Opening the right file, reading a batch from it, and finding its mistakes. That includes accepting
+  fats that are equal or in order, and which mistake comes first.
 - The report's text. On thousands of drawn batches, which reach every kind of outcome, each line is
   compared with what was decided: the amounts, percentages, ratios, limits and reasons. That
   includes the heading, the milk left over, which methods are shown, and a fill that overflows.
