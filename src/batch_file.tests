@@ -85,7 +85,7 @@ test "any other mistake comes before fats that are out of order" {
   slip: (Str, Str) = each(("cream_fat", "0.4"), ("skim_fat", "5"))
   expect parse(cheddar_file_with([slip, ("target_ratio", "0")])) fails :bad_value(11, _, _)
   expect parse(cheddar_file_with([slip, ("skim_protein", "100")])) fails :over_100_percent(_, _)
-  expect parse(cheddar_file_with([slip]) + "scale_step = 0") fails :bad_value(12, _, _)
+  expect parse(cheddar_file_with([slip, ("scale_step", "0")])) fails :bad_value(12, _, _)
 }
 
 test "a line that makes no sense is named" {
@@ -93,7 +93,7 @@ test "a line that makes no sense is named" {
   expect complaint("milk_fta = 3.8")
     .starts_with(`line 1: "milk_fta" isn't one of milk_weight, milk_fat,`)
   expect complaint(cheddar_file + "milk_fat = 3.8") == "line 12: milk_fat is given twice"
-  expect complaint(cheddar_file + "unit = gal")
+  expect complaint(cheddar_file_with([("unit", "gal")]))
     == `line 12: unit must be kg, g, lb or oz, not "gal"`
 }
 
@@ -158,23 +158,24 @@ test "no liquid is more than all fat and protein" {
 
 test "an optional weight's mistakes are reported like any others" {
   field: Field = each(:fill_weight, :cream_on_hand, :scale_step)
-  line = "{field.name} = 1.001\n"
-  expect parse(cheddar_file + line) succeeds
-  expect complaint(cheddar_file + line + line) == "line 13: {field.name} is given twice"
-  expect complaint(cheddar_file + "{field.name} = 1e16") == "line 12: {field.name} is too large"
+  file = cheddar_file_with([(field.name, "1.001")])
+  expect parse(file) succeeds
+  expect complaint(file + "{field.name} = 1.001") == "line 13: {field.name} is given twice"
+  expect complaint(cheddar_file_with([(field.name, "1e16")]))
+    == "line 12: {field.name} is too large"
 
   value = each("", "-1", "3,8", "3 kg", "NaN", "inf", "1.0001", "95%")
-  expect complaint(cheddar_file + "{field.name} = {value}")
+  expect complaint(cheddar_file_with([(field.name, value)]))
     == "line 12: {field.name} must be {field.expected}, not \"{value}\""
 }
 
 test "there may be no cream on hand, but a fill weighs something" {
-  expect complaint(cheddar_file + "fill_weight = 0")
+  expect complaint(cheddar_file_with([("fill_weight", "0")]))
     == `line 12: fill_weight must be a weight above 0, with at most 3 decimal places, not "0"`
-  expect parse(cheddar_file + "cream_on_hand = 0").cream_on_hand == 0
+  expect parse(cheddar_file_with([("cream_on_hand", "0")])).cream_on_hand == 0
 }
 
 test "a step of the scale weighs something" {
-  expect complaint(cheddar_file + "scale_step = 0")
+  expect complaint(cheddar_file_with([("scale_step", "0")]))
     == `line 12: scale_step must be a weight above 0, with at most 3 decimal places, not "0"`
 }

@@ -97,7 +97,7 @@ fn expect_report(file: Str, exit_code: u8, stdout: Str) {
 }
 
 test "lean milk gets a plan if there's cream on hand" with scenarios {
-  file = cheddar_file_with([("target_ratio", "0.79")]) + "cream_on_hand = 20\n"
+  file = cheddar_file_with([("target_ratio", "0.79"), ("cream_on_hand", "20")])
   expect_report(file, 0, """
     Milk:   1000.000 kg, protein/fat 0.8421
     Target: protein/fat 0.7900, give or take 0.0050
@@ -118,7 +118,7 @@ test "lean milk gets a plan if there's cream on hand" with scenarios {
 }
 
 test "with a fill, each plan says how much milk to use" with scenarios {
-  file = cheddar_file_with([("milk_weight", "1300")]) + "fill_weight = 1200\n"
+  file = cheddar_file_with([("milk_weight", "1300"), ("fill_weight", "1200")])
   expect_report(file, 0, """
     Milk:   1300.000 kg, protein/fat 0.8421
     Target: protein/fat 0.9500, give or take 0.0050
@@ -142,7 +142,7 @@ test "with a fill, each plan says how much milk to use" with scenarios {
 }
 
 test "milk that's short refuses one plan, and holds back another" with scenarios {
-  file = cheddar_file_with([("milk_weight", "1066")]) + "fill_weight = 1200\n"
+  file = cheddar_file_with([("milk_weight", "1066"), ("fill_weight", "1200")])
   expect_report(file, 0, """
     Milk:   1066.000 kg, protein/fat 0.8421
     Target: protein/fat 0.9500, give or take 0.0050
@@ -163,7 +163,8 @@ test "milk that's short refuses one plan, and holds back another" with scenarios
 }
 
 test "the milk on hand is named first, and three methods can all fail" with scenarios {
-  file = cheddar_file_with([("skim_on_hand", "60")]) + "fill_weight = 1200\ncream_on_hand = 20\n"
+  file =
+    cheddar_file_with([("skim_on_hand", "60"), ("fill_weight", "1200"), ("cream_on_hand", "20")])
   expect_report(file, 1, """
     Milk:   1000.000 kg, protein/fat 0.8421
     Target: protein/fat 0.9500, give or take 0.0050
@@ -186,7 +187,7 @@ test "the milk on hand is named first, and three methods can all fail" with scen
 
 test "milk that's on target makes up the fill as it is" with scenarios {
   file =
-    cheddar_file_with([("vat_capacity", "900"), ("target_ratio", "0.84")]) + "fill_weight = 900\n"
+    cheddar_file_with([("vat_capacity", "900"), ("target_ratio", "0.84"), ("fill_weight", "900")])
   expect_report(file, 0, """
     Milk:   1000.000 kg, protein/fat 0.8421
     Target: protein/fat 0.8400, give or take 0.0050
@@ -201,7 +202,7 @@ test "milk that's on target makes up the fill as it is" with scenarios {
 }
 
 test "a fill that overflows the vat gets no plan" with scenarios {
-  file = cheddar_file_with([("milk_weight", "1500")]) + "fill_weight = 1200.001\n"
+  file = cheddar_file_with([("milk_weight", "1500"), ("fill_weight", "1200.001")])
   expect_report(file, 1, """
     Milk:   1500.000 kg, protein/fat 0.8421
     Target: protein/fat 0.9500, give or take 0.0050
@@ -217,7 +218,10 @@ test "a fill and cream on hand work together" with scenarios {
     ("milk_weight", "2700"),
     ("vat_capacity", "2600"),
     ("target_ratio", "0.79"),
-  ]) + "fill_weight = 2500\ncream_on_hand = 15\nunit = lb\n"
+    ("fill_weight", "2500"),
+    ("cream_on_hand", "15"),
+    ("unit", "lb"),
+  ])
   expect_report(file, 0, """
     Milk:   2700.000 lb, protein/fat 0.8421
     Target: protein/fat 0.7900, give or take 0.0050
@@ -241,8 +245,12 @@ test "a fill and cream on hand work together" with scenarios {
 }
 
 test "milk that's on target but short may be made up" with scenarios {
-  file = cheddar_file_with([("milk_weight", "1198"), ("target_ratio", "0.84")])
-    + "fill_weight = 1200\ncream_on_hand = 0\n"
+  file = cheddar_file_with([
+    ("milk_weight", "1198"),
+    ("target_ratio", "0.84"),
+    ("fill_weight", "1200"),
+    ("cream_on_hand", "0"),
+  ])
   expect_report(file, 0, """
     Milk:   1198.000 kg, protein/fat 0.8421
     Target: protein/fat 0.8400, give or take 0.0050
@@ -266,7 +274,7 @@ test "milk that's on target but short may be made up" with scenarios {
 }
 
 test "amounts are rounded to the scale's step" with scenarios {
-  file = cheddar_file + "scale_step = 0.5\n"
+  file = cheddar_file_with([("scale_step", "0.5")])
   expect_report(file, 0, """
     Milk:   1000.000 kg, protein/fat 0.8421
     Target: protein/fat 0.9500, give or take 0.0050
@@ -288,8 +296,11 @@ test "amounts are rounded to the scale's step" with scenarios {
 }
 
 test "with a fill, only the cream or skim is a whole number of steps" with scenarios {
-  file =
-    cheddar_file_with([("milk_weight", "1300.4")]) + "fill_weight = 1150.3\nscale_step = 0.25\n"
+  file = cheddar_file_with([
+    ("milk_weight", "1300.4"),
+    ("fill_weight", "1150.3"),
+    ("scale_step", "0.25"),
+  ])
   expect_report(file, 0, """
     Milk:   1300.400 kg, protein/fat 0.8421
     Target: protein/fat 0.9500, give or take 0.0050
@@ -318,7 +329,10 @@ test "cream is added in whole steps too" with scenarios {
     ("milk_weight", "9000"),
     ("milk_fat", "3.1"),
     ("vat_capacity", "10000"),
-  ]) + "cream_on_hand = 120\nunit = lb\nscale_step = 2\n"
+    ("cream_on_hand", "120"),
+    ("unit", "lb"),
+    ("scale_step", "2"),
+  ])
   expect_report(file, 0, """
     Milk:   9000.000 lb, protein/fat 1.0323
     Target: protein/fat 0.9500, give or take 0.0050
@@ -347,7 +361,8 @@ test "an amount that's just halfway goes to the even number of steps" with scena
     ("skim_fat", "0"),
     ("skim_protein", "4"),
     ("target_ratio", "1"),
-  ]) + "scale_step = 2\n"
+    ("scale_step", "2"),
+  ])
   expect_report(file, 0, """
     Milk:   1000.000 kg, protein/fat 0.8750
     Target: protein/fat 1.0000, give or take 0.0050
@@ -370,7 +385,7 @@ test "an amount that's just halfway goes to the even number of steps" with scena
 
 test "a refusal goes by the rounded amount" with scenarios {
   file =
-    cheddar_file_with([("skim_on_hand", "50"), ("vat_capacity", "1050")]) + "scale_step = 0.2\n"
+    cheddar_file_with([("skim_on_hand", "50"), ("vat_capacity", "1050"), ("scale_step", "0.2")])
   expect_report(file, 0, """
     Milk:   1000.000 kg, protein/fat 0.8421
     Target: protein/fat 0.9500, give or take 0.0050
@@ -390,7 +405,7 @@ test "a refusal goes by the rounded amount" with scenarios {
 }
 
 test "milk that's on target is left alone, whatever the scale" with scenarios {
-  file = cheddar_file_with([("target_ratio", "0.84")]) + "scale_step = 5\n"
+  file = cheddar_file_with([("target_ratio", "0.84"), ("scale_step", "5")])
   expect_report(file, 0, """
     Milk:   1000.000 kg, protein/fat 0.8421
     Target: protein/fat 0.8400, give or take 0.0050
@@ -408,13 +423,13 @@ test "a scale step of 0 is a mistake" with scenarios {
     "standardize: line 12: scale_step must be a weight above 0, with at most 3 decimal places,"
       + " not \"0\"\n"
   with_tool(() => {
-    expect run_command("-", input: cheddar_file + "scale_step = 0")
+    expect run_command("-", input: cheddar_file_with([("scale_step", "0")]))
       == CommandResult { exit_code: 2, stderr }
   })
 }
 
 test "a scale that's too coarse gets no plan that's off target" with scenarios {
-  file = cheddar_file_with([("skim_on_hand", "100")]) + "scale_step = 50\n"
+  file = cheddar_file_with([("skim_on_hand", "100"), ("scale_step", "50")])
   expect_report(file, 1, """
     Milk:   1000.000 kg, protein/fat 0.8421
     Target: protein/fat 0.9500, give or take 0.0050
@@ -451,8 +466,12 @@ test "skim that's richer than the milk is a mistake" with scenarios {
 }
 
 test "a refusal doesn't speak of an exact amount when there's none" with scenarios {
-  file = cheddar_file_with([("skim_fat", "3.4"), ("target_ratio", "1.003")])
-    + "fill_weight = 1000\nscale_step = 300\n"
+  file = cheddar_file_with([
+    ("skim_fat", "3.4"),
+    ("target_ratio", "1.003"),
+    ("fill_weight", "1000"),
+    ("scale_step", "300"),
+  ])
   expect_report(file, 1, """
     Milk:   1000.000 kg, protein/fat 0.8421
     Target: protein/fat 1.0030, give or take 0.0050
@@ -473,7 +492,7 @@ test "a refusal doesn't speak of an exact amount when there's none" with scenari
 }
 
 test "a small vat on a coarse scale is told the nearest amount" with scenarios {
-  file = cheddar_file_with([("milk_weight", "200"), ("skim_on_hand", "0")]) + "scale_step = 0.5\n"
+  file = cheddar_file_with([("milk_weight", "200"), ("skim_on_hand", "0"), ("scale_step", "0.5")])
   expect_report(file, 1, """
     Milk:   200.000 kg, protein/fat 0.8421
     Target: protein/fat 0.9500, give or take 0.0050
@@ -510,7 +529,7 @@ test "I'm not sent for skim when only the vat is in the way" with scenarios {
 }
 
 test "a coarse scale isn't blamed on skim that a finer one wouldn't need" with scenarios {
-  file = cheddar_file_with([("skim_on_hand", "120")]) + "scale_step = 50\n"
+  file = cheddar_file_with([("skim_on_hand", "120"), ("scale_step", "50")])
   expect_report(file, 1, """
     Milk:   1000.000 kg, protein/fat 0.8421
     Target: protein/fat 0.9500, give or take 0.0050
@@ -530,7 +549,7 @@ test "a coarse scale isn't blamed on skim that a finer one wouldn't need" with s
 
 test "a coarse scale is named with just the limit that a finer one would meet" with scenarios {
   file =
-    cheddar_file_with([("skim_on_hand", "110"), ("vat_capacity", "1120")]) + "scale_step = 50\n"
+    cheddar_file_with([("skim_on_hand", "110"), ("vat_capacity", "1120"), ("scale_step", "50")])
   expect_report(file, 1, """
     Milk:   1000.000 kg, protein/fat 0.8421
     Target: protein/fat 0.9500, give or take 0.0050
@@ -550,8 +569,12 @@ test "a coarse scale is named with just the limit that a finer one would meet" w
 }
 
 test "a plan isn't called the closest when more cream would be closer" with scenarios {
-  file = cheddar_file_with([("milk_weight", "5"), ("target_ratio", "0.05")])
-    + "fill_weight = 100\ncream_on_hand = 100\n"
+  file = cheddar_file_with([
+    ("milk_weight", "5"),
+    ("target_ratio", "0.05"),
+    ("fill_weight", "100"),
+    ("cream_on_hand", "100"),
+  ])
   expect_report(file, 0, """
     Milk:   5.000 kg, protein/fat 0.8421
     Target: protein/fat 0.0500, give or take 0.0050

@@ -17,15 +17,19 @@ pub fn cheddar() -> Batch {
 // The same batch, as a file.
 pub const cheddar_file: Str = embed "../cheddar.batch"
 
-// Returns that file with other values in place of some of its own.
-pub fn cheddar_file_with(changes: [(Str, Str)]) -> Text {
-  cheddar_file.lines()
-    .map(line => {
-      (name, value) =
-        changes.first_where(change => line.starts_with(change.0)) else return "{line}\n"
-      "{name} = {value}\n"
-    })
-    .join("")
+// Returns that file with these settings. One that it has keeps its line, and any other is added at
+// the end.
+pub fn cheddar_file_with(settings: [(Str, Str)]) -> Text {
+  var lines = cheddar_file.lines().map(line => "{line}\n")
+  for (name, value) in settings {
+    setting = "{name} = {value}\n"
+    match lines.find_where(line => line.starts_with("{name} ")) {
+      some(index) => lines[index] = setting
+      none => lines.push(setting)
+    }
+  }
+
+  lines.join("")
 }
 
 // Sorts an outcome into kinds, so that a test can show that its drawn batches reach them all.
