@@ -6,6 +6,21 @@ fn with_tool(scene: fn()) {
   scenarios.run(main, autostart: false, files: [("cheddar.batch", cheddar_file)], scene)
 }
 
+fn expect_report(file: Str, exit_code: u8, stdout: Str) {
+  with_tool(() => {
+    expect run_command("-", input: file) == CommandResult { exit_code, stdout }
+  })
+}
+
+fn expect_mistake(file: Str, message: Str) {
+  with_tool(() => {
+    expect run_command("-", input: file)
+      == CommandResult { exit_code: 2, stderr: "standardize: {message}\n" }
+  })
+}
+
+// The command line, the input and the output
+
 const cheddar_report = """
   Milk:   1000.000 kg, protein/fat 0.8421
   Target: protein/fat 0.9500, give or take 0.0050
@@ -27,36 +42,15 @@ const cheddar_report = """
 test "prints both plans, from a file or from standard input" with scenarios {
   with_tool(() => {
     expect run_command("cheddar.batch") == CommandResult { stdout: cheddar_report }
-    expect run_command("-", input: cheddar_file) == CommandResult { stdout: cheddar_report }
   })
+
+  expect_report(cheddar_file, 0, cheddar_report)
 }
 
-test "exits with 1 if neither method can reach the target" with scenarios {
-  expected = """
-    Milk:   1000.000 kg, protein/fat 0.8421
-    Target: protein/fat 0.7000, give or take 0.0050
-
-    Removing cream: not possible.
-      It would move the ratio away from the target.
-
-    Adding skim: not possible.
-      It would move the ratio away from the target.
-
-    Neither method can reach the target.
-
-    """
-  with_tool(() => {
-    expect run_command("-", input: cheddar_file_with([("target_ratio", "0.7")]))
-      == CommandResult { exit_code: 1, stdout: expected }
-  })
-}
-
-test "exits with 2 for a bad file or command line" with scenarios {
+test "exits with 2 for a missing file or a bad command line" with scenarios {
   with_tool(() => {
     expect run_command("x")
       == CommandResult { exit_code: 2, stderr: "standardize: \"x\": no such file or folder\n" }
-    expect run_command("-", input: cheddar_file + "milk_fat = 4")
-      == CommandResult { exit_code: 2, stderr: "standardize: line 12: milk_fat is given twice\n" }
     expect run_command("").exit_code == 2
   })
 }
@@ -66,6 +60,37 @@ test "the help names every field" with scenarios {
     help = run_command("--help").stdout
     for field in batch_file.Field.all { expect help.contains(field.name) }
   })
+}
+
+test "a reader that goes away ends the tool with 141" with scenarios {
+  with_tool(() => {
+    process = start_command("cheddar.batch")
+    process.close_output()
+    expect process.wait_for_exit(1m) == 141
+  })
+}
+
+// Mistakes in the batch file
+
+test "a setting that's given twice is a mistake" with scenarios {
+  expect_mistake(cheddar_file + "milk_fat = 4", "line 12: milk_fat is given twice")
+}
+
+test "a scale step of 0 is a mistake" with scenarios {
+  expect_mistake(
+    cheddar_file_with([("scale_step", "0")]),
+    `line 12: scale_step must be a weight above 0, with at most 3 decimal places, not "0"`,
+  )
+}
+
+test "cream that's leaner than the milk is a mistake" with scenarios {
+  file = cheddar_file_with([("cream_fat", "0.4"), ("target_ratio", "0.8")])
+  expect_mistake(file, "cream_fat (0.4%) is below milk_fat (3.8%)")
+}
+
+test "skim that's richer than the milk is a mistake" with scenarios {
+  file = cheddar_file_with([("milk_fat", "0.038"), ("milk_protein", "0.032")])
+  expect_mistake(file, "skim_fat (0.05%) is above milk_fat (0.038%)")
 }
 
 // Changes one byte of a valid file, or truncates the file there.
@@ -82,19 +107,7 @@ test "a damaged file gets a report or a complaint" (position: u16, new_byte: u8?
   })
 }
 
-test "a reader that goes away ends the tool with 141" with scenarios {
-  with_tool(() => {
-    process = start_command("cheddar.batch")
-    process.close_output()
-    expect process.wait_for_exit(1m) == 141
-  })
-}
-
-fn expect_report(file: Str, exit_code: u8, stdout: Str) {
-  with_tool(() => {
-    expect run_command("-", input: file) == CommandResult { exit_code, stdout }
-  })
-}
+// Plans and refusals
 
 test "lean milk gets a plan if there's cream on hand" with scenarios {
   file = cheddar_file_with([("target_ratio", "0.79"), ("cream_on_hand", "20")])
@@ -117,6 +130,43 @@ test "lean milk gets a plan if there's cream on hand" with scenarios {
     """)
 }
 
+test "exits with 1 if neither method can reach the target" with scenarios {
+  file = cheddar_file_with([("target_ratio", "0.7")])
+  expect_report(file, 1, """
+    Milk:   1000.000 kg, protein/fat 0.8421
+    Target: protein/fat 0.7000, give or take 0.0050
+
+    Removing cream: not possible.
+      It would move the ratio away from the target.
+
+    Adding skim: not possible.
+      It would move the ratio away from the target.
+
+    Neither method can reach the target.
+
+    """)
+}
+
+test "I'm not sent for skim when only the vat is in the way" with scenarios {
+  file = cheddar_file_with([("skim_on_hand", "120"), ("vat_capacity", "1050")])
+  expect_report(file, 0, """
+    Milk:   1000.000 kg, protein/fat 0.8421
+    Target: protein/fat 0.9500, give or take 0.0050
+
+    Removing cream: remove 11.389 kg of cream.
+               Weight kg  Fat kg  Protein kg    Fat %  Protein %  Protein/fat
+        Milk    1000.000  38.000      32.000   3.8000     3.2000       0.8421
+      - Cream     11.389   4.556       0.228  40.0000     2.0000       0.0500
+      = Vat      988.611  33.444      31.772   3.3830     3.2138       0.9500
+
+    Adding skim: refused.
+      It would take 122.297 kg of skim and make 1122.297 kg, which overflows the vat's capacity (1050.000 kg).
+
+    """)
+}
+
+// Fills
+
 test "with a fill, each plan says how much milk to use" with scenarios {
   file = cheddar_file_with([("milk_weight", "1300"), ("fill_weight", "1200")])
   expect_report(file, 0, """
@@ -137,6 +187,37 @@ test "with a fill, each plan says how much milk to use" with scenarios {
         Milk   1069.236  40.631      34.216  3.8000     3.2000       0.8421
       + Skim    130.764   0.065       4.446  0.0500     3.4000      68.0000
       = Vat    1200.000  40.696      38.662  3.3914     3.2218       0.9500
+
+    """)
+}
+
+test "a fill and cream on hand work together" with scenarios {
+  file = cheddar_file_with([
+    ("milk_weight", "2700"),
+    ("vat_capacity", "2600"),
+    ("target_ratio", "0.79"),
+    ("fill_weight", "2500"),
+    ("cream_on_hand", "15"),
+    ("unit", "lb"),
+  ])
+  expect_report(file, 0, """
+    Milk:   2700.000 lb, protein/fat 0.8421
+    Target: protein/fat 0.7900, give or take 0.0050
+    Fill:   2500.000 lb
+
+    Removing cream: not possible.
+      It would move the ratio away from the target.
+
+    Adding skim: not possible.
+      It would move the ratio away from the target.
+
+    Adding cream: add 15.000 lb of cream.
+      Use 2485.000 lb of milk, leaving 215.000 lb.
+      This is as close as you can get with the cream on hand (15.000 lb).
+               Weight lb   Fat lb  Protein lb    Fat %  Protein %  Protein/fat
+        Milk    2485.000   94.430      79.520   3.8000     3.2000       0.8421
+      + Cream     15.000    6.000       0.300  40.0000     2.0000       0.0500
+      = Vat     2500.000  100.430      79.820   4.0172     3.1928       0.7948
 
     """)
 }
@@ -185,6 +266,34 @@ test "the milk on hand is named first, and three methods can all fail" with scen
     """)
 }
 
+test "a plan isn't called the closest when more cream would be closer" with scenarios {
+  file = cheddar_file_with([
+    ("milk_weight", "5"),
+    ("target_ratio", "0.05"),
+    ("fill_weight", "100"),
+    ("cream_on_hand", "100"),
+  ])
+  expect_report(file, 0, """
+    Milk:   5.000 kg, protein/fat 0.8421
+    Target: protein/fat 0.0500, give or take 0.0050
+    Fill:   100.000 kg
+
+    Removing cream: not possible.
+      It would move the ratio away from the target.
+
+    Adding skim: not possible.
+      It would move the ratio away from the target.
+
+    Adding cream: add 95.000 kg of cream.
+      Use 5.000 kg of milk, leaving 0.000 kg.
+               Weight kg  Fat kg  Protein kg    Fat %  Protein %  Protein/fat
+        Milk       5.000   0.190       0.160   3.8000     3.2000       0.8421
+      + Cream     95.000  38.000       1.900  40.0000     2.0000       0.0500
+      = Vat      100.000  38.190       2.060  38.1900     2.0600       0.0539
+
+    """)
+}
+
 test "milk that's on target makes up the fill as it is" with scenarios {
   file =
     cheddar_file_with([("vat_capacity", "900"), ("target_ratio", "0.84"), ("fill_weight", "900")])
@@ -197,49 +306,6 @@ test "milk that's on target makes up the fill as it is" with scenarios {
       Use 900.000 kg of milk, leaving 100.000 kg.
            Weight kg  Fat kg  Protein kg   Fat %  Protein %  Protein/fat
       Vat    900.000  34.200      28.800  3.8000     3.2000       0.8421
-
-    """)
-}
-
-test "a fill that overflows the vat gets no plan" with scenarios {
-  file = cheddar_file_with([("milk_weight", "1500"), ("fill_weight", "1200.001")])
-  expect_report(file, 1, """
-    Milk:   1500.000 kg, protein/fat 0.8421
-    Target: protein/fat 0.9500, give or take 0.0050
-    Fill:   1200.001 kg
-
-    The fill overflows the vat's capacity (1200.000 kg).
-
-    """)
-}
-
-test "a fill and cream on hand work together" with scenarios {
-  file = cheddar_file_with([
-    ("milk_weight", "2700"),
-    ("vat_capacity", "2600"),
-    ("target_ratio", "0.79"),
-    ("fill_weight", "2500"),
-    ("cream_on_hand", "15"),
-    ("unit", "lb"),
-  ])
-  expect_report(file, 0, """
-    Milk:   2700.000 lb, protein/fat 0.8421
-    Target: protein/fat 0.7900, give or take 0.0050
-    Fill:   2500.000 lb
-
-    Removing cream: not possible.
-      It would move the ratio away from the target.
-
-    Adding skim: not possible.
-      It would move the ratio away from the target.
-
-    Adding cream: add 15.000 lb of cream.
-      Use 2485.000 lb of milk, leaving 215.000 lb.
-      This is as close as you can get with the cream on hand (15.000 lb).
-               Weight lb   Fat lb  Protein lb    Fat %  Protein %  Protein/fat
-        Milk    2485.000   94.430      79.520   3.8000     3.2000       0.8421
-      + Cream     15.000    6.000       0.300  40.0000     2.0000       0.0500
-      = Vat     2500.000  100.430      79.820   4.0172     3.1928       0.7948
 
     """)
 }
@@ -272,6 +338,20 @@ test "milk that's on target but short may be made up" with scenarios {
 
     """)
 }
+
+test "a fill that overflows the vat gets no plan" with scenarios {
+  file = cheddar_file_with([("milk_weight", "1500"), ("fill_weight", "1200.001")])
+  expect_report(file, 1, """
+    Milk:   1500.000 kg, protein/fat 0.8421
+    Target: protein/fat 0.9500, give or take 0.0050
+    Fill:   1200.001 kg
+
+    The fill overflows the vat's capacity (1200.000 kg).
+
+    """)
+}
+
+// Scale steps
 
 test "amounts are rounded to the scale's step" with scenarios {
   file = cheddar_file_with([("scale_step", "0.5")])
@@ -418,78 +498,7 @@ test "milk that's on target is left alone, whatever the scale" with scenarios {
     """)
 }
 
-test "a scale step of 0 is a mistake" with scenarios {
-  stderr =
-    "standardize: line 12: scale_step must be a weight above 0, with at most 3 decimal places,"
-      + " not \"0\"\n"
-  with_tool(() => {
-    expect run_command("-", input: cheddar_file_with([("scale_step", "0")]))
-      == CommandResult { exit_code: 2, stderr }
-  })
-}
-
-test "a scale that's too coarse gets no plan that's off target" with scenarios {
-  file = cheddar_file_with([("skim_on_hand", "100"), ("scale_step", "50")])
-  expect_report(file, 1, """
-    Milk:   1000.000 kg, protein/fat 0.8421
-    Target: protein/fat 0.9500, give or take 0.0050
-    Scale:  steps of 50.000 kg
-
-    Removing cream: not possible.
-      Steps of 50.000 kg are too coarse to land on the target.
-
-    Adding skim: refused.
-      Steps of 50.000 kg are too coarse to land on the target.
-      Landing on it would also take more than the skim on hand (100.000 kg).
-      The nearest is 100.000 kg of skim, which would give 0.9304.
-
-    Neither method can reach the target within the limits.
-
-    """)
-}
-
-fn expect_mistake(file: Str, message: Str) {
-  with_tool(() => {
-    expect run_command("-", input: file)
-      == CommandResult { exit_code: 2, stderr: "standardize: {message}\n" }
-  })
-}
-
-test "cream that's leaner than the milk is a mistake" with scenarios {
-  file = cheddar_file_with([("cream_fat", "0.4"), ("target_ratio", "0.8")])
-  expect_mistake(file, "cream_fat (0.4%) is below milk_fat (3.8%)")
-}
-
-test "skim that's richer than the milk is a mistake" with scenarios {
-  file = cheddar_file_with([("milk_fat", "0.038"), ("milk_protein", "0.032")])
-  expect_mistake(file, "skim_fat (0.05%) is above milk_fat (0.038%)")
-}
-
-test "a refusal doesn't speak of an exact amount when there's none" with scenarios {
-  file = cheddar_file_with([
-    ("skim_fat", "3.4"),
-    ("target_ratio", "1.003"),
-    ("fill_weight", "1000"),
-    ("scale_step", "300"),
-  ])
-  expect_report(file, 1, """
-    Milk:   1000.000 kg, protein/fat 0.8421
-    Target: protein/fat 1.0030, give or take 0.0050
-    Fill:   1000.000 kg
-    Scale:  steps of 300.000 kg
-
-    Removing cream: refused.
-      Steps of 300.000 kg are too coarse to land on the target.
-      Landing on it would also take more than the milk on hand (1000.000 kg).
-
-    Adding skim: refused.
-      Steps of 300.000 kg are too coarse to land on the target.
-      Landing on it would also take more than the skim on hand (200.000 kg).
-
-    Neither method can reach the target within the limits.
-
-    """)
-}
+// Steps that are too coarse
 
 test "a small vat on a coarse scale is told the nearest amount" with scenarios {
   file = cheddar_file_with([("milk_weight", "200"), ("skim_on_hand", "0"), ("scale_step", "0.5")])
@@ -510,20 +519,22 @@ test "a small vat on a coarse scale is told the nearest amount" with scenarios {
     """)
 }
 
-test "I'm not sent for skim when only the vat is in the way" with scenarios {
-  file = cheddar_file_with([("skim_on_hand", "120"), ("vat_capacity", "1050")])
-  expect_report(file, 0, """
+test "a scale that's too coarse gets no plan that's off target" with scenarios {
+  file = cheddar_file_with([("skim_on_hand", "100"), ("scale_step", "50")])
+  expect_report(file, 1, """
     Milk:   1000.000 kg, protein/fat 0.8421
     Target: protein/fat 0.9500, give or take 0.0050
+    Scale:  steps of 50.000 kg
 
-    Removing cream: remove 11.389 kg of cream.
-               Weight kg  Fat kg  Protein kg    Fat %  Protein %  Protein/fat
-        Milk    1000.000  38.000      32.000   3.8000     3.2000       0.8421
-      - Cream     11.389   4.556       0.228  40.0000     2.0000       0.0500
-      = Vat      988.611  33.444      31.772   3.3830     3.2138       0.9500
+    Removing cream: not possible.
+      Steps of 50.000 kg are too coarse to land on the target.
 
     Adding skim: refused.
-      It would take 122.297 kg of skim and make 1122.297 kg, which overflows the vat's capacity (1050.000 kg).
+      Steps of 50.000 kg are too coarse to land on the target.
+      Landing on it would also take more than the skim on hand (100.000 kg).
+      The nearest is 100.000 kg of skim, which would give 0.9304.
+
+    Neither method can reach the target within the limits.
 
     """)
 }
@@ -568,30 +579,28 @@ test "a coarse scale is named with just the limit that a finer one would meet" w
     """)
 }
 
-test "a plan isn't called the closest when more cream would be closer" with scenarios {
+test "a refusal doesn't speak of an exact amount when there's none" with scenarios {
   file = cheddar_file_with([
-    ("milk_weight", "5"),
-    ("target_ratio", "0.05"),
-    ("fill_weight", "100"),
-    ("cream_on_hand", "100"),
+    ("skim_fat", "3.4"),
+    ("target_ratio", "1.003"),
+    ("fill_weight", "1000"),
+    ("scale_step", "300"),
   ])
-  expect_report(file, 0, """
-    Milk:   5.000 kg, protein/fat 0.8421
-    Target: protein/fat 0.0500, give or take 0.0050
-    Fill:   100.000 kg
+  expect_report(file, 1, """
+    Milk:   1000.000 kg, protein/fat 0.8421
+    Target: protein/fat 1.0030, give or take 0.0050
+    Fill:   1000.000 kg
+    Scale:  steps of 300.000 kg
 
-    Removing cream: not possible.
-      It would move the ratio away from the target.
+    Removing cream: refused.
+      Steps of 300.000 kg are too coarse to land on the target.
+      Landing on it would also take more than the milk on hand (1000.000 kg).
 
-    Adding skim: not possible.
-      It would move the ratio away from the target.
+    Adding skim: refused.
+      Steps of 300.000 kg are too coarse to land on the target.
+      Landing on it would also take more than the skim on hand (200.000 kg).
 
-    Adding cream: add 95.000 kg of cream.
-      Use 5.000 kg of milk, leaving 0.000 kg.
-               Weight kg  Fat kg  Protein kg    Fat %  Protein %  Protein/fat
-        Milk       5.000   0.190       0.160   3.8000     3.2000       0.8421
-      + Cream     95.000  38.000       1.900  40.0000     2.0000       0.0500
-      = Vat      100.000  38.190       2.060  38.1900     2.0600       0.0539
+    Neither method can reach the target within the limits.
 
     """)
 }
