@@ -70,6 +70,25 @@ test "a reader that goes away ends the tool with 141" with scenarios {
   })
 }
 
+test "a file may be in any order and unit, with comments, exponents and CR LF" with scenarios {
+  file = [
+    "# This morning's vat",
+    "target_ratio=0.95 # protein to fat",
+    "",
+    "milk_weight = 1e3",
+    "milk_fat = 3.8%",
+    "milk_protein = 3.20 %",
+    "cream_fat = 40",
+    "cream_protein = 2",
+    "skim_fat = 0.05",
+    "skim_protein = 3.4",
+    "skim_on_hand = 200",
+    "vat_capacity = 1200",
+    "unit = oz",
+  ].join("\r\n")
+  expect_report(file, 0, cheddar_report.replace("kg", "oz"))
+}
+
 // Mistakes in the batch file
 
 test "a setting that's given twice is a mistake" with scenarios {
@@ -105,6 +124,11 @@ test "a damaged file gets a report or a complaint" (position: u16, new_byte: u8?
     expect run.stdout.is_empty() == (run.exit_code == 2)
     expect run.stderr.is_empty() == (run.exit_code != 2)
   })
+}
+
+test "a bad unit comes before cream that's too lean" with scenarios {
+  file = cheddar_file_with([("cream_fat", "0.4"), ("unit", "gal")])
+  expect_mistake(file, `line 12: unit must be kg, g, lb or oz, not "gal"`)
 }
 
 // Plans and refusals
@@ -161,6 +185,62 @@ test "I'm not sent for skim when only the vat is in the way" with scenarios {
 
     Adding skim: refused.
       It would take 122.297 kg of skim and make 1122.297 kg, which overflows the vat's capacity (1050.000 kg).
+
+    """)
+}
+
+test "two limits may hold a plan back" with scenarios {
+  file = cheddar_file_with([("skim_on_hand", "120"), ("vat_capacity", "1121")])
+  expect_report(file, 0, """
+    Milk:   1000.000 kg, protein/fat 0.8421
+    Target: protein/fat 0.9500, give or take 0.0050
+
+    Removing cream: remove 11.389 kg of cream.
+               Weight kg  Fat kg  Protein kg    Fat %  Protein %  Protein/fat
+        Milk    1000.000  38.000      32.000   3.8000     3.2000       0.8421
+      - Cream     11.389   4.556       0.228  40.0000     2.0000       0.0500
+      = Vat      988.611  33.444      31.772   3.3830     3.2138       0.9500
+
+    Adding skim: add 120.000 kg of skim.
+      This is as close as you can get with the skim on hand (120.000 kg) and the vat's capacity (1121.000 kg).
+              Weight kg  Fat kg  Protein kg   Fat %  Protein %  Protein/fat
+        Milk   1000.000  38.000      32.000  3.8000     3.2000       0.8421
+      + Skim    120.000   0.060       4.080  0.0500     3.4000      68.0000
+      = Vat    1120.000  38.060      36.080  3.3982     3.2214       0.9480
+
+    """)
+}
+
+test "milk that's on target but doesn't fit is refused over the vat" with scenarios {
+  file = cheddar_file_with([("vat_capacity", "900"), ("target_ratio", "0.84")])
+  expect_report(file, 1, """
+    Milk:   1000.000 kg, protein/fat 0.8421
+    Target: protein/fat 0.8400, give or take 0.0050
+
+    Removing cream: refused.
+      The milk alone weighs 1000.000 kg, which overflows the vat's capacity (900.000 kg).
+
+    Adding skim: refused.
+      The milk alone weighs 1000.000 kg, which overflows the vat's capacity (900.000 kg).
+
+    Neither method can reach the target within the limits.
+
+    """)
+}
+
+test "no plan removes more cream than the milk holds" with scenarios {
+  file = cheddar_file_with([("cream_fat", "3.8"), ("cream_protein", "0"), ("target_ratio", "70")])
+  expect_report(file, 1, """
+    Milk:   1000.000 kg, protein/fat 0.8421
+    Target: protein/fat 70.0000, give or take 0.0050
+
+    Removing cream: refused.
+      It would take 987.970 kg of cream, more than the cream that the milk holds (966.735 kg).
+
+    Adding skim: not possible.
+      No amount of this skim gives the target ratio.
+
+    Neither method can reach the target within the limits.
 
     """)
 }
@@ -266,6 +346,26 @@ test "the milk on hand is named first, and three methods can all fail" with scen
     """)
 }
 
+test "the milk and the skim are both named if more of either would do" with scenarios {
+  file =
+    cheddar_file_with([("milk_weight", "1067"), ("skim_on_hand", "128"), ("fill_weight", "1200")])
+  expect_report(file, 1, """
+    Milk:   1067.000 kg, protein/fat 0.8421
+    Target: protein/fat 0.9500, give or take 0.0050
+    Fill:   1200.000 kg
+
+    Removing cream: refused.
+      It would take 1213.824 kg of milk, more than the milk on hand (1067.000 kg).
+
+    Adding skim: refused.
+      It would take 1069.236 kg of milk, more than the milk on hand (1067.000 kg).
+      It would take 130.764 kg of skim, more than the skim on hand (128.000 kg).
+
+    Neither method can reach the target within the limits.
+
+    """)
+}
+
 test "a plan isn't called the closest when more cream would be closer" with scenarios {
   file = cheddar_file_with([
     ("milk_weight", "5"),
@@ -345,6 +445,18 @@ test "a fill that overflows the vat gets no plan" with scenarios {
     Milk:   1500.000 kg, protein/fat 0.8421
     Target: protein/fat 0.9500, give or take 0.0050
     Fill:   1200.001 kg
+
+    The fill overflows the vat's capacity (1200.000 kg).
+
+    """)
+}
+
+test "a fill that overflows is reported alone, even if no vat would help" with scenarios {
+  file = cheddar_file_with([("target_ratio", "0.7"), ("fill_weight", "1300")])
+  expect_report(file, 1, """
+    Milk:   1000.000 kg, protein/fat 0.8421
+    Target: protein/fat 0.7000, give or take 0.0050
+    Fill:   1300.000 kg
 
     The fill overflows the vat's capacity (1200.000 kg).
 
@@ -599,6 +711,29 @@ test "a refusal doesn't speak of an exact amount when there's none" with scenari
     Adding skim: refused.
       Steps of 300.000 kg are too coarse to land on the target.
       Landing on it would also take more than the skim on hand (200.000 kg).
+
+    Neither method can reach the target within the limits.
+
+    """)
+}
+
+test "steps of 0.001 may be too coarse, with no limit to blame" with scenarios {
+  file = cheddar_file_with([
+    ("milk_weight", "10"),
+    ("cream_fat", "3.8"),
+    ("cream_protein", "0"),
+    ("target_ratio", "25.32"),
+  ])
+  expect_report(file, 1, """
+    Milk:   10.000 kg, protein/fat 0.8421
+    Target: protein/fat 25.3200, give or take 0.0050
+
+    Removing cream: not possible.
+      Steps of 0.001 kg are too coarse to land on the target.
+      The nearest is 9.667 kg of cream, which would give 25.2884.
+
+    Adding skim: refused.
+      It would take 435.876 kg of skim, more than the skim on hand (200.000 kg).
 
     Neither method can reach the target within the limits.
 
