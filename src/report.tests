@@ -1,8 +1,20 @@
 import ./batch { Makeup, TenThousandths, Thousandths }
 import ./samples { cheddar }
 
-// Leaves out the heading, and the last newline.
-fn body(batch: Batch) -> Text { for_batch(batch).text.lines()[3..].join("\n") }
+// Leaves out the heading, which ends at the first blank line, and the last newline.
+fn body(batch: Batch) -> Text {
+  text = for_batch(batch).text
+  (_heading, some(rest)) = text.cut_text("\n\n") else panic("a report has a heading")
+  rest.trim_suffix("\n")
+}
+
+// Returns the paragraph about removing cream, and the one about adding skim.
+fn paragraphs(batch: Batch) -> (Text, Text) {
+  parts = body(batch).split_text("\n\n").map(part => "{part}")
+  (parts[0], parts[1])
+}
+
+// Plans and refusals
 
 test "milk that's on target is shown once" {
   expect body(Batch { ..cheddar(), target_ratio: 0.84, unit: :lb }) == """
@@ -81,11 +93,28 @@ test "a plan isn't called the closest when more skim would be closer" {
   expect body(Batch { ..batch, scale_step: 0.5 }).contains(closest)
 }
 
-// Returns the paragraph about removing cream, and the one about adding skim.
-fn paragraphs(batch: Batch) -> (Text, Text) {
-  parts = body(batch).split_text("\n\n").map(part => "{part}")
-  (parts[0], parts[1])
+test "with a fill, the cream that the milk holds is that of the milk used" {
+  // The milk is 93% water and the like, and this cream is 99%, so the milk holds 93/99 of its
+  // weight.
+  watery = Batch {
+    ..cheddar(),
+    milk_weight: 50_000,
+    fill_weight: 600,
+    cream: Makeup { fat: 1, protein: 0 },
+    target_ratio: 1.13,
+  }
+
+  // It would take 18833.333 kg of milk.
+  expect body(watery).contains(
+    "It would take 18233.333 kg of cream, more than the cream that the milk holds (17691.918 kg)."
+  )
+  expect body(Batch { ..watery, target_ratio: 1.12 }).contains(
+    "  Use 9900.000 kg of milk, leaving 40100.000 kg.\n"
+      + "  This is as close as you can get with the cream that the milk holds (9300.000 kg)."
+  )
 }
+
+// Steps that are too coarse
 
 test "a limit that's in the way is named even if the steps are too coarse" {
   // It takes 5.694 g of cream, which leaves 494.306 g.
@@ -137,6 +166,43 @@ test "a refusal doesn't send me for an amount that would miss the target" {
     """
 }
 
+test "milk that's short is named even if the steps are too coarse" {
+  // It takes 0.461 g of cream, and so 40.461 g of milk.
+  expect paragraphs(Batch { ..cheddar(), milk_weight: 0.04, fill_weight: 0.04 }).0 == """
+    Removing cream: refused.
+      Steps of 0.001 kg are too coarse to land on the target.
+      Landing on it would also take more than the milk on hand (0.040 kg).
+    """
+}
+
+test "a fill that has room for less than a step of milk is put down to the steps" {
+  expect paragraphs(Batch { ..cheddar(), target_ratio: 68, fill_weight: 1000 }).1 == """
+    Adding skim: refused.
+      Steps of 0.001 kg are too coarse to land on the target.
+      Landing on it would also take more than the skim on hand (200.000 kg).
+    """
+}
+
+test "a coarse scale is named along with a limit, even if no amount is exact" {
+  // It takes at least 600 kg of skim, and one step would leave no room for milk.
+  text = for_batch(Batch {
+    ..cheddar(),
+    milk: Makeup { fat: 3, protein: 2.97 },
+    skim: Makeup { fat: 3, protein: 3 },
+    target_ratio: 1,
+    fill_weight: 1200,
+    scale_step: 1200,
+  }).text
+
+  expect text.contains("""
+    Adding skim: refused.
+      Steps of 1200.000 kg are too coarse to land on the target.
+      Landing on it would also take more than the skim on hand (200.000 kg).
+    """)
+}
+
+// Drawn batches
+
 // Returns the weight, fat and protein of each row that has this label.
 fn printed(text: Str, label: Str) -> List<List<Int>> {
   text.lines().filter(line => line.starts_with("  {label} ")).map(line => {
@@ -181,64 +247,8 @@ test "any batch gets a report, with no negative number in it" (batch: Batch) {
   expect report.is_workable != report.text.contains(verdict)
 }
 
-test "with a fill, the cream that the milk holds is that of the milk used" {
-  // The milk is 93% water and the like, and this cream is 99%, so the milk holds 93/99 of its
-  // weight.
-  watery = Batch {
-    ..cheddar(),
-    milk_weight: 50_000,
-    fill_weight: 600,
-    cream: Makeup { fat: 1, protein: 0 },
-    target_ratio: 1.13,
-  }
-
-  // It would take 18833.333 kg of milk.
-  expect body(watery).contains(
-    "It would take 18233.333 kg of cream, more than the cream that the milk holds (17691.918 kg)."
-  )
-  expect body(Batch { ..watery, target_ratio: 1.12 }).contains(
-    "  Use 9900.000 kg of milk, leaving 40100.000 kg.\n"
-      + "  This is as close as you can get with the cream that the milk holds (9300.000 kg)."
-  )
-}
-
-test "milk that's short is named even if the steps are too coarse" {
-  // It takes 0.461 g of cream, and so 40.461 g of milk.
-  expect body(Batch { ..cheddar(), milk_weight: 0.04, fill_weight: 0.04 }).contains("""
-    Removing cream: refused.
-      Steps of 0.001 kg are too coarse to land on the target.
-      Landing on it would also take more than the milk on hand (0.040 kg).
-    """)
-}
-
-test "a fill that has room for less than a step of milk is put down to the steps" {
-  expect paragraphs(Batch { ..cheddar(), target_ratio: 68, fill_weight: 1000 }).1 == """
-    Adding skim: refused.
-      Steps of 0.001 kg are too coarse to land on the target.
-      Landing on it would also take more than the skim on hand (200.000 kg).
-    """
-}
-
 test "a scale that reads in thousandths only adds its line to the heading" (batch: Batch) {
   text = for_batch(Batch { ..batch, scale_step: 0.001 }).text
   expect text.replace("Scale:  steps of 0.001 {batch.unit}\n", "")
     == for_batch(Batch { ..batch, scale_step: none }).text
-}
-
-test "a coarse scale is named along with a limit, even if no amount is exact" {
-  // It takes at least 600 kg of skim, and one step would leave no room for milk.
-  text = for_batch(Batch {
-    ..cheddar(),
-    milk: Makeup { fat: 3, protein: 2.97 },
-    skim: Makeup { fat: 3, protein: 3 },
-    target_ratio: 1,
-    fill_weight: 1200,
-    scale_step: 1200,
-  }).text
-
-  expect text.contains("""
-    Adding skim: refused.
-      Steps of 1200.000 kg are too coarse to land on the target.
-      Landing on it would also take more than the skim on hand (200.000 kg).
-    """)
 }
