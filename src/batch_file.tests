@@ -55,19 +55,18 @@ fn written(batch: Batch) -> Text {
     """
 }
 
-test "any batch reads back as it was written, if its fats are in order" (drawn: Batch) {
-  by_fat = [drawn.skim, drawn.milk, drawn.cream].sorted_by(makeup => makeup.fat.units)
-  batch = Batch { ..drawn, skim: by_fat[0], milk: by_fat[1], cream: by_fat[2] }
-  expect parse(written(batch)) == batch
-}
-
-test "any other order is a mistake, and the cream's comes first" (batch: Batch) {
-  if batch.cream.fat < batch.milk.fat {
-    expect parse(written(batch)) fails :lean_cream(_, _)
-  } else if batch.skim.fat > batch.milk.fat {
-    expect parse(written(batch)) fails :rich_skim(_, _)
-  } else {
-    expect parse(written(batch)) == batch
+test "a batch reads back as it was written, unless its fats are out of order" (drawn: Batch) {
+  // Each batch is tried with its three liquids in every order, so one of those reads back.
+  liquids = [drawn.skim, drawn.milk, drawn.cream]
+  for (skim, milk, cream) in [(0, 1, 2), (0, 2, 1), (1, 0, 2), (1, 2, 0), (2, 0, 1), (2, 1, 0)] {
+    batch = Batch { ..drawn, skim: liquids[skim], milk: liquids[milk], cream: liquids[cream] }
+    if batch.cream.fat < batch.milk.fat {
+      expect parse(written(batch)) fails :lean_cream(_, _)
+    } else if batch.skim.fat > batch.milk.fat {
+      expect parse(written(batch)) fails :rich_skim(_, _)
+    } else {
+      expect parse(written(batch)) == batch
+    }
   }
 }
 
@@ -169,13 +168,10 @@ test "an optional weight's mistakes are reported like any others" {
     == "line 12: {field.name} must be {field.expected}, not \"{value}\""
 }
 
-test "there may be no cream on hand, but a fill weighs something" {
-  expect complaint(cheddar_file_with([("fill_weight", "0")]))
-    == `line 12: fill_weight must be a weight above 0, with at most 3 decimal places, not "0"`
+test "there may be no cream on hand, but a fill and a step of the scale weigh something" {
   expect parse(cheddar_file_with([("cream_on_hand", "0")])).cream_on_hand == 0
-}
 
-test "a step of the scale weighs something" {
-  expect complaint(cheddar_file_with([("scale_step", "0")]))
-    == `line 12: scale_step must be a weight above 0, with at most 3 decimal places, not "0"`
+  name = each("fill_weight", "scale_step")
+  expect complaint(cheddar_file_with([(name, "0")]))
+    == "line 12: {name} must be a weight above 0, with at most 3 decimal places, not \"0\""
 }
