@@ -1,5 +1,7 @@
-import ./batch { Batch, Makeup }
-import ./plan { Outcome }
+// The sample batch, and the helpers that several modules' tests share.
+import ./batch { Batch, Makeup, Method, Weight }
+import ./limits { Limit }
+import ./plan { Outcome, decide }
 
 // Whole milk with a ratio of 0.8421, which either method can bring to the target.
 pub fn cheddar() -> Batch {
@@ -32,12 +34,24 @@ pub fn cheddar_file_with(settings: [(Str, Str)]) -> Text {
   lines.join("")
 }
 
+// Returns the amount that a method is offered at, and the limits that hold it back.
+pub fn offer(batch: Batch, method: Method) -> (Weight, List<Limit>)? {
+  :offered(plan) = decide(batch, method) else return none
+  (plan.amount, plan.held_back_by)
+}
+
+// Returns the limits and the nearest amount that a refusal gives, if the steps are too coarse.
+pub fn too_coarse(batch: Batch, method: Method) -> (List<Limit>, Weight?)? {
+  :refused(:between_steps(named, nearest)) = decide(batch, method) else return none
+  (named, nearest?.amount)
+}
+
 // Sorts an outcome into kinds, so that a test can show that its drawn batches reach them all.
 pub fn kinds(outcome: Outcome) -> List<Text> {
   match outcome {
-    :offered(offer) if offer.amount == 0 => ["left alone"]
-    :offered(offer) if offer.held_back_by.is_empty() => ["offered"]
-    :offered(offer) => offer.held_back_by.map(limit => "held back by {limit}")
+    :offered(plan) if plan.amount == 0 => ["left alone"]
+    :offered(plan) if plan.held_back_by.is_empty() => ["offered"]
+    :offered(plan) => plan.held_back_by.map(limit => "held back by {limit}")
     :refused(:over_limit(_, broken)) => broken.map(limit => "over {limit}")
     :refused(:between_steps([], none)) => ["between_steps"]
     :refused(:between_steps([], _)) => ["between_steps with a near miss"]
