@@ -4,7 +4,7 @@ import random
 import ./balance { Contents }
 import ./batch { Batch, Makeup, Method, TenThousandths, Thousandths }
 import ./limits { Limit }
-import ./plan { NearMiss, Outcome, Plan, decide }
+import ./plan { NearMiss, Outcome, Plan, Refusal, decide }
 import ./samples { every_kind, kinds, offer, too_coarse }
 
 // This model tries every amount of a small batch, in grams and whole percentages.
@@ -155,46 +155,68 @@ fn Model.least(self) -> Int? {
   enough
 }
 
-const fine = 1_000_000
-
 fn Model.outcome(self) -> Outcome {
   works = List
     .filled_by(600 / @step() + 1, steps => steps * @step())
     .filter(amount => @hits(amount) and @broken(amount).is_empty())
+
+  // Milk that works as it is gets left alone.
   if works.has(0) { return @plan(0, []) }
-  if @pick(works) is some(amount) {
-    if works.any(other => @is_closer(other, amount)) { return @plan(amount, []) }
-    return @plan(amount, @broken(@best() else panic("some amount is on target")))
-  }
 
-  needed = (if @hits(0) { 0 } else { @best() }) else {
-    if @scale is not none {
-      return match Model { ..self, scale: none }.outcome() {
-        :offered(_) => :refused(:between_steps([], @near_miss()))
-        :refused(:over_limit(_, named)) | :refused(:between_steps(named, _)) =>
-          :refused(:between_steps(named, @near_miss()))
-        :refused(hopeless) => :refused(hopeless)
-      }
-    }
+  // A method is refused only if no amount works.
+  amount = @pick(works) else return :refused(@refusal())
 
-    if @fraction() is some((parts, per)) {
-      named = @broken(parts, per).filter(limit => limit != :cream_in_milk or not @hits_when_dry())
-      return :refused(:between_steps(named, @near_miss()))
-    }
+  // A plan names the limits that the best amount breaks, unless another that works is closer.
+  if works.any(other => @is_closer(other, amount)) { return @plan(amount, []) }
+  @plan(amount, @broken(@best() else panic("some amount is on target")))
+}
 
-    // A fill may be on target with less than a gram of milk, so weigh it in far finer steps.
-    if @fill is some(fill) and @method != :remove_cream and @hits(fill * fine - 1, fine) {
-      return :refused(:between_steps(@broken(fill * fine - 1, fine), none))
-    }
+fn Model.refusal(self) -> Refusal {
+  // If some whole number of steps is on target, it's the limits that stop it.
+  if @needed() is some(needed) { return :over_limit(needed, @in_the_way(needed)) }
 
-    // A 64th of a gram is too little to take all of the fat.
-    is_worse = @milk.fat > 0 and @gap(1.0 / 64.0) > @gap(0.0)
-    return :refused(if is_worse { :wrong_way } else { :out_of_reach })
-  }
+  // If only some finer amount is, the steps are too coarse.
+  if @stops_finer_steps() is some(named) { return :between_steps(named, @near_miss()) }
 
+  // Otherwise nothing is on target. A 64th of a gram is too little to take all of the fat.
+  is_worse = @milk.fat > 0 and @gap(1.0 / 64.0) > @gap(0.0)
+  if is_worse { :wrong_way } else { :out_of_reach }
+}
+
+// Returns the amount that a refusal over the limits gives.
+fn Model.needed(self) -> Int? {
+  if @hits(0) { 0 } else { @best() }
+}
+
+// Of the limits that `needed` breaks, one is named alone if only lifting that one would do.
+fn Model.in_the_way(self, needed: Int) -> List<Limit> {
   broken = @broken(needed)
   enough = broken.filter(limit => broken.size > 1 and @works_without(limit, broken))
-  :refused(:over_limit(needed, if enough.size == 1 { enough } else { broken }))
+  if enough.size == 1 { enough } else { broken }
+}
+
+// Returns the limits that would stop finer steps too, or none if no finer amount is on target.
+fn Model.stops_finer_steps(self) -> List<Limit>? {
+  if @scale is none { return @stops_parts_of_a_gram() }
+
+  // A coarse scale names the limits that the same batch is refused over without it.
+  match Model { ..self, scale: none }.outcome() {
+    :offered(_) => []
+    :refused(:over_limit(_, named)) | :refused(:between_steps(named, _)) => named
+    :refused(:wrong_way) | :refused(:out_of_reach) => none
+  }
+}
+
+// The same, for when no whole gram is on target. It's the limits that every finer amount breaks.
+fn Model.stops_parts_of_a_gram(self) -> List<Limit>? {
+  if @fraction() is some((parts, per)) {
+    return @broken(parts, per).filter(limit => limit != :cream_in_milk or not @hits_when_dry())
+  }
+
+  // With no exact amount, a fill may still be on target with a millionth of a gram of milk.
+  fill = try @fill
+  (parts, per) = (fill * 1_000_000 - 1, 1_000_000)
+  if @method != :remove_cream and @hits(parts, per) { @broken(parts, per) } else { none }
 }
 
 // Returns what's neither fat nor protein.
