@@ -1,0 +1,138 @@
+// The terms that the claims about the target are written in.
+part of target
+
+// The vat is on target if it has some milk and some fat, and protein / fat is within 0.005 of the
+// target.
+pub spec fn is_on_target(batch: Batch, method: Method, amount: Int) -> Bool {
+  fat = final_fat(batch, method, amount)
+  milk_used(batch, method, amount) > 0
+    and fat > 0
+    and -50 * fat <= miss(batch, method, amount) <= 50 * fat
+}
+
+// The same, for an amount of `parts / per` thousandths.
+pub spec fn is_fraction_on_target(batch: Batch, method: Method, parts: Int, per: Int) -> Bool {
+  fat = per * final_fat(batch, method, 0) + parts * fat_step(batch, method)
+  off_by = per * miss(batch, method, 0) + parts * miss_step(batch, method)
+  uses_milk(batch, method, parts, per) and fat > 0 and -50 * fat <= off_by <= 50 * fat
+}
+
+spec fn uses_milk(batch: Batch, method: Method, parts: Int, per: Int) -> Bool {
+  per * milk_used(batch, method, 0) + parts * milk_step(batch, method) > 0
+}
+
+// This is protein / fat - target, multiplied by the fat so as to stay whole.
+pub spec fn miss(batch: Batch, method: Method, amount: Int) -> Int {
+  10_000 * final_protein(batch, method, amount)
+    - batch.target_ratio.units * final_fat(batch, method, amount)
+}
+
+// The amount can be weighed out, and puts the vat on target.
+pub spec fn is_step_on_target(batch: Batch, method: Method, amount: Int) -> Bool {
+  amount >= 0 and is_weighable(batch, amount) and is_on_target(batch, method, amount)
+}
+
+// The best amount is a step that's on target, and as good as any other.
+pub spec fn is_best(batch: Batch, method: Method, amount: Int) -> Bool {
+  is_step_on_target(batch, method, amount) and every other: i128 {
+    if is_step_on_target(batch, method, other) { is_as_good(batch, method, amount, other) }
+  }
+}
+
+// Of two amounts, the better is the nearer to the exact amount, or the smaller if there's none. The
+// miss is in proportion to that distance. If they're equally near, it's the even number of steps.
+pub spec fn is_as_good(batch: Batch, method: Method, amount: Int, other: Int) -> Bool {
+  if has_exact_amount(batch, method) {
+    (gap, other_gap) = (abs(miss(batch, method, amount)), abs(miss(batch, method, other)))
+    gap < other_gap or amount == other or (gap == other_gap and is_even_steps(batch, amount))
+  } else {
+    amount <= other
+  }
+}
+
+spec fn is_even_steps(batch: Batch, amount: Int) -> Bool { amount / step_size(batch) % 2 == 0 }
+
+// No whole number of steps puts the vat on target, even without the limits.
+pub spec fn is_no_step_on_target(batch: Batch, method: Method) -> Bool {
+  every amount: i128 { not is_step_on_target(batch, method, amount) }
+}
+
+// Nor does any whole number of thousandths.
+pub spec fn is_never_on_target(batch: Batch, method: Method) -> Bool {
+  every amount: i128 {
+    if amount >= 0 { not is_on_target(batch, method, amount) }
+  }
+}
+
+// What's added takes the place of some milk.
+pub spec fn displaces_milk(batch: Batch, method: Method) -> Bool {
+  batch.fill_weight is not none and method != :remove_cream
+}
+
+// The miss is linear in the amount. This says that it has one root, that the root isn't negative,
+// and that the vat has some milk there, and some fat, which comes to `drift / miss_step`.
+pub spec fn has_exact_amount(batch: Batch, method: Method) -> Bool {
+  at_first = miss(batch, method, 0)
+  step = miss_step(batch, method)
+  is_a_root = (at_first <= 0 and step > 0 and drift(batch, method) > 0)
+    or (at_first >= 0 and step < 0 and drift(batch, method) < 0)
+  is_a_root and uses_milk(batch, method, abs(at_first), abs(step))
+}
+
+// Returns that root, which is `parts / per` thousandths, as `(parts, per)`.
+pub spec fn exact_fraction(batch: Batch, method: Method) -> (Int, Int) {
+  (abs(miss(batch, method, 0)), abs(miss_step(batch, method)))
+}
+
+// The balance is exact within half a step of `amount`, and just that far only from an even one.
+pub spec fn is_nearest(batch: Batch, method: Method, amount: Int) -> Bool {
+  gap = 2 * abs(miss(batch, method, amount))
+  whole_step = step_size(batch) * abs(miss_step(batch, method))
+  gap < whole_step or (gap == whole_step and is_even_steps(batch, amount))
+}
+
+// How much each thousandth adds to the miss.
+spec fn miss_step(batch: Batch, method: Method) -> Int {
+  miss(batch, method, 1) - miss(batch, method, 0)
+}
+
+spec fn milk_step(batch: Batch, method: Method) -> Int {
+  milk_used(batch, method, 1) - milk_used(batch, method, 0)
+}
+
+spec fn fat_step(batch: Batch, method: Method) -> Int {
+  final_fat(batch, method, 1) - final_fat(batch, method, 0)
+}
+
+// How much the first thousandth raises the ratio, multiplied by the fat before and after it.
+spec fn drift(batch: Batch, method: Method) -> Int {
+  miss(batch, method, 1) * final_fat(batch, method, 0)
+    - miss(batch, method, 0) * final_fat(batch, method, 1)
+}
+
+spec fn abs(n: Int) -> Int { max(n, -n) }
+
+// The milk's ratio is too high and the method raises it, or too low and the method lowers it.
+spec fn starts_away(batch: Batch, method: Method) -> Bool {
+  at_first = miss(batch, method, 0)
+  rise = drift(batch, method)
+  final_fat(batch, method, 0) > 0 and ((at_first > 0 and rise > 0) or (at_first < 0 and rise < 0))
+}
+
+// The milk has too much protein and the method lowers its ratio, or too little and it raises it.
+pub spec fn starts_toward(batch: Batch, method: Method) -> Bool {
+  at_first = miss(batch, method, 0)
+  rise = drift(batch, method)
+  (at_first > 0 and rise < 0) or (at_first < 0 and rise > 0)
+}
+
+// Says whether `amount` leaves the ratio further from the target than the milk's is.
+pub spec fn is_further_off(batch: Batch, method: Method, amount: Int) -> Bool {
+  is_closer(batch, method, 0, amount)
+}
+
+// Says whether `amount` leaves the ratio closer to the target than `other` does.
+pub spec fn is_closer(batch: Batch, method: Method, amount: Int, other: Int) -> Bool {
+  abs(miss(batch, method, amount)) * final_fat(batch, method, other)
+    < abs(miss(batch, method, other)) * final_fat(batch, method, amount)
+}
