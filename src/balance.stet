@@ -79,3 +79,9 @@ pub spec fn final_protein(batch: Batch, method: Method, amount: Int) -> Int {
     :add_cream => in_milk + amount * batch.cream.protein.units
   }
 }
+
+pub spec fn is_vat_after(batch: Batch, method: Method, amount: Int, vat: Contents) -> Bool {
+  vat.weight == final_weight(batch, method, amount)
+    and vat.fat == final_fat(batch, method, amount)
+    and vat.protein == final_protein(batch, method, amount)
+}

@@ -4,7 +4,8 @@ import random
 import ./balance { Contents }
 import ./batch { Batch, Makeup, Method, TenThousandths, Thousandths }
 import ./limits { Limit }
-import ./plan { NearMiss, Outcome, Plan, Refusal, decide }
+import ./plan { Outcome, Plan, decide }
+import ./refusal { NearMiss, Refusal }
 import ./samples { every_kind, kinds, offer, too_coarse }
 
 // This model tries every amount of a small batch, in grams and whole percentages.

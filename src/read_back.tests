@@ -3,7 +3,8 @@
 import random
 import ./batch { Batch, Makeup, Method, TenThousandths, Thousandths, Unit }
 import ./limits { Limit }
-import ./plan { Plan, Refusal, decide }
+import ./plan { Plan, decide }
+import ./refusal { Refusal }
 import ./report
 import ./samples { every_kind, kinds }
 import ./target

@@ -3,9 +3,11 @@ import unicode
 import ./balance { Contents, Count, contents_of, milk_for, whole }
 import ./batch { Batch, Method }
 import ./limits { Limit, WeightUnits }
-import ./plan { NearMiss, Plan, Refusal, can_work }
+import ./plan { Plan }
+import ./refusal { NearMiss, Refusal }
 import ./span { Amount }
 import ./target
+import ./workable { can_work }
 
 pub data Report { text: Text, is_workable: Bool }
 

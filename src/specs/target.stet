@@ -64,6 +64,15 @@ pub spec fn is_never_on_target(batch: Batch, method: Method) -> Bool {
   }
 }
 
+// No amount is on target, however finely it's weighed and whatever the limits.
+pub spec fn is_hopeless(batch: Batch, method: Method) -> Bool {
+  every parts: i128 {
+    every per: i128 {
+      if parts >= 0 and per > 0 { not is_fraction_on_target(batch, method, parts, per) }
+    }
+  }
+}
+
 // What's added takes the place of some milk.
 pub spec fn displaces_milk(batch: Batch, method: Method) -> Bool {
   batch.fill_weight is not none and method != :remove_cream

@@ -1,0 +1,136 @@
+// Says why a method can't be used.
+part specs/refusal, proofs/refusal
+
+import ./balance { Contents, final_fat, is_vat_after, milk_for, milk_used, vat_after }
+import ./batch { Batch, Method, Portion, Thousandths, Weight, is_weighable }
+import ./limits { Limit, breaks, fraction_breaks, is_allowed }
+import ./span { Amount }
+import ./target {
+  has_exact_amount, is_best, is_fraction_on_target, is_further_off, is_hopeless, is_nearest,
+  is_never_on_target, is_no_step_on_target, is_on_target, is_step_on_target,
+}
+import ./workable { can_work, can_work_without, has_plan, is_workable }
+
+pub type Refusal =
+  | over_limit(needed: Amount, named: List<Limit>)
+  | wrong_way     // The method takes the ratio further from the target.
+  | out_of_reach  // It never gets there, however much is used.
+  // A step more or less jumps past the target, as it can in a tiny batch or on a coarse scale. Some
+  // limits may stop finer steps too. It's also this if only a fill's last step would do.
+  | between_steps(named: List<Limit>, nearest: NearMiss?)
+
+// The exact amount, rounded to whole steps, and the vat that this makes. It's off target.
+pub data NearMiss { amount: Weight, vat: Contents }
+
+pub fn Refusal.names_a_limit(self) -> Bool {
+  match self {
+    :over_limit(_, named) | :between_steps(named, _) => not named.is_empty()
+    :wrong_way | :out_of_reach => false
+  }
+}
+
+// Says why no amount is workable.
+pub fn why_refused(batch: Batch, method: Method) -> Refusal {
+  proved require every amount: i128 { not is_workable(batch, method, amount) }
+
+  claim result is :over_limit(_, _) or is_no_step_on_target(batch, method)
+  claim is_true_reason(batch, method, result)
+  claim if result is :between_steps(_, nearest) { is_true_near_miss(batch, method, nearest) }
+
+  if ideal_amount(batch, method) is some(needed) {
+    return :over_limit(needed, in_the_way(batch, method, needed))
+  }
+
+  // If it's only the scale that's too coarse, the limits are those that would stop it with no
+  // scale.
+  fine = batch.without_scale()
+  if ideal_amount(fine, method) is some(needed) {
+    named: List<Limit> = if has_plan(fine, method) { [] } else { in_the_way(fine, method, needed) }
+    return :between_steps(named, near_miss(batch, method))
+  }
+
+  if target.finer_portion(batch, method) is some(portion) {
+    return :between_steps(always_broken(batch, method, portion), near_miss(batch, method))
+  }
+
+  prove every parts: i128 {
+    every per: i128 {
+      if parts >= 0 and per > 0 { not is_fraction_on_target(batch, method, parts, per) }
+    }
+  } by {
+    if not target.displaces_milk(batch, method) {
+      target.fractions_add_nothing(batch, method, parts, per)
+    } else if is_fraction_on_target(batch, method, parts, per) {
+      target.less_milk_will_do(batch, method, parts, per)
+    }
+  }
+
+  prove every amount: i128 {
+    if is_a_mix(batch, method, amount) {
+      is_further_off(batch, method, amount) == target.moves_away(batch, method)
+    }
+  } by {
+    target.keeps_direction(batch, method, amount)
+  }
+
+  if target.moves_away(batch, method) { :wrong_way } else { :out_of_reach }
+}
+
+// Returns the amount to use if there were no limits. Milk that's on target is best left alone.
+fn ideal_amount(batch: Batch, method: Method) -> Amount? {
+  claim if result is some(amount) { is_ideal(batch, method, amount) }
+  claim if result is none { is_no_step_on_target(batch, method) }
+
+  if target.is_milk_on_target(batch) { 0 } else { target.best_amount(batch, method) }
+}
+
+// Returns the limits that `needed` breaks. If lifting one of them would do, it leaves out any that
+// wouldn't.
+fn in_the_way(batch: Batch, method: Method, needed: Amount) -> List<Limit> {
+  claim lists_in_the_way(batch, method, needed, result)
+
+  broken = limits.broken_by(batch, method, needed)
+  enough = broken.filter(limit => has_plan(batch, method, lifted: limit))
+  if enough.is_empty() { broken } else { enough }
+}
+
+// Returns the limits that all of the amounts on target break, when they lie between two thousandths
+// and `portion` is one of them.
+fn always_broken(batch: Batch, method: Method, portion: Portion) -> List<Limit> {
+  spec aim = batch.base_weight().units * portion.parts
+
+  proved require is_never_on_target(batch, method)
+  proved require is_fraction_on_target(batch, method, aim, portion.per)
+  proved require if method == :remove_cream {
+    has_exact_amount(batch, method) and target.exact_fraction(batch, method) == (aim, portion.per)
+  }
+
+  claim every limit: Limit {
+    result.has(limit) == stops_every_fraction(batch, method, limit)
+  }
+
+  broken = limits.broken_by_portion(batch, method, portion)
+  proof fractions_break_alike(batch, method, aim, portion.per)
+  if method != :remove_cream { return broken }
+
+  // The other limits are whole thousandths, but the milk may hold just some of those amounts.
+  most = limits.cream_that_drains(batch)
+  proof cream_runs_out(batch, aim, portion.per, most)
+  is_one_held = most is some(held) and target.is_portion_on_target(batch, method, held)
+  if is_one_held { broken.filter(limit => limit != :cream_in_milk) } else { broken }
+}
+
+// Returns the exact amount in whole steps, unless that's nothing, or its vat can't be made or has
+// no ratio.
+fn near_miss(batch: Batch, method: Method) -> NearMiss? {
+  claim is_true_near_miss(batch, method, result)
+
+  rounded = try target.exact_amount(batch, method)
+  if rounded == 0 or milk_for(batch, method, rounded) <= 0 { return none }
+  if not limits.broken_by(batch, method, rounded).is_empty() { return none }
+
+  proof limits.vat_can_exist(batch, method, rounded)
+  amount = Thousandths.units(Int(rounded))
+  vat = vat_after(batch, method, amount)
+  if vat.fat == 0 { none } else { NearMiss { amount, vat } }
+}
