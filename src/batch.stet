@@ -60,7 +60,8 @@ pub fn Batch.stream(self, method: Method) -> Makeup {
 // Returns the weight of milk that's used if nothing is removed or added.
 pub fn Batch.base_weight(self) -> PositiveWeight { @fill_weight else @milk_weight }
 
-// Cream and skim are weighed in whole steps of this many thousandths.
+// Cream and skim are weighed in whole steps of this many thousandths. A step always means this, and
+// it's a thousandth only if the batch gives no scale step.
 pub fn Batch.step(self) -> Int { @scale_step?.units else 1 }
 
 // The same, for claims.

@@ -7,8 +7,8 @@ import ./limits { Limit, is_allowed, is_reached, lists_broken }
 import ./refusal { Refusal, is_true_near_miss, is_true_reason, is_worth_lifting, why_refused }
 import ./span { Span, holds }
 import ./target {
-  has_exact_amount, is_as_good, is_best, is_closer, is_never_on_target, is_no_step_on_target,
-  is_on_target,
+  has_exact_amount, is_as_good, is_best, is_closer, is_no_thousandth_on_target,
+  is_no_step_on_target, is_on_target,
 }
 import ./workable { can_work, is_workable, workable_amounts }
 
@@ -113,7 +113,8 @@ pub fn decide(batch: Batch, method: Method) -> Outcome {
   claim if result is :refused(:over_limit(_, named)) { is_worth_lifting(batch, method, named) }
 
   // Nor to lift one that a finer scale wouldn't need lifted.
-  claim if result is :refused(:between_steps(named, _)) and not is_never_on_target(batch, method) {
+  claim if result is :refused(:between_steps(named, _))
+      and not is_no_thousandth_on_target(batch, method) {
     fine = batch.without_scale()
     if can_work(fine, method) { named.is_empty() } else { is_worth_lifting(fine, method, named) }
   }

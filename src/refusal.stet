@@ -6,8 +6,8 @@ import ./batch { Batch, Method, Portion, Thousandths, Weight, is_weighable }
 import ./limits { Limit, breaks, fraction_breaks, is_allowed }
 import ./span { Amount }
 import ./target {
-  has_exact_amount, is_best, is_fraction_on_target, is_further_off, is_hopeless, is_nearest,
-  is_never_on_target, is_no_step_on_target, is_on_target, is_step_on_target,
+  has_exact_amount, is_best, is_fraction_on_target, is_further_off, is_no_fraction_on_target,
+  is_nearest, is_no_thousandth_on_target, is_no_step_on_target, is_on_target, is_step_on_target,
 }
 import ./workable { can_work, can_work_without, has_plan, is_workable }
 
@@ -15,8 +15,8 @@ pub type Refusal =
   | over_limit(needed: Amount, named: List<Limit>)
   | wrong_way     // The method takes the ratio further from the target.
   | out_of_reach  // It never gets there, however much is used.
-  // A step more or less jumps past the target, as it can in a tiny batch or on a coarse scale. Some
-  // limits may stop finer steps too. It's also this if only a fill's last step would do.
+  // No whole number of steps is on target, but some finer amount is, as can happen in a tiny batch
+  // or on a coarse scale. Some limits may stop finer steps too.
   | between_steps(named: List<Limit>, nearest: NearMiss?)
 
 // The exact amount, rounded to whole steps, and the vat that this makes. It's off target.
@@ -99,7 +99,7 @@ fn in_the_way(batch: Batch, method: Method, needed: Amount) -> List<Limit> {
 fn always_broken(batch: Batch, method: Method, portion: Portion) -> List<Limit> {
   spec aim = batch.base_weight().units * portion.parts
 
-  proved require is_never_on_target(batch, method)
+  proved require is_no_thousandth_on_target(batch, method)
   proved require is_fraction_on_target(batch, method, aim, portion.per)
   proved require if method == :remove_cream {
     has_exact_amount(batch, method) and target.exact_fraction(batch, method) == (aim, portion.per)

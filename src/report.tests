@@ -175,7 +175,7 @@ test "milk that's short is named even if the steps are too coarse" {
     """
 }
 
-test "a fill that has room for less than a step of milk is put down to the steps" {
+test "a fill that has room for less than a thousandth of milk is put down to the steps" {
   expect paragraphs(Batch { ..cheddar(), target_ratio: 68, fill_weight: 1000 }).1 == """
     Adding skim: refused.
       Steps of 0.001 kg are too coarse to land on the target.

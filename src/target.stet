@@ -118,7 +118,7 @@ pub fn exact_portion(batch: Batch, method: Method) -> Portion? {
   (parts, per) = (in_milk.abs(), per_amount.abs())
   spec base = batch.base_weight().units
   prove exact_fraction(batch, method) == (base * parts, per)
-  prove per * milk_used(batch, method, 0) + base * parts * milk_step(batch, method)
+  prove per * milk_used(batch, method, 0) + base * parts * milk_per_thousandth(batch, method)
     == base * (per + parts * batch.milk_slope(method))
   prove uses_milk(batch, method, base * parts, per) == (per + parts * batch.milk_slope(method) > 0)
   if per + parts * batch.milk_slope(method) <= 0 { return none }
@@ -146,7 +146,7 @@ pub fn exact_amount(batch: Batch, method: Method) -> Amount? {
   amount
 }
 
-// Returns an amount that would be on target with fine enough steps, for when no step is.
+// Returns an amount that is on target, however many places it takes to write.
 pub fn finer_portion(batch: Batch, method: Method) -> Portion? {
   claim if result is some(portion) {
     is_fraction_on_target(batch, method, batch.base_weight().units * portion.parts, portion.per)
@@ -201,8 +201,10 @@ pub fn is_portion_on_target(batch: Batch, method: Method, portion: Portion) -> B
   prove is_fraction_on_target(batch, method, base * parts, per)
       == (milk > 0 and is_within(fat, surplus)) by {
     in_closed_form(batch, method)
-    prove per * final_fat(batch, method, 0) + base * parts * fat_step(batch, method) == base * fat
-    prove per * miss(batch, method, 0) + base * parts * miss_step(batch, method) == base * surplus
+    prove per * final_fat(batch, method, 0) + base * parts * fat_per_thousandth(batch, method)
+      == base * fat
+    prove per * miss(batch, method, 0) + base * parts * miss_per_thousandth(batch, method)
+      == base * surplus
     keeps_order(base, milk, 0)
     keeps_order(base, fat, 0)
     keeps_order(base, -50 * fat, surplus)

@@ -4,7 +4,7 @@ part of refusal
 // If no thousandth is on target, the fractions that are break the same limits as `aim`, but for the
 // cream that the milk holds.
 proof fn fractions_break_alike(batch: Batch, method: Method, aim: i128, aim_per: i128) {
-  require is_never_on_target(batch, method)
+  require is_no_thousandth_on_target(batch, method)
   require aim >= 0, aim_per > 0, is_fraction_on_target(batch, method, aim, aim_per)
 
   claim every limit: Limit {

@@ -15,14 +15,14 @@ proof fn miss_grows(batch: Batch, method: Method, exact: Int, near: Int, far: In
 
   miss_changes_evenly(batch, method, exact, near)
   miss_changes_evenly(batch, method, exact, far)
-  slope = miss_step(batch, method)
+  slope = miss_per_thousandth(batch, method)
   grows_outward(miss(batch, method, exact), slope, step_size(batch), near - exact, far - exact)
 }
 
 // This is a lemma of its own since it's slow to prove among facts about whole steps.
 proof fn miss_changes_evenly(batch: Batch, method: Method, from: Int, to: Int) {
   claim miss(batch, method, to)
-    == miss(batch, method, from) + (to - from) * miss_step(batch, method)
+    == miss(batch, method, from) + (to - from) * miss_per_thousandth(batch, method)
 }
 
 // A line that's within half a step of its root only gets further from it, a step or more away.
@@ -41,7 +41,7 @@ proof fn grows_outward(at_first: Int, slope: Int, step: Int, near: Int, far: Int
   }
 }
 
-// With no exact amount, the vat can't pass through the tolerance between two steps. So if a
+// With no exact amount, the vat can't pass through the tolerance between two thousandths. So if a
 // fraction is on target, then so is a whole number, unless that would crowd the milk out of a fill.
 pub proof fn fractions_add_nothing(batch: Batch, method: Method, parts: Int, per: Int) {
   require parts >= 0,
@@ -55,12 +55,12 @@ pub proof fn fractions_add_nothing(batch: Batch, method: Method, parts: Int, per
 
   fat = final_fat(batch, method, 0)
   at_first = miss(batch, method, 0)
-  step = miss_step(batch, method)
+  slope = miss_per_thousandth(batch, method)
   if is_fraction_on_target(batch, method, parts, per) {
     if at_first > 50 * fat {
-      stays_within(fat, fat_step(batch, method), at_first, step, parts, per)
+      stays_within(fat, fat_per_thousandth(batch, method), at_first, slope, parts, per)
     } else if at_first < -50 * fat {
-      stays_within(fat, fat_step(batch, method), -at_first, -step, parts, per)
+      stays_within(fat, fat_per_thousandth(batch, method), -at_first, -slope, parts, per)
     }
   }
 }
@@ -85,7 +85,7 @@ proof fn stays_within(
 }
 
 // The same for a fill, where less milk keeps the vat on target. So a trace of milk does, and so
-// does the last step, unless the fraction is beyond it.
+// does the last thousandth, unless the fraction is beyond it.
 pub proof fn less_milk_will_do(batch: Batch, method: Method, parts: Int, per: Int) {
   require parts >= 0, per > 0, is_fraction_on_target(batch, method, parts, per)
   require displaces_milk(batch, method)
@@ -121,7 +121,7 @@ proof fn is_a_blend(batch: Batch, method: Method, parts: Int, per: Int) {
         milk * protein_surplus(batch.milk, ratio) + parts * protein_surplus(stream, ratio),
       ))
 
-  prove per * miss(batch, method, 0) + parts * miss_step(batch, method)
+  prove per * miss(batch, method, 0) + parts * miss_per_thousandth(batch, method)
     == milk * protein_surplus(batch.milk, ratio) + parts * protein_surplus(stream, ratio)
 }
 
@@ -137,18 +137,18 @@ proof fn opposites_meet(batch: Batch, method: Method) {
 
   in_closed_form(batch, method)
   fill = batch.base_weight().units
-  (at_first, step) = (miss(batch, method, 0), miss_step(batch, method))
-  prove step == in_stream - in_milk
-  prove milk_step(batch, method) == -1
+  (at_first, slope) = (miss(batch, method, 0), miss_per_thousandth(batch, method))
+  prove slope == in_stream - in_milk
+  prove milk_per_thousandth(batch, method) == -1
   cross = in_stream * batch.milk.fat.units - in_milk * batch.stream(method).fat.units
   if in_milk < 0 < in_stream {
     prove cross > 0
-    prove uses_milk(batch, method, abs(at_first), abs(step))
+    prove uses_milk(batch, method, abs(at_first), abs(slope))
   } else if in_stream < 0 < in_milk {
     prove cross < 0
     prove at_first > 0 and drift(batch, method) < 0
-    prove abs(step) * fill - abs(at_first) == -fill * in_stream
-    prove uses_milk(batch, method, abs(at_first), abs(step))
+    prove abs(slope) * fill - abs(at_first) == -fill * in_stream
+    prove uses_milk(batch, method, abs(at_first), abs(slope))
   }
 }
 
@@ -191,23 +191,30 @@ pub proof fn keeps_direction(batch: Batch, method: Method, amount: Int) {
   is_linear(batch, method, amount)
 
   // A fill may have a root, but only beyond the amounts that use some milk.
-  (at_first, step) = (miss(batch, method, 0), miss_step(batch, method))
-  if step != 0 and not uses_milk(batch, method, abs(at_first), abs(step)) {
-    prove milk_step(batch, method) == -1 and amount < milk_used(batch, method, 0)
+  (at_first, slope) = (miss(batch, method, 0), miss_per_thousandth(batch, method))
+  if slope != 0 and not uses_milk(batch, method, abs(at_first), abs(slope)) {
+    prove milk_per_thousandth(batch, method) == -1 and amount < milk_used(batch, method, 0)
   }
 
-  never_crosses(final_fat(batch, method, 0), fat_step(batch, method), at_first, step, amount)
+  never_crosses(
+    final_fat(batch, method, 0),
+    fat_per_thousandth(batch, method),
+    at_first,
+    slope,
+    amount,
+  )
 }
 
 // With no root on the way, the miss keeps its sign, so the ratio moves as it does at first.
-proof fn never_crosses(fat: Int, fat_rise: Int, at_first: Int, step: Int, amount: Int) {
-  spec rise = step * fat - at_first * fat_rise
+proof fn never_crosses(fat: Int, fat_rise: Int, at_first: Int, slope: Int, amount: Int) {
+  spec rise = slope * fat - at_first * fat_rise
 
   require amount > 0, fat >= 0, fat + amount * fat_rise > 0, fat == 0 or at_first != 0
-  require amount * abs(step) < abs(at_first)
-    or not ((at_first <= 0 and step > 0 and rise > 0) or (at_first >= 0 and step < 0 and rise < 0))
+  require amount * abs(slope) < abs(at_first)
+    or not ((at_first <= 0 and slope > 0 and rise > 0)
+      or (at_first >= 0 and slope < 0 and rise < 0))
 
-  claim (abs(at_first + amount * step) * fat > abs(at_first) * (fat + amount * fat_rise))
+  claim (abs(at_first + amount * slope) * fat > abs(at_first) * (fat + amount * fat_rise))
     == (fat > 0 and ((at_first > 0 and rise > 0) or (at_first < 0 and rise < 0)))
 }
 
@@ -232,33 +239,34 @@ proof fn keeps_side(batch: Batch, method: Method, amount: Int) {
   claim if miss(batch, method, 0) == 0 { drift(batch, method) == 0 }
 
   is_linear(batch, method, amount)
-  (at_first, step) = (miss(batch, method, 0), miss_step(batch, method))
+  (at_first, slope) = (miss(batch, method, 0), miss_per_thousandth(batch, method))
   if at_first == 0 {
-    prove uses_milk(batch, method, 0, abs(step)) or step == 0
+    prove uses_milk(batch, method, 0, abs(slope)) or slope == 0
   } else if at_first * miss(batch, method, amount) <= 0 {
     crosses(
       final_fat(batch, method, 0),
       final_fat(batch, method, amount),
       at_first,
-      step,
+      slope,
       drift(batch, method),
       amount,
     )
     milk = milk_used(batch, method, 0)
     prove milk > 0
-      and (milk_step(batch, method) >= 0 or (milk_step(batch, method) == -1 and milk > amount))
-    prove uses_milk(batch, method, abs(at_first), abs(step))
+      and (milk_per_thousandth(batch, method) >= 0
+        or (milk_per_thousandth(batch, method) == -1 and milk > amount))
+    prove uses_milk(batch, method, abs(at_first), abs(slope))
   }
 }
 
 // A miss that has changed its sign met a root on the way, and the ratio was moving toward it.
-proof fn crosses(fat: Int, last_fat: Int, at_first: Int, step: Int, rise: Int, amount: Int) {
+proof fn crosses(fat: Int, last_fat: Int, at_first: Int, slope: Int, rise: Int, amount: Int) {
   require fat >= 0, last_fat > 0, amount >= 0, at_first != 0
-  require at_first * (at_first + amount * step) <= 0
-  require (at_first + amount * step) * fat - at_first * last_fat == amount * rise
+  require at_first * (at_first + amount * slope) <= 0
+  require (at_first + amount * slope) * fat - at_first * last_fat == amount * rise
 
-  claim abs(at_first) <= amount * abs(step)
-  claim (at_first < 0 and step > 0 and rise > 0) or (at_first > 0 and step < 0 and rise < 0)
+  claim abs(at_first) <= amount * abs(slope)
+  claim (at_first < 0 and slope > 0 and rise > 0) or (at_first > 0 and slope < 0 and rise < 0)
 }
 
 // Of two amounts on the same side of the best one, the nearer to the exact amount is no further
@@ -333,7 +341,11 @@ pub proof fn within_a_thousandth(
   first: (i128, i128),
   other: (i128, i128),
 ) {
-  require is_never_on_target(batch, method), first.0 >= 0, first.1 > 0, other.0 >= 0, other.1 > 0
+  require is_no_thousandth_on_target(batch, method),
+    first.0 >= 0,
+    first.1 > 0,
+    other.0 >= 0,
+    other.1 > 0
   require is_fraction_on_target(batch, method, first.0, first.1)
   require is_fraction_on_target(batch, method, other.0, other.1)
 
@@ -358,11 +370,12 @@ proof fn is_a_fraction(batch: Batch, method: Method, amount: Int) {
 
 proof fn is_linear(batch: Batch, method: Method, amount: Int) {
   claim final_fat(batch, method, amount)
-    == final_fat(batch, method, 0) + amount * fat_step(batch, method)
-  claim miss(batch, method, amount) == miss(batch, method, 0) + amount * miss_step(batch, method)
+    == final_fat(batch, method, 0) + amount * fat_per_thousandth(batch, method)
+  claim miss(batch, method, amount)
+    == miss(batch, method, 0) + amount * miss_per_thousandth(batch, method)
   claim drift(batch, method)
-    == miss_step(batch, method) * final_fat(batch, method, 0)
-      - miss(batch, method, 0) * fat_step(batch, method)
+    == miss_per_thousandth(batch, method) * final_fat(batch, method, 0)
+      - miss(batch, method, 0) * fat_per_thousandth(batch, method)
 }
 
 // The balances, in the terms that the code uses.
@@ -371,9 +384,10 @@ proof fn in_closed_form(batch: Batch, method: Method) {
   spec stream = batch.stream(method)
   spec in_milk = protein_surplus(batch.milk, batch.target_ratio.units)
   spec in_stream = protein_surplus(stream, batch.target_ratio.units)
-  claim milk_used(batch, method, 0) == base and milk_step(batch, method) == batch.milk_slope(method)
+  claim milk_used(batch, method, 0) == base
+    and milk_per_thousandth(batch, method) == batch.milk_slope(method)
   claim miss(batch, method, 0) == base * in_milk
-  claim miss_step(batch, method) == surplus_slope(batch, method, batch.target_ratio.units)
+  claim miss_per_thousandth(batch, method) == surplus_slope(batch, method, batch.target_ratio.units)
   claim drift(batch, method)
     == method.sign * base * (in_stream * batch.milk.fat.units - in_milk * stream.fat.units)
 }
@@ -389,7 +403,7 @@ pub proof fn exact_has_protein(batch: Batch, method: Method, parts: Int, per: In
   claim per * at_first + parts * rise >= 0
 
   exact_is_on_target(batch, method)
-  fat = exact.1 * final_fat(batch, method, 0) + exact.0 * fat_step(batch, method)
+  fat = exact.1 * final_fat(batch, method, 0) + exact.0 * fat_per_thousandth(batch, method)
   prove 10_000 * (exact.1 * at_first + exact.0 * rise) == batch.target_ratio.units * fat
   keeps_sign(at_first, rise, (0, 1), (parts, per), exact)
 }

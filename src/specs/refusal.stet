@@ -5,17 +5,19 @@ part of refusal
 pub spec fn is_true_reason(batch: Batch, method: Method, reason: Refusal) -> Bool {
   match reason {
     :over_limit(needed, named) => is_over_limit(batch, method, needed, named)
-    :wrong_way => is_hopeless(batch, method) and batch.milk.fat > 0 and every amount: i128 {
-      if is_a_mix(batch, method, amount) { is_further_off(batch, method, amount) }
-    }
-    :out_of_reach => is_hopeless(batch, method) and every amount: i128 {
+    :wrong_way => is_no_fraction_on_target(batch, method)
+      and batch.milk.fat > 0
+      and every amount: i128 {
+        if is_a_mix(batch, method, amount) { is_further_off(batch, method, amount) }
+      }
+    :out_of_reach => is_no_fraction_on_target(batch, method) and every amount: i128 {
       if is_a_mix(batch, method, amount) { not is_further_off(batch, method, amount) }
     }
-    :between_steps(named, _) => if not is_never_on_target(batch, method) {
+    :between_steps(named, _) => if not is_no_thousandth_on_target(batch, method) {
       is_stopped_with_no_scale(batch, method, named)
     } else {
       // Even thousandths are too coarse, so it names just the limits that no finer amount escapes.
-      not is_hopeless(batch, method) and every limit: Limit {
+      not is_no_fraction_on_target(batch, method) and every limit: Limit {
         named.has(limit) == stops_every_fraction(batch, method, limit)
       }
     }

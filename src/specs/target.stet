@@ -12,13 +12,13 @@ pub spec fn is_on_target(batch: Batch, method: Method, amount: Int) -> Bool {
 
 // The same, for an amount of `parts / per` thousandths.
 pub spec fn is_fraction_on_target(batch: Batch, method: Method, parts: Int, per: Int) -> Bool {
-  fat = per * final_fat(batch, method, 0) + parts * fat_step(batch, method)
-  off_by = per * miss(batch, method, 0) + parts * miss_step(batch, method)
+  fat = per * final_fat(batch, method, 0) + parts * fat_per_thousandth(batch, method)
+  off_by = per * miss(batch, method, 0) + parts * miss_per_thousandth(batch, method)
   uses_milk(batch, method, parts, per) and fat > 0 and -50 * fat <= off_by <= 50 * fat
 }
 
 spec fn uses_milk(batch: Batch, method: Method, parts: Int, per: Int) -> Bool {
-  per * milk_used(batch, method, 0) + parts * milk_step(batch, method) > 0
+  per * milk_used(batch, method, 0) + parts * milk_per_thousandth(batch, method) > 0
 }
 
 // This is protein / fat - target, multiplied by the fat so as to stay whole.
@@ -52,20 +52,21 @@ pub spec fn is_as_good(batch: Batch, method: Method, amount: Int, other: Int) ->
 
 spec fn is_even_steps(batch: Batch, amount: Int) -> Bool { amount / step_size(batch) % 2 == 0 }
 
-// No whole number of steps puts the vat on target, even without the limits.
+// These three say that nothing puts the vat on target, even without the limits, each at a finer
+// grain than the last. The first is for whole steps.
 pub spec fn is_no_step_on_target(batch: Batch, method: Method) -> Bool {
   every amount: i128 { not is_step_on_target(batch, method, amount) }
 }
 
-// Nor does any whole number of thousandths.
-pub spec fn is_never_on_target(batch: Batch, method: Method) -> Bool {
+// The same, for whole thousandths.
+pub spec fn is_no_thousandth_on_target(batch: Batch, method: Method) -> Bool {
   every amount: i128 {
     if amount >= 0 { not is_on_target(batch, method, amount) }
   }
 }
 
-// No amount is on target, however finely it's weighed and whatever the limits.
-pub spec fn is_hopeless(batch: Batch, method: Method) -> Bool {
+// The same, however finely the amount is weighed.
+pub spec fn is_no_fraction_on_target(batch: Batch, method: Method) -> Bool {
   every parts: i128 {
     every per: i128 {
       if parts >= 0 and per > 0 { not is_fraction_on_target(batch, method, parts, per) }
@@ -79,37 +80,41 @@ pub spec fn displaces_milk(batch: Batch, method: Method) -> Bool {
 }
 
 // The miss is linear in the amount. This says that it has one root, that the root isn't negative,
-// and that the vat has some milk there, and some fat, which comes to `drift / miss_step`.
+// and that the vat has some milk there, and some fat, which comes to `drift / miss_per_thousandth`.
 pub spec fn has_exact_amount(batch: Batch, method: Method) -> Bool {
   at_first = miss(batch, method, 0)
-  step = miss_step(batch, method)
-  is_a_root = (at_first <= 0 and step > 0 and drift(batch, method) > 0)
-    or (at_first >= 0 and step < 0 and drift(batch, method) < 0)
-  is_a_root and uses_milk(batch, method, abs(at_first), abs(step))
+  slope = miss_per_thousandth(batch, method)
+  is_a_root = (at_first <= 0 and slope > 0 and drift(batch, method) > 0)
+    or (at_first >= 0 and slope < 0 and drift(batch, method) < 0)
+  is_a_root and uses_milk(batch, method, abs(at_first), abs(slope))
 }
 
 // Returns that root, which is `parts / per` thousandths, as `(parts, per)`.
 pub spec fn exact_fraction(batch: Batch, method: Method) -> (Int, Int) {
-  (abs(miss(batch, method, 0)), abs(miss_step(batch, method)))
+  (abs(miss(batch, method, 0)), abs(miss_per_thousandth(batch, method)))
 }
 
 // The balance is exact within half a step of `amount`, and just that far only from an even one.
 pub spec fn is_nearest(batch: Batch, method: Method, amount: Int) -> Bool {
   gap = 2 * abs(miss(batch, method, amount))
-  whole_step = step_size(batch) * abs(miss_step(batch, method))
-  gap < whole_step or (gap == whole_step and is_even_steps(batch, amount))
+  per_step = abs(miss_per_step(batch, method))
+  gap < per_step or (gap == per_step and is_even_steps(batch, amount))
 }
 
-// How much each thousandth adds to the miss.
-spec fn miss_step(batch: Batch, method: Method) -> Int {
+spec fn miss_per_step(batch: Batch, method: Method) -> Int {
+  step_size(batch) * miss_per_thousandth(batch, method)
+}
+
+// These three are what each thousandth adds to the miss, the milk used and the vat's fat.
+spec fn miss_per_thousandth(batch: Batch, method: Method) -> Int {
   miss(batch, method, 1) - miss(batch, method, 0)
 }
 
-spec fn milk_step(batch: Batch, method: Method) -> Int {
+spec fn milk_per_thousandth(batch: Batch, method: Method) -> Int {
   milk_used(batch, method, 1) - milk_used(batch, method, 0)
 }
 
-spec fn fat_step(batch: Batch, method: Method) -> Int {
+spec fn fat_per_thousandth(batch: Batch, method: Method) -> Int {
   final_fat(batch, method, 1) - final_fat(batch, method, 0)
 }
 
