@@ -8,7 +8,7 @@ import ./refusal { Refusal, is_true_near_miss, is_true_reason, is_worth_lifting,
 import ./span { Span, holds }
 import ./target {
   has_exact_amount, is_as_good, is_best, is_closer, is_no_thousandth_on_target,
-  is_no_step_on_target, is_on_target,
+  is_no_step_on_target, is_on_target, is_untouched_milk_on_target,
 }
 import ./workable { can_work, is_workable, workable_amounts }
 

@@ -58,7 +58,7 @@ pub fn amounts_on_target(batch: Batch, method: Method, amounts: Span) -> Span? {
 }
 
 pub fn is_milk_on_target(batch: Batch) -> Bool {
-  claim result == is_on_target(batch, :add_skim, 0)
+  claim result == is_untouched_milk_on_target(batch)
 
   fat = batch.milk.fat.units
   fat > 0 and protein_surplus(batch.milk, batch.target_ratio.units).abs() <= tolerance.units * fat
@@ -207,8 +207,8 @@ pub fn is_portion_on_target(batch: Batch, method: Method, portion: Portion) -> B
       == base * surplus
     keeps_order(base, milk, 0)
     keeps_order(base, fat, 0)
-    keeps_order(base, -50 * fat, surplus)
-    keeps_order(base, surplus, 50 * fat)
+    keeps_order(base, -allowed_miss * fat, surplus)
+    keeps_order(base, surplus, allowed_miss * fat)
   }
 
   milk > 0 and fat > 0 and surplus.abs() <= tolerance.units * fat
@@ -222,7 +222,7 @@ fn pull(batch: Batch, method: Method) -> Int {
   stream = batch.stream(method)
   difference =
     stream.protein.units * batch.milk.fat.units - batch.milk.protein.units * stream.fat.units
-  prove drift(batch, method) == 10_000 * method.sign * batch.base_weight().units * difference
+  prove drift(batch, method) == ratio_scale * method.sign * batch.base_weight().units * difference
 
   method.sign * difference.sign()
 }

@@ -57,9 +57,9 @@ pub proof fn fractions_add_nothing(batch: Batch, method: Method, parts: Int, per
   at_first = miss(batch, method, 0)
   slope = miss_per_thousandth(batch, method)
   if is_fraction_on_target(batch, method, parts, per) {
-    if at_first > 50 * fat {
+    if at_first > allowed_miss * fat {
       stays_within(fat, fat_per_thousandth(batch, method), at_first, slope, parts, per)
-    } else if at_first < -50 * fat {
+    } else if at_first < -allowed_miss * fat {
       stays_within(fat, fat_per_thousandth(batch, method), -at_first, -slope, parts, per)
     }
   }
@@ -75,13 +75,13 @@ proof fn stays_within(
   parts: Int,
   per: Int,
 ) {
-  require parts >= 0, per > 0, fat >= 0, excess > 50 * fat
+  require parts >= 0, per > 0, fat >= 0, excess > allowed_miss * fat
   require per * fat + parts * fat_rise > 0
-  require per * excess + parts * excess_rise <= 50 * (per * fat + parts * fat_rise)
+  require per * excess + parts * excess_rise <= allowed_miss * (per * fat + parts * fat_rise)
   require excess_rise >= 0 or excess_rise * fat >= excess * fat_rise
 
   claim fat + parts * fat_rise > 0
-  claim 0 <= excess + parts * excess_rise <= 50 * (fat + parts * fat_rise)
+  claim 0 <= excess + parts * excess_rise <= allowed_miss * (fat + parts * fat_rise)
 }
 
 // The same for a fill, where less milk keeps the vat on target. So a trace of milk does, and so
@@ -124,8 +124,6 @@ proof fn is_a_blend(batch: Batch, method: Method, parts: Int, per: Int) {
   prove per * miss(batch, method, 0) + parts * miss_per_thousandth(batch, method)
     == milk * protein_surplus(batch.milk, ratio) + parts * protein_surplus(stream, ratio)
 }
-
-spec fn is_within(fat: Int, surplus: Int) -> Bool { fat > 0 and -50 * fat <= surplus <= 50 * fat }
 
 // If the milk is on one side of the target and what's added is on the other, some blend is exact.
 proof fn opposites_meet(batch: Batch, method: Method) {
@@ -404,7 +402,7 @@ pub proof fn exact_has_protein(batch: Batch, method: Method, parts: Int, per: In
 
   exact_is_on_target(batch, method)
   fat = exact.1 * final_fat(batch, method, 0) + exact.0 * fat_per_thousandth(batch, method)
-  prove 10_000 * (exact.1 * at_first + exact.0 * rise) == batch.target_ratio.units * fat
+  prove ratio_scale * (exact.1 * at_first + exact.0 * rise) == batch.target_ratio.units * fat
   keeps_sign(at_first, rise, (0, 1), (parts, per), exact)
 }
 

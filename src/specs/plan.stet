@@ -13,7 +13,7 @@ spec fn on_hand(batch: Batch, method: Method) -> Int {
 // The milk is on target as it is, and what's used of it is on hand and fits in the vat.
 spec fn needs_nothing(batch: Batch) -> Bool {
   used = batch.fill_weight else batch.milk_weight
-  is_on_target(batch, :add_skim, 0) and used <= batch.milk_weight and used <= batch.vat_capacity
+  is_untouched_milk_on_target(batch) and used <= batch.milk_weight and used <= batch.vat_capacity
 }
 
 spec fn can_get_closer(batch: Batch, method: Method, amount: Int) -> Bool {

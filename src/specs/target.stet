@@ -1,20 +1,30 @@
 // The terms that the claims about the target are written in.
 part of target
 
+// A ratio is counted in ten-thousandths, and 50 of those are the tolerance of 0.005. These are
+// spelled out, so that the claims don't share a slip in `one` or `tolerance` with the code.
+const ratio_scale = 10_000
+const allowed_miss = 50
+
 // The vat is on target if it has some milk and some fat, and protein / fat is within 0.005 of the
 // target.
 pub spec fn is_on_target(batch: Batch, method: Method, amount: Int) -> Bool {
-  fat = final_fat(batch, method, amount)
   milk_used(batch, method, amount) > 0
-    and fat > 0
-    and -50 * fat <= miss(batch, method, amount) <= 50 * fat
+    and is_within(final_fat(batch, method, amount), miss(batch, method, amount))
 }
+
+spec fn is_within(fat: Int, off_by: Int) -> Bool {
+  fat > 0 and -allowed_miss * fat <= off_by <= allowed_miss * fat
+}
+
+// An amount of 0 leaves the milk untouched by any method, so it doesn't matter which this names.
+pub spec fn is_untouched_milk_on_target(batch: Batch) -> Bool { is_on_target(batch, :add_skim, 0) }
 
 // The same, for an amount of `parts / per` thousandths.
 pub spec fn is_fraction_on_target(batch: Batch, method: Method, parts: Int, per: Int) -> Bool {
   fat = per * final_fat(batch, method, 0) + parts * fat_per_thousandth(batch, method)
   off_by = per * miss(batch, method, 0) + parts * miss_per_thousandth(batch, method)
-  uses_milk(batch, method, parts, per) and fat > 0 and -50 * fat <= off_by <= 50 * fat
+  uses_milk(batch, method, parts, per) and is_within(fat, off_by)
 }
 
 spec fn uses_milk(batch: Batch, method: Method, parts: Int, per: Int) -> Bool {
@@ -23,7 +33,7 @@ spec fn uses_milk(batch: Batch, method: Method, parts: Int, per: Int) -> Bool {
 
 // This is protein / fat - target, multiplied by the fat so as to stay whole.
 pub spec fn miss(batch: Batch, method: Method, amount: Int) -> Int {
-  10_000 * final_protein(batch, method, amount)
+  ratio_scale * final_protein(batch, method, amount)
     - batch.target_ratio.units * final_fat(batch, method, amount)
 }
 
