@@ -1,6 +1,6 @@
 // The mass balance, in whole numbers so that nothing is rounded.
+import ./amount { Amount }
 import ./batch { Batch, Makeup, Method, Thousandths, Weight }
-import ./span { Amount }
 
 // 100%, in the units of a Percent.
 pub const whole = 1_000_000

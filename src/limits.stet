@@ -1,9 +1,10 @@
 // The limits on a plan.
 part specs/limits, proofs/limits
 
+import ./amount { Amount, WeightUnits }
 import ./balance { final_fat, final_protein, final_weight, milk_for, milk_used, whole }
 import ./batch { Batch, Makeup, Method, Portion, step_size }
-import ./span { Amount, Span, holds }
+import ./span { Span, holds }
 
 pub type Limit = milk_on_hand | cream_in_milk | skim_on_hand | cream_on_hand | vat_capacity
 
@@ -19,9 +20,6 @@ pub fn cream_held(batch: Batch, weight: WeightUnits) -> WeightUnits {
   by_rest = cream_held_by_part(weight, rest(batch.milk), rest(batch.cream))
   min(by_fat, min(by_protein, by_rest))
 }
-
-// A weight in thousandths. It may be far more than a Weight can hold.
-pub type WeightUnits = i128 where it >= 0
 
 // A part of a weight, in millionths.
 type Share = Int where 0 <= it <= whole

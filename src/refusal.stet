@@ -1,10 +1,10 @@
 // Says why a method can't be used.
 part specs/refusal, proofs/refusal
 
+import ./amount { Amount }
 import ./balance { Contents, final_fat, is_vat_after, milk_for, milk_used, vat_after }
 import ./batch { Batch, Method, Portion, Thousandths, Weight, is_weighable }
 import ./limits { Limit, breaks, fraction_breaks, is_allowed }
-import ./span { Amount }
 import ./target {
   has_exact_amount, is_best, is_fraction_on_target, is_further_off, is_no_fraction_on_target,
   is_nearest, is_no_thousandth_on_target, is_no_step_on_target, is_on_target, is_step_on_target,

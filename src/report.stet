@@ -1,11 +1,11 @@
 // Words the outcome of each method for the cheesemaker.
 import unicode
+import ./amount { Amount, WeightUnits }
 import ./balance { Contents, Count, contents_of, milk_for, whole }
 import ./batch { Batch, Method }
-import ./limits { Limit, WeightUnits }
+import ./limits { Limit }
 import ./plan { Plan }
 import ./refusal { NearMiss, Refusal }
-import ./span { Amount }
 import ./target
 import ./workable { can_work }
 

@@ -1,10 +1,6 @@
 // Every condition on an amount of cream or skim is linear in that amount, so the amounts that meet
 // them all are one unbroken range. This module narrows such a range, a condition at a time.
-
-// A weight in thousandths. It may be far more than a Weight can hold.
-pub type Amount = i128 where 0 <= it <= largest
-
-const largest: i128 = 1 << 120
+import ./amount { Amount }
 
 // The end of a span, with room to round it up to a step.
 type End = i128 where 0 <= it <= furthest

@@ -1,11 +1,12 @@
 // Which amounts of cream or skim bring the vat to the target ratio.
 part specs/target, proofs/target
 
+import ./amount { Amount }
 import ./balance { final_fat, final_protein, milk_used }
 import ./batch {
   Batch, Makeup, Method, PerThousandth, Portion, Ratio, is_weighable, max_ratio, step_size,
 }
-import ./span { Amount, Span, holds }
+import ./span { Span, holds }
 
 // Targets are usually given to two places, so this is half of the last place.
 pub const tolerance: Ratio = 0.005
