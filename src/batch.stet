@@ -33,9 +33,6 @@ pub data Batch {
   scale_step: PositiveWeight? = none,   // what the scale for cream and skim reads in
 }
 
-// An amount of cream or skim that isn't rounded. It's `parts / per` times the base weight.
-pub data Portion { parts: Int, per: Int } where parts >= 0, per > 0
-
 // `sign` says whether the method adds weight to the vat or takes it away.
 pub table Method | sign: Int {
   remove_cream   | -1

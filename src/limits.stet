@@ -1,9 +1,9 @@
 // The limits on a plan.
 part specs/limits, proofs/limits
 
-import ./amount { Amount, WeightUnits }
+import ./amount { Amount, Fraction, SmallFraction, WeightUnits, is_at_most, scaled_at }
 import ./balance { final_fat, final_protein, final_weight, milk_for, milk_used, whole }
-import ./batch { Batch, Makeup, Method, Portion, step_size }
+import ./batch { Batch, Makeup, Method, step_size }
 import ./span { Span, holds }
 
 pub type Limit = milk_on_hand | cream_in_milk | skim_on_hand | cream_on_hand | vat_capacity
@@ -103,48 +103,37 @@ pub fn broken_by(batch: Batch, method: Method, amount: Amount) -> List<Limit> {
   broken
 }
 
-// The same, for an amount that falls between two thousandths.
-pub fn broken_by_portion(batch: Batch, method: Method, portion: Portion) -> List<Limit> {
+// The same, for an amount that isn't rounded.
+pub fn broken_by_fraction(batch: Batch, method: Method, amount: SmallFraction) -> List<Limit> {
   claim every limit: Limit {
-    result.has(limit) == fraction_breaks(
-      batch,
-      method,
-      batch.base_weight().units * portion.parts,
-      portion.per,
-      limit,
-    )
+    result.has(limit) == fraction_breaks(batch, method, amount, limit)
   }
 
-  (parts, per) = (i128(portion.parts), i128(portion.per))
-  milk_parts = per + parts * batch.milk_slope(method)
-  is_more_than_held = parts * batch.cream.fat.units > milk_parts * batch.milk.fat.units
-    or parts * batch.cream.protein.units > milk_parts * batch.milk.protein.units
-    or parts * rest(batch.cream) > milk_parts * rest(batch.milk)
-
-  // This is multiplied by `per`, and so is what it's compared with.
-  amount = parts * batch.base_weight().units
-  proof portion_in_closed_form(batch, method, parts, per)
-
+  Fraction { parts, per } = amount
   var broken = List<Limit>()
-  if amount * batch.milk_slope(method) > per * spare_milk(batch) { broken.push(:milk_on_hand) }
-  if method == :remove_cream and is_more_than_held { broken.push(:cream_in_milk) }
-  if method == :add_skim and amount > per * batch.skim_on_hand.units { broken.push(:skim_on_hand) }
-  if method == :add_cream and amount > per * cream_stock(batch) { broken.push(:cream_on_hand) }
-  if amount * batch.vat_slope(method, 1, 1) > per * room(batch) { broken.push(:vat_capacity) }
+  if parts * batch.milk_slope(method) > per * spare_milk(batch) { broken.push(:milk_on_hand) }
+  if method == :remove_cream and parts > scaled_cream_held(batch, amount) {
+    broken.push(:cream_in_milk)
+  }
+
+  if method == :add_skim and parts > per * batch.skim_on_hand.units { broken.push(:skim_on_hand) }
+  if method == :add_cream and parts > per * cream_stock(batch) { broken.push(:cream_on_hand) }
+  if parts * batch.vat_slope(method, 1, 1) > per * room(batch) { broken.push(:vat_capacity) }
 
   broken
 }
 
-// Returns the cream held by the milk that it takes to remove `portion`, without rounding that milk.
-pub fn cream_held_for_portion(batch: Batch, portion: Portion) -> WeightUnits {
-  milk_parts = i128(portion.per) + portion.parts * batch.milk_slope(:remove_cream)
-  cream_held(batch, batch.base_weight().units * milk_parts) / portion.per
+// Returns the cream held by the milk that it takes to remove `amount`, multiplied by its `per`.
+pub fn scaled_cream_held(batch: Batch, amount: SmallFraction) -> WeightUnits {
+  milk = amount.per * batch.base_weight().units + amount.parts * batch.milk_slope(:remove_cream)
+  cream_held(batch, milk)
 }
 
 // Returns the cream that would leave nothing in the vat but fat and protein, if any would.
-pub fn cream_that_drains(batch: Batch) -> Portion? {
+pub fn cream_that_drains(batch: Batch) -> SmallFraction? {
   claim is_where_it_drains(batch, result)
 
   slope = batch.vat_slope(:remove_cream, rest(batch.milk), rest(batch.cream))
-  if slope < 0 { Portion { parts: rest(batch.milk), per: -slope } } else { none }
+  if slope >= 0 { return none }
+  Fraction { parts: i128(batch.base_weight().units) * rest(batch.milk), per: -slope }
 }

@@ -130,12 +130,11 @@ fn Reader.expect_refusal(edit self, batch: Batch, method: Method, refusal: Refus
     :between_steps(broken, nearest) => {
       step = batch.scale_step else 0.001
       expect @next() == "Steps of {step} {batch.unit} are too coarse to land on the target."
-      exact = target.finer_portion(batch, method) else panic("it's this that falls between steps")
-      parts = milk_taken(batch, method, 0) * exact.parts
-      milk = milk_taken(batch, method, parts, exact.per)
+      aim = target.unrounded_amount(batch, method) else panic("it's this that falls between steps")
+      milk = milk_taken(batch, method, aim.parts, aim.per)
       for limit in broken {
         verb = if limit == :vat_capacity { "overflow" } else { "take more than" }
-        expect @next() == "Landing on it would also {verb} {named(batch, limit, milk, exact.per)}."
+        expect @next() == "Landing on it would also {verb} {named(batch, limit, milk, aim.per)}."
       }
 
       if nearest is some(near) {

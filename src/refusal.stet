@@ -1,13 +1,14 @@
 // Says why a method can't be used.
 part specs/refusal, proofs/refusal
 
-import ./amount { Amount }
+import ./amount { Amount, Fraction, SmallFraction, is_at_most }
 import ./balance { Contents, final_fat, is_vat_after, milk_for, milk_used, vat_after }
-import ./batch { Batch, Method, Portion, Thousandths, Weight, is_weighable }
+import ./batch { Batch, Method, Thousandths, Weight, is_weighable }
 import ./limits { Limit, breaks, fraction_breaks, is_allowed }
 import ./target {
-  has_exact_amount, is_best, is_fraction_on_target, is_further_off, is_no_fraction_on_target,
-  is_nearest, is_no_thousandth_on_target, is_no_step_on_target, is_on_target, is_step_on_target,
+  has_exact_amount, is_best, is_exact, is_fraction_on_target, is_further_off,
+  is_no_fraction_on_target, is_nearest, is_no_thousandth_on_target, is_no_step_on_target,
+  is_on_target, is_step_on_target,
 }
 import ./workable { can_work, can_work_without, has_plan, is_workable }
 
@@ -49,19 +50,17 @@ pub fn why_refused(batch: Batch, method: Method) -> Refusal {
     return :between_steps(named, near_miss(batch, method))
   }
 
-  if target.finer_portion(batch, method) is some(portion) {
-    return :between_steps(always_broken(batch, method, portion), near_miss(batch, method))
+  if target.unrounded_amount(batch, method) is some(aim) {
+    return :between_steps(always_broken(batch, method, aim), near_miss(batch, method))
   }
 
-  prove every parts: i128 {
-    every per: i128 {
-      if parts >= 0 and per > 0 { not is_fraction_on_target(batch, method, parts, per) }
-    }
-  } by {
-    if not target.displaces_milk(batch, method) {
-      target.fractions_add_nothing(batch, method, parts, per)
-    } else if is_fraction_on_target(batch, method, parts, per) {
-      target.less_milk_will_do(batch, method, parts, per)
+  prove every amount: Fraction { not is_fraction_on_target(batch, method, amount) } by {
+    if is_fraction_on_target(batch, method, amount) {
+      if target.displaces_milk(batch, method) {
+        target.less_milk_will_do(batch, method, amount)
+      } else {
+        target.fractions_add_nothing(batch, method, amount)
+      }
     }
   }
 
@@ -95,28 +94,24 @@ fn in_the_way(batch: Batch, method: Method, needed: Amount) -> List<Limit> {
 }
 
 // Returns the limits that all of the amounts on target break, when they lie between two thousandths
-// and `portion` is one of them.
-fn always_broken(batch: Batch, method: Method, portion: Portion) -> List<Limit> {
-  spec aim = batch.base_weight().units * portion.parts
-
+// and `aim` is one of them.
+fn always_broken(batch: Batch, method: Method, aim: SmallFraction) -> List<Limit> {
   proved require is_no_thousandth_on_target(batch, method)
-  proved require is_fraction_on_target(batch, method, aim, portion.per)
-  proved require if method == :remove_cream {
-    has_exact_amount(batch, method) and target.exact_fraction(batch, method) == (aim, portion.per)
-  }
+  proved require is_fraction_on_target(batch, method, aim)
+  proved require if method == :remove_cream { is_exact(batch, method, aim) }
 
   claim every limit: Limit {
     result.has(limit) == stops_every_fraction(batch, method, limit)
   }
 
-  broken = limits.broken_by_portion(batch, method, portion)
-  proof fractions_break_alike(batch, method, aim, portion.per)
+  broken = limits.broken_by_fraction(batch, method, aim)
+  proof fractions_break_alike(batch, method, aim)
   if method != :remove_cream { return broken }
 
   // The other limits are whole thousandths, but the milk may hold just some of those amounts.
   most = limits.cream_that_drains(batch)
-  proof cream_runs_out(batch, aim, portion.per, most)
-  is_one_held = most is some(held) and target.is_portion_on_target(batch, method, held)
+  proof cream_runs_out(batch, aim, most)
+  is_one_held = most is some(held) and target.is_hit_by(batch, method, held)
   if is_one_held { broken.filter(limit => limit != :cream_in_milk) } else { broken }
 }
 

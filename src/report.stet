@@ -147,8 +147,8 @@ fn too_coarse_lines(
 // This gives no amount, since a rounded one might seem to be within the limit.
 fn landing_text(batch: Batch, method: Method, limit: Limit) -> Text {
   verb = if limit == :vat_capacity { "overflow" } else { "take more than" }
-  portion = target.finer_portion(batch, method) else panic("it's this that falls between steps")
-  cream_held = limits.cream_held_for_portion(batch, portion)
+  aim = target.unrounded_amount(batch, method) else panic("it's this that falls between steps")
+  cream_held = limits.scaled_cream_held(batch, aim) / aim.per
   "Landing on it would also {verb} {limit_text(batch, limit, cream_held)}."
 }
 

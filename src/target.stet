@@ -1,11 +1,9 @@
 // Which amounts of cream or skim bring the vat to the target ratio.
 part specs/target, proofs/target
 
-import ./amount { Amount }
+import ./amount { Amount, Fraction, SmallFraction, is_at_most, scaled_at }
 import ./balance { final_fat, final_protein, milk_used }
-import ./batch {
-  Batch, Makeup, Method, PerThousandth, Portion, Ratio, is_weighable, max_ratio, step_size,
-}
+import ./batch { Batch, Makeup, Method, PerThousandth, Ratio, is_weighable, max_ratio, step_size }
 import ./span { Span, holds }
 
 // Targets are usually given to two places, so this is half of the last place.
@@ -100,31 +98,24 @@ pub fn best_of(batch: Batch, method: Method, amounts: Span) -> Amount? {
 
 // Returns the amount that gives the target exactly, whatever the limits. Returns none if the
 // balance has no answer, a negative one or one that leaves no fat or uses no milk.
-pub fn exact_portion(batch: Batch, method: Method) -> Portion? {
+fn exact_fraction(batch: Batch, method: Method) -> SmallFraction? {
   claim (result is not none) == has_exact_amount(batch, method)
-  claim if result is some(portion) {
-    exact_fraction(batch, method) == (batch.base_weight().units * portion.parts, portion.per)
-  }
+  claim if result is some(exact) { is_exact(batch, method, exact) }
 
   target = batch.target_ratio.units
   in_milk = protein_surplus(batch.milk, target)
-  per_amount = surplus_slope(batch, method, target)
+  slope = surplus_slope(batch, method, target)
   proof in_closed_form(batch, method)
-  if per_amount == 0 or in_milk.sign() == per_amount.sign() { return none }
+  if slope == 0 or in_milk.sign() == slope.sign() { return none }
 
   // The balance can be met by taking out all of the fat, or more, but that leaves no ratio.
-  if pull(batch, method) != per_amount.sign() { return none }
+  if pull(batch, method) != slope.sign() { return none }
 
   // Nor is a fill of nothing but skim or cream a plan.
-  (parts, per) = (in_milk.abs(), per_amount.abs())
-  spec base = batch.base_weight().units
-  prove exact_fraction(batch, method) == (base * parts, per)
-  prove per * milk_used(batch, method, 0) + base * parts * milk_per_thousandth(batch, method)
-    == base * (per + parts * batch.milk_slope(method))
-  prove uses_milk(batch, method, base * parts, per) == (per + parts * batch.milk_slope(method) > 0)
-  if per + parts * batch.milk_slope(method) <= 0 { return none }
+  proof root_in_closed_form(batch, method)
+  if slope.abs() + in_milk.abs() * batch.milk_slope(method) <= 0 { return none }
 
-  Portion { parts, per }
+  Fraction { parts: i128(batch.base_weight().units) * in_milk.abs(), per: slope.abs() }
 }
 
 // The same, to the nearest whole number of steps.
@@ -134,42 +125,26 @@ pub fn exact_amount(batch: Batch, method: Method) -> Amount? {
     is_weighable(batch, amount) and is_nearest(batch, method, amount)
   }
 
-  portion = try exact_portion(batch, method)
-  parts = i128(batch.base_weight().units) * portion.parts
-  steps = parts.div_round(i128(portion.per) * batch.step(), :half_even) else never
-  proof mul_monotonic(1, portion.per, steps * batch.step())
-  prove 0 <= steps * batch.step() <= parts + batch.step()
+  exact = try exact_fraction(batch, method)
+  steps = exact.parts.div_round(exact.per * batch.step(), :half_even) else never
+  proof mul_monotonic(1, exact.per, steps * batch.step())
+  prove 0 <= steps * batch.step() <= exact.parts + batch.step()
   amount = steps * batch.step()
   proof division_is_unique(amount, batch.step(), steps, 0)
   proof is_linear(batch, method, amount)
-  prove abs(miss(batch, method, amount)) == abs(amount * portion.per - parts)
+  prove abs(miss(batch, method, amount)) == abs(amount * exact.per - exact.parts)
 
   amount
 }
 
-// Returns an amount that is on target, however many places it takes to write.
-pub fn finer_portion(batch: Batch, method: Method) -> Portion? {
-  claim if result is some(portion) {
-    is_fraction_on_target(batch, method, batch.base_weight().units * portion.parts, portion.per)
-  }
+// Returns an amount that's on target, which is the exact one if there is one.
+pub fn unrounded_amount(batch: Batch, method: Method) -> SmallFraction? {
+  claim if result is some(amount) { is_fraction_on_target(batch, method, amount) }
+  claim if result is some(amount) and method == :remove_cream { is_exact(batch, method, amount) }
 
-  claim if result is some(portion) and method == :remove_cream {
-    has_exact_amount(batch, method)
-      and exact_fraction(batch, method) == (batch.base_weight().units * portion.parts, portion.per)
-  }
-
-  prove if has_exact_amount(batch, method) {
-    is_fraction_on_target(
-      batch,
-      method,
-      exact_fraction(batch, method).0,
-      exact_fraction(batch, method).1,
-    )
-  } by {
-    exact_is_on_target(batch, method)
-  }
-
-  exact_portion(batch, method) else all_but_a_trace(batch, method)
+  exact = exact_fraction(batch, method) else return all_but_a_trace(batch, method)
+  proof exact_is_on_target(batch, method, exact)
+  exact
 }
 
 // This is more than any surplus, so one part of milk in this many can't outweigh the rest.
@@ -177,42 +152,37 @@ const dilution = 1 << 55
 
 // If the skim or cream is itself on target, a fill may only get there with less than a thousandth
 // of milk. Returns the amount that leaves room for just a trace of milk, if that's on target.
-fn all_but_a_trace(batch: Batch, method: Method) -> Portion? {
-  claim (result is not none)
-    == (displaces_milk(batch, method)
-      and is_fraction_on_target(batch, method, batch.base_weight().units * dilution, dilution + 1))
-  claim if result is some(portion) { portion.parts == dilution and portion.per == dilution + 1 }
-
+fn all_but_a_trace(batch: Batch, method: Method) -> SmallFraction? {
   if batch.fill_weight is none or method == :remove_cream { return none }
 
-  diluted = Portion { parts: dilution, per: dilution + 1 }
-  if is_portion_on_target(batch, method, diluted) { diluted } else { none }
+  amount = nearly_all(batch)
+  if is_hit_by(batch, method, amount) { amount } else { none }
 }
 
-pub fn is_portion_on_target(batch: Batch, method: Method, portion: Portion) -> Bool {
-  claim result
-    == is_fraction_on_target(batch, method, batch.base_weight().units * portion.parts, portion.per)
+fn nearly_all(batch: Batch) -> SmallFraction {
+  Fraction { parts: i128(batch.base_weight().units) * dilution, per: dilution + 1 }
+}
 
-  (parts, per, target) = (i128(portion.parts), i128(portion.per), batch.target_ratio.units)
-  milk = per + parts * batch.milk_slope(method)
-  fat = per * batch.milk.fat.units
-    + parts * batch.vat_slope(method, batch.milk.fat.units, batch.stream(method).fat.units)
-  surplus = per * protein_surplus(batch.milk, target) + parts * surplus_slope(batch, method, target)
-  spec base = batch.base_weight().units
-  prove is_fraction_on_target(batch, method, base * parts, per)
-      == (milk > 0 and is_within(fat, surplus)) by {
-    in_closed_form(batch, method)
-    prove per * final_fat(batch, method, 0) + base * parts * fat_per_thousandth(batch, method)
-      == base * fat
-    prove per * miss(batch, method, 0) + base * parts * miss_per_thousandth(batch, method)
-      == base * surplus
-    keeps_order(base, milk, 0)
-    keeps_order(base, fat, 0)
-    keeps_order(base, -allowed_miss * fat, surplus)
-    keeps_order(base, surplus, allowed_miss * fat)
-  }
+// Says whether an amount that isn't rounded puts the vat on target.
+pub fn is_hit_by(batch: Batch, method: Method, amount: Fraction) -> Bool {
+  claim result == is_fraction_on_target(batch, method, amount)
 
-  milk > 0 and fat > 0 and surplus.abs() <= tolerance.units * fat
+  weight = i128(batch.base_weight().units)
+  fat_slope = batch.vat_slope(method, batch.milk.fat.units, batch.stream(method).fat.units)
+  lowest = batch.target_ratio.units - tolerance.units
+  highest = batch.target_ratio.units + tolerance.units
+  is_too_low = amount.makes_positive(
+    -weight * protein_surplus(batch.milk, lowest),
+    -surplus_slope(batch, method, lowest),
+  )
+  is_too_high = amount.makes_positive(
+    weight * protein_surplus(batch.milk, highest),
+    surplus_slope(batch, method, highest),
+  )
+  not is_too_low
+    and not is_too_high
+    and amount.makes_positive(weight, batch.milk_slope(method))
+    and amount.makes_positive(weight * batch.milk.fat.units, fat_slope)
 }
 
 // Returns 1 if the method raises the milk's ratio, -1 if it lowers it, and otherwise 0.
@@ -241,6 +211,6 @@ pub fn moves_away(batch: Batch, method: Method) -> Bool {
 pub fn more_is_closer(batch: Batch, method: Method) -> Bool {
   claim result == (not has_exact_amount(batch, method) and starts_toward(batch, method))
 
-  exact_portion(batch, method) is none
+  exact_fraction(batch, method) is none
     and pull(batch, method) * protein_surplus(batch.milk, batch.target_ratio.units).sign() < 0
 }

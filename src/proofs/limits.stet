@@ -15,39 +15,14 @@ pub proof fn stays_broken(batch: Batch, method: Method, allowed: Int, near: Int,
 }
 
 // A limit in whole thousandths can't tell apart the amounts between `below` and the next.
-pub proof fn breaks_as_the_next(batch: Batch, method: Method, below: Int, parts: Int, per: Int) {
-  require per > 0, below * per < parts < (below + 1) * per
+pub proof fn breaks_as_the_next(batch: Batch, method: Method, below: Int, amount: Fraction) {
+  require below * amount.per < amount.parts < (below + 1) * amount.per
 
   claim every limit: Limit {
     if limit != :cream_in_milk {
-      fraction_breaks(batch, method, parts, per, limit)
+      fraction_breaks(batch, method, amount, limit)
         == (breaks(batch, method, below, limit) or breaks(batch, method, below + 1, limit))
     }
-  }
-}
-
-// The limits that `parts / per` times the base weight breaks, in the terms that the code uses.
-proof fn portion_in_closed_form(batch: Batch, method: Method, parts: Int, per: Int) {
-  require parts >= 0, per > 0
-
-  spec base = batch.base_weight().units
-  spec amount = parts * base
-  spec milk = per + parts * batch.milk_slope(method)
-  claim fraction_breaks(batch, method, amount, per, :milk_on_hand)
-    == (amount * batch.milk_slope(method) > per * spare_milk(batch))
-  claim fraction_breaks(batch, method, amount, per, :vat_capacity)
-    == (amount * batch.vat_slope(method, 1, 1) > per * room(batch))
-  claim fraction_breaks(batch, method, amount, per, :cream_in_milk)
-    == (method == :remove_cream and not milk_holds(batch, milk, parts))
-
-  if method == :remove_cream {
-    fat = milk * batch.milk.fat.units - parts * batch.cream.fat.units
-    protein = milk * batch.milk.protein.units - parts * batch.cream.protein.units
-    prove along(final_fat(batch, method, 0), final_fat(batch, method, 1), amount, per) == base * fat
-    prove along(final_protein(batch, method, 0), final_protein(batch, method, 1), amount, per)
-      == base * protein
-    prove along(final_weight(batch, method, 0), final_weight(batch, method, 1), amount, per)
-      == base * (milk - parts)
   }
 }
 

@@ -43,86 +43,75 @@ proof fn grows_outward(at_first: Int, slope: Int, step: Int, near: Int, far: Int
 
 // With no exact amount, the vat can't pass through the tolerance between two thousandths. So if a
 // fraction is on target, then so is a whole number, unless that would crowd the milk out of a fill.
-pub proof fn fractions_add_nothing(batch: Batch, method: Method, parts: Int, per: Int) {
-  require parts >= 0,
-    per > 0,
-    not has_exact_amount(batch, method),
-    not displaces_milk(batch, method)
+pub proof fn fractions_add_nothing(batch: Batch, method: Method, amount: Fraction) {
+  require not has_exact_amount(batch, method), not displaces_milk(batch, method)
+  require is_fraction_on_target(batch, method, amount)
 
-  claim if is_fraction_on_target(batch, method, parts, per) {
-    is_on_target(batch, method, 0) or is_on_target(batch, method, parts)
-  }
+  claim is_on_target(batch, method, 0) or is_on_target(batch, method, amount.parts)
 
+  is_linear(batch, method, amount.parts)
   fat = final_fat(batch, method, 0)
   at_first = miss(batch, method, 0)
   slope = miss_per_thousandth(batch, method)
-  if is_fraction_on_target(batch, method, parts, per) {
-    if at_first > allowed_miss * fat {
-      stays_within(fat, fat_per_thousandth(batch, method), at_first, slope, parts, per)
-    } else if at_first < -allowed_miss * fat {
-      stays_within(fat, fat_per_thousandth(batch, method), -at_first, -slope, parts, per)
-    }
+  if at_first > allowed_miss * fat {
+    stays_within(fat, fat_per_thousandth(batch, method), at_first, slope, amount)
+  } else if at_first < -allowed_miss * fat {
+    stays_within(fat, fat_per_thousandth(batch, method), -at_first, -slope, amount)
   }
 }
 
 // A ratio that starts too high, comes within the tolerance and never falls to the target, stays
 // within it.
-proof fn stays_within(
-  fat: Int,
-  fat_rise: Int,
-  excess: Int,
-  excess_rise: Int,
-  parts: Int,
-  per: Int,
-) {
-  require parts >= 0, per > 0, fat >= 0, excess > allowed_miss * fat
-  require per * fat + parts * fat_rise > 0
-  require per * excess + parts * excess_rise <= allowed_miss * (per * fat + parts * fat_rise)
+proof fn stays_within(fat: Int, fat_rise: Int, excess: Int, excess_rise: Int, amount: Fraction) {
+  require fat >= 0, excess > allowed_miss * fat, scaled_at(amount, fat, fat_rise) > 0
+  require scaled_at(amount, excess, excess_rise) <= allowed_miss * scaled_at(amount, fat, fat_rise)
   require excess_rise >= 0 or excess_rise * fat >= excess * fat_rise
 
-  claim fat + parts * fat_rise > 0
-  claim 0 <= excess + parts * excess_rise <= allowed_miss * (fat + parts * fat_rise)
+  claim fat + amount.parts * fat_rise > 0
+  claim 0 <= excess + amount.parts * excess_rise <= allowed_miss * (fat + amount.parts * fat_rise)
 }
 
 // The same for a fill, where less milk keeps the vat on target. So a trace of milk does, and so
 // does the last thousandth, unless the fraction is beyond it.
-pub proof fn less_milk_will_do(batch: Batch, method: Method, parts: Int, per: Int) {
-  require parts >= 0, per > 0, is_fraction_on_target(batch, method, parts, per)
-  require displaces_milk(batch, method)
+pub proof fn less_milk_will_do(batch: Batch, method: Method, amount: Fraction) {
+  require is_fraction_on_target(batch, method, amount), displaces_milk(batch, method)
   require not has_exact_amount(batch, method), not is_on_target(batch, method, 0)
 
   spec fill = batch.base_weight().units
-  claim is_fraction_on_target(batch, method, fill * dilution, dilution + 1)
-  claim is_on_target(batch, method, fill - 1) or parts > (fill - 1) * per
+  claim is_fraction_on_target(batch, method, nearly_all(batch))
+  claim is_on_target(batch, method, fill - 1) or amount.parts > (fill - 1) * amount.per
 
   stream = batch.stream(method)
   in_milk = protein_surplus(batch.milk, batch.target_ratio.units)
   in_stream = protein_surplus(stream, batch.target_ratio.units)
   (milk_fat, stream_fat) = (batch.milk.fat.units, stream.fat.units)
   opposites_meet(batch, method)
-  is_a_blend(batch, method, 0, 1)
-  is_a_blend(batch, method, fill - 1, 1)
-  is_a_blend(batch, method, fill * dilution, dilution + 1)
+  is_a_blend(batch, method, Fraction { parts: 0, per: 1 })
+  is_a_blend(batch, method, Fraction { parts: fill - 1, per: 1 })
+  is_a_blend(batch, method, nearly_all(batch))
+  is_a_blend(batch, method, amount)
   is_linear(batch, method, fill - 1)
-  thinner_blends(milk_fat, in_milk, stream_fat, in_stream, per * fill - parts, parts, fill)
+  milk = amount.per * fill - amount.parts
+  thinner_blends(milk_fat, in_milk, stream_fat, in_stream, milk, amount.parts, fill)
 }
 
 // A fill is a blend of the milk and what's added.
-proof fn is_a_blend(batch: Batch, method: Method, parts: Int, per: Int) {
+proof fn is_a_blend(batch: Batch, method: Method, amount: Fraction) {
   require displaces_milk(batch, method)
 
-  spec milk = per * batch.base_weight().units - parts
+  spec added = amount.parts
+  spec milk = amount.per * batch.base_weight().units - added
   spec stream = batch.stream(method)
   spec ratio = batch.target_ratio.units
-  claim is_fraction_on_target(batch, method, parts, per)
+  claim is_fraction_on_target(batch, method, amount)
     == (milk > 0
       and is_within(
-        milk * batch.milk.fat.units + parts * stream.fat.units,
-        milk * protein_surplus(batch.milk, ratio) + parts * protein_surplus(stream, ratio),
+        milk * batch.milk.fat.units + added * stream.fat.units,
+        milk * protein_surplus(batch.milk, ratio) + added * protein_surplus(stream, ratio),
       ))
 
-  prove per * miss(batch, method, 0) + parts * miss_per_thousandth(batch, method)
-    == milk * protein_surplus(batch.milk, ratio) + parts * protein_surplus(stream, ratio)
+  prove scaled_at(amount, miss(batch, method, 0), miss_per_thousandth(batch, method))
+    == milk * protein_surplus(batch.milk, ratio) + added * protein_surplus(stream, ratio)
 }
 
 // If the milk is on one side of the target and what's added is on the other, some blend is exact.
@@ -141,12 +130,12 @@ proof fn opposites_meet(batch: Batch, method: Method) {
   cross = in_stream * batch.milk.fat.units - in_milk * batch.stream(method).fat.units
   if in_milk < 0 < in_stream {
     prove cross > 0
-    prove uses_milk(batch, method, abs(at_first), abs(slope))
+    prove root_uses_milk(batch, method)
   } else if in_stream < 0 < in_milk {
     prove cross < 0
     prove at_first > 0 and drift(batch, method) < 0
     prove abs(slope) * fill - abs(at_first) == -fill * in_stream
-    prove uses_milk(batch, method, abs(at_first), abs(slope))
+    prove root_uses_milk(batch, method)
   }
 }
 
@@ -190,7 +179,7 @@ pub proof fn keeps_direction(batch: Batch, method: Method, amount: Int) {
 
   // A fill may have a root, but only beyond the amounts that use some milk.
   (at_first, slope) = (miss(batch, method, 0), miss_per_thousandth(batch, method))
-  if slope != 0 and not uses_milk(batch, method, abs(at_first), abs(slope)) {
+  if slope != 0 and not root_uses_milk(batch, method) {
     prove milk_per_thousandth(batch, method) == -1 and amount < milk_used(batch, method, 0)
   }
 
@@ -239,7 +228,7 @@ proof fn keeps_side(batch: Batch, method: Method, amount: Int) {
   is_linear(batch, method, amount)
   (at_first, slope) = (miss(batch, method, 0), miss_per_thousandth(batch, method))
   if at_first == 0 {
-    prove uses_milk(batch, method, 0, abs(slope)) or slope == 0
+    prove root_uses_milk(batch, method) or slope == 0
   } else if at_first * miss(batch, method, amount) <= 0 {
     crosses(
       final_fat(batch, method, 0),
@@ -253,7 +242,7 @@ proof fn keeps_side(batch: Batch, method: Method, amount: Int) {
     prove milk > 0
       and (milk_per_thousandth(batch, method) >= 0
         or (milk_per_thousandth(batch, method) == -1 and milk > amount))
-    prove uses_milk(batch, method, abs(at_first), abs(slope))
+    prove root_uses_milk(batch, method)
   }
 }
 
@@ -297,73 +286,55 @@ proof fn ratio_rises_evenly(batch: Batch, method: Method, from: Int, to: Int) {
   is_linear(batch, method, to)
 }
 
-// Says whether one fraction is no more than another. Each is a `(parts, per)`.
-pub spec fn is_at_most(low: (Int, Int), high: (Int, Int)) -> Bool {
-  low.1 > 0 and high.1 > 0 and low.0 * high.1 <= high.0 * low.1
-}
-
 // A fraction is on target if it's between two that are.
 pub proof fn on_target_between(
   batch: Batch,
   method: Method,
-  low: (Int, Int),
-  middle: (Int, Int),
-  high: (Int, Int),
+  low: Fraction,
+  middle: Fraction,
+  high: Fraction,
 ) {
   require is_at_most(low, middle), is_at_most(middle, high)
-  require is_fraction_on_target(batch, method, low.0, low.1)
-  require is_fraction_on_target(batch, method, high.0, high.1)
+  require is_fraction_on_target(batch, method, low)
+  require is_fraction_on_target(batch, method, high)
 
-  claim is_fraction_on_target(batch, method, middle.0, middle.1)
+  claim is_fraction_on_target(batch, method, middle)
 }
 
 // A line that's above zero at two fractions is above it between them.
-proof fn keeps_sign(
-  at_first: Int,
-  slope: Int,
-  low: (Int, Int),
-  middle: (Int, Int),
-  high: (Int, Int),
-) {
+proof fn keeps_sign(at_first: Int, slope: Int, low: Fraction, middle: Fraction, high: Fraction) {
   require is_at_most(low, middle), is_at_most(middle, high)
 
-  spec least = min(low.1 * at_first + low.0 * slope, high.1 * at_first + high.0 * slope)
-  claim if least >= 0 { middle.1 * at_first + middle.0 * slope >= 0 }
-  claim if least > 0 { middle.1 * at_first + middle.0 * slope > 0 }
+  spec least = min(scaled_at(low, at_first, slope), scaled_at(high, at_first, slope))
+  claim if least >= 0 { scaled_at(middle, at_first, slope) >= 0 }
+  claim if least > 0 { scaled_at(middle, at_first, slope) > 0 }
 }
 
 // If no thousandth is on target, the fractions that are all lie between the same two.
-pub proof fn within_a_thousandth(
-  batch: Batch,
-  method: Method,
-  first: (i128, i128),
-  other: (i128, i128),
-) {
-  require is_no_thousandth_on_target(batch, method),
-    first.0 >= 0,
-    first.1 > 0,
-    other.0 >= 0,
-    other.1 > 0
-  require is_fraction_on_target(batch, method, first.0, first.1)
-  require is_fraction_on_target(batch, method, other.0, other.1)
+pub proof fn within_a_thousandth(batch: Batch, method: Method, first: Fraction, other: Fraction) {
+  require is_no_thousandth_on_target(batch, method)
+  require is_fraction_on_target(batch, method, first), is_fraction_on_target(batch, method, other)
 
-  spec below = first.0 / first.1
-  claim below * first.1 < first.0 < (below + 1) * first.1
-  claim below * other.1 < other.0 < (below + 1) * other.1
+  spec below = first.parts / first.per
+  claim below * first.per < first.parts < (below + 1) * first.per
+  claim below * other.per < other.parts < (below + 1) * other.per
 
-  is_a_fraction(batch, method, below)
-  is_a_fraction(batch, method, below + 1)
-  if below * first.1 == first.0 { on_target_between(batch, method, first, (below, 1), first) }
-  if other.0 <= below * other.1 { on_target_between(batch, method, other, (below, 1), first) }
-  if other.0 >= (below + 1) * other.1 {
-    on_target_between(batch, method, first, (below + 1, 1), other)
+  if below * first.per == first.parts { whole_between(batch, method, first, below, first) }
+  if other.parts <= below * other.per { whole_between(batch, method, other, below, first) }
+  if other.parts >= (below + 1) * other.per {
+    whole_between(batch, method, first, below + 1, other)
   }
 }
 
-proof fn is_a_fraction(batch: Batch, method: Method, amount: Int) {
-  claim is_fraction_on_target(batch, method, amount, 1) == is_on_target(batch, method, amount)
+// A whole number of thousandths is on target if it's between two fractions that are.
+proof fn whole_between(batch: Batch, method: Method, low: Fraction, amount: Int, high: Fraction) {
+  require low.parts <= amount * low.per, amount * high.per <= high.parts
+  require is_fraction_on_target(batch, method, low), is_fraction_on_target(batch, method, high)
+
+  claim 0 <= amount <= high.parts and is_on_target(batch, method, amount)
 
   is_linear(batch, method, amount)
+  on_target_between(batch, method, low, Fraction { parts: amount, per: 1 }, high)
 }
 
 proof fn is_linear(batch: Batch, method: Method, amount: Int) {
@@ -390,35 +361,39 @@ proof fn in_closed_form(batch: Batch, method: Method) {
     == method.sign * base * (in_stream * batch.milk.fat.units - in_milk * stream.fat.units)
 }
 
-// The protein doesn't run out on the way to the exact amount.
-pub proof fn exact_has_protein(batch: Batch, method: Method, parts: Int, per: Int) {
-  spec exact = exact_fraction(batch, method)
+// The same, for whether the root uses some milk.
+proof fn root_in_closed_form(batch: Batch, method: Method) {
+  spec in_milk = protein_surplus(batch.milk, batch.target_ratio.units)
+  spec slope = surplus_slope(batch, method, batch.target_ratio.units)
+  spec milk = abs(slope) + abs(in_milk) * batch.milk_slope(method)
+  spec base = batch.base_weight().units
+  claim abs(miss(batch, method, 0)) == base * abs(in_milk)
+  claim root_uses_milk(batch, method) == (milk > 0)
 
-  require has_exact_amount(batch, method), parts >= 0, is_at_most((parts, per), exact)
+  in_closed_form(batch, method)
+  prove abs(miss(batch, method, 0)) == base * abs(in_milk)
+  prove abs(slope) * base + base * abs(in_milk) * batch.milk_slope(method) == base * milk
+}
+
+// The protein doesn't run out on the way to the exact amount.
+pub proof fn exact_has_protein(batch: Batch, method: Method, amount: Fraction, exact: Fraction) {
+  require is_exact(batch, method, exact), is_at_most(amount, exact)
 
   spec at_first = final_protein(batch, method, 0)
   spec rise = final_protein(batch, method, 1) - at_first
-  claim per * at_first + parts * rise >= 0
+  claim scaled_at(amount, at_first, rise) >= 0
 
-  exact_is_on_target(batch, method)
-  fat = exact.1 * final_fat(batch, method, 0) + exact.0 * fat_per_thousandth(batch, method)
-  prove ratio_scale * (exact.1 * at_first + exact.0 * rise) == batch.target_ratio.units * fat
-  keeps_sign(at_first, rise, (0, 1), (parts, per), exact)
+  exact_is_on_target(batch, method, exact)
+  fat = scaled_at(exact, final_fat(batch, method, 0), fat_per_thousandth(batch, method))
+  prove ratio_scale * scaled_at(exact, at_first, rise) == batch.target_ratio.units * fat
+  keeps_sign(at_first, rise, Fraction { parts: 0, per: 1 }, amount, exact)
 }
 
 // The exact amount gives the target, and leaves some milk and some fat.
-pub proof fn exact_is_on_target(batch: Batch, method: Method) {
-  require has_exact_amount(batch, method)
+pub proof fn exact_is_on_target(batch: Batch, method: Method, exact: Fraction) {
+  require is_exact(batch, method, exact)
 
-  spec exact = exact_fraction(batch, method)
-  claim exact.1 > 0 and is_fraction_on_target(batch, method, exact.0, exact.1)
+  claim is_fraction_on_target(batch, method, exact)
 
   is_linear(batch, method, 0)
-}
-
-// Multiplying by a positive number changes no comparison.
-proof fn keeps_order(factor: Int, low: Int, high: Int) {
-  require factor > 0
-
-  claim (factor * low <= factor * high) == (low <= high)
 }

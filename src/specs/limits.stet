@@ -38,18 +38,13 @@ pub spec fn lists_broken(batch: Batch, method: Method, amount: Int, named: [Limi
   every limit: Limit { named.has(limit) == breaks(batch, method, amount, limit) }
 }
 
-// The same as `breaks`, for an amount of `parts / per` thousandths.
-pub spec fn fraction_breaks(
-  batch: Batch,
-  method: Method,
-  parts: Int,
-  per: Int,
-  limit: Limit,
-) -> Bool {
-  milk = along(milk_used(batch, method, 0), milk_used(batch, method, 1), parts, per)
-  weight = along(final_weight(batch, method, 0), final_weight(batch, method, 1), parts, per)
-  fat = along(final_fat(batch, method, 0), final_fat(batch, method, 1), parts, per)
-  protein = along(final_protein(batch, method, 0), final_protein(batch, method, 1), parts, per)
+// The same as `breaks`, for an amount that isn't rounded.
+pub spec fn fraction_breaks(batch: Batch, method: Method, amount: Fraction, limit: Limit) -> Bool {
+  Fraction { parts, per } = amount
+  milk = along(amount, milk_used(batch, method, 0), milk_used(batch, method, 1))
+  weight = along(amount, final_weight(batch, method, 0), final_weight(batch, method, 1))
+  fat = along(amount, final_fat(batch, method, 0), final_fat(batch, method, 1))
+  protein = along(amount, final_protein(batch, method, 0), final_protein(batch, method, 1))
   match limit {
     :milk_on_hand => milk > per * batch.milk_weight.units
     :cream_in_milk => method == :remove_cream and not can_exist(weight, fat, protein)
@@ -59,9 +54,9 @@ pub spec fn fraction_breaks(
   }
 }
 
-// Goes `parts / per` of the way from `first` to `second`, and multiplies by `per` to stay whole.
-spec fn along(first: Int, second: Int, parts: Int, per: Int) -> Int {
-  per * first + parts * (second - first)
+// The same as `scaled_at`, for a line that's given by its values at 0 and at 1.
+spec fn along(amount: Fraction, first: Int, second: Int) -> Int {
+  scaled_at(amount, first, second - first)
 }
 
 // This much milk holds this much cream if what's left has no less than none of anything.
@@ -76,21 +71,15 @@ spec fn can_exist(weight: Int, fat: Int, protein: Int) -> Bool {
   fat >= 0 and protein >= 0 and fat + protein <= weight * 1_000_000
 }
 
-pub spec fn is_where_it_drains(batch: Batch, most: Portion?) -> Bool {
-  every parts: i128 {
-    every per: i128 {
-      if parts >= 0 and per > 0 {
-        is_overdrained(batch, parts, per)
-          == (most is some(last)
-            and parts * last.per > batch.base_weight().units * last.parts * per)
-      }
-    }
+pub spec fn is_where_it_drains(batch: Batch, most: Fraction?) -> Bool {
+  every amount: Fraction {
+    is_overdrained(batch, amount) == (most is some(last) and not is_at_most(amount, last))
   }
 }
 
-// Removing `parts / per` thousandths of cream would leave a vat that's over 100% fat and protein.
-pub spec fn is_overdrained(batch: Batch, parts: Int, per: Int) -> Bool {
-  along(rest_left(batch, 0), rest_left(batch, 1), parts, per) < 0
+// Removing this much cream would leave a vat that's over 100% fat and protein.
+pub spec fn is_overdrained(batch: Batch, amount: Fraction) -> Bool {
+  along(amount, rest_left(batch, 0), rest_left(batch, 1)) < 0
 }
 
 spec fn rest_left(batch: Batch, cream: Int) -> Int {

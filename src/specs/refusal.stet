@@ -57,11 +57,9 @@ spec fn is_stopped_with_no_scale(batch: Batch, method: Method, named: [Limit]) -
 
 // However finely it's weighed, an amount that's on target breaks this limit.
 spec fn stops_every_fraction(batch: Batch, method: Method, limit: Limit) -> Bool {
-  every parts: i128 {
-    every per: i128 {
-      if parts >= 0 and per > 0 and is_fraction_on_target(batch, method, parts, per) {
-        fraction_breaks(batch, method, parts, per, limit)
-      }
+  every amount: Fraction {
+    if is_fraction_on_target(batch, method, amount) {
+      fraction_breaks(batch, method, amount, limit)
     }
   }
 }

@@ -20,15 +20,12 @@ spec fn is_within(fat: Int, off_by: Int) -> Bool {
 // An amount of 0 leaves the milk untouched by any method, so it doesn't matter which this names.
 pub spec fn is_untouched_milk_on_target(batch: Batch) -> Bool { is_on_target(batch, :add_skim, 0) }
 
-// The same, for an amount of `parts / per` thousandths.
-pub spec fn is_fraction_on_target(batch: Batch, method: Method, parts: Int, per: Int) -> Bool {
-  fat = per * final_fat(batch, method, 0) + parts * fat_per_thousandth(batch, method)
-  off_by = per * miss(batch, method, 0) + parts * miss_per_thousandth(batch, method)
-  uses_milk(batch, method, parts, per) and is_within(fat, off_by)
-}
-
-spec fn uses_milk(batch: Batch, method: Method, parts: Int, per: Int) -> Bool {
-  per * milk_used(batch, method, 0) + parts * milk_per_thousandth(batch, method) > 0
+// The same as `is_on_target`, for an amount that isn't rounded.
+pub spec fn is_fraction_on_target(batch: Batch, method: Method, amount: Fraction) -> Bool {
+  milk = scaled_at(amount, milk_used(batch, method, 0), milk_per_thousandth(batch, method))
+  fat = scaled_at(amount, final_fat(batch, method, 0), fat_per_thousandth(batch, method))
+  off_by = scaled_at(amount, miss(batch, method, 0), miss_per_thousandth(batch, method))
+  milk > 0 and is_within(fat, off_by)
 }
 
 // This is protein / fat - target, multiplied by the fat so as to stay whole.
@@ -77,11 +74,7 @@ pub spec fn is_no_thousandth_on_target(batch: Batch, method: Method) -> Bool {
 
 // The same, however finely the amount is weighed.
 pub spec fn is_no_fraction_on_target(batch: Batch, method: Method) -> Bool {
-  every parts: i128 {
-    every per: i128 {
-      if parts >= 0 and per > 0 { not is_fraction_on_target(batch, method, parts, per) }
-    }
-  }
+  every amount: Fraction { not is_fraction_on_target(batch, method, amount) }
 }
 
 // What's added takes the place of some milk.
@@ -96,12 +89,20 @@ pub spec fn has_exact_amount(batch: Batch, method: Method) -> Bool {
   slope = miss_per_thousandth(batch, method)
   is_a_root = (at_first <= 0 and slope > 0 and drift(batch, method) > 0)
     or (at_first >= 0 and slope < 0 and drift(batch, method) < 0)
-  is_a_root and uses_milk(batch, method, abs(at_first), abs(slope))
+  is_a_root and root_uses_milk(batch, method)
 }
 
-// Returns that root, which is `parts / per` thousandths, as `(parts, per)`.
-pub spec fn exact_fraction(batch: Batch, method: Method) -> (Int, Int) {
-  (abs(miss(batch, method, 0)), abs(miss_per_thousandth(batch, method)))
+spec fn root_uses_milk(batch: Batch, method: Method) -> Bool {
+  abs(miss_per_thousandth(batch, method)) * milk_used(batch, method, 0)
+      + abs(miss(batch, method, 0)) * milk_per_thousandth(batch, method)
+    > 0
+}
+
+// There's such a root, and this is it.
+pub spec fn is_exact(batch: Batch, method: Method, amount: Fraction) -> Bool {
+  has_exact_amount(batch, method)
+    and amount.parts == abs(miss(batch, method, 0))
+    and amount.per == abs(miss_per_thousandth(batch, method))
 }
 
 // The balance is exact within half a step of `amount`, and just that far only from an even one.
