@@ -15,14 +15,25 @@ pub data Fraction { parts: i128, per: i128 } where parts >= 0, per > 0
 // Claims range over every Fraction. Those that the code works out leave room for its arithmetic.
 pub type SmallFraction = Fraction where it.parts <= 1 << 120 and it.per <= 1 << 62
 
-// Says whether `base + slope * self` is above zero, even if that's more than an i128 can hold.
-pub fn Fraction.makes_positive(self, base: i128, slope: Int) -> Bool {
-  require -(1 << 120) <= base <= 1 << 120
+// Says whether `base + slope * amount` is above zero. That sum may be too large to work out.
+pub fn is_positive_at(amount: SmallFraction, base: i128, slope: Int) -> Bool {
+  require -(1 << 120) <= base <= 1 << 120, -(1 << 62) <= slope <= 1 << 62
 
-  claim result == (scaled_at(self, base, slope) > 0)
+  claim result == (scaled_at(amount, base, slope) > 0)
 
-  change = @parts.mul_div(slope, @per, :ceiling) else return slope > 0
-  change > -base
+  if base > 0 and slope >= 0 { return true }
+  if base <= 0 and slope <= 0 { return false }
+  root = Fraction { parts: base.abs(), per: slope.abs() }
+  if slope > 0 { is_less(root, amount) } else { is_less(amount, root) }
+}
+
+// The whole thousandths are compared first, since multiplying across could overflow.
+fn is_less(low: SmallFraction, high: SmallFraction) -> Bool {
+  claim result == not is_at_most(high, low)
+
+  (low_whole, high_whole) = (low.parts / low.per, high.parts / high.per)
+  if low_whole != high_whole { return low_whole < high_whole }
+  low.parts % low.per * high.per < high.parts % high.per * low.per
 }
 
 // Returns `base + slope * amount`, multiplied by the amount's `per` so as to stay whole.

@@ -1,7 +1,7 @@
 // Which amounts of cream or skim bring the vat to the target ratio.
 part specs/target, proofs/target
 
-import ./amount { Amount, Fraction, SmallFraction, is_at_most, scaled_at }
+import ./amount { Amount, Fraction, SmallFraction, is_at_most, is_positive_at, scaled_at }
 import ./balance { final_fat, final_protein, milk_used }
 import ./batch { Batch, Makeup, Method, PerThousandth, Ratio, is_weighable, max_ratio, step_size }
 import ./span { Span, holds }
@@ -164,25 +164,19 @@ fn nearly_all(batch: Batch) -> SmallFraction {
 }
 
 // Says whether an amount that isn't rounded puts the vat on target.
-pub fn is_hit_by(batch: Batch, method: Method, amount: Fraction) -> Bool {
+pub fn is_hit_by(batch: Batch, method: Method, amount: SmallFraction) -> Bool {
   claim result == is_fraction_on_target(batch, method, amount)
 
   weight = i128(batch.base_weight().units)
   fat_slope = batch.vat_slope(method, batch.milk.fat.units, batch.stream(method).fat.units)
   lowest = batch.target_ratio.units - tolerance.units
   highest = batch.target_ratio.units + tolerance.units
-  is_too_low = amount.makes_positive(
-    -weight * protein_surplus(batch.milk, lowest),
-    -surplus_slope(batch, method, lowest),
-  )
-  is_too_high = amount.makes_positive(
-    weight * protein_surplus(batch.milk, highest),
-    surplus_slope(batch, method, highest),
-  )
-  not is_too_low
-    and not is_too_high
-    and amount.makes_positive(weight, batch.milk_slope(method))
-    and amount.makes_positive(weight * batch.milk.fat.units, fat_slope)
+  shortfall = -weight * protein_surplus(batch.milk, lowest)
+  excess = weight * protein_surplus(batch.milk, highest)
+  not is_positive_at(amount, shortfall, -surplus_slope(batch, method, lowest))
+    and not is_positive_at(amount, excess, surplus_slope(batch, method, highest))
+    and is_positive_at(amount, weight, batch.milk_slope(method))
+    and is_positive_at(amount, weight * batch.milk.fat.units, fat_slope)
 }
 
 // Returns 1 if the method raises the milk's ratio, -1 if it lowers it, and otherwise 0.
