@@ -15,6 +15,8 @@ pub data Fraction { parts: i128, per: i128 } where parts >= 0, per > 0
 // Claims range over every Fraction. Those that the code works out leave room for its arithmetic.
 pub type SmallFraction = Fraction where it.parts <= 1 << 120 and it.per <= 1 << 62
 
+pub fn as_fraction(amount: Amount) -> SmallFraction { Fraction { parts: amount, per: 1 } }
+
 // Says whether `base + slope * amount` is above zero. That sum may be too large to work out.
 pub fn is_positive_at(amount: SmallFraction, base: i128, slope: Int) -> Bool {
   require -(1 << 120) <= base <= 1 << 120, -(1 << 62) <= slope <= 1 << 62

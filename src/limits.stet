@@ -1,8 +1,8 @@
 // The limits on a plan.
 part specs/limits, proofs/limits
 
-import ./amount { Amount, Fraction, SmallFraction, WeightUnits, is_at_most, scaled_at }
-import ./balance { final_fat, final_protein, final_weight, milk_for, milk_used, whole }
+import ./amount { Fraction, SmallFraction, WeightUnits, is_at_most, scaled_at }
+import ./balance { final_fat, final_protein, final_weight, milk_used, whole }
 import ./batch { Batch, Makeup, Method, step_size }
 import ./span { Span, holds }
 
@@ -88,39 +88,29 @@ fn leaving(batch: Batch, amounts: Span, in_milk: Share, in_cream: Share) -> Span
 fn spare_milk(batch: Batch) -> Int { batch.milk_weight.units - batch.base_weight().units }
 fn room(batch: Batch) -> Int { batch.vat_capacity.units - batch.base_weight().units }
 
-// Returns each limit that `amount` breaks. The amount may be far more than a Weight can hold.
-pub fn broken_by(batch: Batch, method: Method, amount: Amount) -> List<Limit> {
-  claim lists_broken(batch, method, amount, result)
+// Says whether removing or adding `amount` breaks the limit.
+pub fn is_broken(batch: Batch, method: Method, amount: SmallFraction, limit: Limit) -> Bool {
+  claim result == fraction_breaks(batch, method, amount, limit)
 
-  milk = milk_for(batch, method, amount)
-  var broken = List<Limit>()
-  if milk > batch.milk_weight.units { broken.push(:milk_on_hand) }
-  if method == :remove_cream and amount > cream_held(batch, milk) { broken.push(:cream_in_milk) }
-  if method == :add_skim and amount > batch.skim_on_hand.units { broken.push(:skim_on_hand) }
-  if method == :add_cream and amount > cream_stock(batch) { broken.push(:cream_on_hand) }
-  if amount * batch.vat_slope(method, 1, 1) > room(batch) { broken.push(:vat_capacity) }
-
-  broken
+  Fraction { parts, per } = amount
+  match limit {
+    :milk_on_hand => parts * batch.milk_slope(method) > per * spare_milk(batch)
+    :cream_in_milk => method == :remove_cream and parts > scaled_cream_held(batch, amount)
+    :skim_on_hand => method == :add_skim and parts > per * batch.skim_on_hand.units
+    :cream_on_hand => method == :add_cream and parts > per * cream_stock(batch)
+    :vat_capacity => parts * batch.vat_slope(method, 1, 1) > per * room(batch)
+  }
 }
 
-// The same, for an amount that isn't rounded.
-pub fn broken_by_fraction(batch: Batch, method: Method, amount: SmallFraction) -> List<Limit> {
+// Returns each limit that `amount` breaks, in the order that they're named.
+pub fn broken_by(batch: Batch, method: Method, amount: SmallFraction) -> List<Limit> {
   claim every limit: Limit {
     result.has(limit) == fraction_breaks(batch, method, amount, limit)
   }
 
-  Fraction { parts, per } = amount
-  var broken = List<Limit>()
-  if parts * batch.milk_slope(method) > per * spare_milk(batch) { broken.push(:milk_on_hand) }
-  if method == :remove_cream and parts > scaled_cream_held(batch, amount) {
-    broken.push(:cream_in_milk)
-  }
+  claim if amount.per == 1 { lists_broken(batch, method, amount.parts, result) }
 
-  if method == :add_skim and parts > per * batch.skim_on_hand.units { broken.push(:skim_on_hand) }
-  if method == :add_cream and parts > per * cream_stock(batch) { broken.push(:cream_on_hand) }
-  if parts * batch.vat_slope(method, 1, 1) > per * room(batch) { broken.push(:vat_capacity) }
-
-  broken
+  Limit.all.filter(limit => is_broken(batch, method, amount, limit))
 }
 
 // Returns the cream held by the milk that it takes to remove `amount`, multiplied by its `per`.

@@ -1,3 +1,4 @@
+import ./amount { as_fraction }
 import ./samples { cheddar }
 
 test "the milk holds cream until one of its parts runs out" {
@@ -15,10 +16,16 @@ test "more milk holds more cream, even if it's more than a weight can be" {
 }
 
 test "a limit may be reached, but not passed" {
-  expect broken_by(cheddar(), :remove_cream, 95_000).is_empty()
-  expect broken_by(cheddar(), :remove_cream, 95_001) == [:cream_in_milk]
-  expect broken_by(cheddar(), :add_skim, 200_000).is_empty()
-  expect broken_by(cheddar(), :add_skim, 200_001) == [:skim_on_hand, :vat_capacity]
+  expect broken_by(cheddar(), :remove_cream, as_fraction(95_000)).is_empty()
+  expect broken_by(cheddar(), :remove_cream, as_fraction(95_001)) == [:cream_in_milk]
+  expect broken_by(cheddar(), :add_skim, as_fraction(200_000)).is_empty()
+  expect broken_by(cheddar(), :add_skim, as_fraction(200_001)) == [:skim_on_hand, :vat_capacity]
+}
+
+test "a third of a thousandth is enough to pass a limit" {
+  expect broken_by(cheddar(), :remove_cream, Fraction { parts: 285_000, per: 3 }).is_empty()
+  expect broken_by(cheddar(), :remove_cream, Fraction { parts: 285_001, per: 3 })
+    == [:cream_in_milk]
 }
 
 test "skim is limited by the smaller of the stock and the room" {

@@ -1,6 +1,7 @@
 // Decides, for each method, what to offer. refusal.stet says why, if there's nothing.
 part specs/plan, proofs/plan
 
+import ./amount { as_fraction }
 import ./balance { Contents, is_vat_after, milk_for, milk_used, vat_after }
 import ./batch { Batch, Method, Thousandths, Weight, is_weighable, step_size }
 import ./limits { Limit, is_allowed, is_reached, lists_broken }
@@ -138,7 +139,7 @@ pub fn decide(batch: Batch, method: Method) -> Outcome {
   nearest = target.best_of(batch, method, workable) else return :refused(why_refused(batch, method))
   amount = Thousandths.units(Int(nearest))
   best = target.best_amount(batch, method) else never
-  broken = limits.broken_by(batch, method, best)
+  broken = limits.broken_by(batch, method, as_fraction(best))
   proof limits.vat_can_exist(batch, method, amount.units)
   spec next = toward(batch, amount.units, best)
   proof if amount.units < best { span.steps_apart(amount.units, best, step_size(batch)) }

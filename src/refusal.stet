@@ -1,7 +1,7 @@
 // Says why a method can't be used.
 part specs/refusal, proofs/refusal
 
-import ./amount { Amount, Fraction, SmallFraction, is_at_most }
+import ./amount { Amount, Fraction, SmallFraction, as_fraction, is_at_most }
 import ./balance { Contents, final_fat, is_vat_after, milk_for, milk_used, vat_after }
 import ./batch { Batch, Method, Thousandths, Weight, is_weighable }
 import ./limits { Limit, breaks, fraction_breaks, is_allowed }
@@ -88,7 +88,7 @@ fn ideal_amount(batch: Batch, method: Method) -> Amount? {
 fn in_the_way(batch: Batch, method: Method, needed: Amount) -> List<Limit> {
   claim lists_in_the_way(batch, method, needed, result)
 
-  broken = limits.broken_by(batch, method, needed)
+  broken = limits.broken_by(batch, method, as_fraction(needed))
   enough = broken.filter(limit => has_plan(batch, method, lifted: limit))
   if enough.is_empty() { broken } else { enough }
 }
@@ -104,7 +104,7 @@ fn always_broken(batch: Batch, method: Method, aim: SmallFraction) -> List<Limit
     result.has(limit) == stops_every_fraction(batch, method, limit)
   }
 
-  broken = limits.broken_by_fraction(batch, method, aim)
+  broken = limits.broken_by(batch, method, aim)
   proof fractions_break_alike(batch, method, aim)
   if method != :remove_cream { return broken }
 
@@ -122,7 +122,7 @@ fn near_miss(batch: Batch, method: Method) -> NearMiss? {
 
   rounded = try target.exact_amount(batch, method)
   if rounded == 0 or milk_for(batch, method, rounded) <= 0 { return none }
-  if not limits.broken_by(batch, method, rounded).is_empty() { return none }
+  if not limits.broken_by(batch, method, as_fraction(rounded)).is_empty() { return none }
 
   proof limits.vat_can_exist(batch, method, rounded)
   amount = Thousandths.units(Int(rounded))
