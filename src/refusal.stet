@@ -51,7 +51,8 @@ pub fn why_refused(batch: Batch, method: Method) -> Refusal {
   }
 
   if target.unrounded_amount(batch, method) is some(aim) {
-    return :between_steps(always_broken(batch, method, aim), near_miss(batch, method))
+    named = limits.broken_by(batch, method, least_limited(batch, method, aim))
+    return :between_steps(named, near_miss(batch, method))
   }
 
   prove every amount: Fraction { not is_fraction_on_target(batch, method, amount) } by {
@@ -93,26 +94,30 @@ fn in_the_way(batch: Batch, method: Method, needed: Amount) -> List<Limit> {
   if enough.is_empty() { broken } else { enough }
 }
 
-// Returns the limits that all of the amounts on target break, when they lie between two thousandths
-// and `aim` is one of them.
-fn always_broken(batch: Batch, method: Method, aim: SmallFraction) -> List<Limit> {
+// Returns an amount on target that breaks only the limits that they all do, when they lie between
+// two thousandths and `aim` is one of them.
+fn least_limited(batch: Batch, method: Method, aim: SmallFraction) -> SmallFraction {
   proved require is_no_thousandth_on_target(batch, method)
   proved require is_fraction_on_target(batch, method, aim)
   proved require if method == :remove_cream { is_exact(batch, method, aim) }
 
   claim every limit: Limit {
-    result.has(limit) == stops_every_fraction(batch, method, limit)
+    fraction_breaks(batch, method, result, limit) == stops_every_fraction(batch, method, limit)
   }
 
-  broken = limits.broken_by(batch, method, aim)
+  // The other limits are whole thousandths, so those amounts all break them alike.
   proof fractions_break_alike(batch, method, aim)
-  if method != :remove_cream { return broken }
+  if not limits.is_broken(batch, method, aim, :cream_in_milk) { return aim }
 
-  // The other limits are whole thousandths, but the milk may hold just some of those amounts.
+  // But the milk may hold some of those amounts, and then the most that it holds is one of them.
   most = limits.cream_that_drains(batch)
   proof cream_runs_out(batch, aim, most)
-  is_one_held = most is some(held) and target.is_hit_by(batch, method, held)
-  if is_one_held { broken.filter(limit => limit != :cream_in_milk) } else { broken }
+  if most is some(held) and target.is_hit_by(batch, method, held) {
+    proof fractions_break_alike(batch, method, held)
+    return held
+  }
+
+  aim
 }
 
 // Returns the exact amount in whole steps, unless that's nothing, or its vat can't be made or has

@@ -32,15 +32,18 @@ proof fn fractions_break_alike(batch: Batch, method: Method, aim: Fraction) {
 proof fn cream_runs_out(batch: Batch, exact: Fraction, most: Fraction?) {
   spec method = Method.remove_cream
 
-  require is_exact(batch, method, exact), limits.is_where_it_drains(batch, most)
+  require is_exact(batch, method, exact), fraction_breaks(batch, method, exact, :cream_in_milk)
+  require limits.is_where_it_drains(batch, most)
 
-  claim stops_every_fraction(batch, method, :cream_in_milk)
-    == (fraction_breaks(batch, method, exact, :cream_in_milk)
-      and not (most is some(drained) and is_fraction_on_target(batch, method, drained)))
+  claim if most is some(drained) and is_fraction_on_target(batch, method, drained) {
+    not fraction_breaks(batch, method, drained, :cream_in_milk)
+  } else {
+    stops_every_fraction(batch, method, :cream_in_milk)
+  }
 
   target.exact_is_on_target(batch, method, exact)
   only_draining_breaks(batch, exact, exact)
-  if limits.is_overdrained(batch, exact) and most is some(drained) {
+  if most is some(drained) {
     if is_fraction_on_target(batch, method, drained) {
       only_draining_breaks(batch, drained, exact)
     } else {
