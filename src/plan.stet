@@ -1,7 +1,7 @@
 // Decides, for each method, what to offer. refusal.stet says why, if there's nothing.
 part specs/plan, proofs/plan
 
-import ./amount { as_fraction }
+import ./amount { Amount, as_fraction }
 import ./balance { Contents, is_vat_after, milk_for, milk_used, vat_after }
 import ./batch { Batch, Method, Thousandths, Weight, is_weighable, step_size }
 import ./limits { Limit, is_allowed, is_reached, lists_broken }
@@ -65,36 +65,16 @@ pub fn decide(batch: Batch, method: Method) -> Outcome {
 
   // Any other plan has the workable amount that's nearest to the exact one.
   claim if result is :offered(plan) and plan.amount > 0 {
-    every other: i128 {
-      if is_workable(batch, method, other) { is_as_good(batch, method, plan.amount.units, other) }
-    }
+    is_best_workable(batch, method, plan.amount.units)
   }
 
-  // A plan is held back by just the limits that the best amount breaks, unless one can get closer.
+  // A plan names just the limits that hold it back, and milk that's left alone has none.
   claim if result is :offered(plan) {
-    if plan.amount == 0 or can_get_closer(batch, method, plan.amount.units) {
+    if plan.amount == 0 {
       plan.held_back_by.is_empty()
     } else {
-      target.best_amount(batch, method) is some(best)
-        and lists_broken(batch, method, best, plan.held_back_by)
+      is_held_back_by(batch, method, plan.amount.units, plan.held_back_by)
     }
-  }
-
-  // If the closest plan names no limit, then lifting them all wouldn't give a better one.
-  claim if result is :offered(plan) and plan.amount > 0 and plan.held_back_by.is_empty() {
-    is_best(batch, method, plan.amount.units) or can_get_closer(batch, method, plan.amount.units)
-  }
-
-  // If it names some, then it stops right at one of them.
-  claim if result is :offered(plan) and not plan.held_back_by.is_empty() {
-    any limit: Limit {
-      plan.held_back_by.has(limit) and is_reached(batch, method, plan.amount.units, limit)
-    }
-  }
-
-  // Nobody is told that a plan is as close as they can get, if they can get closer.
-  claim if result is :offered(plan) and not plan.held_back_by.is_empty() {
-    not can_get_closer(batch, method, plan.amount.units)
   }
 
   // A method is refused only if no amount would have worked.
@@ -126,37 +106,38 @@ pub fn decide(batch: Batch, method: Method) -> Outcome {
   }
 
   workable = workable_amounts(batch, method) else return :refused(why_refused(batch, method))
-  prove is_workable(batch, method, 0) == needs_nothing(batch)
-  if workable.low == 0 {
-    return :offered(Plan {
-      amount: 0,
-      milk: batch.base_weight(),
-      vat: vat_after(batch, method, 0),
-      held_back_by: [],
-    })
-  }
+  if workable.low == 0 { return :offered(plan_for(batch, method, 0, [])) }
+  amount = target.best_of(batch, method, workable) else return :refused(why_refused(batch, method))
+  :offered(plan_for(batch, method, amount, holding_back(batch, method, workable, amount)))
+}
 
-  nearest = target.best_of(batch, method, workable) else return :refused(why_refused(batch, method))
-  amount = Thousandths.units(Int(nearest))
+fn plan_for(batch: Batch, method: Method, amount: Amount, take held_back_by: List<Limit>) -> Plan {
+  proved require is_workable(batch, method, amount)
+
+  proof limits.vat_can_exist(batch, method, amount)
+  weight = Thousandths.units(Int(amount))
+  Plan {
+    amount: weight,
+    milk: Thousandths.units(Int(milk_for(batch, method, amount))),
+    vat: vat_after(batch, method, weight),
+    held_back_by,
+  }
+}
+
+// Returns the limits that keep `amount`, the best that's workable, from being the best of all.
+fn holding_back(batch: Batch, method: Method, workable: Span, amount: Amount) -> List<Limit> {
+  proved require has_just_the_workable(batch, method, workable)
+  proved require is_best_workable(batch, method, amount)
+
+  claim is_held_back_by(batch, method, amount, result)
+
   best = target.best_amount(batch, method) else never
-  broken = limits.broken_by(batch, method, as_fraction(best))
-  proof limits.vat_can_exist(batch, method, amount.units)
-  spec next = toward(batch, amount.units, best)
-  proof if amount.units < best { span.steps_apart(amount.units, best, step_size(batch)) }
-  proof if best < amount.units { span.steps_apart(best, amount.units, step_size(batch)) }
-  prove if best != amount.units {
-    is_on_target(batch, method, next) and not holds(workable, next)
-  }
-
-  proof stops_at_a_limit(batch, method, amount.units, best, broken)
-  proof only_more_is_closer(batch, method, workable, nearest, best)
+  proof only_more_is_closer(batch, method, workable, amount, best)
 
   // With no exact amount, a plan has the least that works, and a step more may be closer.
-  has_closer = target.more_is_closer(batch, method) and workable.has(nearest + batch.step())
-  :offered(Plan {
-    amount,
-    milk: Thousandths.units(Int(milk_for(batch, method, amount.units))),
-    vat: vat_after(batch, method, amount),
-    held_back_by: if has_closer { [] } else { broken },
-  })
+  if target.more_is_closer(batch, method) and workable.has(amount + batch.step()) { return [] }
+
+  broken = limits.broken_by(batch, method, as_fraction(best))
+  proof stops_at_a_limit(batch, method, amount, best, broken)
+  broken
 }

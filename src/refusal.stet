@@ -55,24 +55,8 @@ pub fn why_refused(batch: Batch, method: Method) -> Refusal {
     return :between_steps(named, near_miss(batch, method))
   }
 
-  prove every amount: Fraction { not is_fraction_on_target(batch, method, amount) } by {
-    if is_fraction_on_target(batch, method, amount) {
-      if target.displaces_milk(batch, method) {
-        target.less_milk_will_do(batch, method, amount)
-      } else {
-        target.fractions_add_nothing(batch, method, amount)
-      }
-    }
-  }
-
-  prove every amount: i128 {
-    if is_a_mix(batch, method, amount) {
-      is_further_off(batch, method, amount) == target.moves_away(batch, method)
-    }
-  } by {
-    target.keeps_direction(batch, method, amount)
-  }
-
+  proof no_fraction_is_on_target(batch, method)
+  proof every_mix_moves_alike(batch, method)
   if target.moves_away(batch, method) { :wrong_way } else { :out_of_reach }
 }
 

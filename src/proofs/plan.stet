@@ -5,12 +5,12 @@ spec fn toward(batch: Batch, from: Int, to: Int) -> Int {
   if to > from { from + step_size(batch) } else { from - step_size(batch) }
 }
 
-// If the next step toward the best amount isn't allowed, it breaks a limit that the best one does.
-proof fn stops_at_a_limit(batch: Batch, method: Method, amount: Int, best: Int, named: [Limit]) {
-  require is_allowed(batch, method, amount), best >= 0, lists_broken(batch, method, best, named)
-  require is_weighable(batch, amount), is_weighable(batch, best)
-  require best == amount or not is_allowed(batch, method, toward(batch, amount, best))
+// A plan that isn't the best can't go a step nearer to it, for a limit that the best one breaks.
+proof fn stops_at_a_limit(batch: Batch, method: Method, amount: i128, best: i128, named: [Limit]) {
+  require is_best_workable(batch, method, amount), is_best(batch, method, best)
+  require lists_broken(batch, method, best, named)
 
+  claim named.is_empty() == (amount == best)
   claim if not named.is_empty() {
     any limit: Limit {
       named.has(limit) and is_reached(batch, method, amount, limit)
@@ -18,7 +18,10 @@ proof fn stops_at_a_limit(batch: Batch, method: Method, amount: Int, best: Int, 
   }
 
   if best != amount {
-    limits.stays_broken(batch, method, amount, toward(batch, amount, best), best)
+    next = toward(batch, amount, best)
+    span.steps_apart(min(amount, best), max(amount, best), step_size(batch))
+    prove is_on_target(batch, method, next) and not is_allowed(batch, method, next)
+    limits.stays_broken(batch, method, amount, next, best)
   }
 }
 
@@ -30,15 +33,8 @@ proof fn only_more_is_closer(
   amount: i128,
   best: i128,
 ) {
-  require every other: i128 {
-    holds(workable, other)
-      == (is_allowed(batch, method, other) and is_on_target(batch, method, other))
-  }
-
-  require is_workable(batch, method, amount), is_best(batch, method, best), amount <= 1 << 120
-  require every other: i128 {
-    if is_workable(batch, method, other) { is_as_good(batch, method, amount, other) }
-  }
+  require has_just_the_workable(batch, method, workable), is_best_workable(batch, method, amount)
+  require is_best(batch, method, best), amount <= 1 << 120
 
   spec next = amount + step_size(batch)
   spec has_closer = not has_exact_amount(batch, method)

@@ -1,6 +1,36 @@
 // The longer steps behind the claims about a refusal.
 part of refusal
 
+// If neither a thousandth nor the unrounded amount is on target, then nothing is.
+proof fn no_fraction_is_on_target(batch: Batch, method: Method) {
+  require is_no_thousandth_on_target(batch, method), target.unrounded_amount(batch, method) is none
+
+  claim is_no_fraction_on_target(batch, method)
+
+  prove every amount: Fraction { not is_fraction_on_target(batch, method, amount) } by {
+    if is_fraction_on_target(batch, method, amount) {
+      if target.displaces_milk(batch, method) {
+        target.less_milk_will_do(batch, method, amount)
+      } else {
+        target.fractions_add_nothing(batch, method, amount)
+      }
+    }
+  }
+}
+
+// With no exact amount, either every mix is further off than the milk, or none is.
+proof fn every_mix_moves_alike(batch: Batch, method: Method) {
+  require not has_exact_amount(batch, method), not is_on_target(batch, method, 0)
+
+  claim every amount: i128 {
+    if is_a_mix(batch, method, amount) {
+      is_further_off(batch, method, amount) == target.moves_away(batch, method)
+    }
+  } by {
+    target.keeps_direction(batch, method, amount)
+  }
+}
+
 // If no thousandth is on target, the fractions that are break the same limits as `aim`, but for the
 // cream that the milk holds.
 proof fn fractions_break_alike(batch: Batch, method: Method, aim: Fraction) {
