@@ -8,6 +8,9 @@ import ./span { Span, holds }
 
 pub type Limit = milk_on_hand | cream_in_milk | skim_on_hand | cream_on_hand | vat_capacity
 
+// A limit, and the most that it allows of whatever it limits.
+pub data Bound { limit: Limit, most: WeightUnits }
+
 // Returns the most cream that can be removed from this weight of milk before it runs out of fat, of
 // protein or of the rest. For real cream, the fat runs out first.
 pub fn cream_held(batch: Batch, weight: WeightUnits) -> WeightUnits {
@@ -40,7 +43,7 @@ fn cream_held_by_part(weight: WeightUnits, in_milk: Share, in_cream: Share) -> W
 fn rest(makeup: Makeup) -> Share { whole - makeup.fat.units - makeup.protein.units }
 
 // A batch that mentions no cream has none to pour in.
-pub fn cream_stock(batch: Batch) -> Int { batch.cream_on_hand?.units else 0 }
+fn cream_stock(batch: Batch) -> Int { batch.cream_on_hand?.units else 0 }
 
 // Returns the amounts that break no limit but `lifted`, or none if every amount breaks one.
 pub fn allowed_amounts(batch: Batch, method: Method, lifted: Limit? = none) -> Span? {
@@ -113,8 +116,25 @@ pub fn broken_by(batch: Batch, method: Method, amount: SmallFraction) -> List<Li
   Limit.all.filter(limit => is_broken(batch, method, amount, limit))
 }
 
+// Gives each limit its weight. With a fill, the cream that the milk holds depends on `amount`.
+pub fn bounds_at(batch: Batch, amount: SmallFraction, named: [Limit]) -> List<Bound> {
+  claim limits_of(result) == named
+
+  named.map(limit => Bound { limit, most: most_allowed(batch, amount, limit) })
+}
+
+fn most_allowed(batch: Batch, amount: SmallFraction, limit: Limit) -> WeightUnits {
+  match limit {
+    :milk_on_hand => batch.milk_weight.units
+    :cream_in_milk => scaled_cream_held(batch, amount) / amount.per
+    :skim_on_hand => batch.skim_on_hand.units
+    :cream_on_hand => cream_stock(batch)
+    :vat_capacity => batch.vat_capacity.units
+  }
+}
+
 // Returns the cream held by the milk that it takes to remove `amount`, multiplied by its `per`.
-pub fn scaled_cream_held(batch: Batch, amount: SmallFraction) -> WeightUnits {
+fn scaled_cream_held(batch: Batch, amount: SmallFraction) -> WeightUnits {
   milk = amount.per * batch.base_weight().units + amount.parts * batch.milk_slope(:remove_cream)
   cream_held(batch, milk)
 }

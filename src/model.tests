@@ -3,10 +3,10 @@
 import random
 import ./balance { Contents }
 import ./batch { Batch, Makeup, Method, TenThousandths, Thousandths }
-import ./limits { Limit }
+import ./limits { Bound, Limit }
 import ./plan { Outcome, Plan, decide }
 import ./refusal { NearMiss, Refusal }
-import ./samples { every_kind, kinds, offer, too_coarse }
+import ./samples { every_kind, kinds, limits_in, offer, too_coarse }
 
 // This model tries every amount of a small batch, in grams and whole percentages.
 type Grams = Int where 1 <= it <= 600
@@ -86,6 +86,34 @@ fn Model.broken(self, parts: Int, per: Int = 1) -> List<Limit> {
     :cream_on_hand => @method == :add_cream and change > per * @on_hand
     :vat_capacity => weight > per * @capacity
   })
+}
+
+// Gives each limit the most that it allows, with the milk that goes with `parts / per` grams.
+fn Model.bounds(self, named: [Limit], parts: Int, per: Int = 1) -> List<Bound> {
+  named.map(limit => {
+    most = match limit {
+      :milk_on_hand => @weight
+      :cream_in_milk => @cream_held(@used(parts, per)) / per
+      :skim_on_hand | :cream_on_hand => @on_hand
+      :vat_capacity => @capacity
+    }
+
+    Bound { limit, most }
+  })
+}
+
+// Returns the cream that would take all of this milk's fat, protein or water, whichever is least.
+fn Model.cream_held(self, milk: Int) -> Int {
+  var most = milk
+  for (in_milk, in_cream) in [
+    (@milk.fat, @other.fat),
+    (@milk.protein, @other.protein),
+    (100 - @milk.fat - @milk.protein, 100 - @other.fat - @other.protein),
+  ] {
+    if in_cream > 0 { most = min(most, milk * in_milk / in_cream) }
+  }
+
+  most
 }
 
 // Returns how far the ratio is from the target. These numbers are small enough for a float to tell
@@ -174,10 +202,15 @@ fn Model.outcome(self) -> Outcome {
 
 fn Model.refusal(self) -> Refusal {
   // If some whole number of steps is on target, it's the limits that stop it.
-  if @needed() is some(needed) { return :over_limit(needed, @in_the_way(needed)) }
+  if @needed() is some(needed) {
+    return :over_limit(needed, @bounds(@in_the_way(needed), needed))
+  }
 
   // If only some finer amount is, the steps are too coarse.
-  if @stops_finer_steps() is some(named) { return :between_steps(named, @near_miss()) }
+  if @stops_finer_steps() is some(named) {
+    (parts, per) = @fraction() else (0, 1)
+    return :between_steps(@bounds(named, parts, per), @near_miss())
+  }
 
   // Otherwise nothing is on target. A 64th of a gram is too little to take all of the fat.
   is_worse = @milk.fat > 0 and @gap(1.0 / 64.0) > @gap(0.0)
@@ -203,7 +236,7 @@ fn Model.stops_finer_steps(self) -> List<Limit>? {
   // A coarse scale names the limits that the same batch is refused over without it.
   match Model { ..self, scale: none }.outcome() {
     :offered(_) => []
-    :refused(:over_limit(_, named)) | :refused(:between_steps(named, _)) => named
+    :refused(:over_limit(_, named)) | :refused(:between_steps(named, _)) => limits_in(named)
     :refused(:wrong_way) | :refused(:out_of_reach) => none
   }
 }
@@ -252,12 +285,12 @@ fn Model.vat(self, amount: Int) -> Contents {
   }
 }
 
-fn Model.plan(self, amount: Int, held_back_by: List<Limit>) -> Outcome {
+fn Model.plan(self, amount: Int, held_back_by: [Limit]) -> Outcome {
   :offered(Plan {
     amount: Thousandths.units(amount),
     milk: Thousandths.units(@used(amount)),
     vat: @vat(amount),
-    held_back_by,
+    held_back_by: @bounds(held_back_by, amount),
   })
 }
 
@@ -308,7 +341,7 @@ test "matches that search on every kind of outcome" {
 // Returns the limits that a method is refused over.
 fn named_limits(batch: Batch, method: Method) -> List<Limit> {
   match decide(batch, method) {
-    :refused(:over_limit(_, named)) | :refused(:between_steps(named, _)) => named
+    :refused(:over_limit(_, named)) | :refused(:between_steps(named, _)) => limits_in(named)
     else => []
   }
 }

@@ -4,7 +4,7 @@ part specs/plan, proofs/plan
 import ./amount { Amount, as_fraction }
 import ./balance { Contents, is_vat_after, milk_for, milk_used, vat_after }
 import ./batch { Batch, Method, Thousandths, Weight, is_weighable, step_size }
-import ./limits { Limit, is_allowed, is_reached, lists_broken }
+import ./limits { Bound, Limit, is_allowed, is_reached, limits_of, lists_broken }
 import ./refusal { Refusal, is_true_near_miss, is_true_reason, is_worth_lifting, why_refused }
 import ./span { Span, holds }
 import ./target {
@@ -20,7 +20,7 @@ pub data Plan {
   milk: Weight,  // how much of the milk to use
   vat: Contents,
   // The limits that kept `amount` from being the best one. It's empty if a closer amount works.
-  held_back_by: List<Limit>,
+  held_back_by: List<Bound>,
 }
 
 pub fn decide(batch: Batch, method: Method) -> Outcome {
@@ -73,7 +73,7 @@ pub fn decide(batch: Batch, method: Method) -> Outcome {
     if plan.amount == 0 {
       plan.held_back_by.is_empty()
     } else {
-      is_held_back_by(batch, method, plan.amount.units, plan.held_back_by)
+      is_held_back_by(batch, method, plan.amount.units, limits_of(plan.held_back_by))
     }
   }
 
@@ -91,13 +91,19 @@ pub fn decide(batch: Batch, method: Method) -> Outcome {
   claim if result is :refused(reason) { is_true_reason(batch, method, reason) }
 
   // Nobody is sent to lift a limit for nothing.
-  claim if result is :refused(:over_limit(_, named)) { is_worth_lifting(batch, method, named) }
+  claim if result is :refused(:over_limit(_, named)) {
+    is_worth_lifting(batch, method, limits_of(named))
+  }
 
   // Nor to lift one that a finer scale wouldn't need lifted.
   claim if result is :refused(:between_steps(named, _))
       and not is_no_thousandth_on_target(batch, method) {
     fine = batch.without_scale()
-    if can_work(fine, method) { named.is_empty() } else { is_worth_lifting(fine, method, named) }
+    if can_work(fine, method) {
+      named.is_empty()
+    } else {
+      is_worth_lifting(fine, method, limits_of(named))
+    }
   }
 
   // If the steps are too coarse, it gives the nearest of them just when that vat can be made.
@@ -111,7 +117,7 @@ pub fn decide(batch: Batch, method: Method) -> Outcome {
   :offered(plan_for(batch, method, amount, holding_back(batch, method, workable, amount)))
 }
 
-fn plan_for(batch: Batch, method: Method, amount: Amount, take held_back_by: List<Limit>) -> Plan {
+fn plan_for(batch: Batch, method: Method, amount: Amount, held_back_by: [Limit]) -> Plan {
   proved require is_workable(batch, method, amount)
 
   proof limits.vat_can_exist(batch, method, amount)
@@ -120,7 +126,7 @@ fn plan_for(batch: Batch, method: Method, amount: Amount, take held_back_by: Lis
     amount: weight,
     milk: Thousandths.units(Int(milk_for(batch, method, amount))),
     vat: vat_after(batch, method, weight),
-    held_back_by,
+    held_back_by: limits.bounds_at(batch, as_fraction(amount), held_back_by),
   }
 }
 

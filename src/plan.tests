@@ -1,6 +1,6 @@
 // Worked examples of what's decided. model.tests compares drawn batches with a slow model.
 import ./batch { Makeup }
-import ./samples { cheddar, offer, too_coarse }
+import ./samples { cheddar, offer, over_limit, too_coarse }
 
 test "both methods are offered at their exact amounts" {
   expect offer(cheddar(), :remove_cream) == (11.389, [])
@@ -12,18 +12,18 @@ test "milk that's on target is left alone" {
 }
 
 test "a refusal names each limit in the way" {
-  expect decide(Batch { ..cheddar(), skim_on_hand: 50 }, :add_skim)
-    == :refused(:over_limit(122_297, [:skim_on_hand]))
-  expect decide(Batch { ..cheddar(), vat_capacity: 1050 }, :add_skim)
-    == :refused(:over_limit(122_297, [:vat_capacity]))
-  expect decide(Batch { ..cheddar(), skim_on_hand: 50, vat_capacity: 1050 }, :add_skim)
-    == :refused(:over_limit(122_297, [:skim_on_hand, :vat_capacity]))
-  expect decide(Batch { ..cheddar(), vat_capacity: 900 }, :remove_cream)
-    == :refused(:over_limit(11_389, [:vat_capacity]))
+  expect over_limit(Batch { ..cheddar(), skim_on_hand: 50 }, :add_skim)
+    == (122_297, [:skim_on_hand])
+  expect over_limit(Batch { ..cheddar(), vat_capacity: 1050 }, :add_skim)
+    == (122_297, [:vat_capacity])
+  expect over_limit(Batch { ..cheddar(), skim_on_hand: 50, vat_capacity: 1050 }, :add_skim)
+    == (122_297, [:skim_on_hand, :vat_capacity])
+  expect over_limit(Batch { ..cheddar(), vat_capacity: 900 }, :remove_cream)
+    == (11_389, [:vat_capacity])
 
   // The milk is 82 kg short of protein, and each kg of this cream makes up 0.08 kg.
   thin = Batch { ..cheddar(), cream: Makeup { fat: 3, protein: 1 }, target_ratio: 3 }
-  expect decide(thin, :remove_cream) == :refused(:over_limit(1_025_000, [:cream_in_milk]))
+  expect over_limit(thin, :remove_cream) == (1_025_000, [:cream_in_milk])
 }
 
 test "of two limits, one is named alone if only lifting that one would do" {
@@ -33,18 +33,18 @@ test "of two limits, one is named alone if only lifting that one would do" {
     (116.62, 1116.621, [:skim_on_hand]),
     (116.62, 1116.62, [:skim_on_hand, :vat_capacity]),
   )
-  expect decide(Batch { ..cheddar(), skim_on_hand: skim, vat_capacity: capacity }, :add_skim)
-    == :refused(:over_limit(122_297, named))
+  expect over_limit(Batch { ..cheddar(), skim_on_hand: skim, vat_capacity: capacity }, :add_skim)
+    == (122_297, named)
 
   // The skim that's on hand has to do in whole steps.
   halves = Batch { ..cheddar(), scale_step: 0.5, skim_on_hand: 116.9, vat_capacity: 1050 }
-  expect decide(halves, :add_skim) == :refused(:over_limit(122_500, [:skim_on_hand, :vat_capacity]))
+  expect over_limit(halves, :add_skim) == (122_500, [:skim_on_hand, :vat_capacity])
 }
 
 test "two limits are both named if lifting either would do" {
   // More milk would go with the 128 kg of skim, and more skim with the 1067 kg of milk.
   short = Batch { ..cheddar(), fill_weight: 1200, milk_weight: 1067, skim_on_hand: 128 }
-  expect decide(short, :add_skim) == :refused(:over_limit(130_764, [:milk_on_hand, :skim_on_hand]))
+  expect over_limit(short, :add_skim) == (130_764, [:milk_on_hand, :skim_on_hand])
   expect too_coarse(Batch { ..short, scale_step: 100 }, :add_skim)
     == ([:milk_on_hand, :skim_on_hand], none)
 }
@@ -59,7 +59,7 @@ test "a plan may stop at a limit if it's still on target" {
 
 test "milk that's on target but doesn't fit is refused" {
   overfull = Batch { ..cheddar(), target_ratio: 0.842, vat_capacity: 900 }
-  expect decide(overfull, each(Method.all)) == :refused(:over_limit(0, [:vat_capacity]))
+  expect over_limit(overfull, each(Method.all)) == (0, [:vat_capacity])
 }
 
 test "milk that's on target but has to lose some cream aims at the target itself" {
@@ -77,8 +77,7 @@ test "a target that can't be reached says why" {
     == :refused(:wrong_way)
   expect decide(Batch { ..cheddar(), cream_on_hand: 20 }, :add_cream) == :refused(:wrong_way)
   expect decide(Batch { ..cheddar(), target_ratio: 70 }, :add_skim) == :refused(:out_of_reach)
-  expect decide(Batch { ..cheddar(), milk_weight: 0.04 }, :remove_cream)
-    == :refused(:between_steps([], none))
+  expect too_coarse(Batch { ..cheddar(), milk_weight: 0.04 }, :remove_cream) == ([], none)
 }
 
 test "a target below even the cream's ratio isn't blamed on a limit" {
@@ -98,8 +97,8 @@ test "adding cream is limited by the cream on hand and by the vat" {
   lean = Batch { ..cheddar(), target_ratio: 0.79, cream_on_hand: 20 }
   expect offer(lean, :add_cream) == (6.689, [])
   expect offer(Batch { ..lean, cream_on_hand: 6.5 }, :add_cream) == (6.5, [:cream_on_hand])
-  expect decide(Batch { ..lean, cream_on_hand: 0, vat_capacity: 1001 }, :add_cream)
-    == :refused(:over_limit(6_689, [:cream_on_hand, :vat_capacity]))
+  expect over_limit(Batch { ..lean, cream_on_hand: 0, vat_capacity: 1001 }, :add_cream)
+    == (6_689, [:cream_on_hand, :vat_capacity])
 }
 
 test "cream on hand has no bearing on the other methods" (batch: Batch) {
@@ -122,10 +121,8 @@ test "skim that has the target ratio can bring the vat within the tolerance" {
   expect offer(Batch { ..near, skim_on_hand: 1000 }, :add_skim) == (1000, [])
 
   // No amount is exact, but it's still a limit that's in the way.
-  expect decide(Batch { ..near, skim_on_hand: 500 }, :add_skim)
-    == :refused(:over_limit(1_000_000, [:skim_on_hand]))
-  expect decide(Batch { ..near, vat_capacity: 1500 }, :add_skim)
-    == :refused(:over_limit(1_000_000, [:vat_capacity]))
+  expect over_limit(Batch { ..near, skim_on_hand: 500 }, :add_skim) == (1_000_000, [:skim_on_hand])
+  expect over_limit(Batch { ..near, vat_capacity: 1500 }, :add_skim) == (1_000_000, [:vat_capacity])
 }
 
 test "a fill is never all skim, even if the skim has the target ratio" {
@@ -135,9 +132,9 @@ test "a fill is never all skim, even if the skim has the target ratio" {
 
   // In 1000 kg, it's 0.980 g.
   smaller = Batch { ..lean, fill_weight: 1000 }
-  expect decide(smaller, :add_skim) == :refused(:between_steps([], none))
-  expect decide(Batch { ..smaller, skim_on_hand: 999.999 }, :add_skim)
-    == :refused(:between_steps([:skim_on_hand], none))
+  expect too_coarse(smaller, :add_skim) == ([], none)
+  expect too_coarse(Batch { ..smaller, skim_on_hand: 999.999 }, :add_skim)
+    == ([:skim_on_hand], none)
 
   // The skim alone is just on target here, but any milk at all takes it off.
   expect decide(Batch { ..lean, target_ratio: 68.005 }, :add_skim) == :refused(:out_of_reach)
@@ -154,14 +151,12 @@ test "a limit is named when only the step beyond the nearest is on target" {
   }
 
   expect offer(tiny, :add_skim) == (0.001, [])
-  expect decide(Batch { ..tiny, skim_on_hand: 0 }, :add_skim)
-    == :refused(:over_limit(1, [:skim_on_hand]))
+  expect over_limit(Batch { ..tiny, skim_on_hand: 0 }, :add_skim) == (1, [:skim_on_hand])
 
   // It's the same on a scale that reads in kilos, with a thousand times the milk.
   kilos = Batch { ..tiny, milk_weight: 10, scale_step: 1 }
   expect offer(kilos, :add_skim) == (1, [])
-  expect decide(Batch { ..kilos, skim_on_hand: 0.999 }, :add_skim)
-    == :refused(:over_limit(1000, [:skim_on_hand]))
+  expect over_limit(Batch { ..kilos, skim_on_hand: 0.999 }, :add_skim) == (1000, [:skim_on_hand])
 }
 
 test "an amount is rounded to the nearest step of the scale" {
@@ -195,8 +190,8 @@ test "rounding to a step never takes a plan past a limit" {
     == (134, [:milk_on_hand])
 
   // 116.7 kg would be on target, but 116.5 kg isn't.
-  expect decide(Batch { ..halves, skim_on_hand: 116.7 }, :add_skim)
-    == :refused(:over_limit(122_500, [:skim_on_hand]))
+  expect over_limit(Batch { ..halves, skim_on_hand: 116.7 }, :add_skim)
+    == (122_500, [:skim_on_hand])
 
   // Only the exact amount is more than this.
   expect offer(Batch { ..cheddar(), scale_step: 2, skim_on_hand: 122.1 }, :add_skim) == (122, [])
@@ -248,7 +243,6 @@ test "with no exact amount, the least number of steps that's on target is offere
 
   // One step of this would leave no room for milk. A finer scale wouldn't need all of the skim.
   coarse = Batch { ..near, scale_step: 1200 }
-  expect decide(coarse, :add_skim) == :refused(:between_steps([], none))
-  expect decide(Batch { ..coarse, skim_on_hand: 599 }, :add_skim)
-    == :refused(:between_steps([:skim_on_hand], none))
+  expect too_coarse(coarse, :add_skim) == ([], none)
+  expect too_coarse(Batch { ..coarse, skim_on_hand: 599 }, :add_skim) == ([:skim_on_hand], none)
 }

@@ -6,7 +6,7 @@ import ./limits { Limit }
 import ./plan { Plan, decide }
 import ./refusal { Refusal }
 import ./report
-import ./samples { every_kind, kinds }
+import ./samples { every_kind, kinds, limits_in }
 import ./target
 
 // The lines that are left to read, with single spaces between their words.
@@ -92,7 +92,7 @@ fn Reader.expect_plan(edit self, batch: Batch, method: Method, offer: Plan) {
   used = milk_taken(batch, method, offer.amount.units)
   @expect_use(batch, used)
   if not offer.held_back_by.is_empty() {
-    names = offer.held_back_by.map(limit => named(batch, limit, used))
+    names = offer.held_back_by.map(bound => named(batch, bound.limit, used))
     expect @next() == "This is as close as you can get with {names.join(" and ")}."
   }
 
@@ -132,7 +132,7 @@ fn Reader.expect_refusal(edit self, batch: Batch, method: Method, refusal: Refus
       expect @next() == "Steps of {step} {batch.unit} are too coarse to land on the target."
       aim = target.unrounded_amount(batch, method) else panic("it's this that falls between steps")
       milk = milk_taken(batch, method, aim.parts, aim.per)
-      for limit in broken {
+      for limit in limits_in(broken) {
         verb = if limit == :vat_capacity { "overflow" } else { "take more than" }
         expect @next() == "Landing on it would also {verb} {named(batch, limit, milk, aim.per)}."
       }
@@ -144,7 +144,7 @@ fn Reader.expect_refusal(edit self, batch: Batch, method: Method, refusal: Refus
           == "The nearest is {near.amount} {batch.unit} of {liquid}, which would give {ratio}."
       }
     }
-    :over_limit(needed, broken) => for limit in broken {
+    :over_limit(needed, broken) => for limit in limits_in(broken) {
       takes = "It would take {weighed(batch, needed)} of {liquid}"
       milk = milk_taken(batch, method, needed)
       start = if limit == :milk_on_hand {

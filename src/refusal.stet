@@ -4,7 +4,7 @@ part specs/refusal, proofs/refusal
 import ./amount { Amount, Fraction, SmallFraction, as_fraction, is_at_most }
 import ./balance { Contents, final_fat, is_vat_after, milk_for, milk_used, vat_after }
 import ./batch { Batch, Method, Thousandths, Weight, is_weighable }
-import ./limits { Limit, breaks, fraction_breaks, is_allowed }
+import ./limits { Bound, Limit, breaks, fraction_breaks, is_allowed, limits_of }
 import ./target {
   has_exact_amount, is_best, is_exact, is_fraction_on_target, is_further_off,
   is_no_fraction_on_target, is_nearest, is_no_thousandth_on_target, is_no_step_on_target,
@@ -13,12 +13,12 @@ import ./target {
 import ./workable { can_work, can_work_without, has_plan, is_workable }
 
 pub type Refusal =
-  | over_limit(needed: Amount, named: List<Limit>)
+  | over_limit(needed: Amount, named: List<Bound>)
   | wrong_way     // The method takes the ratio further from the target.
   | out_of_reach  // It never gets there, however much is used.
   // No whole number of steps is on target, but some finer amount is, as can happen in a tiny batch
   // or on a coarse scale. Some limits may stop finer steps too.
-  | between_steps(named: List<Limit>, nearest: NearMiss?)
+  | between_steps(named: List<Bound>, nearest: NearMiss?)
 
 // The exact amount, rounded to whole steps, and the vat that this makes. It's off target.
 pub data NearMiss { amount: Weight, vat: Contents }
@@ -39,20 +39,23 @@ pub fn why_refused(batch: Batch, method: Method) -> Refusal {
   claim if result is :between_steps(_, nearest) { is_true_near_miss(batch, method, nearest) }
 
   if ideal_amount(batch, method) is some(needed) {
-    return :over_limit(needed, in_the_way(batch, method, needed))
+    named = in_the_way(batch, method, needed)
+    return :over_limit(needed, limits.bounds_at(batch, as_fraction(needed), named))
   }
 
   // If it's only the scale that's too coarse, the limits are those that would stop it with no
   // scale.
   fine = batch.without_scale()
+  unrounded = target.unrounded_amount(batch, method)
   if ideal_amount(fine, method) is some(needed) {
     named: List<Limit> = if has_plan(fine, method) { [] } else { in_the_way(fine, method, needed) }
-    return :between_steps(named, near_miss(batch, method))
+    aim = unrounded else as_fraction(needed)
+    return :between_steps(limits.bounds_at(batch, aim, named), near_miss(batch, method))
   }
 
-  if target.unrounded_amount(batch, method) is some(aim) {
+  if unrounded is some(aim) {
     named = limits.broken_by(batch, method, least_limited(batch, method, aim))
-    return :between_steps(named, near_miss(batch, method))
+    return :between_steps(limits.bounds_at(batch, aim, named), near_miss(batch, method))
   }
 
   proof no_fraction_is_on_target(batch, method)

@@ -1,9 +1,9 @@
 // Words the outcome of each method for the cheesemaker.
 import unicode
-import ./amount { Amount, WeightUnits }
+import ./amount { Amount }
 import ./balance { Contents, Count, contents_of, milk_for, whole }
 import ./batch { Batch, Method }
-import ./limits { Limit }
+import ./limits { Bound, Limit }
 import ./plan { Plan }
 import ./refusal { NearMiss, Refusal }
 import ./target
@@ -23,6 +23,14 @@ table wording(method: Method) -> Wording {
   :add_cream    => :more_cream
 }
 
+table limit_name(limit: Limit) -> Str {
+  :milk_on_hand  => "the milk on hand"
+  :cream_in_milk => "the cream that the milk holds"
+  :skim_on_hand  => "the skim on hand"
+  :cream_on_hand => "the cream on hand"
+  :vat_capacity  => "the vat's capacity"
+}
+
 pub fn for_batch(batch: Batch) -> Report {
   claim result.is_workable
     == (can_work(batch, :remove_cream)
@@ -40,7 +48,8 @@ pub fn for_batch(batch: Batch) -> Report {
   text.add("\n")
 
   if batch.fill_weight is some(fill) and fill > batch.vat_capacity {
-    text.add("The fill overflows {capacity_text(batch)}.\n")
+    capacity = Bound { limit: :vat_capacity, most: batch.vat_capacity.units }
+    text.add("The fill overflows {limit_text(batch, capacity)}.\n")
     return Report { text, is_workable: false }
   }
 
@@ -86,8 +95,7 @@ fn plan_text(batch: Batch, method: Method, offer: Plan) -> Text {
 
   // This is one sentence, since it would be false of the looser of two limits by itself.
   if not offer.held_back_by.is_empty() {
-    cream_held = limits.cream_held(batch, offer.milk.units)
-    in_the_way = offer.held_back_by.map(limit => limit_text(batch, limit, cream_held)).join(" and ")
+    in_the_way = offer.held_back_by.map(bound => limit_text(batch, bound)).join(" and ")
     text.add("  This is as close as you can get with {in_the_way}.\n")
   }
 
@@ -116,7 +124,7 @@ fn use_text(batch: Batch, offer: Plan) -> Text {
 fn refusal_text(batch: Batch, method: Method, refusal: Refusal) -> Text {
   words = wording(method)
   reasons: List<Text> = match refusal {
-    :over_limit(needed, named) => named.map(limit => breach_text(batch, method, needed, limit))
+    :over_limit(needed, named) => named.map(bound => breach_text(batch, method, needed, bound))
     :wrong_way => ["It would move the ratio away from the target."]
     :out_of_reach => ["No amount of this {words.liquid} gives the target ratio."]
     :between_steps(named, nearest) => too_coarse_lines(batch, method, named, nearest)
@@ -129,13 +137,13 @@ fn refusal_text(batch: Batch, method: Method, refusal: Refusal) -> Text {
 fn too_coarse_lines(
   batch: Batch,
   method: Method,
-  named: [Limit],
+  named: [Bound],
   nearest: NearMiss?,
 ) -> List<Text> {
   var lines: List<Text> = [
     "Steps of {weight_text(batch, batch.step())} are too coarse to land on the target.",
   ]
-  lines += named.map(limit => landing_text(batch, method, limit))
+  lines += named.map(bound => landing_text(batch, bound))
   if nearest is some(near) {
     amount = "{weight_text(batch, near.amount.units)} of {wording(method).liquid}"
     lines.push("The nearest is {amount}, which would give {ratio_text(near.vat)}.")
@@ -145,23 +153,21 @@ fn too_coarse_lines(
 }
 
 // This gives no amount, since a rounded one might seem to be within the limit.
-fn landing_text(batch: Batch, method: Method, limit: Limit) -> Text {
-  verb = if limit == :vat_capacity { "overflow" } else { "take more than" }
-  aim = target.unrounded_amount(batch, method) else panic("it's this that falls between steps")
-  cream_held = limits.scaled_cream_held(batch, aim) / aim.per
-  "Landing on it would also {verb} {limit_text(batch, limit, cream_held)}."
+fn landing_text(batch: Batch, bound: Bound) -> Text {
+  verb = if bound.limit == :vat_capacity { "overflow" } else { "take more than" }
+  "Landing on it would also {verb} {limit_text(batch, bound)}."
 }
 
-fn breach_text(batch: Batch, method: Method, needed: Amount, limit: Limit) -> Text {
+fn breach_text(batch: Batch, method: Method, needed: Amount, bound: Bound) -> Text {
   amount = "{weight_text(batch, needed)} of {wording(method).liquid}"
   milk = milk_for(batch, method, needed)
   if milk < 0 { panic("an amount that's on target uses some milk") }
-  over = limit_text(batch, limit, limits.cream_held(batch, milk))
-  if limit == :milk_on_hand {
+  over = limit_text(batch, bound)
+  if bound.limit == :milk_on_hand {
     return "It would take {weight_text(batch, milk)} of milk, more than {over}."
   }
 
-  if limit != :vat_capacity { return "It would take {amount}, more than {over}." }
+  if bound.limit != :vat_capacity { return "It would take {amount}, more than {over}." }
 
   final_weight = milk + needed * method.sign
   if final_weight < 0 { panic("a vat that overflows isn't empty") }
@@ -173,18 +179,8 @@ fn breach_text(batch: Batch, method: Method, needed: Amount, limit: Limit) -> Te
   "It would take {amount} and make {filled}, which overflows {over}."
 }
 
-fn limit_text(batch: Batch, limit: Limit, cream_held: WeightUnits) -> Text {
-  match limit {
-    :milk_on_hand => "the milk on hand ({weight_text(batch, batch.milk_weight.units)})"
-    :cream_in_milk => "the cream that the milk holds ({weight_text(batch, cream_held)})"
-    :skim_on_hand => "the skim on hand ({weight_text(batch, batch.skim_on_hand.units)})"
-    :cream_on_hand => "the cream on hand ({weight_text(batch, limits.cream_stock(batch))})"
-    :vat_capacity => capacity_text(batch)
-  }
-}
-
-fn capacity_text(batch: Batch) -> Text {
-  "the vat's capacity ({weight_text(batch, batch.vat_capacity.units)})"
+fn limit_text(batch: Batch, bound: Bound) -> Text {
+  "{limit_name(bound.limit)} ({weight_text(batch, bound.most)})"
 }
 
 fn layout(batch: Batch, rows: [List<Text>]) -> Text {

@@ -1,6 +1,7 @@
 // The sample batch, and the helpers that several modules' tests share.
+import ./amount { Amount }
 import ./batch { Batch, Makeup, Method, Weight }
-import ./limits { Limit }
+import ./limits { Bound, Limit }
 import ./plan { Outcome, decide }
 
 // Whole milk with a ratio of 0.8421, which either method can bring to the target.
@@ -34,16 +35,24 @@ pub fn cheddar_file_with(settings: [(Str, Str)]) -> Text {
   lines.join("")
 }
 
+pub fn limits_in(bounds: [Bound]) -> List<Limit> { bounds.map(bound => bound.limit) }
+
 // Returns the amount that a method is offered at, and the limits that hold it back.
 pub fn offer(batch: Batch, method: Method) -> (Weight, List<Limit>)? {
   :offered(plan) = decide(batch, method) else return none
-  (plan.amount, plan.held_back_by)
+  (plan.amount, limits_in(plan.held_back_by))
+}
+
+// Returns the amount and the limits that a refusal gives, if it's only over the limits.
+pub fn over_limit(batch: Batch, method: Method) -> (Amount, List<Limit>)? {
+  :refused(:over_limit(needed, named)) = decide(batch, method) else return none
+  (needed, limits_in(named))
 }
 
 // Returns the limits and the nearest amount that a refusal gives, if the steps are too coarse.
 pub fn too_coarse(batch: Batch, method: Method) -> (List<Limit>, Weight?)? {
   :refused(:between_steps(named, nearest)) = decide(batch, method) else return none
-  (named, nearest?.amount)
+  (limits_in(named), nearest?.amount)
 }
 
 // Sorts an outcome into kinds, so that a test can show that its drawn batches reach them all.
@@ -51,11 +60,12 @@ pub fn kinds(outcome: Outcome) -> List<Text> {
   match outcome {
     :offered(plan) if plan.amount == 0 => ["left alone"]
     :offered(plan) if plan.held_back_by.is_empty() => ["offered"]
-    :offered(plan) => plan.held_back_by.map(limit => "held back by {limit}")
-    :refused(:over_limit(_, broken)) => broken.map(limit => "over {limit}")
+    :offered(plan) => plan.held_back_by.map(bound => "held back by {bound.limit}")
+    :refused(:over_limit(_, broken)) => broken.map(bound => "over {bound.limit}")
     :refused(:between_steps([], none)) => ["between_steps"]
     :refused(:between_steps([], _)) => ["between_steps with a near miss"]
-    :refused(:between_steps(broken, _)) => broken.map(limit => "between_steps and over {limit}")
+    :refused(:between_steps(broken, _)) =>
+      broken.map(bound => "between_steps and over {bound.limit}")
     :refused(reason) => ["{reason}"]
   }
 }

@@ -33,6 +33,8 @@ pub spec fn is_reached(batch: Batch, method: Method, amount: Int, limit: Limit) 
   breaks(batch, method, amount + step, limit) or breaks(batch, method, amount - step, limit)
 }
 
+pub spec fn limits_of(bounds: [Bound]) -> [Limit] { bounds.map(bound => bound.limit) }
+
 // Says whether `named` has all the limits that `amount` breaks, and no others.
 pub spec fn lists_broken(batch: Batch, method: Method, amount: Int, named: [Limit]) -> Bool {
   every limit: Limit { named.has(limit) == breaks(batch, method, amount, limit) }

@@ -4,7 +4,7 @@ part of refusal
 // What each reason tells the cheesemaker.
 pub spec fn is_true_reason(batch: Batch, method: Method, reason: Refusal) -> Bool {
   match reason {
-    :over_limit(needed, named) => is_over_limit(batch, method, needed, named)
+    :over_limit(needed, named) => is_over_limit(batch, method, needed, limits_of(named))
     :wrong_way => is_no_fraction_on_target(batch, method)
       and batch.milk.fat > 0
       and every amount: i128 {
@@ -14,11 +14,11 @@ pub spec fn is_true_reason(batch: Batch, method: Method, reason: Refusal) -> Boo
       if is_a_mix(batch, method, amount) { not is_further_off(batch, method, amount) }
     }
     :between_steps(named, _) => if not is_no_thousandth_on_target(batch, method) {
-      is_stopped_with_no_scale(batch, method, named)
+      is_stopped_with_no_scale(batch, method, limits_of(named))
     } else {
       // Even thousandths are too coarse, so it names just the limits that no finer amount escapes.
       not is_no_fraction_on_target(batch, method) and every limit: Limit {
-        named.has(limit) == stops_every_fraction(batch, method, limit)
+        limits_of(named).has(limit) == stops_every_fraction(batch, method, limit)
       }
     }
   }
