@@ -1,8 +1,8 @@
 // The limits on a plan.
 part specs/limits, proofs/limits
 
-import ./amount { Fraction, SmallFraction, WeightUnits, is_at_most, scaled_at }
-import ./balance { final_fat, final_protein, final_weight, milk_used, whole }
+import ./amount { Amount, Fraction, SmallFraction, WeightUnits, as_fraction, is_at_most, scaled_at }
+import ./balance { final_fat, final_protein, final_weight, milk_for, milk_used, whole }
 import ./batch { Batch, Makeup, Method, step_size }
 import ./span { Span, holds }
 
@@ -10,6 +10,9 @@ pub type Limit = milk_on_hand | cream_in_milk | skim_on_hand | cream_on_hand | v
 
 // A limit, and the most that it allows of whatever it limits.
 pub data Bound { limit: Limit, most: WeightUnits }
+
+// A limit that's broken, and how much it would have to allow.
+pub data Breach { bound: Bound, taken: WeightUnits }
 
 // Returns the most cream that can be removed from this weight of milk before it runs out of fat, of
 // protein or of the rest. For real cream, the fat runs out first.
@@ -120,17 +123,37 @@ pub fn broken_by(batch: Batch, method: Method, amount: SmallFraction) -> List<Li
 pub fn bounds_at(batch: Batch, amount: SmallFraction, named: [Limit]) -> List<Bound> {
   claim limits_of(result) == named
 
-  named.map(limit => Bound { limit, most: most_allowed(batch, amount, limit) })
+  named.map(limit => bound_at(batch, amount, limit))
 }
 
-fn most_allowed(batch: Batch, amount: SmallFraction, limit: Limit) -> WeightUnits {
-  match limit {
+// The same, for limits that `amount` breaks.
+pub fn breaches_at(batch: Batch, method: Method, amount: Amount, named: [Limit]) -> List<Breach> {
+  proved require every limit in named { breaks(batch, method, amount, limit) }
+
+  claim limits_breached(result) == named
+
+  milk = milk_for(batch, method, amount)
+  named.map(limit => {
+    taken = match limit {
+      :milk_on_hand => milk
+      :cream_in_milk | :skim_on_hand | :cream_on_hand => amount
+      :vat_capacity => milk + amount * method.sign
+    }
+
+    Breach { bound: bound_at(batch, as_fraction(amount), limit), taken }
+  })
+}
+
+fn bound_at(batch: Batch, amount: SmallFraction, limit: Limit) -> Bound {
+  most: WeightUnits = match limit {
     :milk_on_hand => batch.milk_weight.units
     :cream_in_milk => scaled_cream_held(batch, amount) / amount.per
     :skim_on_hand => batch.skim_on_hand.units
     :cream_on_hand => cream_stock(batch)
     :vat_capacity => batch.vat_capacity.units
   }
+
+  Bound { limit, most }
 }
 
 // Returns the cream held by the milk that it takes to remove `amount`, multiplied by its `per`.

@@ -3,10 +3,10 @@
 import random
 import ./balance { Contents }
 import ./batch { Batch, Makeup, Method, TenThousandths, Thousandths }
-import ./limits { Bound, Limit }
+import ./limits { Bound, Breach, Limit }
 import ./plan { Outcome, Plan, decide }
 import ./refusal { NearMiss, Refusal }
-import ./samples { every_kind, kinds, limits_in, offer, too_coarse }
+import ./samples { every_kind, kinds, limits_named, offer, too_coarse }
 
 // This model tries every amount of a small batch, in grams and whole percentages.
 type Grams = Int where 1 <= it <= 600
@@ -99,6 +99,18 @@ fn Model.bounds(self, named: [Limit], parts: Int, per: Int = 1) -> List<Bound> {
     }
 
     Bound { limit, most }
+  })
+}
+
+fn Model.breaches(self, named: [Limit], amount: Int) -> List<Breach> {
+  @bounds(named, amount).map(bound => {
+    taken = match bound.limit {
+      :milk_on_hand => @used(amount)
+      :vat_capacity => @fill else (@weight + @change(amount))
+      else => amount
+    }
+
+    Breach { bound, taken }
   })
 }
 
@@ -203,7 +215,7 @@ fn Model.outcome(self) -> Outcome {
 fn Model.refusal(self) -> Refusal {
   // If some whole number of steps is on target, it's the limits that stop it.
   if @needed() is some(needed) {
-    return :over_limit(needed, @bounds(@in_the_way(needed), needed))
+    return :over_limit(needed, @breaches(@in_the_way(needed), needed))
   }
 
   // If only some finer amount is, the steps are too coarse.
@@ -236,8 +248,8 @@ fn Model.stops_finer_steps(self) -> List<Limit>? {
   // A coarse scale names the limits that the same batch is refused over without it.
   match Model { ..self, scale: none }.outcome() {
     :offered(_) => []
-    :refused(:over_limit(_, named)) | :refused(:between_steps(named, _)) => limits_in(named)
     :refused(:wrong_way) | :refused(:out_of_reach) => none
+    :refused(refusal) => limits_named(refusal)
   }
 }
 
@@ -289,6 +301,7 @@ fn Model.plan(self, amount: Int, held_back_by: [Limit]) -> Outcome {
   :offered(Plan {
     amount: Thousandths.units(amount),
     milk: Thousandths.units(@used(amount)),
+    milk_left: Thousandths.units(@weight - @used(amount)),
     vat: @vat(amount),
     held_back_by: @bounds(held_back_by, amount),
   })
@@ -339,11 +352,8 @@ test "matches that search on every kind of outcome" {
 }
 
 // Returns the limits that a method is refused over.
-fn named_limits(batch: Batch, method: Method) -> List<Limit> {
-  match decide(batch, method) {
-    :refused(:over_limit(_, named)) | :refused(:between_steps(named, _)) => limits_in(named)
-    else => []
-  }
+fn refused_over(batch: Batch, method: Method) -> List<Limit> {
+  if decide(batch, method) is :refused(refusal) { limits_named(refusal) } else { [] }
 }
 
 // Changes the batch as its owner would, to have plenty of one thing.
@@ -363,9 +373,9 @@ test "doing what a refusal says gets a plan, and none of it is for nothing" {
   for _ in 0..50_000 {
     model = Model { ..draw_model(edit rng), scale: 1 + rng.below([1, 4, 100][rng.below(3)]) }
     (batch, method) = (model.batch(), model.method)
-    named = named_limits(batch, method)
+    named = refused_over(batch, method)
     if too_coarse(batch, method) is not none {
-      expect (model, named) == (model, named_limits(Batch { ..batch, scale_step: none }, method))
+      expect (model, named) == (model, refused_over(Batch { ..batch, scale_step: none }, method))
     } else if not named.is_empty() and not named.has(:cream_in_milk) {
       var lifted = batch
       for limit in named { lifted = with_plenty(lifted, limit) }

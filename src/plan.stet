@@ -4,7 +4,7 @@ part specs/plan, proofs/plan
 import ./amount { Amount, as_fraction }
 import ./balance { Contents, is_vat_after, milk_for, milk_used, vat_after }
 import ./batch { Batch, Method, Thousandths, Weight, is_weighable, step_size }
-import ./limits { Bound, Limit, is_allowed, is_reached, limits_of, lists_broken }
+import ./limits { Bound, Limit, is_allowed, is_reached, limits_breached, limits_of, lists_broken }
 import ./refusal { Refusal, is_true_near_miss, is_true_reason, is_worth_lifting, why_refused }
 import ./span { Span, holds }
 import ./target {
@@ -17,7 +17,8 @@ pub type Outcome = offered(Plan) | refused(Refusal)
 
 pub data Plan {
   amount: Weight,
-  milk: Weight,  // how much of the milk to use
+  milk: Weight,       // how much of the milk to use
+  milk_left: Weight,  // the rest of the milk on hand
   vat: Contents,
   // The limits that kept `amount` from being the best one. It's empty if a closer amount works.
   held_back_by: List<Bound>,
@@ -92,7 +93,7 @@ pub fn decide(batch: Batch, method: Method) -> Outcome {
 
   // Nobody is sent to lift a limit for nothing.
   claim if result is :refused(:over_limit(_, named)) {
-    is_worth_lifting(batch, method, limits_of(named))
+    is_worth_lifting(batch, method, limits_breached(named))
   }
 
   // Nor to lift one that a finer scale wouldn't need lifted.
@@ -122,9 +123,11 @@ fn plan_for(batch: Batch, method: Method, amount: Amount, held_back_by: [Limit])
 
   proof limits.vat_can_exist(batch, method, amount)
   weight = Thousandths.units(Int(amount))
+  milk = Thousandths.units(Int(milk_for(batch, method, amount)))
   Plan {
     amount: weight,
-    milk: Thousandths.units(Int(milk_for(batch, method, amount))),
+    milk,
+    milk_left: batch.milk_weight - milk,
     vat: vat_after(batch, method, weight),
     held_back_by: limits.bounds_at(batch, as_fraction(amount), held_back_by),
   }

@@ -6,7 +6,7 @@ import ./limits { Limit }
 import ./plan { Plan, decide }
 import ./refusal { Refusal }
 import ./report
-import ./samples { every_kind, kinds, limits_in }
+import ./samples { every_kind, kinds, limits_named }
 import ./target
 
 // The lines that are left to read, with single spaces between their words.
@@ -127,12 +127,12 @@ fn Reader.expect_refusal(edit self, batch: Batch, method: Method, refusal: Refus
   match refusal {
     :wrong_way => expect @next() == "It would move the ratio away from the target."
     :out_of_reach => expect @next() == "No amount of this {liquid} gives the target ratio."
-    :between_steps(broken, nearest) => {
+    :between_steps(_, nearest) => {
       step = batch.scale_step else 0.001
       expect @next() == "Steps of {step} {batch.unit} are too coarse to land on the target."
       aim = target.unrounded_amount(batch, method) else panic("it's this that falls between steps")
       milk = milk_taken(batch, method, aim.parts, aim.per)
-      for limit in limits_in(broken) {
+      for limit in limits_named(refusal) {
         verb = if limit == :vat_capacity { "overflow" } else { "take more than" }
         expect @next() == "Landing on it would also {verb} {named(batch, limit, milk, aim.per)}."
       }
@@ -144,7 +144,7 @@ fn Reader.expect_refusal(edit self, batch: Batch, method: Method, refusal: Refus
           == "The nearest is {near.amount} {batch.unit} of {liquid}, which would give {ratio}."
       }
     }
-    :over_limit(needed, broken) => for limit in limits_in(broken) {
+    :over_limit(needed, _) => for limit in limits_named(refusal) {
       takes = "It would take {weighed(batch, needed)} of {liquid}"
       milk = milk_taken(batch, method, needed)
       start = if limit == :milk_on_hand {

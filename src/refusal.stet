@@ -4,7 +4,9 @@ part specs/refusal, proofs/refusal
 import ./amount { Amount, Fraction, SmallFraction, as_fraction, is_at_most }
 import ./balance { Contents, final_fat, is_vat_after, milk_for, milk_used, vat_after }
 import ./batch { Batch, Method, Thousandths, Weight, is_weighable }
-import ./limits { Bound, Limit, breaks, fraction_breaks, is_allowed, limits_of }
+import ./limits {
+  Bound, Breach, Limit, breaks, fraction_breaks, is_allowed, limits_breached, limits_of,
+}
 import ./target {
   has_exact_amount, is_best, is_exact, is_fraction_on_target, is_further_off,
   is_no_fraction_on_target, is_nearest, is_no_thousandth_on_target, is_no_step_on_target,
@@ -13,7 +15,7 @@ import ./target {
 import ./workable { can_work, can_work_without, has_plan, is_workable }
 
 pub type Refusal =
-  | over_limit(needed: Amount, named: List<Bound>)
+  | over_limit(needed: Amount, named: List<Breach>)
   | wrong_way     // The method takes the ratio further from the target.
   | out_of_reach  // It never gets there, however much is used.
   // No whole number of steps is on target, but some finer amount is, as can happen in a tiny batch
@@ -25,7 +27,8 @@ pub data NearMiss { amount: Weight, vat: Contents }
 
 pub fn Refusal.names_a_limit(self) -> Bool {
   match self {
-    :over_limit(_, named) | :between_steps(named, _) => not named.is_empty()
+    :over_limit(_, named) => not named.is_empty()
+    :between_steps(named, _) => not named.is_empty()
     :wrong_way | :out_of_reach => false
   }
 }
@@ -40,7 +43,7 @@ pub fn why_refused(batch: Batch, method: Method) -> Refusal {
 
   if ideal_amount(batch, method) is some(needed) {
     named = in_the_way(batch, method, needed)
-    return :over_limit(needed, limits.bounds_at(batch, as_fraction(needed), named))
+    return :over_limit(needed, limits.breaches_at(batch, method, needed, named))
   }
 
   // If it's only the scale that's too coarse, the limits are those that would stop it with no

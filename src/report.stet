@@ -1,9 +1,9 @@
 // Words the outcome of each method for the cheesemaker.
 import unicode
 import ./amount { Amount }
-import ./balance { Contents, Count, contents_of, milk_for, whole }
+import ./balance { Contents, Count, contents_of, whole }
 import ./batch { Batch, Method }
-import ./limits { Bound, Limit }
+import ./limits { Bound, Breach, Limit }
 import ./plan { Plan }
 import ./refusal { NearMiss, Refusal }
 import ./target
@@ -116,15 +116,14 @@ fn plan_text(batch: Batch, method: Method, offer: Plan) -> Text {
 // With no fill, all of the milk is used, which goes without saying.
 fn use_text(batch: Batch, offer: Plan) -> Text {
   if batch.fill_weight is none { return "" }
-  left = batch.milk_weight.units - offer.milk.units
-  if left < 0 { panic("a plan uses no more milk than there is") }
+  left = offer.milk_left.units
   "  Use {weight_text(batch, offer.milk.units)} of milk, leaving {weight_text(batch, left)}.\n"
 }
 
 fn refusal_text(batch: Batch, method: Method, refusal: Refusal) -> Text {
   words = wording(method)
   reasons: List<Text> = match refusal {
-    :over_limit(needed, named) => named.map(bound => breach_text(batch, method, needed, bound))
+    :over_limit(needed, named) => named.map(breach => breach_text(batch, method, needed, breach))
     :wrong_way => ["It would move the ratio away from the target."]
     :out_of_reach => ["No amount of this {words.liquid} gives the target ratio."]
     :between_steps(named, nearest) => too_coarse_lines(batch, method, named, nearest)
@@ -158,25 +157,20 @@ fn landing_text(batch: Batch, bound: Bound) -> Text {
   "Landing on it would also {verb} {limit_text(batch, bound)}."
 }
 
-fn breach_text(batch: Batch, method: Method, needed: Amount, bound: Bound) -> Text {
-  amount = "{weight_text(batch, needed)} of {wording(method).liquid}"
-  milk = milk_for(batch, method, needed)
-  if milk < 0 { panic("an amount that's on target uses some milk") }
-  over = limit_text(batch, bound)
-  if bound.limit == :milk_on_hand {
-    return "It would take {weight_text(batch, milk)} of milk, more than {over}."
+fn breach_text(batch: Batch, method: Method, needed: Amount, breach: Breach) -> Text {
+  liquid = wording(method).liquid
+  taken = weight_text(batch, breach.taken)
+  over = limit_text(batch, breach.bound)
+  match breach.bound.limit {
+    :milk_on_hand => "It would take {taken} of milk, more than {over}."
+    :cream_in_milk | :skim_on_hand | :cream_on_hand =>
+      "It would take {taken} of {liquid}, more than {over}."
+    :vat_capacity if needed == 0 => "The milk alone weighs {taken}, which overflows {over}."
+    :vat_capacity => {
+      amount = weight_text(batch, needed)
+      "It would take {amount} of {liquid} and make {taken}, which overflows {over}."
+    }
   }
-
-  if bound.limit != :vat_capacity { return "It would take {amount}, more than {over}." }
-
-  final_weight = milk + needed * method.sign
-  if final_weight < 0 { panic("a vat that overflows isn't empty") }
-  filled = weight_text(batch, final_weight)
-  if needed == 0 {
-    return "The milk alone weighs {filled}, which overflows {over}."
-  }
-
-  "It would take {amount} and make {filled}, which overflows {over}."
 }
 
 fn limit_text(batch: Batch, bound: Bound) -> Text {

@@ -3,6 +3,7 @@ import ./amount { Amount }
 import ./batch { Batch, Makeup, Method, Weight }
 import ./limits { Bound, Limit }
 import ./plan { Outcome, decide }
+import ./refusal { Refusal }
 
 // Whole milk with a ratio of 0.8421, which either method can bring to the target.
 pub fn cheddar() -> Batch {
@@ -35,7 +36,15 @@ pub fn cheddar_file_with(settings: [(Str, Str)]) -> Text {
   lines.join("")
 }
 
-pub fn limits_in(bounds: [Bound]) -> List<Limit> { bounds.map(bound => bound.limit) }
+fn limits_in(bounds: [Bound]) -> List<Limit> { bounds.map(bound => bound.limit) }
+
+pub fn limits_named(refusal: Refusal) -> List<Limit> {
+  match refusal {
+    :over_limit(_, named) => named.map(breach => breach.bound.limit)
+    :between_steps(named, _) => limits_in(named)
+    :wrong_way | :out_of_reach => []
+  }
+}
 
 // Returns the amount that a method is offered at, and the limits that hold it back.
 pub fn offer(batch: Batch, method: Method) -> (Weight, List<Limit>)? {
@@ -46,7 +55,7 @@ pub fn offer(batch: Batch, method: Method) -> (Weight, List<Limit>)? {
 // Returns the amount and the limits that a refusal gives, if it's only over the limits.
 pub fn over_limit(batch: Batch, method: Method) -> (Amount, List<Limit>)? {
   :refused(:over_limit(needed, named)) = decide(batch, method) else return none
-  (needed, limits_in(named))
+  (needed, named.map(breach => breach.bound.limit))
 }
 
 // Returns the limits and the nearest amount that a refusal gives, if the steps are too coarse.
@@ -61,7 +70,7 @@ pub fn kinds(outcome: Outcome) -> List<Text> {
     :offered(plan) if plan.amount == 0 => ["left alone"]
     :offered(plan) if plan.held_back_by.is_empty() => ["offered"]
     :offered(plan) => plan.held_back_by.map(bound => "held back by {bound.limit}")
-    :refused(:over_limit(_, broken)) => broken.map(bound => "over {bound.limit}")
+    :refused(:over_limit(_, broken)) => broken.map(breach => "over {breach.bound.limit}")
     :refused(:between_steps([], none)) => ["between_steps"]
     :refused(:between_steps([], _)) => ["between_steps with a near miss"]
     :refused(:between_steps(broken, _)) =>

@@ -35,6 +35,10 @@ pub spec fn is_reached(batch: Batch, method: Method, amount: Int, limit: Limit) 
 
 pub spec fn limits_of(bounds: [Bound]) -> [Limit] { bounds.map(bound => bound.limit) }
 
+pub spec fn limits_breached(breaches: [Breach]) -> [Limit] {
+  breaches.map(breach => breach.bound.limit)
+}
+
 // Says whether `named` has all the limits that `amount` breaks, and no others.
 pub spec fn lists_broken(batch: Batch, method: Method, amount: Int, named: [Limit]) -> Bool {
   every limit: Limit { named.has(limit) == breaks(batch, method, amount, limit) }

@@ -4,7 +4,7 @@ part of refusal
 // What each reason tells the cheesemaker.
 pub spec fn is_true_reason(batch: Batch, method: Method, reason: Refusal) -> Bool {
   match reason {
-    :over_limit(needed, named) => is_over_limit(batch, method, needed, limits_of(named))
+    :over_limit(needed, named) => is_over_limit(batch, method, needed, limits_breached(named))
     :wrong_way => is_no_fraction_on_target(batch, method)
       and batch.milk.fat > 0
       and every amount: i128 {
