@@ -11,7 +11,13 @@ import ./target {
   has_exact_amount, is_as_good, is_best, is_closer, is_no_thousandth_on_target,
   is_no_step_on_target, is_on_target, is_untouched_milk_on_target,
 }
-import ./workable { can_work, is_workable, workable_amounts }
+import ./workable { can_any_method_work, can_work, is_workable, workable_amounts }
+
+// What's decided for a whole batch.
+pub type Verdict =
+  | fill_overflows(capacity: Bound)
+  | left_alone(Plan)  // Using nothing is the same plan by any method.
+  | by_method(List<(Method, Outcome)>)
 
 pub type Outcome = offered(Plan) | refused(Refusal)
 
@@ -22,6 +28,31 @@ pub data Plan {
   vat: Contents,
   // The limits that kept `amount` from being the best one. It's empty if a closer amount works.
   held_back_by: List<Bound>,
+}
+
+pub fn Verdict.is_workable(self) -> Bool {
+  match self {
+    :fill_overflows(_) => false
+    :left_alone(_) => true
+    :by_method(outcomes) => outcomes.any(((_, outcome)) => outcome is :offered(_))
+  }
+}
+
+pub fn verdict_on(batch: Batch) -> Verdict {
+  claim result.is_workable() == can_any_method_work(batch)
+
+  if batch.fill_weight is some(fill) and fill > batch.vat_capacity {
+    return :fill_overflows(Bound { limit: :vat_capacity, most: batch.vat_capacity.units })
+  }
+
+  var outcomes = List<(Method, Outcome)>()
+  for method in batch.methods() {
+    outcome = decide(batch, method)
+    if outcome is :offered(plan) and plan.amount == 0 { return :left_alone(plan) }
+    outcomes.push((method, outcome))
+  }
+
+  :by_method(outcomes)
 }
 
 pub fn decide(batch: Batch, method: Method) -> Outcome {

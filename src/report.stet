@@ -4,10 +4,10 @@ import ./amount { Amount }
 import ./balance { Contents, Count, contents_of, whole }
 import ./batch { Batch, Method }
 import ./limits { Bound, Breach, Limit }
-import ./plan { Plan }
+import ./plan { Outcome, Plan }
 import ./refusal { NearMiss, Refusal }
 import ./target
-import ./workable { can_work }
+import ./workable { can_any_method_work }
 
 pub data Report { text: Text, is_workable: Bool }
 
@@ -32,11 +32,23 @@ table limit_name(limit: Limit) -> Str {
 }
 
 pub fn for_batch(batch: Batch) -> Report {
-  claim result.is_workable
-    == (can_work(batch, :remove_cream)
-      or can_work(batch, :add_skim)
-      or (batch.cream_on_hand is not none and can_work(batch, :add_cream)))
+  claim result.is_workable == can_any_method_work(batch)
 
+  verdict = plan.verdict_on(batch)
+  var paragraphs: List<Text> = [heading_text(batch)]
+  match verdict {
+    :fill_overflows(capacity) => paragraphs.push(overflow_text(batch, capacity))
+    :left_alone(offer) => paragraphs.push(left_alone_text(batch, offer))
+    :by_method(outcomes) => {
+      for (method, outcome) in outcomes { paragraphs.push(outcome_text(batch, method, outcome)) }
+      if not verdict.is_workable() { paragraphs.push(closing_text(outcomes)) }
+    }
+  }
+
+  Report { text: paragraphs.join("\n"), is_workable: verdict.is_workable() }
+}
+
+fn heading_text(batch: Batch) -> Text {
   milk = contents_of(batch.milk_weight, batch.milk)
   var text = "Milk:   {weight_text(batch, milk.weight)}, protein/fat {ratio_text(milk)}\n"
   text.add("Target: protein/fat {batch.target_ratio}, give or take {target.tolerance}\n")
@@ -45,46 +57,31 @@ pub fn for_batch(batch: Batch) -> Report {
     text.add("Scale:  steps of {weight_text(batch, step.units)}\n")
   }
 
-  text.add("\n")
+  text
+}
 
-  if batch.fill_weight is some(fill) and fill > batch.vat_capacity {
-    capacity = Bound { limit: :vat_capacity, most: batch.vat_capacity.units }
-    text.add("The fill overflows {limit_text(batch, capacity)}.\n")
-    return Report { text, is_workable: false }
+fn overflow_text(batch: Batch, capacity: Bound) -> Text {
+  "The fill overflows {limit_text(batch, capacity)}.\n"
+}
+
+fn left_alone_text(batch: Batch, offer: Plan) -> Text {
+  "The milk is already on target, so there's nothing to remove or add.\n"
+    + use_text(batch, offer)
+    + layout(batch, [row("Vat", offer.vat)])
+}
+
+fn outcome_text(batch: Batch, method: Method, outcome: Outcome) -> Text {
+  match outcome {
+    :offered(offer) => plan_text(batch, method, offer)
+    :refused(refusal) => refusal_text(batch, method, refusal)
   }
+}
 
-  methods = batch.methods()
-  var is_workable = false, is_limited = false
-  for method in methods {
-    match plan.decide(batch, method) {
-      // Using nothing is the same plan by any method, so it's printed once.
-      :offered(offer) if offer.amount == 0 => {
-        text.add("The milk is already on target, so there's nothing to remove or add.\n")
-        text.add(use_text(batch, offer))
-        text.add(layout(batch, [row("Vat", offer.vat)]))
-        return Report { text, is_workable: true }
-      }
-      :offered(offer) => {
-        is_workable = true
-        text.add(plan_text(batch, method, offer))
-      }
-      :refused(refusal) => {
-        if refusal.names_a_limit() { is_limited = true }
-        text.add(refusal_text(batch, method, refusal))
-      }
-    }
-
-    if method != methods.last() or not is_workable { text.add("\n") }
-  }
-
-  if not is_workable {
-    subject = if methods.size == 2 { "Neither method" } else { "No method" }
-    text.add(
-      "{subject} can reach the target{if is_limited { " within the limits" } else { "" }}.\n"
-    )
-  }
-
-  Report { text, is_workable }
+// This ends a report in which every method is refused.
+fn closing_text(outcomes: [(Method, Outcome)]) -> Text {
+  subject = if outcomes.size == 2 { "Neither method" } else { "No method" }
+  is_limited = outcomes.any(((_, outcome)) => outcome is :refused(why) and why.names_a_limit())
+  "{subject} can reach the target{if is_limited { " within the limits" } else { "" }}.\n"
 }
 
 fn plan_text(batch: Batch, method: Method, offer: Plan) -> Text {

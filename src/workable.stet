@@ -33,6 +33,12 @@ pub spec fn can_work(batch: Batch, method: Method) -> Bool {
   any amount: i128 { is_workable(batch, method, amount) }
 }
 
+pub spec fn can_any_method_work(batch: Batch) -> Bool {
+  can_work(batch, :remove_cream)
+    or can_work(batch, :add_skim)
+    or (batch.cream_on_hand is not none and can_work(batch, :add_cream))
+}
+
 pub spec fn can_work_without(batch: Batch, method: Method, lifted: Limit?) -> Bool {
   any amount: i128 {
     is_step_on_target(batch, method, amount) and is_allowed_without(batch, method, amount, lifted)
