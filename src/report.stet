@@ -35,17 +35,26 @@ pub fn for_batch(batch: Batch) -> Report {
   claim result.is_workable == can_any_method_work(batch)
 
   verdict = plan.verdict_on(batch)
-  var paragraphs: List<Text> = [heading_text(batch)]
+  is_workable = verdict.is_workable()
+  var text = heading_text(batch)
   match verdict {
-    :fill_overflows(capacity) => paragraphs.push(overflow_text(batch, capacity))
-    :left_alone(offer) => paragraphs.push(left_alone_text(batch, offer))
+    :fill_overflows(capacity) => add_paragraph(edit text, overflow_text(batch, capacity))
+    :left_alone(offer) => add_paragraph(edit text, left_alone_text(batch, offer))
     :by_method(outcomes) => {
-      for (method, outcome) in outcomes { paragraphs.push(outcome_text(batch, method, outcome)) }
-      if not verdict.is_workable() { paragraphs.push(closing_text(outcomes)) }
+      for (method, outcome) in outcomes {
+        add_paragraph(edit text, outcome_text(batch, method, outcome))
+      }
+
+      if not is_workable { add_paragraph(edit text, closing_text(outcomes)) }
     }
   }
 
-  Report { text: paragraphs.join("\n"), is_workable: verdict.is_workable() }
+  Report { text, is_workable }
+}
+
+fn add_paragraph(edit text: Text, paragraph: Str) {
+  text.add("\n")
+  text.add(paragraph)
 }
 
 fn heading_text(batch: Batch) -> Text {
@@ -127,7 +136,9 @@ fn refusal_text(batch: Batch, method: Method, refusal: Refusal) -> Text {
   }
 
   verdict = if refusal.names_a_limit() { "refused" } else { "not possible" }
-  "{words.title}: {verdict}.\n" + reasons.map(reason => "  {reason}\n").join("")
+  var text = "{words.title}: {verdict}.\n"
+  for reason in reasons { text.add("  {reason}\n") }
+  text
 }
 
 fn too_coarse_lines(
