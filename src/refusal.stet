@@ -58,6 +58,11 @@ pub fn why_refused(batch: Batch, method: Method) -> Refusal {
 
   if unrounded is some(aim) {
     named = limits.broken_by(batch, method, least_limited(batch, method, aim))
+    prove not is_no_fraction_on_target(batch, method)
+    prove every limit: Limit {
+      named.has(limit) == stops_every_fraction(batch, method, limit)
+    }
+
     return :between_steps(limits.bounds_at(batch, aim, named), near_miss(batch, method))
   }
 

@@ -20,8 +20,11 @@ proof fn stops_at_a_limit(batch: Batch, method: Method, amount: i128, best: i128
   if best != amount {
     next = toward(batch, amount, best)
     span.steps_apart(min(amount, best), max(amount, best), step_size(batch))
-    prove is_on_target(batch, method, next) and not is_allowed(batch, method, next)
+    target.next_is_better(batch, method, best, amount, next)
+    prove not is_workable(batch, method, next)
     limits.stays_broken(batch, method, amount, next, best)
+  } else {
+    prove if named.first() is some(limit) { named.has(limit) }
   }
 }
 

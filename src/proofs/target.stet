@@ -41,6 +41,43 @@ proof fn grows_outward(at_first: Int, slope: Int, step: Int, near: Int, far: Int
   }
 }
 
+// From an amount that's on target, a step toward the best one is on target too, and is better.
+pub proof fn next_is_better(batch: Batch, method: Method, best: i128, from: i128, next: i128) {
+  require is_best(batch, method, best), is_step_on_target(batch, method, from)
+  require is_weighable(batch, next), abs(next - from) == step_size(batch)
+  require from < next <= best or best <= next < from
+
+  claim is_on_target(batch, method, next)
+  claim not is_as_good(batch, method, from, next)
+
+  stays_on_target(batch, method, min(from, best), next, max(from, best))
+  prove is_as_good(batch, method, best, from)
+  miss_changes_evenly(batch, method, from, next)
+  miss_changes_evenly(batch, method, next, best)
+  prove is_even_steps(batch, from) != is_even_steps(batch, next)
+  if has_exact_amount(batch, method) and next != best {
+    slope = miss_per_thousandth(batch, method)
+    prove if (next - from) * slope > 0 {
+      (best - next) * slope > 0
+    } else {
+      (next - from) * slope < 0 and (best - next) * slope < 0
+    }
+  }
+}
+
+// An amount is on target if it's between two that are.
+proof fn stays_on_target(batch: Batch, method: Method, low: i128, middle: i128, high: i128) {
+  require 0 <= low <= middle <= high
+  require is_on_target(batch, method, low), is_on_target(batch, method, high)
+
+  claim is_on_target(batch, method, middle)
+
+  is_linear(batch, method, low)
+  is_linear(batch, method, high)
+  (first, last) = (Fraction { parts: low, per: 1 }, Fraction { parts: high, per: 1 })
+  whole_between(batch, method, first, middle, last)
+}
+
 // With no exact amount, the vat can't pass through the tolerance between two thousandths. So if a
 // fraction is on target, then so is a whole number, unless that would crowd the milk out of a fill.
 pub proof fn fractions_add_nothing(batch: Batch, method: Method, amount: Fraction) {
@@ -69,6 +106,15 @@ proof fn stays_within(fat: Int, fat_rise: Int, excess: Int, excess_rise: Int, am
 
   claim fat + amount.parts * fat_rise > 0
   claim 0 <= excess + amount.parts * excess_rise <= allowed_miss * (fat + amount.parts * fat_rise)
+
+  prove excess_rise < allowed_miss * fat_rise
+
+  if excess_rise < 0 {
+    prove scaled_at(amount, excess, excess_rise) * fat >= excess * scaled_at(amount, fat, fat_rise)
+      or fat_rise > 0
+  }
+
+  prove fat_rise >= 0
 }
 
 // The same for a fill, where less milk keeps the vat on target. So a trace of milk does, and so
@@ -299,6 +345,13 @@ pub proof fn on_target_between(
   require is_fraction_on_target(batch, method, high)
 
   claim is_fraction_on_target(batch, method, middle)
+
+  (fat, fat_rise) = (final_fat(batch, method, 0), fat_per_thousandth(batch, method))
+  (off_by, rise) = (miss(batch, method, 0), miss_per_thousandth(batch, method))
+  keeps_sign(milk_used(batch, method, 0), milk_per_thousandth(batch, method), low, middle, high)
+  keeps_sign(fat, fat_rise, low, middle, high)
+  keeps_sign(allowed_miss * fat - off_by, allowed_miss * fat_rise - rise, low, middle, high)
+  keeps_sign(allowed_miss * fat + off_by, allowed_miss * fat_rise + rise, low, middle, high)
 }
 
 // A line that's above zero at two fractions is above it between them.
@@ -308,6 +361,12 @@ proof fn keeps_sign(at_first: Int, slope: Int, low: Fraction, middle: Fraction, 
   spec least = min(scaled_at(low, at_first, slope), scaled_at(high, at_first, slope))
   claim if least >= 0 { scaled_at(middle, at_first, slope) >= 0 }
   claim if least > 0 { scaled_at(middle, at_first, slope) > 0 }
+
+  lowest = if slope >= 0 { low } else { high }
+  rise = slope * (middle.parts * lowest.per - lowest.parts * middle.per)
+  prove rise >= 0
+  prove scaled_at(middle, at_first, slope) * lowest.per
+    == scaled_at(lowest, at_first, slope) * middle.per + rise
 }
 
 // If no thousandth is on target, the fractions that are all lie between the same two.
