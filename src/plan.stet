@@ -152,7 +152,6 @@ pub fn decide(batch: Batch, method: Method) -> Outcome {
 fn plan_for(batch: Batch, method: Method, amount: Amount, held_back_by: [Limit]) -> Plan {
   proved require is_workable(batch, method, amount)
 
-  proof limits.vat_can_exist(batch, method, amount)
   weight = Thousandths.units(Int(amount))
   milk = Thousandths.units(Int(milk_for(batch, method, amount)))
   Plan {

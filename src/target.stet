@@ -127,8 +127,6 @@ pub fn exact_amount(batch: Batch, method: Method) -> Amount? {
 
   exact = try exact_fraction(batch, method)
   steps = exact.parts.div_round(exact.per * batch.step(), :half_even) else never
-  proof mul_monotonic(1, exact.per, steps * batch.step())
-  prove 0 <= steps * batch.step() <= exact.parts + batch.step()
   amount = steps * batch.step()
   proof division_is_unique(amount, batch.step(), steps, 0)
   proof is_linear(batch, method, amount)

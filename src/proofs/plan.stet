@@ -51,7 +51,6 @@ proof fn only_more_is_closer(
   if has_closer {
     // The next step is the amount that's closer.
     target.creeps_closer(batch, method, amount, next)
-    prove is_workable(batch, method, next) and is_closer(batch, method, next, amount)
   } else if not holds(workable, best) {
     prove every other: i128 {
       if is_workable(batch, method, other) { not is_closer(batch, method, other, amount) }

@@ -72,7 +72,6 @@ proof fn cream_runs_out(batch: Batch, exact: Fraction, most: Fraction?) {
   }
 
   target.exact_is_on_target(batch, method, exact)
-  only_draining_breaks(batch, exact, exact)
   if most is some(drained) {
     if is_fraction_on_target(batch, method, drained) {
       only_draining_breaks(batch, drained, exact)
@@ -85,8 +84,6 @@ proof fn cream_runs_out(batch: Batch, exact: Fraction, most: Fraction?) {
         if not limits.is_overdrained(batch, amount) {
           target.on_target_between(batch, method, amount, drained, exact)
         }
-
-        prove limits.is_overdrained(batch, amount)
       }
     }
   }

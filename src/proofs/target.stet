@@ -107,14 +107,11 @@ proof fn stays_within(fat: Int, fat_rise: Int, excess: Int, excess_rise: Int, am
   claim fat + amount.parts * fat_rise > 0
   claim 0 <= excess + amount.parts * excess_rise <= allowed_miss * (fat + amount.parts * fat_rise)
 
-  prove excess_rise < allowed_miss * fat_rise
-
   if excess_rise < 0 {
+    // Unless the fat rises, the ratio would only have risen, and never come within the tolerance.
     prove scaled_at(amount, excess, excess_rise) * fat >= excess * scaled_at(amount, fat, fat_rise)
       or fat_rise > 0
   }
-
-  prove fat_rise >= 0
 }
 
 // The same for a fill, where less milk keeps the vat on target. So a trace of milk does, and so
@@ -179,7 +176,6 @@ proof fn opposites_meet(batch: Batch, method: Method) {
     prove root_uses_milk(batch, method)
   } else if in_stream < 0 < in_milk {
     prove cross < 0
-    prove at_first > 0 and drift(batch, method) < 0
     prove abs(slope) * fill - abs(at_first) == -fill * in_stream
     prove root_uses_milk(batch, method)
   }
@@ -312,7 +308,6 @@ pub proof fn nearer_is_closer(batch: Batch, method: Method, best: Int, near: Int
 
   claim not is_closer(batch, method, far, near)
 
-  miss_changes_evenly(batch, method, best, near)
   miss_changes_evenly(batch, method, best, far)
   miss_changes_evenly(batch, method, near, far)
   ratio_rises_evenly(batch, method, near, far)
@@ -364,7 +359,6 @@ proof fn keeps_sign(at_first: Int, slope: Int, low: Fraction, middle: Fraction, 
 
   lowest = if slope >= 0 { low } else { high }
   rise = slope * (middle.parts * lowest.per - lowest.parts * middle.per)
-  prove rise >= 0
   prove scaled_at(middle, at_first, slope) * lowest.per
     == scaled_at(lowest, at_first, slope) * middle.per + rise
 }
@@ -430,8 +424,6 @@ proof fn root_in_closed_form(batch: Batch, method: Method) {
   claim root_uses_milk(batch, method) == (milk > 0)
 
   in_closed_form(batch, method)
-  prove abs(miss(batch, method, 0)) == base * abs(in_milk)
-  prove abs(slope) * base + base * abs(in_milk) * batch.milk_slope(method) == base * milk
 }
 
 // The protein doesn't run out on the way to the exact amount.
