@@ -52,17 +52,13 @@ pub fn why_refused(batch: Batch, method: Method) -> Refusal {
   unrounded = target.unrounded_amount(batch, method)
   if ideal_amount(fine, method) is some(needed) {
     named: List<Limit> = if has_plan(fine, method) { [] } else { in_the_way(fine, method, needed) }
-    aim = unrounded else as_fraction(needed)
+    aim = unrounded else as_fraction(needed)  // With no exact amount, it aims at the least.
     return :between_steps(limits.bounds_at(batch, aim, named), near_miss(batch, method))
   }
 
+  // If even thousandths are too coarse, the limits are those that no finer amount escapes.
   if unrounded is some(aim) {
     named = limits.broken_by(batch, method, least_limited(batch, method, aim))
-    prove not is_no_fraction_on_target(batch, method)
-    prove every limit: Limit {
-      named.has(limit) == stops_every_fraction(batch, method, limit)
-    }
-
     return :between_steps(limits.bounds_at(batch, aim, named), near_miss(batch, method))
   }
 
@@ -96,6 +92,7 @@ fn least_limited(batch: Batch, method: Method, aim: SmallFraction) -> SmallFract
   proved require is_fraction_on_target(batch, method, aim)
   proved require if method == :remove_cream { is_exact(batch, method, aim) }
 
+  claim is_fraction_on_target(batch, method, result) and not is_no_fraction_on_target(batch, method)
   claim every limit: Limit {
     fraction_breaks(batch, method, result, limit) == stops_every_fraction(batch, method, limit)
   }

@@ -151,6 +151,10 @@ const dilution = 1 << 55
 // If the skim or cream is itself on target, a fill may only get there with less than a thousandth
 // of milk. Returns the amount that leaves room for just a trace of milk, if that's on target.
 fn all_but_a_trace(batch: Batch, method: Method) -> SmallFraction? {
+  claim (result is not none)
+    == (displaces_milk(batch, method) and is_fraction_on_target(batch, method, nearly_all(batch)))
+  claim if result is some(amount) { amount == nearly_all(batch) }
+
   if batch.fill_weight is none or method == :remove_cream { return none }
 
   amount = nearly_all(batch)
