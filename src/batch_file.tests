@@ -5,6 +5,8 @@ fn complaint(text: Str) -> Text {
   "no complaint"
 }
 
+// Reading a file
+
 test "reads the sample, in any order and as any editor saves it" {
   expect parse(cheddar_file) == cheddar()
   expect parse(cheddar_file.lines().reversed().join("\n\n")) == cheddar()
@@ -70,22 +72,7 @@ test "a batch reads back as it was written, unless its fats are out of order" (d
   }
 }
 
-test "the cream and the skim may have just the milk's fat" {
-  expect parse(cheddar_file_with([("cream_fat", "3.8"), ("skim_fat", "3.8")])) succeeds
-  expect complaint(cheddar_file_with([("cream_fat", "3.7999"), ("skim_fat", each("0", "40"))]))
-    == "cream_fat (3.7999%) is below milk_fat (3.8%)"
-  expect complaint(cheddar_file_with([("skim_fat", "3.8001")]))
-    == "skim_fat (3.8001%) is above milk_fat (3.8%)"
-  expect complaint(cheddar_file_with([("milk_fat", "10"), ("cream_fat", "0")]))
-    == "cream_fat (0%) is below milk_fat (10%)"
-}
-
-test "any other mistake comes before fats that are out of order" {
-  slip: (Str, Str) = each(("cream_fat", "0.4"), ("skim_fat", "5"))
-  expect parse(cheddar_file_with([slip, ("target_ratio", "0")])) fails :bad_value(11, _, _)
-  expect parse(cheddar_file_with([slip, ("skim_protein", "100")])) fails :over_100_percent(_, _)
-  expect parse(cheddar_file_with([slip, ("scale_step", "0")])) fails :bad_value(12, _, _)
-}
+// Mistakes in the lines and names
 
 test "a line that makes no sense is named" {
   expect complaint("\nmilk_fat 3.8") == "line 2: expected a name and a value, as in milk_fat = 3.8"
@@ -100,6 +87,33 @@ test "all that's missing is listed" {
   without_cream = cheddar_file.lines().filter(line => not line.starts_with("cream")).join("\n")
   expect complaint(without_cream) == "the batch has no cream_fat, cream_protein"
 }
+
+test "each field's mistakes are put down to that field, and its line" {
+  field = each(Field.all.filter(field => field.is_required()))
+  var lines = cheddar_file.lines()
+  index = lines.find_where(line => line.starts_with(field.name)) else panic("the sample has it")
+  expect complaint(cheddar_file_with([(field.name, "x")]))
+    == "line {index + 1}: {field.name} must be {field.expected}, not \"x\""
+  expect complaint(cheddar_file + lines[index]) == "line 12: {field.name} is given twice"
+
+  _ = lines.remove(index)
+  expect complaint(lines.join("\n")) == "the batch has no {field.name}"
+}
+
+test "an optional weight's mistakes are reported like any others" {
+  field: Field = each(:fill_weight, :cream_on_hand, :scale_step)
+  file = cheddar_file_with([(field.name, "1.001")])
+  expect parse(file) succeeds
+  expect complaint(file + "{field.name} = 1.001") == "line 13: {field.name} is given twice"
+  expect complaint(cheddar_file_with([(field.name, "1e16")]))
+    == "line 12: {field.name} is too large"
+
+  value = each("", "-1", "3,8", "3 kg", "NaN", "inf", "1.0001", "95%")
+  expect complaint(cheddar_file_with([(field.name, value)]))
+    == "line 12: {field.name} must be {field.expected}, not \"{value}\""
+}
+
+// Mistakes in the values
 
 test "no field takes what isn't a plain number in its range" {
   field = each(Field.all.filter(field => field.is_required()))
@@ -124,16 +138,12 @@ test "each range ends where it should" {
     == "cream_fat and cream_protein add up to more than 100"
 }
 
-test "each field's mistakes are put down to that field, and its line" {
-  field = each(Field.all.filter(field => field.is_required()))
-  var lines = cheddar_file.lines()
-  index = lines.find_where(line => line.starts_with(field.name)) else panic("the sample has it")
-  expect complaint(cheddar_file_with([(field.name, "x")]))
-    == "line {index + 1}: {field.name} must be {field.expected}, not \"x\""
-  expect complaint(cheddar_file + lines[index]) == "line 12: {field.name} is given twice"
+test "there may be no cream on hand, but a fill and a step of the scale weigh something" {
+  expect parse(cheddar_file_with([("cream_on_hand", "0")])).cream_on_hand == 0
 
-  _ = lines.remove(index)
-  expect complaint(lines.join("\n")) == "the batch has no {field.name}"
+  name = each("fill_weight", "scale_step")
+  expect complaint(cheddar_file_with([(name, "0")]))
+    == "line 12: {name} must be a weight above 0, with at most 3 decimal places, not \"0\""
 }
 
 test "one decimal place too many is never rounded away" {
@@ -155,23 +165,21 @@ test "no liquid is more than all fat and protein" {
     == "{fat} and {liquid}_protein add up to more than 100"
 }
 
-test "an optional weight's mistakes are reported like any others" {
-  field: Field = each(:fill_weight, :cream_on_hand, :scale_step)
-  file = cheddar_file_with([(field.name, "1.001")])
-  expect parse(file) succeeds
-  expect complaint(file + "{field.name} = 1.001") == "line 13: {field.name} is given twice"
-  expect complaint(cheddar_file_with([(field.name, "1e16")]))
-    == "line 12: {field.name} is too large"
+// Fats that are out of order
 
-  value = each("", "-1", "3,8", "3 kg", "NaN", "inf", "1.0001", "95%")
-  expect complaint(cheddar_file_with([(field.name, value)]))
-    == "line 12: {field.name} must be {field.expected}, not \"{value}\""
+test "the cream and the skim may have just the milk's fat" {
+  expect parse(cheddar_file_with([("cream_fat", "3.8"), ("skim_fat", "3.8")])) succeeds
+  expect complaint(cheddar_file_with([("cream_fat", "3.7999"), ("skim_fat", each("0", "40"))]))
+    == "cream_fat (3.7999%) is below milk_fat (3.8%)"
+  expect complaint(cheddar_file_with([("skim_fat", "3.8001")]))
+    == "skim_fat (3.8001%) is above milk_fat (3.8%)"
+  expect complaint(cheddar_file_with([("milk_fat", "10"), ("cream_fat", "0")]))
+    == "cream_fat (0%) is below milk_fat (10%)"
 }
 
-test "there may be no cream on hand, but a fill and a step of the scale weigh something" {
-  expect parse(cheddar_file_with([("cream_on_hand", "0")])).cream_on_hand == 0
-
-  name = each("fill_weight", "scale_step")
-  expect complaint(cheddar_file_with([(name, "0")]))
-    == "line 12: {name} must be a weight above 0, with at most 3 decimal places, not \"0\""
+test "any other mistake comes before fats that are out of order" {
+  slip: (Str, Str) = each(("cream_fat", "0.4"), ("skim_fat", "5"))
+  expect parse(cheddar_file_with([slip, ("target_ratio", "0")])) fails :bad_value(11, _, _)
+  expect parse(cheddar_file_with([slip, ("skim_protein", "100")])) fails :over_100_percent(_, _)
+  expect parse(cheddar_file_with([slip, ("scale_step", "0")])) fails :bad_value(12, _, _)
 }
