@@ -52,6 +52,7 @@ pub fn why_refused(batch: Batch, method: Method) -> Refusal {
   unrounded = target.unrounded_amount(batch, method)
   if ideal_amount(fine, method) is some(needed) {
     named: List<Limit> = if has_plan(fine, method) { [] } else { in_the_way(fine, method, needed) }
+    prove is_stopped_with_no_scale(batch, method, named)  // The proof is slow to find without this.
     aim = unrounded else as_fraction(needed)  // With no exact amount, it aims at the least.
     return :between_steps(limits.bounds_at(batch, aim, named), near_miss(batch, method))
   }
